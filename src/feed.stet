@@ -1,0 +1,140 @@
+// Turns an RSS or Atom file into its items.
+import charset
+import html
+import unicode
+import html/appearance
+import ./elements { Element }
+
+// What a feed says about one story. A part that it leaves out is empty, and none has any markup.
+pub data Item {
+  id: Text = "",
+  link: Text = "",
+  headline: Text = "",
+  summary: Text = "",
+  article: Text = "",
+  date: Text = "",
+}
+
+pub table Problem | message: Str {
+  bad_encoding    | "it isn't UTF-8 or UTF-16, or declared as Windows-1256"
+  not_a_feed      | "it isn't an RSS or Atom feed"
+  unclosed        | "an element is never closed, so the file may have been cut short"
+}
+
+pub fn parse(bytes: [u8]) -> List<Item> {
+  source = decode(bytes)
+  read_items(source) catch elements.Unclosed(_) { fail Problem.unclosed }
+}
+
+// Valid UTF-8 wins over the declaration, which is often left over from an older system.
+fn decode(bytes: [u8]) -> Text {
+  if bytes.utf8() is some(text) { return text }
+  if bytes.be16(0) is some(0xfffe | 0xfeff) {
+    (text, _) = charset.decode_text_file(bytes) else fail Problem.bad_encoding
+    return text
+  }
+
+  (declaration, _) = bytes.cut('>')
+  if declaration.contains("1256") { return charset.table_for(:windows_1256).decode_lossy(bytes) }
+  fail Problem.bad_encoding
+}
+
+fn read_items(source: Str) -> List<Item> {
+  for root in elements.parse(source) {
+    (_, local_name) = root.name.cut(':')
+    match local_name else root.name {
+      "rss" => {
+        children = root.children()
+        channel = children.first_where(child => child.name == "channel") else break
+        return rss_items(channel)
+      }
+      "RDF" => return rss_items(root)
+      "feed" => return atom_items(root, root.name.trim_suffix("feed"))
+      else => {}
+    }
+  }
+
+  fail Problem.not_a_feed
+}
+
+fn rss_items(parent: Element) -> List<Item> {
+  parent.children().filter(child => child.name == "item").map(item => {
+    parts = item.children()
+    link = field(parts, "link") else permalink(parts) else ""
+    Item {
+      id: field(parts, "guid") else item.attribute("rdf:about") else link,
+      link,
+      headline: visible_text(field(parts, "title") else ""),
+      summary: visible_text(field(parts, "description") else ""),
+      article: visible_text(field(parts, "content:encoded") else ""),
+      date: field(parts, "pubDate") else field(parts, "dc:date") else "",
+    }
+  })
+}
+
+// An RSS item needs no link if its guid is one.
+fn permalink(parts: [Element]) -> Text? {
+  guid = try parts.first_where(part => part.name == "guid")
+  address = try field(parts, "guid")
+  is_link = guid.attribute("ispermalink") != "false" and address.starts_with("http")
+  if is_link { address } else { none }
+}
+
+// `prefix` is the one that this feed puts on Atom's names, if any.
+fn atom_items(feed: Element, prefix: Str) -> List<Item> {
+  feed.children().filter(child => child.name == "{prefix}entry").map(entry => {
+    parts = entry.children()
+    link = atom_link(parts, "{prefix}link") else ""
+    Item {
+      id: field(parts, "{prefix}id") else link,
+      link,
+      headline: atom_text(parts, "{prefix}title"),
+      summary: atom_text(parts, "{prefix}summary"),
+      article: atom_text(parts, "{prefix}content"),
+      date: field(parts, "{prefix}published") else field(parts, "{prefix}updated") else "",
+    }
+  })
+}
+
+fn atom_link(parts: [Element], name: Str) -> Text? {
+  link = try parts.first_where(part => {
+    part.name == name and (part.attribute("rel") else "alternate") == "alternate"
+  })
+
+  link.attribute("href")
+}
+
+fn atom_text(parts: [Element], name: Str) -> Text {
+  part = parts.first_where(each => each.name == name) else return ""
+  is_markup = (part.attribute("type") else "text").contains("html")
+  if is_markup { visible_text(part.text()) } else { single_spaced(part.text()) }
+}
+
+// Returns none for a field that's missing or blank.
+fn field(parts: [Element], name: Str) -> Text? {
+  text = (try parts.first_where(part => part.name.equals_no_case_ascii(name))).text()
+  trimmed = unicode.trim(text)
+  if trimmed.is_empty() { none } else { copy trimmed }
+}
+
+fn visible_text(markup: Str) -> Text {
+  var text = "", is_hidden = false
+  for token in html.tokenizer(markup) {
+    match token {
+      :start(tag) => {
+        is_hidden = tag.name is "script" | "style"
+        if appearance.separates_words(tag.name) { text.push(' ') }
+      }
+      :end(name) => {
+        is_hidden = false
+        if appearance.separates_words(name) { text.push(' ') }
+      }
+      :text(run) => if not is_hidden { text.add(run) }
+      :comment(_) => {}
+    }
+  }
+
+  single_spaced(text)
+}
+
+fn single_spaced(text: Str) -> Text { unicode.words(text).join(" ") }

@@ -1,0 +1,94 @@
+import tasks
+
+const rss = """
+  <?xml version="1.0" encoding="UTF-8"?>
+  <rss version="2.0"><channel><title>Not an item</title>
+    <item>
+      <guid isPermaLink="false"> 17 </guid>
+      <atom:link href="https://other.example/"/>
+      <link>https://news.example/?p=17&amp;a=b</link>
+      <title>افتتاح &amp;quot;المتحف&amp;quot;</title>
+      <description><![CDATA[<p>One</p><p>t<b>w</b>o<script>x()</script></p>]]></description>
+      <content:encoded>All  of<br>it</content:encoded>
+      <pubDate>Fri, 08 Jan 2027 09:00:00 +0200</pubDate>
+    </item>
+  </channel></rss>
+  """
+
+fn rss_item(parts: Str) -> Item {
+  parse("<rss><channel><item>{parts}</item></channel></rss>")[0]
+}
+
+test "an RSS item is read without its markup" {
+  expected = Item {
+    id: "17",
+    link: "https://news.example/?p=17&a=b",
+    headline: `افتتاح "المتحف"`,
+    summary: "One two",
+    article: "All of it",
+    date: "Fri, 08 Jan 2027 09:00:00 +0200",
+  }
+
+  expect parse(each("", "\u{feff}") + rss) == [expected]
+}
+
+test "a link and a guid stand in for each other" {
+  both = Item { id: "http://a.example/1", link: "http://a.example/1" }
+  expect rss_item("<guid/><link>http://a.example/1</link>") == both
+  expect rss_item("<guid>http://a.example/1</guid>") == both
+  expect rss_item(`<guid isPermaLink="false">http://a.example/1</guid>`).link == ""
+}
+
+test "RSS 1.0 is read" {
+  source = `<rdf:RDF><channel/><item rdf:about="a"><dc:date>2027</dc:date></item></rdf:RDF>`
+  expect parse(source) == [Item { id: "a", date: "2027" }]
+}
+
+test "an Atom entry is dated by when it was published, if it says" {
+  source = """
+    <feed><entry><id>a</id><link rel="self" href="s"/><link href="l"/>
+      <title>1 &lt;b&gt; 2</title><summary type="html">1 &lt;b&gt; 2</summary>
+      <content type="xhtml"><div><p>3</p></div></content>
+      <updated>u</updated><published>p</published></entry></feed>
+    """
+
+  expect parse(source)
+    == [Item { id: "a", link: "l", headline: "1 <b> 2", summary: "1 2", article: "3", date: "p" }]
+  expect parse("<a:feed><a:entry><a:updated>u</a:updated></a:entry></a:feed>")
+    == [Item { date: "u" }]
+}
+
+fn encoded(encoding: Str, headline: [u8]) -> List<u8> {
+  start = "<?xml encoding='{encoding}'?><feed><entry><title>"
+  concat([start, headline, "</title></entry></feed>"])
+}
+
+test "Windows-1256 is decoded if it's declared" {
+  expect parse(encoded("Windows-1256", [0xe3, 0xd5, 0xd1]))[0].headline == "مصر"
+  expect parse(encoded("Windows-1256", "مصر"))[0].headline == "مصر"
+  expect parse(encoded("UTF-8", [0xe3, 0xd5, 0xd1])) fails Problem.bad_encoding
+}
+
+test "UTF-16 is decoded" {
+  var bytes = List<u8>()
+  for unit in "\u{feff}{rss}".to_utf16() { bytes.put_le16(unit) }
+  expect parse(bytes) == parse(rss)
+}
+
+test "an error page isn't an empty feed" {
+  expect parse(each("", "Bad gateway", "<html>Not found</html>", "<rss/>")) fails Problem.not_a_feed
+  expect parse("<rss><channel/></rss>") == []
+}
+
+test "a feed that is cut short anywhere is refused" {
+  for size in 0..rss.size - 1 { expect parse(rss.bytes[..size]) fails _ }
+}
+
+test "damaged input doesn't crash or hang the reader" (position: u16, new_byte: u8) {
+  var input = copy rss.bytes
+  input[Int(position) % input.size] = new_byte
+  _ = tasks.isolated(
+    limits: tasks.Limits { cpu: :total(1s), memory: 1 << 28 },
+    () => parse(input).size catch _ { 0 },
+  )
+}
