@@ -1,0 +1,30 @@
+test "one page has many links" {
+  link = each(
+    "http://WWW.news.example/مصر/7/?b=2&a=1",
+    "https://news.example/%D9%85%D8%B5%D8%B1/7?a=1&b=2#comments",
+    "//news.example/مِصْر/7?utm_source=rss&a=1&fbclid=x&b=2",
+  )
+
+  expect page(link) is not none
+  expect page(link) == page("https://news.example/مصر/7?a=1&b=2")
+}
+
+test "different pages stay different" {
+  pages = [
+    "https://news.example/a",
+    "https://news.example/A",
+    "https://other.example/a",
+    "https://news.example/?p=1",
+    "https://news.example/?p=2",
+    "https://news.example/#/story/1",
+    "https://news.example/#/story/2",
+    "https://news.example/%E3%D5",
+    "https://news.example/%E3%D1",
+  ]
+
+  expect Set.of(pages.filter_map(link => page(link))).size == pages.size
+}
+
+test "a home page is no story's page" {
+  expect page(each("", "/", "https://news.example", "https://news.example/?utm_medium=x")) is none
+}

@@ -1,0 +1,92 @@
+// Reduces text to what matters when two items are compared.
+import unicode
+
+// Returns the text as a reader would copy it out: with no vowel marks, stretching or invisible
+// characters. Any difference that's left is an edit.
+pub fn plain(text: Str) -> Text { spelled_out(text.char_list().filter(char => not is_optional(char))) }
+
+fn spelled_out(chars: [Char]) -> Text {
+  var text = ""
+  for char in chars { text.push_char(char) }
+  unicode.words(unicode.nfkc(text)).join(" ")
+}
+
+// Madda and hamza (U+0653 to U+0655) are left out, since they're part of a word's spelling.
+fn is_optional(char: Char) -> Bool {
+  match char {
+    '\u{64b}'..='\u{652}' | '\u{656}'..='\u{65f}' | '\u{670}' => true  // vowel marks
+    '\u{610}'..='\u{61a}' | '\u{6d6}'..='\u{6ed}' => true  // honorifics and Quranic marks
+    '\u{640}' => true  // tatweel, which stretches a word
+    else => unicode.is_default_ignorable(char)
+  }
+}
+
+// Returns the words of a plain text, with one space between them. Case, punctuation and the usual
+// differences in spelling are dropped, so that a story is still recognized after a light edit.
+pub fn words(plain_text: Str) -> Text {
+  var folded = ""
+  for char in plain_text.chars {
+    if unicode.is_letter(char) {
+      folded.push_char(common_spelling(char))
+    } else if unicode.digit_value(char) is some(digit) {
+      folded.add_int(digit)
+    } else {
+      folded.push(' ')
+    }
+  }
+
+  folded.words().list().join(" ")
+}
+
+fn common_spelling(letter: Char) -> Char {
+  match letter {
+    'أ' | 'إ' | 'آ' | 'ٱ' => 'ا'
+    'ى' | 'ی' => 'ي'
+    'ة' => 'ه'
+    'ک' => 'ك'
+    else => unicode.fold_char(letter)
+  }
+}
+
+// These are spelled as `words` gives them.
+const filler = word_set(
+  """
+  في من علي الي عن مع ان او ما لا لم لن قد بعد قبل بين عند حتي كل كما حيث خلال هذا هذه ذلك التي
+  الذي هو هي كان كانت تم و وفي ومن وقد انه قال وقال اليوم
+  a an the of in on at to for from by with and or but as is are was were be has have it its that
+  this said says today
+  """,
+)
+
+const weekdays = word_set(
+  """
+  السبت الاحد الاثنين الثلاثاء الاربعاء الخميس الجمعه
+  saturday sunday monday tuesday wednesday thursday friday
+  """,
+)
+
+fn word_set(list: Str) -> Set<Text> { Set.of(list.words().map(word => copy word)) }
+
+// Whether a word is too common to say anything about which story it's in.
+pub fn is_filler(word: Str) -> Bool { filler.has(word) }
+
+// Returns the numbers and weekdays among some words. They may be all that tells one day's gold
+// prices or weather from the next day's.
+pub fn particulars(all_words: Str) -> List<Str> {
+  all_words.words().filter(word => weekdays.has(word) or word.bytes.any(byte => byte.is_digit()))
+}
+
+// How much two texts have in common. It's `unknown` if either has nothing to compare.
+pub type Overlap = unknown | little | partial | most
+
+// This goes by the shorter text, so that a story is still recognized after it has grown.
+pub fn overlap(a: Set<Str>, b: Set<Str>) -> Overlap {
+  shorter = min(a.size, b.size)
+  common = a.count(word => b.has(word))
+  if shorter == 0 { return :unknown }
+  if common * 2 >= shorter { :most } else if common * 4 >= shorter { :partial } else { :little }
+}
+
+pub fn key_words(all_words: Str) -> Set<Str> {
+  Set.of(all_words.words().filter(word => not is_filler(word)))
+}

@@ -1,0 +1,35 @@
+fn overlap_of(a: Str, b: Str) -> Overlap { overlap(key_words(a), key_words(b)) }
+
+test "vowel marks, stretching and direction marks are dropped" {
+  expect plain("\u{200f}مُحَمَّدٌ  في القـــاهرةِ") == "محمد في القاهرة"
+  expect plain("\u{fefb} \u{627}\u{654}حد") == "لا أحد"
+}
+
+test "a vowel mark anywhere changes nothing" (before: Text, after: Text) {
+  mark = each("\u{64b}", "\u{64e}", "\u{64f}", "\u{650}", "\u{651}", "\u{652}", "\u{670}")
+  expect plain("{before}{mark}{after}") == plain("{before}{after}")
+}
+
+test "a mended hamza is an edit, but leaves the words the same" {
+  expect plain("الاهلى") != plain("الأهلي")
+  expect words("الاهلى") == words("الأهلي")
+}
+
+test "words lose their case and punctuation, and digits are the same in any script" {
+  expect words("«عاجل»: Cairo، ٢١ درجة!") == "عاجل cairo 21 درجه"
+}
+
+test "the word lists are spelled as words are" {
+  for word in filler.union(weekdays) { expect words(word) == word }
+}
+
+test "numbers and weekdays are particulars" {
+  expect particulars("الذهب الجمعه عيار21 يسجل 3500 جنيه") == ["الجمعه", "عيار21", "3500"]
+}
+
+test "overlap goes by the shorter text, and leaves out filler" {
+  expect overlap_of("nile flood", "nile flood reaches aswan dam early") == :most
+  expect overlap_of("nile flood reaches aswan", "nile cruise prices rise") == :partial
+  expect overlap_of("fire in the port", "rain in the delta") == :little
+  expect overlap_of("the", "the") == :unknown
+}
