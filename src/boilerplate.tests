@@ -1,0 +1,37 @@
+import ./feed { Item }
+
+// Every item has the same link and the same footer.
+fn under(headlines: [Str]) -> Boilerplate {
+  profiles = headlines.map(headline => {
+    Profile(Item { headline, link: "/news", summary: "{headline}. Visit our site now" })
+  })
+
+  find(profiles.map(profile => profile))
+}
+
+fn own_in(found: Boilerplate) -> List<Str> {
+  own_words("ferry sinks visit our site now", found, Boilerplate {}).keys()
+}
+
+test "what unrelated headlines share is boilerplate" {
+  found = under(["Metro opens", "Wheat harvest"])
+  expect found.has_page("/news?#")
+  expect own_in(found) == ["ferry", "sinks"]
+}
+
+test "so is what any three headlines share" {
+  found = under(["Prayer times: Cairo", "Prayer times: Giza", "Prayer times: Aswan"])
+  expect found.has_page("/news?#")
+  expect own_in(found) == ["ferry", "sinks"]
+}
+
+test "a story that is listed again makes no boilerplate" {
+  found = under(["Metro line opens", "Metro line opens early", "Metro line opens"])
+  expect found == Boilerplate {}
+  expect own_in(found).size == 6
+}
+
+test "each run of three words is a phrase" {
+  expect phrases_of("a bb ج d") == ["a bb ج", "bb ج d"]
+  expect phrases_of(each("", "a b")) == []
+}

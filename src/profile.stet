@@ -1,0 +1,28 @@
+// Prepares an item for comparison.
+import ./dates { Stamp }
+import ./feed { Item }
+import ./links
+import ./wording
+
+pub data Profile {
+  item: Item,
+  page: Text?,
+  stamp: Stamp?,
+  headline: Text,  // as `wording.words` gives it
+  body: Text,      // the same, for the summary and the article
+}
+
+pub fn Profile.new(take item: Item) -> Profile {
+  Profile {
+    page: links.page(item.link),
+    stamp: dates.parse(item.date),
+    headline: wording.words(wording.plain(item.headline)),
+    body: wording.words(wording.plain("{item.summary} {item.article}")),
+    item,
+  }
+}
+
+// Lists the numbers and weekdays in the headline and the body.
+pub fn Profile.particulars(self) -> Text {
+  (wording.particulars(@headline) + wording.particulars(@body)).sorted().join(" ")
+}
