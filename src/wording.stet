@@ -3,7 +3,9 @@ import unicode
 
 // Returns the text as a reader would copy it out: with no vowel marks, stretching or invisible
 // characters. Any difference that's left is an edit.
-pub fn plain(text: Str) -> Text { spelled_out(text.char_list().filter(char => not is_optional(char))) }
+pub fn plain(text: Str) -> Text {
+  spelled_out(text.char_list().filter(char => not is_optional(char)))
+}
 
 fn spelled_out(chars: [Char]) -> Text {
   var text = ""
@@ -49,21 +51,17 @@ fn common_spelling(letter: Char) -> Char {
 }
 
 // These are spelled as `words` gives them.
-const filler = word_set(
-  """
+const filler = word_set("""
   في من علي الي عن مع ان او ما لا لم لن قد بعد قبل بين عند حتي كل كما حيث خلال هذا هذه ذلك التي
   الذي هو هي كان كانت تم و وفي ومن وقد انه قال وقال اليوم
   a an the of in on at to for from by with and or but as is are was were be has have it its that
   this said says today
-  """,
-)
+  """)
 
-const weekdays = word_set(
-  """
+const weekdays = word_set("""
   السبت الاحد الاثنين الثلاثاء الاربعاء الخميس الجمعه
   saturday sunday monday tuesday wednesday thursday friday
-  """,
-)
+  """)
 
 fn word_set(list: Str) -> Set<Text> { Set.of(list.words().map(word => copy word)) }
 
@@ -82,9 +80,17 @@ pub type Overlap = unknown | little | partial | most
 // This goes by the shorter text, so that a story is still recognized after it has grown.
 pub fn overlap(a: Set<Str>, b: Set<Str>) -> Overlap {
   shorter = min(a.size, b.size)
-  common = a.count(word => b.has(word))
+  common = in_common(a, b)
   if shorter == 0 { return :unknown }
   if common * 2 >= shorter { :most } else if common * 4 >= shorter { :partial } else { :little }
+}
+
+pub fn in_common(a: Set<Str>, b: Set<Str>) -> Int {
+  claim if result > 0 {
+    any word in a { b.has(word) }
+  }
+
+  a.count(word => b.has(word))
 }
 
 pub fn key_words(all_words: Str) -> Set<Str> {

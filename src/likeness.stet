@@ -1,0 +1,82 @@
+// Decides whether two items are one story, by their links and wording alone. Their identifiers and
+// dates are what's being checked, so those have no say.
+import ./boilerplate { Boilerplate }
+import ./profile { Profile }
+import ./wording { Overlap }
+
+// A fault is never built on `unsure`.
+pub type Verdict = one_story | two_stories | unsure
+
+// An item, with the boilerplate of a snapshot that it's in.
+pub data Listing { profile: read Profile, boilerplate: read Boilerplate }
+
+type Link = same | different | unknown
+
+const fewest_words_to_compare = 3
+const fewest_words_in_copy = 6
+
+pub fn compare(a: Listing, b: Listing) -> Verdict {
+  // Headlines alone never make one story. It takes the same page, or bodies that share six words of
+  // their own.
+  claim if result is :one_story {
+    (a.profile.page is not none and a.profile.page == b.profile.page)
+      or wording.in_common(own_words(a, b), own_words(b, a)) >= 6
+  }
+
+  headline =
+    wording.overlap(wording.key_words(a.profile.headline), wording.key_words(b.profile.headline))
+
+  a_words = own_words(a, b)
+  b_words = own_words(b, a)
+  if is_near_copy(a_words, b_words) and is_same_edition(a.profile, b.profile, headline) {
+    return :one_story
+  }
+
+  has_bodies = min(a_words.size, b_words.size) >= fewest_words_to_compare
+  body = if has_bodies { wording.overlap(a_words, b_words) } else { :unknown }
+  verdict(compare_links(a, b), headline, body)
+}
+
+// The verdict on two items when neither is a near copy of the other.
+table verdict(link: Link, headline: Overlap, body: Overlap) -> Verdict {
+  :same      | _       | :most                => :one_story
+  :same      | :most   | :partial or :unknown => :one_story
+  _          | :little | :little              => :two_stories
+  :different | _       | :little              => :two_stories
+  :different | :little | :partial or :unknown => :two_stories
+  _          | _       | _                    => :unsure
+}
+
+fn compare_links(a: Listing, b: Listing) -> Link {
+  (some(a_page), some(b_page)) = (a.profile.page, b.profile.page) else return :unknown
+  if a_page != b_page { return :different }
+  is_boilerplate = a.boilerplate.has_page(a_page) or b.boilerplate.has_page(b_page)
+  if is_boilerplate { :unknown } else { :same }
+}
+
+// Returns what an item's body says beyond boilerplate and the two headlines, which it often
+// repeats.
+fn own_words(listing: Listing, other: Listing) -> Set<Str> {
+  claim every word in result {
+    not wording.key_words(listing.profile.headline).has(word)
+      and not wording.key_words(other.profile.headline).has(word)
+  }
+
+  var words = boilerplate.own_words(listing.profile.body, listing.boilerplate, other.boilerplate)
+  words.remove_all(wording.key_words(listing.profile.headline))
+  words.remove_all(wording.key_words(other.profile.headline))
+  words
+}
+
+fn is_near_copy(a: Set<Str>, b: Set<Str>) -> Bool {
+  common = wording.in_common(a, b)
+  common >= fewest_words_in_copy and common * 5 >= max(a.size, b.size) * 4
+}
+
+// Daily reports are written from a template, so they're near copies of each other. A story that has
+// only moved keeps its numbers and weekdays, and all of its headline or all of its body.
+fn is_same_edition(a: Profile, b: Profile, headline: Overlap) -> Bool {
+  kept_headline = a.headline == b.headline and not a.headline.is_empty()
+  kept_body = a.body == b.body and headline is :most | :unknown
+  (kept_headline or kept_body) and a.particulars() == b.particulars()
+}

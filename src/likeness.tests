@@ -1,0 +1,72 @@
+import ./feed { Item }
+
+const metro = Item {
+  link: "/metro",
+  headline: "افتتاح الخط الرابع لمترو الأنفاق",
+  summary: "شهد وزير النقل تشغيل المرحلة الأولى التي تربط حدائق الأشجار بالفسطاط عبر 16 محطة جديدة",
+}
+
+const wheat = Item {
+  link: "/wheat",
+  headline: "بدء موسم حصاد القمح",
+  summary: "تستقبل الصوامع محصول المزارعين وسط توقعات بزيادة الإنتاج",
+}
+
+// Compares two items, both ways around, in a feed that also has `others`.
+fn judge(a: Item, b: Item, others: [Item] = []) -> Verdict {
+  profiles = ([a, b].list() + others).map(item => Profile(item))
+  found = boilerplate.find(profiles[1..].map(profile => profile))
+  nothing = boilerplate.find([])
+  first = Listing { profile: profiles[0], boilerplate: nothing }
+  second = Listing { profile: profiles[1], boilerplate: found }
+  expect compare(first, second) == compare(second, first)
+  compare(first, second)
+}
+
+test "a story at the same link survives an edit" {
+  expect judge(metro, Item { ..metro, headline: "عاجل: القطارات تصل إلى الهرم" }) == :one_story
+  expect judge(metro, Item { ..metro, summary: metro.summary.replace("16", "17") }) == :one_story
+  expect judge(metro, Item { ..metro, summary: "" }) == :one_story
+}
+
+test "a story at a new link is known by its wording" {
+  moved = Item { ..metro, link: each("/metro-2", "") }
+  expect judge(metro, moved) == :one_story
+  expect judge(metro, Item { ..moved, headline: "افتتاح الخط الرابع للمترو" }) == :one_story
+  expect judge(metro, Item { ..moved, summary: "{metro.summary} صباحا" }) == :one_story
+  expect judge(metro, Item { ..moved, summary: metro.summary.replace("ر", "رُ") }) == :one_story
+}
+
+test "unrelated wording is another story, even at the same link" {
+  expect judge(metro, Item { ..wheat, link: each("/metro", "/wheat", "") }) == :two_stories
+  expect judge(metro, Item { ..wheat, summary: "" }) == :two_stories
+  expect judge(metro, Item { ..wheat, headline: metro.headline }) == :two_stories
+}
+
+test "a page that is half rewritten is left in doubt" {
+  expect judge(metro, Item { ..metro, summary: wheat.summary }) == :unsure
+  expect judge(metro, Item { link: metro.link, headline: wheat.headline }) == :unsure
+}
+
+test "a headline isn't enough, even if the summary repeats it" (headline: Text) {
+  long = "{headline} {metro.summary}"
+  (a_link, b_link) = each(("/1", "/2"), ("", ""), ("https://a.example/", "https://a.example/"))
+  item = Item { headline: long, summary: each("", long[..]) }
+  expect judge(Item { ..item, link: a_link }, Item { ..item, link: b_link }) == :unsure
+}
+
+test "a headline isn't helped by boilerplate" {
+  footer = "تابعوا آخر الأخبار والتقارير الحصرية عبر موقعنا وتطبيق الهاتف مجانا"
+  gold = Item { link: "/1", headline: "أسعار الذهب", summary: footer }
+  others = [Item { link: "/news", headline: wheat.headline, summary: footer }]
+  in_section = Item { ..gold, link: "/news" }
+  expect judge(gold, Item { ..gold, link: "/2" }, others) == :unsure
+  expect judge(in_section, in_section, others) == :unsure
+}
+
+test "each day's report from a template is not the last one again" {
+  template = "يسود طقس معتدل نهارا شديد البرودة ليلا على معظم الأنحاء مع نشاط للرياح وشبورة صباحا"
+  (first, second) = each(("21", "19"), ("الأحد", "الاثنين"))
+  weather = Item { link: "/1", headline: "حالة الطقس", summary: "{template} {first}" }
+  expect judge(weather, Item { ..weather, link: "/2", summary: "{template} {second}" }) == :unsure
+}
