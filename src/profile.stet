@@ -5,20 +5,18 @@ import ./links
 import ./wording
 
 pub data Profile {
-  item: Item,
   page: Text?,
   stamp: Stamp?,
   headline: Text,  // as `wording.words` gives it
   body: Text,      // the same, for the summary and the article
 }
 
-pub fn Profile.new(take item: Item) -> Profile {
+pub fn Profile.new(item: Item) -> Profile {
   Profile {
     page: links.page(item.link),
     stamp: dates.parse(item.date),
     headline: wording.words(wording.plain(item.headline)),
     body: wording.words(wording.plain("{item.summary} {item.article}")),
-    item,
   }
 }
 
