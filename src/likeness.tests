@@ -1,16 +1,5 @@
 import ./feed { Item }
-
-const metro = Item {
-  link: "/metro",
-  headline: "افتتاح الخط الرابع لمترو الأنفاق",
-  summary: "شهد وزير النقل تشغيل المرحلة الأولى التي تربط حدائق الأشجار بالفسطاط عبر 16 محطة جديدة",
-}
-
-const wheat = Item {
-  link: "/wheat",
-  headline: "بدء موسم حصاد القمح",
-  summary: "تستقبل الصوامع محصول المزارعين وسط توقعات بزيادة الإنتاج",
-}
+import ./samples { metro, wheat }
 
 // Compares two items, both ways around, in a feed that also has `others`.
 fn judge(a: Item, b: Item, others: [Item] = []) -> Verdict {
@@ -38,7 +27,8 @@ test "a story at a new link is known by its wording" {
 }
 
 test "unrelated wording is another story, even at the same link" {
-  expect judge(metro, Item { ..wheat, link: each("/metro", "/wheat", "") }) == :two_stories
+  expect judge(metro, Item { ..wheat, link: each(metro.link[..], wheat.link[..], "") })
+    == :two_stories
   expect judge(metro, Item { ..wheat, summary: "" }) == :two_stories
   expect judge(metro, Item { ..wheat, headline: metro.headline }) == :two_stories
 }

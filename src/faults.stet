@@ -1,0 +1,54 @@
+// Says what it takes for a pair of items to show each fault.
+import ./archive { Archive, Sighting }
+import ./feed { Item }
+import ./likeness { Verdict }
+import ./wording
+
+pub type Fault = recycled | reissued | bumped
+
+// Both may be in one version, since a feed can list a story twice or give two stories one id.
+pub data Pair { earlier: Sighting, later: Sighting }
+
+pub fn shows(archive: Archive, pair: Pair, fault: Fault) -> Bool {
+  // A stale copy of the feed may bring an old item back, and that isn't a change.
+  if pair.earlier.revision >= pair.later.revision { return false }
+  (before, after) = (archive.item(pair.earlier), archive.item(pair.later))
+  match fault {
+    :recycled =>
+      before.id == after.id and have_ids(before, after) and verdict(archive, pair) is :two_stories
+    :reissued =>
+      before.id != after.id and have_ids(before, after) and verdict(archive, pair) is :one_story
+    :bumped => before.id == after.id
+      and advance(archive, pair) is not none
+      and not is_edited(before, after)
+      and is_replaced(archive, pair)
+  }
+}
+
+pub fn verdict(archive: Archive, pair: Pair) -> Verdict {
+  likeness.compare(archive.listing(pair.earlier), archive.listing(pair.later))
+}
+
+// Returns how far the date moved forward, or none if it didn't.
+pub fn advance(archive: Archive, pair: Pair) -> Duration? {
+  (try archive.profile(pair.earlier).stamp).advance_to(try archive.profile(pair.later).stamp)
+}
+
+// Even a mended comma is an edit, and may come with a new date.
+pub fn is_edited(before: Item, after: Item) -> Bool {
+  differs(before.headline, after.headline)
+    or differs(before.summary, after.summary)
+    or differs(before.article, after.article)
+}
+
+fn differs(a: Str, b: Str) -> Bool { a != b and wording.plain(a) != wording.plain(b) }
+
+fn have_ids(a: Item, b: Item) -> Bool { not a.id.is_empty() and not b.id.is_empty() }
+
+// Whether the later item came after the earlier one as the same story. The id is taken at its word
+// here, unless the link changed too.
+fn is_replaced(archive: Archive, pair: Pair) -> Bool {
+  first_seen = archive.versions_with(pair.later.revision)[0]
+  has_same_page = archive.profile(pair.earlier).page == archive.profile(pair.later).page
+  first_seen > pair.earlier.version and (has_same_page or verdict(archive, pair) is :one_story)
+}

@@ -1,0 +1,50 @@
+import ./samples { hourly, metro, wheat }
+
+const later_date = "1970-01-01T00:30Z"
+
+fn faults_in(feeds: [List<Item>]) -> List<Fault> {
+  var archive = Archive(), news = List<Sighting>()
+  for snapshot in hourly(feeds) { news.append(archive.add(snapshot)) }
+  Fault.all.filter(fault => shows(archive, Pair { earlier: news[0], later: news[1] }, fault))
+}
+
+fn faults_from(before: Item, after: Item) -> List<Fault> { faults_in([[before], [after]]) }
+
+test "an id on another story is recycled" {
+  expect faults_from(metro, Item { ..wheat, id: metro.id }) == [:recycled]
+  expect faults_from(metro, wheat) == []
+  expect faults_from(Item { ..metro, id: "" }, Item { ..wheat, id: "" }) == []
+}
+
+test "a story under another id is reissued, whatever its date" {
+  expect faults_from(metro, Item { ..metro, id: "2", date: each(metro.date[..], later_date) })
+    == [:reissued]
+}
+
+test "a later date on the same wording is bumped" {
+  bumped = Item { ..metro, date: later_date }
+  expect faults_from(metro, bumped) == [:bumped]
+  expect faults_from(metro, Item { ..bumped, link: "/moved" }) == [:bumped]
+  expect faults_from(metro, Item { ..bumped, headline: metro.headline.replace("ر", "رَ") })
+    == [:bumped]
+  expect faults_from(bumped, metro) == []
+  expect faults_in([[bumped, metro]]) == []
+}
+
+test "a correction may have a later date" {
+  dated = Item { ..metro, date: later_date }
+  corrected = each(
+    Item { ..dated, headline: metro.headline.replace("أ", "ا") },
+    Item { ..dated, headline: "القطارات تصل إلى الهرم", link: "/new-slug" },
+    Item { ..dated, summary: "{metro.summary}." },
+    Item { ..dated, summary: wheat.summary },
+    Item { ..dated, article: "نص كامل" },
+  )
+
+  expect faults_from(metro, corrected) == []
+}
+
+test "a headline that comes back at a new link has no fault" {
+  gold = Item { id: "1", link: "/1", headline: "أسعار الذهب اليوم", date: metro.date }
+  expect faults_from(gold, Item { ..gold, id: each("1", "2"), link: "/2", date: later_date }) == []
+}
