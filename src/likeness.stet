@@ -37,6 +37,25 @@ pub fn compare(a: Listing, b: Listing) -> Verdict {
   verdict(compare_links(a, b), headline, body)
 }
 
+// Two items that are one story share a clue, so a search can pass over all the others.
+pub type Clue = page(Text) | headline(Text, particulars: Text) | body(Text, particulars: Text)
+
+pub fn clues(listing: Listing) -> List<Clue> {
+  profile = listing.profile
+  var found = List<Clue>()
+  if profile.page is some(page) and not listing.boilerplate.has_page(page) {
+    found.push(:page(page))
+  }
+
+  if own_words(listing, listing).size >= fewest_words_in_copy {
+    particulars = profile.particulars()
+    if not profile.headline.is_empty() { found.push(:headline(profile.headline, particulars)) }
+    found.push(:body(profile.body, particulars))
+  }
+
+  found
+}
+
 // The verdict on two items when neither is a near copy of the other.
 table verdict(link: Link, headline: Overlap, body: Overlap) -> Verdict {
   :same      | _       | :most                => :one_story

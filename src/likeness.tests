@@ -9,6 +9,10 @@ fn judge(a: Item, b: Item, others: [Item] = []) -> Verdict {
   first = Listing { profile: profiles[0], boilerplate: nothing }
   second = Listing { profile: profiles[1], boilerplate: found }
   expect compare(first, second) == compare(second, first)
+  if compare(first, second) is :one_story {
+    expect clues(first).any(clue => clues(second).has(clue))
+  }
+
   compare(first, second)
 }
 

@@ -1,0 +1,85 @@
+// Follows each story from one revision to the next, so that many small edits don't add up to a
+// different story.
+import ./archive { Archive, Sighting }
+import ./faults { Pair }
+import ./likeness { Clue, Verdict }
+
+pub type Stories {
+  pub readonly revisions: List<List<Size>> = [],  // for each story
+  story_of: List<Size> = [],                      // for each revision
+  with_id: Map<Text, List<Size>> = Map(),
+  latest_with_id: Map<(Size, Text), Size> = Map(),       // by story and id
+  latest_with_clue: Map<Clue, Map<Size, Size>> = Map(),  // by clue, and then by story
+}
+
+// Where a revision comes from, with the earlier one that it follows.
+pub type Origin = new_story | known_id(Sighting) | new_id(Sighting)
+
+// `displaced` is the last item to have this id, if that was another story.
+pub data Placement { story: Size, origin: Origin, displaced: Sighting? }
+
+pub fn Stories.new() -> Stories { Stories {} }
+
+pub fn Stories.revisions_with_id(self, id: Str) -> [Size] { @with_id[id] }
+
+// Each revision has to be placed once, in order.
+pub fn Stories.place(edit self, archive: Archive, later: Sighting) -> Placement {
+  require later.revision == @story_of.size
+
+  id = archive.item(later).id
+  clues = likeness.clues(archive.listing(later))
+  holder = @holder_of(id).map(revision => archive.seen_before(revision, later.version))
+  earlier = @predecessor(archive, later, holder, clues)
+  story = if earlier is some(found) { @story_of[found.revision] } else { @revisions.size }
+  origin: Origin = match (@latest_with_id.get((story, id)), earlier) {
+    (some(revision), _) => :known_id(archive.seen_before(revision, later.version))
+    (none, some(found)) => :new_id(found)
+    (none, none) => :new_story
+  }
+
+  if earlier is none { @revisions.push([]) }
+  @revisions[story].push(later.revision)
+  @story_of.push(story)
+  @with_id.get_or_insert(id, []).push(later.revision)
+  @latest_with_id[(story, id)] = later.revision
+  for clue in clues {
+    @latest_with_clue.get_or_insert(clue, Map())[story] = later.revision
+  }
+
+  is_displaced = holder is some(last) and @story_of[last.revision] != story
+  Placement { story, origin, displaced: if is_displaced { holder } else { none } }
+}
+
+fn Stories.holder_of(self, id: Str) -> Size? {
+  if id.is_empty() { none } else { (try @with_id.get(id)).last() }
+}
+
+// Links and wording come first. Where they leave a doubt, the publisher's id is believed.
+fn Stories.predecessor(
+  self,
+  archive: Archive,
+  later: Sighting,
+  holder: Sighting?,
+  clues: [Clue],
+) -> Sighting? {
+  verdict: Verdict? = holder.map(earlier => faults.verdict(archive, Pair { earlier, later }))
+  if verdict == :one_story { return holder }
+  @lookalike(archive, later, clues) else (if verdict == :unsure { holder } else { none })
+}
+
+// Returns the latest revision that's the same story by its link and wording.
+fn Stories.lookalike(self, archive: Archive, later: Sighting, clues: [Clue]) -> Sighting? {
+  var candidates = List<Size>()
+  for clue in clues {
+    if @latest_with_clue.get(clue) is some(by_story) { candidates.append(by_story.values()) }
+  }
+
+  candidates.sort()
+  candidates.dedup()
+  for revision in reverse candidates {
+    earlier = archive.seen_before(revision, later.version)
+    if faults.verdict(archive, Pair { earlier, later }) is :one_story { return earlier }
+  }
+
+  none
+}
