@@ -1,0 +1,52 @@
+// Goes through one publisher's snapshots, and collects its faults and corrections.
+import ./archive { Archive, Sighting, Snapshot }
+import ./faults { Fault, Pair }
+import ./stories { Stories }
+
+// What a fault happened to: an id that was recycled, or else a story.
+pub type Subject = id(Text) | story(Size)
+
+// All the times that one fault happened to one subject. `first` shows the first of them.
+pub data Case { first: Pair, times: Int = 0 }
+
+pub type Audit {
+  pub readonly archive: Archive = Archive(),
+  pub readonly stories: Stories = Stories(),
+  pub readonly cases: Map<(Fault, Subject), Case> = Map(),
+  pub readonly corrections: Int = 0,
+}
+
+pub fn Audit.of(snapshots: [Snapshot]) -> Audit {
+  var audit = Audit {}
+  for snapshot in snapshots { audit.add(snapshot) }
+  audit
+}
+
+// Snapshots have to be added oldest first. Only what's new in one is examined, so an item that's
+// gone, or is still there, can't be a fault.
+pub fn Audit.add(edit self, snapshot: Snapshot) {
+  for sighting in @archive.add(snapshot) { @examine(sighting) }
+}
+
+fn Audit.examine(edit self, later: Sighting) {
+  placement = @stories.place(@archive, later)
+  story = Subject.story(placement.story)
+  if placement.displaced is some(earlier) {
+    @check(Pair { earlier, later }, :recycled, :id(@archive.item(later).id))
+  }
+
+  match placement.origin {
+    :new_story => {}
+    :new_id(earlier) => @check(Pair { earlier, later }, :reissued, story)
+    :known_id(earlier) => {
+      if faults.is_edited(@archive.item(earlier), @archive.item(later)) { @corrections += 1 }
+      @check(Pair { earlier, later }, :bumped, story)
+    }
+  }
+}
+
+fn Audit.check(edit self, pair: Pair, fault: Fault, subject: Subject) {
+  if faults.shows(@archive, pair, fault) {
+    @cases.get_or_insert((fault, subject), Case { first: pair }).times += 1
+  }
+}

@@ -1,0 +1,41 @@
+import ./feed { Item }
+import ./newsroom { Step }
+import ./samples { hourly, metro, story, wheat }
+
+fn times(audit: Audit, fault: Fault) -> Int {
+  audit.cases.filter((key, _) => key.0 == fault).values().sum(case => case.times)
+}
+
+fn faults_in(feeds: [List<Item>]) -> List<Fault> {
+  Audit.of(hourly(feeds)).cases.keys().map(key => key.0)
+}
+
+test "the audit finds just what the newsroom did" (steps: List<Step>) {
+  room = newsroom.run(steps)
+  audit = Audit.of(hourly(room.feeds))
+  expect audit.stories.revisions.size == room.stories
+  expect audit.corrections == room.corrections
+  for fault in Fault.all {
+    expect times(audit, fault) == room.faults.count(each => each == fault)
+  }
+}
+
+test "a story may drop off, and come back" {
+  expect faults_in([[wheat, metro], [story(1), wheat], [], [story(1), wheat, metro]]) == []
+}
+
+test "a stale copy of the feed doesn't count a fault twice" {
+  bumped = Item { ..metro, date: "1970-01-01T00:30Z" }
+  expect times(Audit.of(hourly([[metro], [bumped], [metro], [bumped]])), :bumped) == 1
+}
+
+test "one snapshot may list a story twice, or give two stories one id" {
+  expect faults_in([[Item { ..metro, id: "2" }, metro]]) == [:reissued]
+  expect faults_in([[Item { ..wheat, id: metro.id }, metro]]) == [:recycled]
+}
+
+test "a feed that numbers its items by position has both faults" {
+  before = [Item { ..metro, id: "1" }].list()
+  after = [Item { ..wheat, id: "1" }, Item { ..metro, id: "2" }].list()
+  expect faults_in([before, after]) == [:reissued, :recycled]
+}
