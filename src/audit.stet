@@ -6,13 +6,10 @@ import ./stories { Stories }
 // What a fault happened to: an id that was recycled, or else a story.
 pub type Subject = id(Text) | story(Size)
 
-// All the times that one fault happened to one subject. `first` shows the first of them.
-pub data Case { first: Pair, times: Int = 0 }
-
 pub type Audit {
   pub readonly archive: Archive = Archive(),
   pub readonly stories: Stories = Stories(),
-  pub readonly cases: Map<(Fault, Subject), Case> = Map(),
+  pub readonly cases: Map<(Fault, Subject), Int> = Map(),  // how many times each happened
   pub readonly corrections: Int = 0,
 }
 
@@ -46,7 +43,5 @@ fn Audit.examine(edit self, later: Sighting) {
 }
 
 fn Audit.check(edit self, pair: Pair, fault: Fault, subject: Subject) {
-  if faults.shows(@archive, pair, fault) {
-    @cases.get_or_insert((fault, subject), Case { first: pair }).times += 1
-  }
+  if faults.shows(@archive, pair, fault) { @cases.increment((fault, subject)) }
 }

@@ -3,7 +3,7 @@ import ./newsroom { Step }
 import ./samples { hourly, metro, story, wheat }
 
 fn times(audit: Audit, fault: Fault) -> Int {
-  audit.cases.filter((key, _) => key.0 == fault).values().sum(case => case.times)
+  audit.cases.filter((key, _) => key.0 == fault).values().sum()
 }
 
 fn faults_in(feeds: [List<Item>]) -> List<Fault> {

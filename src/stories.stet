@@ -6,7 +6,7 @@ import ./likeness { Clue, Verdict }
 
 pub type Stories {
   pub readonly revisions: List<List<Size>> = [],  // for each story
-  story_of: List<Size> = [],                      // for each revision
+  pub readonly story_of: List<Size> = [],         // for each revision
   with_id: Map<Text, List<Size>> = Map(),
   latest_with_id: Map<(Size, Text), Size> = Map(),       // by story and id
   latest_with_clue: Map<Clue, Map<Size, Size>> = Map(),  // by clue, and then by story
