@@ -11,6 +11,7 @@ pub type Audit {
   pub readonly stories: Stories = Stories(),
   pub readonly cases: Map<(Fault, Subject), Int> = Map(),  // how many times each happened
   pub readonly corrections: Int = 0,
+  pub readonly unreadable_dates: Int = 0,
 }
 
 pub fn Audit.of(snapshots: [Snapshot]) -> Audit {
@@ -25,7 +26,12 @@ pub fn Audit.add(edit self, snapshot: Snapshot) {
   for sighting in @archive.add(snapshot) { @examine(sighting) }
 }
 
+pub fn Audit.has_faults(self) -> Bool { not @cases.is_empty() }
+
 fn Audit.examine(edit self, later: Sighting) {
+  has_date = not @archive.item(later).date.is_empty()
+  if has_date and @archive.profile(later).stamp is none { @unreadable_dates += 1 }
+
   placement = @stories.place(@archive, later)
   story = Subject.story(placement.story)
   if placement.displaced is some(earlier) {
