@@ -2,6 +2,7 @@
 import ./archive { Archive, Sighting, Snapshot }
 import ./faults { Fault, Pair }
 import ./stories { Stories }
+import ./time_zone { Arrival, Drift }
 
 // What a fault happened to: an id that was recycled, or else a story.
 pub type Subject = id(Text) | story(Size)
@@ -12,6 +13,8 @@ pub type Audit {
   pub readonly cases: Map<(Fault, Subject), Int> = Map(),  // how many times each happened
   pub readonly corrections: Int = 0,
   pub readonly unreadable_dates: Int = 0,
+  arrivals: List<Arrival> = [],
+  last_with_news: Size = 0,  // the latest version that had anything new
 }
 
 pub fn Audit.of(snapshots: [Snapshot]) -> Audit {
@@ -23,10 +26,14 @@ pub fn Audit.of(snapshots: [Snapshot]) -> Audit {
 // Snapshots have to be added oldest first. Only what's new in one is examined, so an item that's
 // gone, or is still there, can't be a fault.
 pub fn Audit.add(edit self, snapshot: Snapshot) {
-  for sighting in @archive.add(snapshot) { @examine(sighting) }
+  news = @archive.add(snapshot)
+  for sighting in news { @examine(sighting) }
+  if news.first() is some(sighting) { @last_with_news = sighting.version }
 }
 
-pub fn Audit.has_faults(self) -> Bool { not @cases.is_empty() }
+pub fn Audit.drifts(self) -> List<Drift> { time_zone.drifts(@arrivals) }
+
+pub fn Audit.has_faults(self) -> Bool { not @cases.is_empty() or not @drifts().is_empty() }
 
 fn Audit.examine(edit self, later: Sighting) {
   has_date = not @archive.item(later).date.is_empty()
@@ -39,7 +46,7 @@ fn Audit.examine(edit self, later: Sighting) {
   }
 
   match placement.origin {
-    :new_story => {}
+    :new_story => if @arrival(later) is some(arrival) { @arrivals.push(arrival) }
     :new_id(earlier) => @check(Pair { earlier, later }, :reissued, story)
     :known_id(earlier) => {
       if faults.is_edited(@archive.item(earlier), @archive.item(later)) { @corrections += 1 }
@@ -50,4 +57,18 @@ fn Audit.examine(edit self, later: Sighting) {
 
 fn Audit.check(edit self, pair: Pair, fault: Fault, subject: Subject) {
   if faults.shows(@archive, pair, fault) { @cases.increment((fault, subject)) }
+}
+
+// Returns none if the story can say nothing about the time zone: it was there from the start, or
+// its date has no zone, or is at midnight, which usually stands for a whole day.
+fn Audit.arrival(self, sighting: Sighting) -> Arrival? {
+  stamp = try @archive.profile(sighting).stamp
+  if sighting.version == 0 or stamp.clock == stamp.clock.round_down(24h) { return none }
+  Arrival {
+    dated: try stamp.moment(),
+    absent_at: @archive.versions[@last_with_news].fetched,
+    present_at: @archive.versions[sighting.version].fetched,
+    absent_from: @last_with_news,
+    sighting,
+  }
 }

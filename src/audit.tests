@@ -39,3 +39,14 @@ test "a feed that numbers its items by position has both faults" {
   after = [Item { ..wheat, id: "1" }, Item { ..metro, id: "2" }].list()
   expect faults_in([before, after]) == [:reissued, :recycled]
 }
+
+test "stories that are dated only by their day aren't a wrong zone" {
+  var audit = Audit.of([])
+  for day in 0..6 {
+    midnight = Moment.epoch() + 24h * day
+    items = [Item { ..story(day), date: "{midnight}" }].list()
+    audit.add(Snapshot { name: "{day}", fetched: midnight + 36h, items })
+  }
+
+  expect not audit.has_faults()
+}

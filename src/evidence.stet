@@ -3,6 +3,7 @@ import ./archive { Archive, Sighting }
 import ./audit { Audit, Subject }
 import ./faults { Fault, Pair }
 import ./smallest { Extent, PairSize }
+import ./time_zone { Arrival, Drift }
 
 pub data Example { pair: Pair, times: Int }
 
@@ -19,13 +20,24 @@ pub fn examples(audit: Audit, fault: Fault) -> List<Example> {
   found.sorted_by(example => size_of(audit.archive, example.pair))
 }
 
-pub fn size_of(archive: Archive, pair: Pair) -> PairSize {
-  smallest.size_of(extent(archive, pair.earlier), extent(archive, pair.later))
+// A wrong time zone is shown by the two snapshots that a story arrived between. The smallest pair
+// comes first.
+pub fn witnesses(archive: Archive, drift: Drift) -> List<Arrival> {
+  drift.witnesses.sorted_by(arrival => {
+    smallest.size_of(
+      extent(archive, arrival.absent_from),
+      extent(archive, arrival.sighting.version),
+    )
+  })
+}
+
+fn size_of(archive: Archive, pair: Pair) -> PairSize {
+  smallest.size_of(extent(archive, pair.earlier.version), extent(archive, pair.later.version))
 }
 
 fn smallest_pair(audit: Audit, fault: Fault, subject: Subject) -> Pair {
   sightings = sightings_of(audit, subject)
-  extents = sightings.map(sighting => extent(audit.archive, sighting))
+  extents = sightings.map(sighting => extent(audit.archive, sighting.version))
   (earlier, later) = smallest.find(extents, (first, second) => {
     is_evidence(audit, Pair { earlier: sightings[first], later: sightings[second] }, fault)
   }) else panic("the pair that opened a case is among its sightings")
@@ -54,7 +66,7 @@ fn sightings_of(audit: Audit, subject: Subject) -> List<Sighting> {
   sightings.sorted_by(sighting => (sighting.version, sighting.revision))
 }
 
-fn extent(archive: Archive, sighting: Sighting) -> Extent {
-  version = archive.versions[sighting.version]
+fn extent(archive: Archive, number: Size) -> Extent {
+  version = archive.versions[number]
   Extent { items: version.size, fetched: version.fetched }
 }

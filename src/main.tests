@@ -59,6 +59,58 @@ test "each publisher gets a report, and a fault sets the exit code" with scenari
   })
 }
 
+fn dated(hour: Int, offset: Str) -> Text {
+  "<link>/{hour}</link><pubDate>Fri, 08 Jan 2027 {hour}:30:00 {offset}</pubDate>"
+}
+
+// Each hour brings a story, with the time in Cairo and this offset. One snapshot has an extra item.
+fn write_cairo_feed(offset: Str) {
+  for hour in 10..14 {
+    story = dated(hour + 1, offset)
+    items = if hour == 11 { rss([story, metro]) } else { rss([story]) }
+    scenarios.write_file("cairo/20270108T{hour}00Z.xml", items)
+  }
+}
+
+test "Cairo's time marked as GMT is a wrong time zone" with scenarios {
+  with_tool(() => {
+    write_cairo_feed("GMT")
+    stdout = """
+      cairo: 1 fault
+        4 versions of the feed, 5 stories, 0 ordinary corrections
+
+        Wrong time zone: dates are 2 hours ahead, as 3 stories showed on 2027-01-08.
+          Smallest pair:
+            20270108T1200Z.xml (1 item)
+              The story isn't there yet.
+            20270108T1300Z.xml (1 item)
+              id:       /14
+              link:     /14
+              date:     Fri, 08 Jan 2027 14:30:00 GMT
+              That date is 90 minutes after this snapshot was fetched.
+
+      """
+
+    expect run_command("cairo") == CommandResult { exit_code: 1, stdout }
+  })
+}
+
+test "dates may be behind too" with scenarios {
+  with_tool(() => {
+    write_cairo_feed("+0300")
+    stdout = run_command("cairo").stdout
+    expect stdout.contains("dates are 1 hour behind")
+    expect stdout.contains("That date is 30 minutes before the fetch that didn't have it.")
+  })
+}
+
+test "the right zone, or none, is no fault" with scenarios {
+  with_tool(() => {
+    write_cairo_feed(each("+0200", "EET", ""))
+    expect run_command("cairo").exit_code == 0
+  })
+}
+
 test "an unchanged feed with a new build date changes nothing" with scenarios {
   with_tool(() => {
     items = rss(["<guid>2</guid>{wheat}", "<guid>1</guid>{metro}"])

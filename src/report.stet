@@ -1,10 +1,12 @@
 // Writes up one publisher's findings.
 import printf
+import time
 import unicode
 import ./archive { Archive, Sighting }
 import ./audit { Audit }
 import ./evidence { Example }
 import ./faults { Fault, Pair }
+import ./time_zone { Arrival, Drift }
 
 // Whether each finding shows only its smallest example, or one for each story or identifier.
 pub type Detail = smallest | every_case
@@ -14,6 +16,7 @@ const summary_columns = 80
 // `skipped` counts the snapshots that couldn't be read.
 pub fn write(publisher: Str, audit: Audit, skipped: Int, detail: Detail) -> Text {
   findings = Fault.all.filter_map(fault => finding(audit, fault, detail))
+    + audit.drifts().map(drift => drift_finding(audit.archive, drift, detail))
   outcome = if findings.is_empty() {
     "no faults"
   } else {
@@ -47,11 +50,28 @@ fn counts(audit: Audit) -> Text {
 
 fn finding(audit: Audit, fault: Fault, detail: Detail) -> Text? {
   examples = evidence.examples(audit, fault)
-  smallest = try examples.first()
-  var text = "  {heading(fault, examples)}\n"
-  text.add(pair_text("Smallest pair", audit.archive, smallest.pair))
+  if examples.is_empty() { return none }
+  pairs = pairs_text(examples, detail, example => pair_text(audit.archive, example.pair))
+  "  {heading(fault, examples)}\n{pairs}"
+}
+
+fn drift_finding(archive: Archive, drift: Drift, detail: Detail) -> Text {
+  stories = drift.witnesses.size.with_noun("story", "stories")
+  hours = drift.hours.abs().with_noun("hour", "hours")
+  direction = if drift.hours > 0 { "ahead" } else { "behind (or the feed runs that late)" }
+  first = time.date(drift.witnesses[0].present_at)
+  last = time.date(drift.witnesses[drift.witnesses.size - 1].present_at)
+  period = if first == last { "on {first}" } else { "from {first} to {last}" }
+  pairs =
+    pairs_text(evidence.witnesses(archive, drift), detail, each => arrival_text(archive, each))
+  "  Wrong time zone: dates are {hours} {direction}, as {stories} showed {period}.\n{pairs}"
+}
+
+// `examples` has the smallest first.
+fn pairs_text<T: Any>(examples: [T], detail: Detail, describe: fn(T) -> Text) -> Text {
+  var text = "    Smallest pair:\n{describe(examples[0])}"
   if detail is :every_case {
-    for example in examples[1..] { text.add(pair_text("Also", audit.archive, example.pair)) }
+    for example in examples[1..] { text.add("    Also:\n{describe(example)}") }
   }
 
   text
@@ -69,13 +89,39 @@ fn heading(fault: Fault, examples: [Example]) -> Text {
   }
 }
 
-fn pair_text(label: Str, archive: Archive, pair: Pair) -> Text {
-  note = if pair.earlier.version == pair.later.version { " (one snapshot has both)" } else { "" }
-  "    {label}{note}:\n{sighting_text(archive, pair.earlier)}{sighting_text(archive, pair.later)}"
+fn pair_text(archive: Archive, pair: Pair) -> Text {
+  is_one_version = pair.earlier.version == pair.later.version
+  second = if is_one_version {
+    "the same snapshot"
+  } else {
+    version_text(archive, pair.later.version)
+  }
+
+  entry(version_text(archive, pair.earlier.version), item_lines(archive, pair.earlier))
+    + entry(second, item_lines(archive, pair.later))
+}
+
+fn arrival_text(archive: Archive, arrival: Arrival) -> Text {
+  problem = if arrival.dated > arrival.present_at {
+    "That date is {minutes(arrival.dated - arrival.present_at)} after this snapshot was fetched."
+  } else {
+    "That date is {minutes(arrival.absent_at - arrival.dated)} before the fetch that didn't have it."
+  }
+
+  entry(version_text(archive, arrival.absent_from), ["The story isn't there yet."]) + entry(
+    version_text(archive, arrival.sighting.version),
+    item_lines(archive, arrival.sighting) + [problem],
+  )
+}
+
+fn minutes(duration: Duration) -> Text { (duration / 1m).with_noun("minute", "minutes") }
+
+fn entry(snapshot: Str, lines: [Text]) -> Text {
+  "      {snapshot}\n" + lines.map(line => "        {line}\n").join("")
 }
 
 // Each field has its own line, so that right-to-left text can't reorder its neighbors.
-fn sighting_text(archive: Archive, sighting: Sighting) -> Text {
+fn item_lines(archive: Archive, sighting: Sighting) -> List<Text> {
   item = archive.item(sighting)
   summary = unicode.truncate(item.summary, summary_columns)
   fields = [
@@ -86,12 +132,9 @@ fn sighting_text(archive: Archive, sighting: Sighting) -> Text {
     ("summary:", summary[..]),
   ]
 
-  var text = "      {version_text(archive, sighting.version)}\n"
-  for (label, value) in fields {
-    if not value.is_empty() { text.add("        {label.pad_end(9)} {safe(value)}\n") }
-  }
-
-  text
+  fields.filter_map(((label, value)) => {
+    if value.is_empty() { none } else { "{label.pad_end(9)} {safe(value)}" }
+  })
 }
 
 fn version_text(archive: Archive, number: Size) -> Text {
