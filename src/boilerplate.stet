@@ -7,32 +7,34 @@ pub type Boilerplate { pages: Set<Text> = Set(), phrases: Set<Text> = Set() }
 
 const words_in_phrase = 3
 
-// The first two different headlines that a link or a phrase was found under.
-type Uses { first: Str, second: Str? = none }
+// The first two differently worded items that a link or a phrase was found in.
+type Uses { first: read Profile, second: read Profile? = none }
 
-// Returns whether this use shows it to be boilerplate. Two headlines that are alike may be one
-// story before and after an edit, so that takes two unrelated ones, or any three.
-fn Uses.add(edit self, headline: Str) -> Bool {
-  from headline
+// Returns whether this use shows it to be boilerplate. Two items with headlines that are alike may
+// be one story before and after an edit, so that takes two unrelated ones, or any three.
+fn Uses.add(edit self, profile: read Profile) -> Bool {
+  from profile
 
-  if headline == @first or headline == @second { return false }
-  if @second is not none { return true }
-  @second = headline
-  wording.overlap(wording.key_words(@first), wording.key_words(headline)) is :little
+  if has_same_words(profile, @first) { return false }
+  if @second is some(second) { return not has_same_words(profile, second) }
+  @second = profile
+  wording.overlap(wording.key_words(@first.headline), wording.key_words(profile.headline))
+    is :little
 }
+
+fn has_same_words(a: Profile, b: Profile) -> Bool { a.headline == b.headline and a.body == b.body }
 
 // `profiles` are the items of one snapshot.
 pub fn find(profiles: [read Profile]) -> Boilerplate {
   var found = Boilerplate {}, pages = Map<Str, Uses>(), phrases = Map<Str, Uses>()
   for profile in profiles {
-    headline = profile.headline[..]
     if profile.page is some(page) {
-      if pages.get_or_insert(page, Uses { first: headline }).add(headline) { found.pages.add(page) }
+      if pages.get_or_insert(page, Uses { first: profile }).add(profile) { found.pages.add(page) }
     }
 
     for phrase in phrases_of(profile.body) {
       if found.phrases.has(phrase) { continue }
-      if phrases.get_or_insert(phrase, Uses { first: headline }).add(headline) {
+      if phrases.get_or_insert(phrase, Uses { first: profile }).add(profile) {
         found.phrases.add(phrase)
       }
     }

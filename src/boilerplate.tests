@@ -25,6 +25,14 @@ test "so is what any three headlines share" {
   expect own_in(found) == ["ferry", "sinks"]
 }
 
+test "a footer is found even if every story has the same headline" {
+  profiles = ["metro", "wheat", "flood"].map(topic => {
+    Profile(Item { headline: "Breaking", summary: "{topic}. Visit our site now" })
+  })
+
+  expect own_in(find(profiles.map(profile => profile))) == ["ferry", "sinks"]
+}
+
 test "a story that is listed again makes no boilerplate" {
   found = under(["Metro line opens", "Metro line opens early", "Metro line opens"])
   expect found == Boilerplate {}

@@ -1,5 +1,6 @@
 // Decides whether two items are one story, by their links and wording alone. Their identifiers and
 // dates are what's being checked, so those have no say.
+import xxh
 import ./boilerplate { Boilerplate }
 import ./profile { Profile }
 import ./wording { Overlap }
@@ -37,23 +38,30 @@ pub fn compare(a: Listing, b: Listing) -> Verdict {
   verdict(compare_links(a, b), headline, body)
 }
 
-// Two items that are one story share a clue, so a search can pass over all the others.
-pub type Clue = page(Text) | headline(Text, particulars: Text) | body(Text, particulars: Text)
+// A hash that two items are likely to share if they're one story, and unlikely to otherwise. A
+// search only compares items that share one, and a collision just costs it a comparison.
+pub type Clue = u64
+
+const sampled_word_pairs = 8
 
 pub fn clues(listing: Listing) -> List<Clue> {
   profile = listing.profile
   var found = List<Clue>()
   if profile.page is some(page) and not listing.boilerplate.has_page(page) {
-    found.push(:page(page))
+    found.push(xxh.xxh64(page))
   }
 
-  if own_words(listing, listing).size >= fewest_words_in_copy {
-    particulars = profile.particulars()
-    if not profile.headline.is_empty() { found.push(:headline(profile.headline, particulars)) }
-    found.push(:body(profile.body, particulars))
-  }
+  words = own_words(listing, listing).keys()
+  if words.size < fewest_words_in_copy { return found }
+  particulars = profile.particulars()
+  found.push(xxh.xxh64("{particulars}|{profile.body}"))
 
-  found
+  // A headline alone would be a poor clue, since some publishers put one on thousands of stories.
+  // So it goes with a sample of the body. Near copies have mostly the same lowest hashes (MinHash).
+  seed = xxh.xxh64("{particulars}|{profile.headline}")
+  hashes =
+    List.filled_by(words.size - 1, at => xxh.xxh64(words[at + 1], xxh.xxh64(words[at], seed)))
+  found + hashes.sorted().first_items(sampled_word_pairs)
 }
 
 // The verdict on two items when neither is a near copy of the other.
