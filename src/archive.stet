@@ -20,6 +20,9 @@ pub type Archive {
   revisions: Map<Item, Revision> = Map(),
   latest: Set<Item>? = none,
 }
+  claim if @latest is some(items) {
+    every item in items { @revisions.has(item) }
+  }
 
 pub fn Archive.new() -> Archive { Archive {} }
 
@@ -30,13 +33,20 @@ pub fn Archive.has(self, item: Item) -> Bool { @revisions.has(item) }
 
 // Snapshots have to be added oldest first. Returns the items that were never seen before.
 pub fn Archive.add(edit self, snapshot: Snapshot) -> List<Sighting> {
+  claim @is_unchanged(snapshot.items) and snapshot.items.all(item => @has(item))
+  claim if (old self).is_unchanged(snapshot.items) { identical(self, old self) }
+  claim result.is_empty() == snapshot.items.all(item => (old self).has(item))
+
   if @is_unchanged(snapshot.items) { return [] }
   version = @versions.size
   items = Set.of(snapshot.items)
   var news = List<Sighting>()
 
   // A feed puts its newest items first.
-  for item in reverse snapshot.items {
+  for at, item in reverse snapshot.items {
+    invariant if news.is_empty() { identical(@revisions, old @revisions) }
+    invariant news.is_empty() == snapshot.items[at..].all(each => (old self).has(each))
+
     if not @revisions.has(item) {
       news.push(Sighting { version, revision: @revisions.size })
       @revisions[item] = Revision { profile: Profile(item) }

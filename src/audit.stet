@@ -26,6 +26,16 @@ pub fn Audit.of(snapshots: [Snapshot]) -> Audit {
 // Snapshots have to be added oldest first. Only what's new in one is examined, so an item that's
 // gone, or is still there, can't be a fault.
 pub fn Audit.add(edit self, snapshot: Snapshot) {
+  // Fetching the same items again changes nothing at all.
+  claim @archive.is_unchanged(snapshot.items)
+  claim if (old @archive).is_unchanged(snapshot.items) { identical(self, old self) }
+
+  // A snapshot that only lost stories, or got old ones back, is filed and does nothing else.
+  claim snapshot.items.all(item => @archive.has(item))
+  claim if snapshot.items.all(item => (old @archive).has(item)) {
+    identical(self, Audit { ..old self, archive: @archive })
+  }
+
   news = @archive.add(snapshot)
   for sighting in news { @examine(sighting) }
   if news.first() is some(sighting) { @last_with_news = sighting.version }

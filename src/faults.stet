@@ -10,6 +10,9 @@ pub type Fault = recycled | reissued | bumped
 pub data Pair { earlier: Sighting, later: Sighting }
 
 pub fn shows(archive: Archive, pair: Pair, fault: Fault) -> Bool {
+  claim if is_correction(archive, pair) { not result }
+  claim if result and fault is :reissued { verdict(archive, pair) is :one_story }
+
   // A stale copy of the feed may bring an old item back, and that isn't a change.
   if pair.earlier.revision >= pair.later.revision { return false }
   (before, after) = (archive.item(pair.earlier), archive.item(pair.later))
@@ -23,6 +26,15 @@ pub fn shows(archive: Archive, pair: Pair, fault: Fault) -> Bool {
       and not is_edited(before, after)
       and is_replaced(archive, pair)
   }
+}
+
+// The wording was edited, while the id, the page and the words of the headline stayed.
+spec fn is_correction(archive: Archive, pair: Pair) -> Bool {
+  (before, after) = (archive.profile(pair.earlier), archive.profile(pair.later))
+  archive.item(pair.earlier).id == archive.item(pair.later).id
+    and is_edited(archive.item(pair.earlier), archive.item(pair.later))
+    and before.page == after.page
+    and before.headline == after.headline
 }
 
 pub fn verdict(archive: Archive, pair: Pair) -> Verdict {

@@ -15,9 +15,46 @@ pub fn size_of(earlier: Extent, later: Extent) -> PairSize {
 // Returns the positions of the smallest pair that `shows` accepts, or none if it accepts none.
 // `extents` have to be oldest first.
 pub fn find(extents: [Extent], shows: pure fn(Size, Size) -> Bool) -> (Size, Size)? {
+  require extents.is_sorted_by(extent => extent.fetched)
+
+  claim if result is some((first, second)) {
+    first < second < extents.size and shows(first, second)
+  }
+
+  claim every later in 0..extents.size {
+    every earlier in 0..later {
+      if shows(earlier, later) { is_no_larger(extents, result, earlier, later) }
+    }
+  }
+
   var best: (Size, Size)? = none, fewest_items = (try extents.first()).items
   for later in 0..extents.size {
+    invariant if best is some((first, second)) {
+      first < second < extents.size and shows(first, second)
+    }
+
+    invariant every at in 0..later { fewest_items <= extents[at].items }
+    invariant every second in 0..later {
+      every first in 0..second {
+        if shows(first, second) { is_no_larger(extents, best, first, second) }
+      }
+    }
+
     for earlier in reverse 0..later {
+      invariant if best is some((first, second)) {
+        first < second < extents.size and shows(first, second)
+      }
+
+      invariant every second in 0..later {
+        every first in 0..second {
+          if shows(first, second) { is_no_larger(extents, best, first, second) }
+        }
+      }
+
+      invariant every first in earlier..later {
+        if shows(first, later) { is_no_larger(extents, best, first, later) }
+      }
+
       if best is some((first, second)) {
         to_beat = size_of(extents[first], extents[second])
 
@@ -34,4 +71,12 @@ pub fn find(extents: [Extent], shows: pure fn(Size, Size) -> Bool) -> (Size, Siz
   }
 
   best
+}
+
+// Whether `best` is a pair with fewer items than this one, or with as many and no wider a gap.
+spec fn is_no_larger(extents: [Extent], best: (Size, Size)?, earlier: Int, later: Int) -> Bool {
+  (first, second) = best else return false
+  (a, b, c, d) = (extents[first], extents[second], extents[earlier], extents[later])
+  a.items + b.items < c.items + d.items
+    or (a.items + b.items == c.items + d.items and b.fetched - a.fetched <= d.fetched - c.fetched)
 }

@@ -23,9 +23,13 @@ const fewest_witnesses = 3
 // A publisher's error may start, stop or change with summer time, so if no one error explains all
 // of its dates, each week is judged by itself.
 pub fn drifts(arrivals: [Arrival]) -> List<Drift> {
+  claim every drift in result { is_enough_to_blame(drift.witnesses) }
+
   if consistent_drift(arrivals) is some(drift) { return [drift] }
   var witnesses_by_hours = Map<Int, List<Arrival>>()
   for week in arrivals.chunks_by(arrival => time.date(arrival.present_at).monday()) {
+    invariant every _, witnesses in witnesses_by_hours { is_enough_to_blame(witnesses) }
+
     drift = consistent_drift(week) else continue
     witnesses_by_hours.get_or_insert(drift.hours, []).extend(drift.witnesses)
   }
@@ -33,9 +37,18 @@ pub fn drifts(arrivals: [Arrival]) -> List<Drift> {
   witnesses_by_hours.map((hours, witnesses) => Drift { hours, witnesses })
 }
 
+// Nobody is blamed without three dates that are each more than five minutes from possible.
+spec fn is_enough_to_blame(witnesses: [Arrival]) -> Bool {
+  witnesses.size >= 3 and every witness in witnesses {
+    witness.dated > witness.present_at + 5m or witness.dated < witness.absent_at - 5m
+  }
+}
+
 // A few stories are scheduled or backdated in any feed, so the error has to fit four in five, and
 // to mend four times as many dates as it spoils.
 fn consistent_drift(arrivals: [Arrival]) -> Drift? {
+  claim if result is some(drift) { is_enough_to_blame(drift.witnesses) }
+
   hours = likeliest_error(arrivals)
   witnesses = arrivals.filter(arrival => arrival.fits(hours) and not arrival.fits(0))
   spoiled = arrivals.count(arrival => arrival.fits(0) and not arrival.fits(hours))

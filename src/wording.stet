@@ -7,6 +7,16 @@ pub fn plain(text: Str) -> Text {
   spelled_out(text.char_list().filter(char => not is_optional(char)))
 }
 
+// Fathatan to sukun, and the dagger alef.
+spec fn is_vowel_mark(char: Char) -> Bool { 0x64b <= Int(char) <= 0x652 or Int(char) == 0x670 }
+
+pub proof fn vowel_marks_are_ignored(bare: Str, marked: Str, at: Size, mark: Char) {
+  require is_vowel_mark(mark), at <= bare.char_list().size
+  require marked.char_list() == bare.char_list()[..at] + [mark] + bare.char_list()[at..]
+
+  claim plain(marked) == plain(bare)
+}
+
 fn spelled_out(chars: [Char]) -> Text {
   var text = ""
   for char in chars { text.push_char(char) }
