@@ -44,6 +44,17 @@ test "a correction may have a later date" {
   expect faults_from(metro, corrected) == []
 }
 
+test "a news flash may be written up, with a new headline and a link to match" {
+  flash = Item {
+    ..metro,
+    link: "/flash",
+    headline: "عاجل: {metro.headline}",
+    summary: "سنوافيكم بالتفاصيل الكاملة بعد قليل",
+  }
+
+  expect faults_from(flash, Item { ..metro, date: later_date }) == []
+}
+
 test "a headline that comes back at a new link has no fault" {
   gold = Item { id: "1", link: "/1", headline: "أسعار الذهب اليوم", date: metro.date }
   expect faults_from(gold, Item { ..gold, id: each("1", "2"), link: "/2", date: later_date }) == []

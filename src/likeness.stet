@@ -35,7 +35,7 @@ pub fn compare(a: Listing, b: Listing) -> Verdict {
 
   has_bodies = min(a_words.size, b_words.size) >= fewest_words_to_compare
   body = if has_bodies { wording.overlap(a_words, b_words) } else { :unknown }
-  verdict(compare_links(a, b), headline, body)
+  verdict(compare_links(a, b, headline), headline, body)
 }
 
 // A hash that two items are likely to share if they're one story, and unlikely to otherwise. A
@@ -74,9 +74,14 @@ table verdict(link: Link, headline: Overlap, body: Overlap) -> Verdict {
   _          | _       | _                    => :unsure
 }
 
-fn compare_links(a: Listing, b: Listing) -> Link {
+fn compare_links(a: Listing, b: Listing, headline: Overlap) -> Link {
   (some(a_page), some(b_page)) = (a.profile.page, b.profile.page) else return :unknown
-  if a_page != b_page { return :different }
+  if a_page != b_page {
+    // Links are often made from headlines, so editing one explains a change in the other.
+    is_renamed = headline is :most and a.profile.headline != b.profile.headline
+    return if is_renamed { :unknown } else { :different }
+  }
+
   is_boilerplate = a.boilerplate.has_page(a_page) or b.boilerplate.has_page(b_page)
   if is_boilerplate { :unknown } else { :same }
 }
