@@ -46,8 +46,9 @@ pub fn Audit.drifts(self) -> List<Drift> { time_zone.drifts(@arrivals) }
 pub fn Audit.has_faults(self) -> Bool { not @cases.is_empty() or not @drifts().is_empty() }
 
 fn Audit.examine(edit self, later: Sighting) {
-  has_date = not @archive.item(later).date.is_empty()
-  if has_date and @archive.profile(later).stamp is none { @unreadable_dates += 1 }
+  (item, profile) = (@archive.item(later), @archive.profile(later))
+  if not item.date.is_empty() and profile.published is none { @unreadable_dates += 1 }
+  if not item.updated.is_empty() and profile.updated is none { @unreadable_dates += 1 }
 
   placement = @stories.place(@archive, later)
   story = Subject.story(placement.story)
@@ -72,7 +73,8 @@ fn Audit.check(edit self, pair: Pair, fault: Fault, subject: Subject) {
 // Returns none if the story can say nothing about the time zone: it was there from the start, or
 // its date has no zone, or is at midnight, which usually stands for a whole day.
 fn Audit.arrival(self, sighting: Sighting) -> Arrival? {
-  stamp = try @archive.profile(sighting).stamp
+  profile = @archive.profile(sighting)
+  stamp = try (profile.published else profile.updated)
   if sighting.version == 0 or stamp.clock == stamp.clock.round_down(24h) { return none }
   Arrival {
     dated: try stamp.moment(),

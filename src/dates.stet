@@ -8,17 +8,15 @@ pub data Stamp { clock: Moment, offset: Duration? }
 // Returns none if no zone was stated.
 pub fn Stamp.moment(self) -> Moment? { @clock - try @offset }
 
-// Returns how far `later` is ahead of this date, or none if it isn't. Putting another zone on the
-// same time of day is how a publisher mends a wrong zone, so that isn't a move.
-pub fn Stamp.advance_to(self, later: Stamp) -> Duration? {
-  if later.clock == @clock { return none }
-  advance = match (@moment(), later.moment()) {
-    (some(from), some(to)) => to - from
-    (none, none) => later.clock - @clock
-    else => return none
+// Whether a date moved forward. Putting another zone on the same time of day is how a publisher
+// mends a wrong zone, so that isn't a move.
+pub fn has_advanced(earlier: Stamp?, later: Stamp?) -> Bool {
+  (some(before), some(after)) = (earlier, later) else return false
+  match (before.moment(), after.moment()) {
+    (some(from), some(to)) => to > from and after.clock != before.clock
+    (none, none) => after.clock > before.clock
+    else => false
   }
-
-  if advance > 0s { advance } else { none }
 }
 
 // Accepts RSS's dates, in English or Arabic, and Atom's.

@@ -1,6 +1,6 @@
 import time
 
-fn advance(from: Str, to: Str) -> Duration? { (try parse(from)).advance_to(try parse(to)) }
+fn advances(from: Str, to: Str) -> Bool { has_advanced(parse(from), parse(to)) }
 
 test "one time can be written in many ways" {
   written = each(
@@ -20,15 +20,15 @@ test "a missing zone isn't guessed" {
 }
 
 test "only a move forward is an advance" {
-  expect advance("2027-01-08T09:00Z", "2027-01-08T09:01Z") == 1m
-  expect advance("2027-01-08T09:00", "2027-01-08T10:00") == 1h
-  expect advance("2027-01-08T09:00Z", "2027-01-08T08:59Z") is none
-  expect advance("2027-01-08T09:00Z", "2027-01-08T11:00+02:00") is none
+  expect advances("2027-01-08T09:00Z", "2027-01-08T09:01Z")
+  expect advances("2027-01-08T09:00", "2027-01-08T10:00")
+  expect not advances("2027-01-08T09:00Z", "2027-01-08T08:59Z")
+  expect not advances("2027-01-08T09:00Z", "2027-01-08T11:00+02:00")
 }
 
 test "a zone that is added or mended is no advance" {
-  expect advance("2027-01-08T09:00+03:00", "2027-01-08T09:00+02:00") is none
-  expect advance("2027-01-08T09:00", "2027-01-08T11:00+02:00") is none
+  expect not advances("2027-01-08T09:00+03:00", "2027-01-08T09:00+02:00")
+  expect not advances("2027-01-08T09:00", "2027-01-08T11:00+02:00")
 }
 
 test "a snapshot's name gives its fetch time" {

@@ -1,5 +1,6 @@
 // Says what it takes for a pair of items to show each fault.
 import ./archive { Archive, Sighting }
+import ./dates
 import ./feed { Item }
 import ./likeness { Verdict }
 import ./wording
@@ -22,7 +23,7 @@ pub fn shows(archive: Archive, pair: Pair, fault: Fault) -> Bool {
     :reissued =>
       before.id != after.id and have_ids(before, after) and verdict(archive, pair) is :one_story
     :bumped => before.id == after.id
-      and advance(archive, pair) is not none
+      and has_later_date(archive, pair)
       and not is_edited(before, after)
       and is_replaced(archive, pair)
   }
@@ -41,9 +42,10 @@ pub fn verdict(archive: Archive, pair: Pair) -> Verdict {
   likeness.compare(archive.listing(pair.earlier), archive.listing(pair.later))
 }
 
-// Returns how far the date moved forward, or none if it didn't.
-pub fn advance(archive: Archive, pair: Pair) -> Duration? {
-  (try archive.profile(pair.earlier).stamp).advance_to(try archive.profile(pair.later).stamp)
+fn has_later_date(archive: Archive, pair: Pair) -> Bool {
+  (before, after) = (archive.profile(pair.earlier), archive.profile(pair.later))
+  dates.has_advanced(before.published, after.published)
+    or dates.has_advanced(before.updated, after.updated)
 }
 
 // Even a mended comma is an edit, and may come with a new date.

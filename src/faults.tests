@@ -31,6 +31,14 @@ test "a later date on the same wording is bumped" {
   expect faults_in([[bumped, metro]]) == []
 }
 
+test "the time of the last update may be bumped too" {
+  before = Item { ..metro, updated: metro.date }
+  after = Item { ..metro, updated: later_date }
+  expect faults_from(before, after) == [:bumped]
+  expect faults_from(before, Item { ..after, article: "نص كامل" }) == []
+  expect faults_from(metro, after) == []
+}
+
 test "a correction may have a later date" {
   dated = Item { ..metro, date: later_date }
   corrected = each(

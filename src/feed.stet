@@ -12,7 +12,8 @@ pub data Item {
   headline: Text = "",
   summary: Text = "",
   article: Text = "",
-  date: Text = "",
+  date: Text = "",  // when it was published
+  updated: Text = "",
 }
 
 pub table Problem | message: Str {
@@ -68,6 +69,7 @@ fn rss_items(parent: Element) -> List<Item> {
       summary: visible_text(field(parts, "description") else ""),
       article: visible_text(field(parts, "content:encoded") else ""),
       date: field(parts, "pubDate") else field(parts, "dc:date") else "",
+      updated: field(parts, "atom:updated") else "",
     }
   })
 }
@@ -91,7 +93,8 @@ fn atom_items(feed: Element, prefix: Str) -> List<Item> {
       headline: atom_text(parts, "{prefix}title"),
       summary: atom_text(parts, "{prefix}summary"),
       article: atom_text(parts, "{prefix}content"),
-      date: field(parts, "{prefix}published") else field(parts, "{prefix}updated") else "",
+      date: field(parts, "{prefix}published") else "",
+      updated: field(parts, "{prefix}updated") else "",
     }
   })
 }

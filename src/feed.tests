@@ -44,7 +44,7 @@ test "RSS 1.0 is read" {
   expect parse(source) == [Item { id: "a", date: "2027" }]
 }
 
-test "an Atom entry is dated by when it was published, if it says" {
+test "an Atom entry is read, with both of its dates" {
   source = """
     <feed><entry><id>a</id><link rel="self" href="s"/><link href="l"/>
       <title>1 &lt;b&gt; 2</title><summary type="html">1 &lt;b&gt; 2</summary>
@@ -52,10 +52,19 @@ test "an Atom entry is dated by when it was published, if it says" {
       <updated>u</updated><published>p</published></entry></feed>
     """
 
-  expect parse(source)
-    == [Item { id: "a", link: "l", headline: "1 <b> 2", summary: "1 2", article: "3", date: "p" }]
+  expect parse(source) == [
+    Item {
+      id: "a",
+      link: "l",
+      headline: "1 <b> 2",
+      summary: "1 2",
+      article: "3",
+      date: "p",
+      updated: "u",
+    },
+  ]
   expect parse("<a:feed><a:entry><a:updated>u</a:updated></a:entry></a:feed>")
-    == [Item { date: "u" }]
+    == [Item { updated: "u" }]
 }
 
 fn encoded(encoding: Str, headline: [u8]) -> List<u8> {

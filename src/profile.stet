@@ -6,7 +6,8 @@ import ./wording
 
 pub data Profile {
   page: Text?,
-  stamp: Stamp?,
+  published: Stamp?,
+  updated: Stamp?,
   headline: Text,  // as `wording.words` gives it
   body: Text,      // the same, for the summary and the article
 }
@@ -14,7 +15,8 @@ pub data Profile {
 pub fn Profile.new(item: Item) -> Profile {
   Profile {
     page: links.page(item.link),
-    stamp: dates.parse(item.date),
+    published: dates.parse(item.date),
+    updated: dates.parse(item.updated),
     headline: wording.words(wording.plain(item.headline)),
     body: wording.words(wording.plain("{item.summary} {item.article}")),
   }

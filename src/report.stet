@@ -128,6 +128,7 @@ fn item_lines(archive: Archive, sighting: Sighting) -> List<Text> {
     ("id:", item.id[..]),
     ("link:", item.link[..]),
     ("date:", item.date[..]),
+    ("updated:", item.updated[..]),
     ("headline:", item.headline[..]),
     ("summary:", summary[..]),
   ]
