@@ -50,9 +50,7 @@ fn main() -> u8 {
 
 fn check_publisher(folder: cli.File, detail: Detail) -> (Text, Outcome) {
   (audit, problems) = read_folder(folder.path())
-  for problem in problems {
-    _ = io.report(0, "feedcheck: {system.unquoted_line(problem)}")
-  }
+  for problem in problems { Log.line("feedcheck: {system.unquoted_line(problem)}") }
 
   if audit.archive.versions.is_empty() { return (report.unchecked(folder.text()), :incomplete) }
   text = report.write(folder.text(), audit, problems.size, detail)

@@ -108,10 +108,9 @@ fn arrival_text(archive: Archive, arrival: Arrival) -> Text {
     "That date is {minutes(arrival.absent_at - arrival.dated)} before the fetch that didn't have it."
   }
 
-  entry(version_text(archive, arrival.absent_from), ["The story isn't there yet."]) + entry(
-    version_text(archive, arrival.sighting.version),
-    item_lines(archive, arrival.sighting) + [problem],
-  )
+  lines = item_lines(archive, arrival.sighting) + [problem]
+  entry(version_text(archive, arrival.absent_from), ["The story isn't there yet."])
+    + entry(version_text(archive, arrival.sighting.version), lines)
 }
 
 fn minutes(duration: Duration) -> Text { (duration / 1m).with_noun("minute", "minutes") }
