@@ -7,6 +7,10 @@
   named for their fetch times. A file's own time isn't used, since copying changes it.
 - **How often must a date move before it "keeps creeping"?** Once is enough if the wording stayed
   the same, since a pair of snapshots has to be able to show the fault.
+- **Is a daily item with exactly the same headline and summary a reissue?** We say so, unless the
+  summary is boilerplate, since nothing in the feed tells it from yesterday's.
+- **Is a feed that always runs hours late in the wrong zone?** Snapshots can't tell the two apart, so
+  it's reported as "behind (or the feed runs that late)".
 
 ## Rules that must always hold
 1. A story that simply drops off the end of a feed is never a fault.
@@ -14,5 +18,45 @@
 3. Fetching an unchanged feed again adds no findings and changes no counts.
 4. Optional Arabic vowel marks never make one story look like two, or like a correction.
 5. A publisher is never blamed for an ordinary correction.
-6. Each finding names a pair of snapshots that shows the fault, and no smaller pair does.
+6. Each finding names a pair of snapshots that shows the fault, and no smaller pair does (see Evidence).
 7. A snapshot that can't be read is reported, and never passes for a healthy feed.
+
+## Other rules
+### Reading
+- RSS 2.0, RSS 1.0 and Atom are read, in UTF-8, UTF-16 or Windows-1256. Dates may be in Arabic.
+- A file that's cut short, isn't a feed or isn't named for a time is reported and skipped. Names that
+  begin with a dot are ignored.
+- An item with no identifier is identified by its link, as it's written.
+- A feed is unchanged if it has the same items, in any order. The report counts versions, not fetches.
+
+### One story or two
+- Links are compared without their scheme, `www.`, last slash, anchor, escapes or tracking parameters
+  (`utm_*`, `fbclid`, `gclid`). A home page counts as no link.
+- A body is the summary and the article. Words from the headlines don't count in it.
+- A link or a three-word phrase is boilerplate, and isn't evidence, if one snapshot has it under two
+  unrelated headlines or in three differently worded items.
+- At the same link, items are one story if half of the shorter body's words match, or if half of the
+  shorter headline's do and the bodies aren't unrelated. Texts are unrelated if under a quarter match.
+- Otherwise it takes four fifths of both bodies (six words at least), the same numbers and weekdays,
+  and either the same headline, or the same body with half of the headline.
+- Items are different stories if both headline and body are unrelated. With different links, an
+  unrelated body is enough unless the headline was lightly edited, and so is an unrelated headline
+  unless half of the body matches.
+- Anything in between is believed to be what its identifier says.
+
+### Faults
+- Any edit to the wording is a correction, even a comma or a hamza, and may come with a new date. A
+  change in markup or vowel marks isn't one.
+- A story with a new identifier is reissued, and isn't also counted as corrected or bumped.
+- Both the publication date and the time of the last update can be bumped. Moving a date back isn't a
+  fault, and nor is putting another zone on the same time of day.
+- A time zone is wrong if one shift, of up to 14 hours, fits four in five new stories, and mends at
+  least three dates and four times as many as it spoils. If that's not so of all the snapshots, each
+  week is judged alone. Dates with no zone or at midnight, and the first snapshot's, aren't used.
+
+### Evidence
+- Of several fetches of an unchanged feed, only the first is ever named.
+- A snapshot is paired with itself if it lists a story twice, or gives two stories one identifier.
+- For a time zone, the pairs are those that a story arrived between: the first snapshot that has it,
+  and the last one before that with anything new. A pair shows one impossible date, and the heading
+  says how many stories agree.

@@ -28,6 +28,20 @@ sed 's/>1</>2</' paper/20270108T090000Z.xml > paper/20270108T100000Z.xml
 expect_exit 1 "$PROGRAM" paper
 expect_text out 'Reissued as new'
 
+cp -R "$(dirname "$0")/../samples" .
+expect_exit 1 "$PROGRAM" samples/*
+expect_text out 'Wrong time zone: dates are 2 hours ahead'
+expect_text out 'samples/nile-daily: 3 faults'
+expect_text out '3 versions of the feed, 4 stories, 1 ordinary correction'
+expect_text out 'samples/sinai-post: no faults'
+
+# Fetching every feed again half an hour later leaves the report as it was.
+expect_exit 1 "$PROGRAM" --all samples/*
+mv out before
+for snapshot in samples/*/*; do cp "$snapshot" "${snapshot%0000Z.xml}3000Z.xml"; done
+expect_exit 1 "$PROGRAM" --all samples/*
+diff before out
+
 expect_exit 2 "$PROGRAM" missing
 expect_text err 'no such file or folder'
 
