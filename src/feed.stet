@@ -1,9 +1,9 @@
 // Turns an RSS or Atom file into its items.
-import charset
 import html
 import unicode
 import html/appearance
 import ./elements { Element }
+import ./encoding
 
 // What a feed says about one story. A part that it leaves out is empty, and none has any markup.
 pub data Item {
@@ -23,21 +23,8 @@ pub table Problem | message: Str {
 }
 
 pub fn parse(bytes: [u8]) -> List<Item> {
-  source = decode(bytes)
+  source = encoding.decode(bytes) else fail Problem.bad_encoding
   read_items(source) catch elements.Unclosed(_) { fail Problem.unclosed }
-}
-
-// Valid UTF-8 wins over the declaration, which is often left over from an older system.
-fn decode(bytes: [u8]) -> Text {
-  if bytes.utf8() is some(text) { return text }
-  if bytes.be16(0) is some(0xfffe | 0xfeff) {
-    (text, _) = charset.decode_text_file(bytes) else fail Problem.bad_encoding
-    return text
-  }
-
-  (declaration, _) = bytes.cut('>')
-  if declaration.contains("1256") { return charset.table_for(:windows_1256).decode_lossy(bytes) }
-  fail Problem.bad_encoding
 }
 
 fn read_items(source: Str) -> List<Item> {

@@ -67,8 +67,8 @@ test "an Atom entry is read, with both of its dates" {
     == [Item { updated: "u" }]
 }
 
-fn encoded(encoding: Str, headline: [u8]) -> List<u8> {
-  start = "<?xml encoding='{encoding}'?><feed><entry><title>"
+fn encoded(name: Str, headline: [u8]) -> List<u8> {
+  start = "<?xml encoding='{name}'?><feed><entry><title>"
   concat([start, headline, "</title></entry></feed>"])
 }
 
@@ -79,8 +79,12 @@ test "Windows-1256 is decoded if it's declared" {
 }
 
 test "UTF-16 is decoded" {
+  is_big_endian = each(false, true)
   var bytes = List<u8>()
-  for unit in "\u{feff}{rss}".to_utf16() { bytes.put_le16(unit) }
+  for unit in "\u{feff}{rss}".to_utf16() {
+    if is_big_endian { bytes.put_be16(unit) } else { bytes.put_le16(unit) }
+  }
+
   expect parse(bytes) == parse(rss)
 }
 
