@@ -6,8 +6,8 @@ import scan
 // `attributes` and `content` are as they were written.
 pub type Element { pub name: Str, attributes: Str, content: Str }
 
-// The input ended inside this element, as it does after an interrupted download.
-pub data Unclosed { name: Text }
+// The input ended inside an element, as it does after an interrupted download.
+pub data Unclosed {}
 
 type Token =
   | open(name: Str, attributes: Str)
@@ -76,7 +76,7 @@ fn read_content(edit scanner: scan.Scanner, name: Str) -> Str {
     if depth == 0 { return rest[..size] }
   }
 
-  fail Unclosed { name }
+  fail Unclosed {}
 }
 
 fn next_token(edit scanner: scan.Scanner) -> Token {

@@ -25,8 +25,8 @@ test "attributes may be quoted either way" {
 }
 
 test "input that is cut short is refused" {
-  expect names("<a><b>1</b>") fails Unclosed { name: "a" }
-  expect names("<a><![CDATA[</a>") fails Unclosed { name: "a" }
+  expect names("<a><b>1</b>") fails Unclosed {}
+  expect names("<a><![CDATA[</a>") fails Unclosed {}
 }
 
 test "any text can be escaped and read back" (text: Text) {
