@@ -24,6 +24,11 @@ pub fn compare(a: Listing, b: Listing) -> Verdict {
       or wording.in_common(own_words(a, b), own_words(b, a)) >= 6
   }
 
+  // No edit to the body makes a second story out of one that kept its page and headline.
+  claim if a.profile.page == b.profile.page and a.profile.headline == b.profile.headline {
+    result is not :two_stories
+  }
+
   headline =
     wording.overlap(wording.key_words(a.profile.headline), wording.key_words(b.profile.headline))
 
