@@ -111,6 +111,124 @@ test "the right zone, or none, is no fault" with scenarios {
   })
 }
 
+const headlines = [
+  "افتتاح الخط الرابع للمترو",
+  "بدء موسم حصاد القمح",
+  "أمطار غزيرة على الإسكندرية",
+  "ارتفاع إيرادات قناة السويس",
+  "كشف أثري جديد بسقارة",
+]
+
+// Takes each snapshot's name, and the date of the one story that it adds to the feed.
+fn write_growing_feed(fetches: [(Str, Str)]) {
+  var items = List<Text>()
+  for at, (name, date) in fetches {
+    address = "<guid>{at + 1}</guid><link>https://cairo.example/{at + 1}</link>"
+    items.insert(0, "{address}<title>{headlines[at]}</title><pubDate>{date}</pubDate>")
+    scenarios.write_file("cairo/{name}.xml", rss(items.map(item => item[..])))
+  }
+}
+
+fn no_faults(stories: Int) -> CommandResult {
+  counts = "{stories} versions of the feed, {stories} stories, 0 ordinary corrections"
+  CommandResult { stdout: "cairo: no faults\n  {counts}\n" }
+}
+
+// Each story has the time in Cairo with this offset, and takes 20 minutes to reach the feed.
+fn write_cached_feed(offset: Str) {
+  write_growing_feed([
+    ("20270108T080000Z", "Fri, 08 Jan 2027 09:20:00 {offset}"),
+    ("20270108T081500Z", "Fri, 08 Jan 2027 09:50:00 {offset}"),
+    ("20270108T083000Z", "Fri, 08 Jan 2027 10:05:00 {offset}"),
+    ("20270108T084500Z", "Fri, 08 Jan 2027 10:20:00 {offset}"),
+  ])
+}
+
+const cached_and_ahead = """
+  cairo: 1 fault
+    4 versions of the feed, 4 stories, 0 ordinary corrections
+
+    Wrong time zone: dates are 2 hours ahead, as 3 stories showed on 2027-01-08.
+      Smallest pair:
+        20270108T080000Z.xml (1 item)
+          The story isn't there yet.
+        20270108T081500Z.xml (2 items)
+          id:       2
+          link:     https://cairo.example/2
+          date:     Fri, 08 Jan 2027 09:50:00 +0000
+          headline: بدء موسم حصاد القمح
+          That date is 95 minutes after this snapshot was fetched.
+
+  """
+
+test "stories that reach the feed late don't hide a wrong zone" with scenarios {
+  with_tool(() => {
+    write_cached_feed("+0000")
+    expect run_command("cairo") == CommandResult { exit_code: 1, stdout: cached_and_ahead }
+
+    // Nor does fetching the feed just before each story arrives, or on the next day.
+    for (first, again) in [
+      ("20270108T080000Z", "20270108T081400Z"),
+      ("20270108T081500Z", "20270108T082900Z"),
+      ("20270108T083000Z", "20270108T084400Z"),
+      ("20270108T084500Z", "20270109T080000Z"),
+    ] {
+      text = scenarios.read_file("cairo/{first}.xml") else panic("it was just written")
+      scenarios.write_file("cairo/{again}.xml", text)
+    }
+
+    expect run_command("cairo") == CommandResult { exit_code: 1, stdout: cached_and_ahead }
+  })
+}
+
+test "stories that reach the feed late in the right zone are no fault" with scenarios {
+  with_tool(() => {
+    write_cached_feed("+0200")
+    expect run_command("cairo") == no_faults(4)
+  })
+}
+
+// The feed is fetched on the hour, and each story is dated this far into the hour before last.
+fn write_slow_feed(past_the_hour: Str) {
+  write_growing_feed([
+    ("20270108T080000Z", "Fri, 08 Jan 2027 06:30:00 +0000"),
+    ("20270108T090000Z", "Fri, 08 Jan 2027 07:{past_the_hour} +0000"),
+    ("20270108T100000Z", "Fri, 08 Jan 2027 08:{past_the_hour} +0000"),
+    ("20270108T110000Z", "Fri, 08 Jan 2027 09:{past_the_hour} +0000"),
+  ])
+}
+
+test "a delay of under half an hour isn't behind" with scenarios {
+  with_tool(() => {
+    write_slow_feed(each("31:00", "30:01"))
+    expect run_command("cairo") == no_faults(4)
+  })
+}
+
+test "a delay of just half an hour is behind" with scenarios {
+  with_tool(() => {
+    write_slow_feed("30:00")
+    stdout = """
+      cairo: 1 fault
+        4 versions of the feed, 4 stories, 0 ordinary corrections
+
+        Wrong time zone: dates are 1 hour behind (or the feed runs that late), as 3 stories showed on 2027-01-08.
+          Smallest pair:
+            20270108T080000Z.xml (1 item)
+              The story isn't there yet.
+            20270108T090000Z.xml (2 items)
+              id:       2
+              link:     https://cairo.example/2
+              date:     Fri, 08 Jan 2027 07:30:00 +0000
+              headline: بدء موسم حصاد القمح
+              That date is 30 minutes before the fetch that didn't have it.
+
+      """
+
+    expect run_command("cairo") == CommandResult { exit_code: 1, stdout }
+  })
+}
+
 test "an unchanged feed with a new build date changes nothing" with scenarios {
   with_tool(() => {
     items = rss(["<guid>2</guid>{wheat}", "<guid>1</guid>{metro}"])
