@@ -1,5 +1,6 @@
 import ./feed { Item }
 import ./newsroom { Step }
+import ./publisher { Hours, Publisher }
 import ./samples { hourly, metro, story, wheat }
 
 fn times(audit: Audit, fault: Fault) -> Int {
@@ -49,4 +50,17 @@ test "stories that are dated only by their day aren't a wrong zone" {
   }
 
   expect not audit.has_faults()
+}
+
+test "right dates aren't blamed for a delay under half an hour" (stories: publisher.Stories) {
+  var paper = Publisher()
+  _ = paper.publish(stories, 0)
+  expect not Audit.of(paper.snapshots).has_faults()
+}
+
+test "a steady error is found by its impossible dates" (stories: publisher.Stories, hours: Hours) {
+  var paper = Publisher()
+  impossible = paper.publish(stories, hours)
+  witnesses = Audit.of(paper.snapshots).drifts().sum(drift => drift.witnesses.size)
+  expect witnesses == if impossible >= 3 { impossible } else { 0 }
 }

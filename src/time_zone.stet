@@ -24,11 +24,14 @@ const fewest_witnesses = 3
 // of its dates, each week is judged by itself.
 pub fn drifts(arrivals: [Arrival]) -> List<Drift> {
   claim every drift in result { is_enough_to_blame(drift.witnesses) }
+  claim if arrivals.all(arrival => is_possible(arrival, 0)) { result.is_empty() }
+  claim if has_steady_error(arrivals) { not result.is_empty() }
 
   if consistent_drift(arrivals) is some(drift) { return [drift] }
   var witnesses_by_hours = Map<Int, List<Arrival>>()
   for week in arrivals.chunks_by(arrival => time.date(arrival.present_at).monday()) {
     invariant every _, witnesses in witnesses_by_hours { is_enough_to_blame(witnesses) }
+    invariant if arrivals.all(arrival => is_possible(arrival, 0)) { witnesses_by_hours.is_empty() }
 
     drift = consistent_drift(week) else continue
     witnesses_by_hours.get_or_insert(drift.hours, []).extend(drift.witnesses)
@@ -37,21 +40,47 @@ pub fn drifts(arrivals: [Arrival]) -> List<Drift> {
   witnesses_by_hours.map((hours, witnesses) => Drift { hours, witnesses })
 }
 
-// Nobody is blamed without three dates that are each more than five minutes from possible.
+// Whether the date could be right once it's moved back by `hours`, given that a story may take up
+// to half an hour to reach the feed, and a clock may be five minutes fast.
+spec fn is_possible(arrival: Arrival, hours: Int) -> Bool {
+  published = arrival.dated - 1h * hours
+  published > arrival.absent_at - 30m and published <= arrival.present_at + 5m
+}
+
+// Nobody is blamed without three impossible dates.
 spec fn is_enough_to_blame(witnesses: [Arrival]) -> Bool {
-  witnesses.size >= 3 and every witness in witnesses {
-    witness.dated > witness.present_at + 5m or witness.dated < witness.absent_at - 5m
-  }
+  witnesses.size >= 3 and every witness in witnesses { not is_possible(witness, 0) }
+}
+
+// Whether all the dates are off by the same hours, which makes three of them impossible.
+spec fn has_steady_error(arrivals: [Arrival]) -> Bool {
+  arrivals.count(arrival => not is_possible(arrival, 0)) >= 3
+    and any hours in -14..=14 { arrivals.all(arrival => is_possible(arrival, hours)) }
 }
 
 // A few stories are scheduled or backdated in any feed, so the error has to fit four in five, and
 // to mend four times as many dates as it spoils.
 fn consistent_drift(arrivals: [Arrival]) -> Drift? {
   claim if result is some(drift) { is_enough_to_blame(drift.witnesses) }
+  claim if arrivals.all(arrival => is_possible(arrival, 0)) { result is none }
+  claim if has_steady_error(arrivals) { result is not none }
 
   hours = likeliest_error(arrivals)
+  prove every error in -14..=14 {
+    if arrivals.all(arrival => is_possible(arrival, error)) {
+      count_fitting(arrivals, error) == arrivals.size
+    }
+  }
+
+  prove if has_steady_error(arrivals) { count_fitting(arrivals, hours) == arrivals.size }
+  prove if has_steady_error(arrivals) { arrivals.all(arrival => arrival.fits(hours)) }
   witnesses = arrivals.filter(arrival => arrival.fits(hours) and not arrival.fits(0))
   spoiled = arrivals.count(arrival => arrival.fits(0) and not arrival.fits(hours))
+  prove if has_steady_error(arrivals) { spoiled == 0 }
+  prove if has_steady_error(arrivals) {
+    witnesses.size == arrivals.count(arrival => not is_possible(arrival, 0))
+  }
+
   is_consistent = count_fitting(arrivals, hours) * 5 >= arrivals.size * 4
     and witnesses.size >= max(fewest_witnesses, spoiled * 4)
   if is_consistent { Drift { hours, witnesses } } else { none }
@@ -59,9 +88,24 @@ fn consistent_drift(arrivals: [Arrival]) -> Drift? {
 
 // Of the errors that fit the most dates, returns the one closest to zero.
 fn likeliest_error(arrivals: [Arrival]) -> Int {
+  claim -14 <= result <= 14
+  claim every hours in -14..=14 {
+    count_fitting(arrivals, hours) <= count_fitting(arrivals, result)
+  }
+
   var best = 0, most = count_fitting(arrivals, 0)
   for size in 1..=max_hours {
-    for hours in [size, -size] {
+    invariant -14 <= best <= 14 and most == count_fitting(arrivals, best)
+    invariant every hours in 1 - size..size { count_fitting(arrivals, hours) <= most }
+
+    for at, hours in [size, -size] {
+      invariant -14 <= best <= 14 and most == count_fitting(arrivals, best)
+      invariant every tried in 1 - size..size + min(at, 1) {
+        count_fitting(arrivals, tried) <= most
+      }
+
+      invariant if at == 2 { count_fitting(arrivals, -size) <= most }
+
       fitting = count_fitting(arrivals, hours)
       if fitting > most {
         best = hours
