@@ -20,6 +20,8 @@
 5. A publisher is never blamed for an ordinary correction.
 6. Each finding names a pair of snapshots that shows the fault, and no smaller pair does (see Evidence).
 7. A snapshot that can't be read is reported, and never passes for a healthy feed.
+8. A publisher whose dates are right, and whose stories reach the feed in under half an hour, is
+   never blamed for its time zone.
 
 ## Other rules
 ### Reading
@@ -50,9 +52,15 @@
 - A story with a new identifier is reissued, and isn't also counted as corrected or bumped.
 - Both the publication date and the time of the last update can be bumped. Moving a date back isn't a
   fault, and nor is putting another zone on the same time of day.
+
+### Time zones
+- A new story's date is possible if it's less than 30 minutes before the fetch that didn't have it
+  (see Evidence), and no more than five minutes after the first that did. That goes for a date as
+  it's written and for one that's shifted.
 - A time zone is wrong if one shift, of up to 14 hours, fits four in five new stories, and mends at
   least three dates and four times as many as it spoils. If that's not so of all the snapshots, each
-  week is judged alone. Dates with no zone or at midnight, and the first snapshot's, aren't used.
+  week is judged alone.
+- Dates with no zone or at midnight, and the first snapshot's, aren't used.
 
 ### Evidence
 - Of several fetches of an unchanged feed, only the first is ever named.

@@ -1,5 +1,6 @@
-// Finds dates that are consistently off by whole hours. A story was published between the last
-// fetch without it and the first one with it, so its date can be checked against those.
+// Finds dates that are consistently off by whole hours. A story reached the feed between the last
+// fetch without it and the first one with it, soon after it was published, so its date can be
+// checked against those.
 import time
 import ./archive { Sighting }
 
@@ -13,10 +14,11 @@ pub data Arrival {
 }
 
 // Dates are `hours` ahead, or behind if that's negative. Each of the `witnesses` has a date that's
-// impossible as it's written, and right once it's moved by that much.
+// impossible as it's written, and possible once it's moved by that much.
 pub data Drift { hours: Int, witnesses: List<Arrival> }
 
 const clock_tolerance = 5m
+const delay_limit = 30m  // A story takes less than this to reach the feed.
 const max_hours = 14
 const fewest_witnesses = 3
 
@@ -123,5 +125,5 @@ fn count_fitting(arrivals: [Arrival], hours: Int) -> Int {
 
 // Whether the story's date is possible if the publisher's dates are `hours` ahead.
 fn Arrival.fits(self, hours: Int) -> Bool {
-  @absent_at - clock_tolerance <= @dated - 1h * hours <= @present_at + clock_tolerance
+  @absent_at - delay_limit < @dated - 1h * hours <= @present_at + clock_tolerance
 }
