@@ -117,6 +117,10 @@ const headlines = [
   "أمطار غزيرة على الإسكندرية",
   "ارتفاع إيرادات قناة السويس",
   "كشف أثري جديد بسقارة",
+  "تعديل مواعيد قطارات الصعيد",
+  "انطلاق معرض الكتاب",
+  "فوز منتخب اليد",
+  "تطوير ميناء دمياط",
 ]
 
 // Takes each snapshot's name, and the date of the one story that it adds to the feed.
@@ -222,6 +226,105 @@ test "a delay of just half an hour is behind" with scenarios {
               date:     Fri, 08 Jan 2027 07:30:00 +0000
               headline: بدء موسم حصاد القمح
               That date is 30 minutes before the fetch that didn't have it.
+
+      """
+
+    expect run_command("cairo") == CommandResult { exit_code: 1, stdout }
+  })
+}
+
+const ahead_on_monday = [
+  ("20270104T080000Z", "Mon, 04 Jan 2027 09:50:00 +0000"),
+  ("20270104T081500Z", "Mon, 04 Jan 2027 10:10:00 +0000"),
+  ("20270104T083000Z", "Mon, 04 Jan 2027 10:25:00 +0000"),
+  ("20270104T084500Z", "Mon, 04 Jan 2027 10:40:00 +0000"),
+]
+
+test "an error that's mended by the next day is still found" with scenarios {
+  with_tool(() => {
+    write_growing_feed(
+      ahead_on_monday + [
+        ("20270105T081500Z", "Tue, 05 Jan 2027 10:10:00 +0200"),
+        ("20270105T083000Z", "Tue, 05 Jan 2027 10:25:00 +0200"),
+        ("20270105T084500Z", "Tue, 05 Jan 2027 10:40:00 +0200"),
+        ("20270105T090000Z", "Tue, 05 Jan 2027 10:55:00 +0200"),
+      ]
+    )
+
+    stdout = """
+      cairo: 1 fault
+        8 versions of the feed, 8 stories, 0 ordinary corrections
+
+        Wrong time zone: dates are 2 hours ahead, as 3 stories showed on 2027-01-04.
+          Smallest pair:
+            20270104T080000Z.xml (1 item)
+              The story isn't there yet.
+            20270104T081500Z.xml (2 items)
+              id:       2
+              link:     https://cairo.example/2
+              date:     Mon, 04 Jan 2027 10:10:00 +0000
+              headline: بدء موسم حصاد القمح
+              That date is 115 minutes after this snapshot was fetched.
+
+      """
+
+    expect run_command("cairo") == CommandResult { exit_code: 1, stdout }
+  })
+}
+
+test "an error on under four in five of a day's stories is no fault" with scenarios {
+  with_tool(() => {
+    write_growing_feed(
+      ahead_on_monday + [
+        ("20270104T090000Z", "Mon, 04 Jan 2027 08:55:00 +0000"),
+        ("20270104T091500Z", "Mon, 04 Jan 2027 09:10:00 +0000"),
+        ("20270104T093000Z", "Mon, 04 Jan 2027 09:25:00 +0000"),
+        ("20270104T094500Z", "Mon, 04 Jan 2027 09:40:00 +0000"),
+        ("20270104T100000Z", "Mon, 04 Jan 2027 09:55:00 +0000"),
+      ]
+    )
+
+    expect run_command("cairo") == no_faults(9)
+  })
+}
+
+test "an error that changes when summer time begins makes two findings" with scenarios {
+  with_tool(() => {
+    write_growing_feed([
+      ("20270429T080000Z", "Thu, 29 Apr 2027 09:50:00 +0000"),
+      ("20270429T081500Z", "Thu, 29 Apr 2027 10:10:00 +0000"),
+      ("20270429T083000Z", "Thu, 29 Apr 2027 10:25:00 +0000"),
+      ("20270429T084500Z", "Thu, 29 Apr 2027 10:40:00 +0000"),
+      ("20270430T081500Z", "Fri, 30 Apr 2027 11:10:00 +0000"),
+      ("20270430T083000Z", "Fri, 30 Apr 2027 11:25:00 +0000"),
+      ("20270430T084500Z", "Fri, 30 Apr 2027 11:40:00 +0000"),
+    ])
+
+    stdout = """
+      cairo: 2 faults
+        7 versions of the feed, 7 stories, 0 ordinary corrections
+
+        Wrong time zone: dates are 2 hours ahead, as 3 stories showed on 2027-04-29.
+          Smallest pair:
+            20270429T080000Z.xml (1 item)
+              The story isn't there yet.
+            20270429T081500Z.xml (2 items)
+              id:       2
+              link:     https://cairo.example/2
+              date:     Thu, 29 Apr 2027 10:10:00 +0000
+              headline: بدء موسم حصاد القمح
+              That date is 115 minutes after this snapshot was fetched.
+
+        Wrong time zone: dates are 3 hours ahead, as 3 stories showed on 2027-04-30.
+          Smallest pair:
+            20270429T084500Z.xml (4 items)
+              The story isn't there yet.
+            20270430T081500Z.xml (5 items)
+              id:       5
+              link:     https://cairo.example/5
+              date:     Fri, 30 Apr 2027 11:10:00 +0000
+              headline: كشف أثري جديد بسقارة
+              That date is 175 minutes after this snapshot was fetched.
 
       """
 

@@ -49,3 +49,44 @@ test "an error that starts, or changes with summer time, is found" {
     + arrivals(all_off_by(3h), 15m, week * 3)
   expect drifts(weeks).map(drift => (drift.hours, drift.witnesses.size)) == [(2, 80), (3, 40)]
 }
+
+// Returns the same number of stories for each day, from a Monday on, with that day's error in
+// hours.
+fn daily(errors: [Int], stories: Int = 10) -> List<Arrival> {
+  days = List.filled_by(errors.size, day => {
+    arrivals(all_off_by(1h * errors[day], stories), 15m, 24h * (4 + day))
+  })
+
+  days.flat_map(day => day)
+}
+
+// Each finding's hours, and how many stories showed it.
+fn findings(found: [Arrival]) -> List<(Int, Int)> {
+  drifts(found).map(drift => (drift.hours, drift.witnesses.size))
+}
+
+test "one day's error is found in a week of right dates, if it has three stories" {
+  expect findings(daily([0, 0, 0, 2, 0, 0, 0], stories: 3)) == [(2, 3)]
+  expect findings(daily([0, 2, 0, 2, 0, 2, 0], stories: 2)) == []
+}
+
+test "days and weeks with one error make one finding, in the order that the errors began" {
+  expect findings(daily([3, 0, -1, 3, 2, 0, 0])) == [(3, 20), (-1, 10), (2, 10)]
+  expect findings(daily([0, 0, 0, 0, 0, 3, 2] + [2, 2, 2, 2, 2, 2, 2] + [3, 0]))
+    == [(3, 20), (2, 80)]
+}
+
+test "the days aren't judged alone if one error explains their week, or every snapshot" {
+  expect findings(daily([2, 2, 2, 2, 2, 2, 3] + [0, 0, 0, 0, 0, 0, 0])) == [(2, 60)]
+  expect findings(daily([2, 2, 2, 2, 2, 2, 2] + [2, 3])) == [(2, 80)]
+}
+
+test "a story belongs to the UTC day of the first fetch that had it" {
+  // The first story is published at 23:50 on Monday, and fetched as Tuesday begins.
+  right = arrivals(all_off_by(0s, 10), 15m, 24h * 4)
+  hours = each(-2, 2)
+  expect findings(right + arrivals(all_off_by(1h * hours, 3), 15m, 24h * 5 - 20m)) == [(hours, 3)]
+
+  // Here it's fetched at 23:45, which leaves Tuesday with two.
+  expect findings(right + arrivals(all_off_by(1h * hours, 3), 15m, 24h * 5 - 30m)) == []
+}
