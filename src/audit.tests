@@ -1,6 +1,6 @@
 import ./feed { Item }
 import ./newsroom { Step }
-import ./publisher { Hours, Publisher }
+import ./publisher { Days, Hours, Publisher }
 import ./samples { hourly, metro, story, wheat }
 
 fn times(audit: Audit, fault: Fault) -> Int {
@@ -52,9 +52,9 @@ test "stories that are dated only by their day aren't a wrong zone" {
   expect not audit.has_faults()
 }
 
-test "right dates aren't blamed for a delay under half an hour" (stories: publisher.Stories) {
+test "right dates aren't blamed for a delay under half an hour" (days: Days) {
   var paper = Publisher()
-  _ = paper.publish(stories, 0)
+  for day in days { _ = paper.publish(day.stories(), 0) }
   expect not Audit.of(paper.snapshots).has_faults()
 }
 
@@ -63,4 +63,12 @@ test "a steady error is found by its impossible dates" (stories: publisher.Stori
   impossible = paper.publish(stories, hours)
   witnesses = Audit.of(paper.snapshots).drifts().sum(drift => drift.witnesses.size)
   expect witnesses == if impossible >= 3 { impossible } else { 0 }
+}
+
+test "a day's error is found, whatever the other days hold" (days: Days) {
+  var paper = Publisher(), impossible = List<Int>()
+  for day in days { impossible.push(paper.publish(day.stories(), day.hours)) }
+  drifts = Audit.of(paper.snapshots).drifts()
+  if impossible.any(count => count >= 3) { expect not drifts.is_empty() }
+  expect drifts.sum(drift => drift.witnesses.size) <= impossible.sum()
 }

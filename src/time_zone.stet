@@ -29,6 +29,11 @@ pub fn drifts(arrivals: [Arrival]) -> List<Drift> {
   claim if arrivals.all(arrival => is_possible(arrival, 0)) { result.is_empty() }
   claim if has_steady_error(arrivals) { not result.is_empty() }
 
+  // One day's error is never hidden by what the other days hold.
+  claim every day: time.Date {
+    if has_steady_error(on_day(arrivals, day)) { not result.is_empty() }
+  }
+
   if consistent_drift(arrivals) is some(drift) { return [drift] }
   var witnesses_by_hours = Map<Int, List<Arrival>>()
   for week in arrivals.chunks_by(arrival => time.date(arrival.present_at).monday()) {
@@ -40,6 +45,10 @@ pub fn drifts(arrivals: [Arrival]) -> List<Drift> {
   }
 
   witnesses_by_hours.map((hours, witnesses) => Drift { hours, witnesses })
+}
+
+spec fn on_day(arrivals: [Arrival], day: time.Date) -> [Arrival] {
+  arrivals.filter(arrival => time.date(arrival.present_at) == day)
 }
 
 // Whether the date could be right once it's moved back by `hours`, given that a story may take up
