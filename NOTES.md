@@ -22,6 +22,8 @@
 7. A snapshot that can't be read is reported, and never passes for a healthy feed.
 8. A publisher whose dates are right, and whose stories reach the feed in under half an hour, is
    never blamed for its time zone.
+9. An error that's the same on all of a day's new stories, and makes at least three of their dates
+   impossible, gets that publisher a time zone finding, whatever the other days hold.
 
 ## Other rules
 ### Reading
@@ -59,7 +61,9 @@
   it's written and for one that's shifted.
 - A time zone is wrong if one shift, of up to 14 hours, fits four in five new stories, and mends at
   least three dates and four times as many as it spoils. If that's not so of all the snapshots, each
-  week is judged alone.
+  week is judged alone, and if it's not so of a week, each of that week's days is.
+- A story belongs to the UTC day of the first fetch that had it. Weeks begin on Monday.
+- Periods with the same error make one finding, and findings come in the order that they began.
 - Dates with no zone or at midnight, and the first snapshot's, aren't used.
 
 ### Evidence

@@ -1,6 +1,8 @@
 // Finds dates that are consistently off by whole hours. A story reached the feed between the last
 // fetch without it and the first one with it, soon after it was published, so its date can be
 // checked against those.
+part proofs/time_zone
+
 import time
 import ./archive { Sighting }
 
@@ -23,7 +25,8 @@ const max_hours = 14
 const fewest_witnesses = 3
 
 // A publisher's error may start, stop or change with summer time, so if no one error explains all
-// of its dates, each week is judged by itself.
+// of its dates, each week is judged by itself. Errors are returned in the order that they began,
+// if `arrivals` are oldest first.
 pub fn drifts(arrivals: [Arrival]) -> List<Drift> {
   claim every drift in result { is_enough_to_blame(drift.witnesses) }
   claim if arrivals.all(arrival => is_possible(arrival, 0)) { result.is_empty() }
@@ -35,16 +38,61 @@ pub fn drifts(arrivals: [Arrival]) -> List<Drift> {
   }
 
   if consistent_drift(arrivals) is some(drift) { return [drift] }
-  var witnesses_by_hours = Map<Int, List<Arrival>>()
-  for week in arrivals.chunks_by(arrival => time.date(arrival.present_at).monday()) {
-    invariant every _, witnesses in witnesses_by_hours { is_enough_to_blame(witnesses) }
-    invariant if arrivals.all(arrival => is_possible(arrival, 0)) { witnesses_by_hours.is_empty() }
+  weeks = arrivals.group_by(arrival => arrival.week())
+  prove if arrivals.all(arrival => is_possible(arrival, 0)) {
+    every _, week in weeks { week.all(arrival => is_possible(arrival, 0)) }
+  }
 
-    drift = consistent_drift(week) else continue
+  proof weeks_hold_whole_days(arrivals, weeks)
+  periods = weeks.values().flat_map(week => drifts_in_week(week))
+  prove every day: time.Date {
+    if has_steady_error(on_day(arrivals, day)) { not periods.is_empty() }
+  } by {
+    prove on_day(arrivals, day).size > 0
+    week = weeks[day.monday()]
+    prove has_steady_error(on_day(week, day))
+    prove weeks.values().has(week)
+  }
+
+  merged(periods)
+}
+
+// Periods with the same error make one finding.
+fn merged(periods: [Drift]) -> List<Drift> {
+  claim result.is_empty() == periods.is_empty()
+  claim if (every drift in periods { is_enough_to_blame(drift.witnesses) }) {
+    every drift in result { is_enough_to_blame(drift.witnesses) }
+  }
+
+  var witnesses_by_hours = Map<Int, List<Arrival>>()
+  for at, drift in periods {
+    invariant witnesses_by_hours.is_empty() == (at == 0)
+    invariant if (every period in periods { is_enough_to_blame(period.witnesses) }) {
+      every _, witnesses in witnesses_by_hours { is_enough_to_blame(witnesses) }
+    }
+
     witnesses_by_hours.get_or_insert(drift.hours, []).extend(drift.witnesses)
   }
 
   witnesses_by_hours.map((hours, witnesses) => Drift { hours, witnesses })
+}
+
+// If no one error explains the week, each of its days is judged by itself.
+fn drifts_in_week(week: [Arrival]) -> List<Drift> {
+  claim every drift in result { is_enough_to_blame(drift.witnesses) }
+  claim if week.all(arrival => is_possible(arrival, 0)) { result.is_empty() }
+  claim every day: time.Date {
+    if has_steady_error(on_day(week, day)) { not result.is_empty() }
+  }
+
+  if consistent_drift(week) is some(drift) { return [drift] }
+  days = week.group_by(arrival => arrival.day())
+  prove if week.all(arrival => is_possible(arrival, 0)) {
+    every _, day in days { day.all(arrival => is_possible(arrival, 0)) }
+  }
+
+  proof days_are_whole(week, days)
+  days.filter_map((_, day) => consistent_drift(day))
 }
 
 spec fn on_day(arrivals: [Arrival], day: time.Date) -> [Arrival] {
@@ -136,3 +184,6 @@ fn count_fitting(arrivals: [Arrival], hours: Int) -> Int {
 fn Arrival.fits(self, hours: Int) -> Bool {
   @absent_at - delay_limit < @dated - 1h * hours <= @present_at + clock_tolerance
 }
+
+fn Arrival.day(self) -> time.Date { time.date(@present_at) }
+fn Arrival.week(self) -> time.Date { @day().monday() }

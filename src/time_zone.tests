@@ -16,6 +16,11 @@ fn arrivals(errors: [Duration], fetch_every: Duration, start: Duration = 0s) -> 
 fn all_off_by(error: Duration, count: Int = 40) -> List<Duration> { List.filled(count, error) }
 fn hours_in(found: [Arrival]) -> List<Int> { drifts(found).map(drift => drift.hours) }
 
+// Each finding's hours, and how many stories showed it.
+fn findings(found: [Arrival]) -> List<(Int, Int)> {
+  drifts(found).map(drift => (drift.hours, drift.witnesses.size))
+}
+
 test "a steady error is measured, even if fetches are further apart than that" {
   hours = each(-14, -2, -1, 1, 2, 3, 14)
   expect hours_in(arrivals(all_off_by(1h * hours), each(5m, 1h, 6h))) == [hours]
@@ -34,7 +39,14 @@ test "it takes three stories" {
 test "a few scheduled stories aren't a wrong zone, and a few old ones don't hide one" {
   expect hours_in(arrivals(all_off_by(2h, 5) + all_off_by(0s), each(15m, 1h, 6h))) == []
   expect hours_in(arrivals(all_off_by(-72h, 10) + all_off_by(2h), 1h)) == [2]
-  expect hours_in(arrivals(all_off_by(-72h, 11) + all_off_by(2h), 1h)) == []
+}
+
+test "with more than one old story in five, only a day that has fewer shows the error" {
+  // The last 13 of these stories arrive on a second day.
+  expect findings(arrivals(all_off_by(-72h, 11) + all_off_by(2h), 1h)) == [(2, 13)]
+
+  expect findings(arrivals(all_off_by(-72h, 7) + all_off_by(2h, 28), 1h)) == [(2, 28)]
+  expect findings(arrivals(all_off_by(-72h, 8) + all_off_by(2h, 28), 1h)) == []
 }
 
 test "dates that are wrong by all sorts of amounts aren't a wrong zone" {
@@ -47,7 +59,7 @@ test "an error that starts, or changes with summer time, is found" {
     + arrivals(all_off_by(2h), 15m, week)
     + arrivals(all_off_by(2h), 15m, week * 2)
     + arrivals(all_off_by(3h), 15m, week * 3)
-  expect drifts(weeks).map(drift => (drift.hours, drift.witnesses.size)) == [(2, 80), (3, 40)]
+  expect findings(weeks) == [(2, 80), (3, 40)]
 }
 
 // Returns the same number of stories for each day, from a Monday on, with that day's error in
@@ -58,11 +70,6 @@ fn daily(errors: [Int], stories: Int = 10) -> List<Arrival> {
   })
 
   days.flat_map(day => day)
-}
-
-// Each finding's hours, and how many stories showed it.
-fn findings(found: [Arrival]) -> List<(Int, Int)> {
-  drifts(found).map(drift => (drift.hours, drift.witnesses.size))
 }
 
 test "one day's error is found in a week of right dates, if it has three stories" {
