@@ -48,10 +48,8 @@ pub fn drifts(arrivals: [Arrival]) -> List<Drift> {
   prove every day: time.Date {
     if has_steady_error(on_day(arrivals, day)) { not periods.is_empty() }
   } by {
-    prove on_day(arrivals, day).size > 0
     week = weeks[day.monday()]
     prove has_steady_error(on_day(week, day))
-    prove weeks.values().has(week)
   }
 
   merged(periods)
@@ -125,21 +123,10 @@ fn consistent_drift(arrivals: [Arrival]) -> Drift? {
   claim if has_steady_error(arrivals) { result is not none }
 
   hours = likeliest_error(arrivals)
-  prove every error in -14..=14 {
-    if arrivals.all(arrival => is_possible(arrival, error)) {
-      count_fitting(arrivals, error) == arrivals.size
-    }
-  }
-
   prove if has_steady_error(arrivals) { count_fitting(arrivals, hours) == arrivals.size }
   prove if has_steady_error(arrivals) { arrivals.all(arrival => arrival.fits(hours)) }
   witnesses = arrivals.filter(arrival => arrival.fits(hours) and not arrival.fits(0))
   spoiled = arrivals.count(arrival => arrival.fits(0) and not arrival.fits(hours))
-  prove if has_steady_error(arrivals) { spoiled == 0 }
-  prove if has_steady_error(arrivals) {
-    witnesses.size == arrivals.count(arrival => not is_possible(arrival, 0))
-  }
-
   is_consistent = count_fitting(arrivals, hours) * 5 >= arrivals.size * 4
     and witnesses.size >= max(fewest_witnesses, spoiled * 4)
   if is_consistent { Drift { hours, witnesses } } else { none }
@@ -155,10 +142,8 @@ fn likeliest_error(arrivals: [Arrival]) -> Int {
   var best = 0, most = count_fitting(arrivals, 0)
   for size in 1..=max_hours {
     invariant -14 <= best <= 14 and most == count_fitting(arrivals, best)
-    invariant every hours in 1 - size..size { count_fitting(arrivals, hours) <= most }
 
     for at, hours in [size, -size] {
-      invariant -14 <= best <= 14 and most == count_fitting(arrivals, best)
       invariant every tried in 1 - size..size + min(at, 1) {
         count_fitting(arrivals, tried) <= most
       }

@@ -12,8 +12,6 @@ proof fn weeks_hold_whole_days(arrivals: [Arrival], weeks: Map<time.Date, List<A
       weeks.get(day.monday()) is some(week) and identical(on_day(week, day), on_day(arrivals, day))
     }
   } by {
-    first = on_day(arrivals, day)[0]
-    prove arrivals.has(first) and first.week() == day.monday()
     week_has_whole_day(arrivals, day, day.monday())
   }
 }
@@ -37,8 +35,6 @@ proof fn days_are_whole(week: [Arrival], days: Map<time.Date, List<Arrival>>) {
       days.get(day) is some(group) and identical(group, on_day(week, day))
     }
   } by {
-    first = on_day(week, day)[0]
-    prove week.has(first) and first.day() == day
     filter_same(
       week,
       arrival => arrival.day() == day,
