@@ -45,6 +45,9 @@ def item(publisher, fetch, position):
         date = START + INTERVAL * fetch
     elif publisher == "cairo-as-gmt":
         date += timedelta(hours=2)
+    elif publisher == "late-and-ahead-on-tuesdays":
+        is_tuesday = (START + INTERVAL * (fetch - position)).weekday() == 1
+        date += timedelta(hours=2 if is_tuesday else 0, minutes=-(number % 30))
     return (
         f"<item><guid>{guid}</guid><link>https://news.example/{number}</link>"
         f"<title>{headline}</title><pubDate>{format_datetime(date)}</pubDate>"
@@ -75,3 +78,4 @@ check("one-id", "Recycled identifiers: 1 identifier")
 check("new-ids", f"Reissued as new: {len(STORIES) - 3:,} stories")
 check("creeps", f"Bumped dates: {len(STORIES) - 3:,} stories")
 check("cairo-as-gmt", "Wrong time zone: dates are 2 hours ahead")
+check("late-and-ahead-on-tuesdays", "Wrong time zone: dates are 2 hours ahead")
