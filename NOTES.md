@@ -1,16 +1,9 @@
 # Notes
 
 ## Open questions
-- **What makes a pair of snapshots the smallest?** We take the fewest items in the two together,
-  and among equals the two that were fetched closest together.
-- **How are snapshots saved?** We take a folder for each publisher, with RSS or Atom files that are
-  named for their fetch times. A file's own time isn't used, since copying changes it.
-- **How often must a date move before it "keeps creeping"?** Once is enough if the wording stayed
-  the same, since a pair of snapshots has to be able to show the fault.
-- **Is a daily item with exactly the same headline and summary a reissue?** We say so, unless the
-  summary is boilerplate, since nothing in the feed tells it from yesterday's.
-- **Is a feed that always runs hours late in the wrong zone?** Snapshots can't tell the two apart, so
-  it's reported as "behind (or the feed runs that late)".
+- **Should a date at exactly midnight count toward a day's error?** We still leave it out, since it
+  usually stands for a whole day, and counting it could blame a publisher whose dates are right
+  (rule 8). So rule 9 needs three impossible dates besides any at midnight.
 
 ## Rules that must always hold
 1. A story that simply drops off the end of a feed is never a fault.
@@ -27,6 +20,8 @@
 
 ## Other rules
 ### Reading
+- Each publisher has a folder, with files that are named for their fetch times. A file's own time
+  isn't used, since copying changes it.
 - RSS 2.0, RSS 1.0 and Atom are read, in UTF-8, UTF-16 or Windows-1256. Dates may be in Arabic.
 - A file that's cut short, isn't a feed or isn't named for a time is reported and skipped. Names that
   begin with a dot are ignored.
@@ -52,6 +47,10 @@
 - Any edit to the wording is a correction, even a comma or a hamza, and may come with a new date. A
   change in markup or vowel marks isn't one.
 - A story with a new identifier is reissued, and isn't also counted as corrected or bumped.
+- A daily item with exactly the same headline and summary is a reissue, unless the summary is
+  boilerplate, since nothing in the feed tells it from yesterday's.
+- One move of a date is a bump if the wording stayed the same, since a pair of snapshots has to be
+  able to show the fault.
 - Both the publication date and the time of the last update can be bumped. Moving a date back isn't a
   fault, and nor is putting another zone on the same time of day.
 
@@ -59,14 +58,20 @@
 - A new story's date is possible if it's less than 30 minutes before the fetch that didn't have it
   (see Evidence), and no more than five minutes after the first that did. That goes for a date as
   it's written and for one that's shifted.
-- A time zone is wrong if one shift, of up to 14 hours, fits four in five new stories, and mends at
-  least three dates and four times as many as it spoils. If that's not so of all the snapshots, each
-  week is judged alone, and if it's not so of a week, each of that week's days is.
+- An error is a shift by whole hours, up to 14. The one that's tried is the one that makes the most
+  dates possible, and of those the smallest.
+- A time zone is wrong if that shift fits four in five new stories, and mends at least three dates
+  and four times as many as it spoils. If that's not so of all the snapshots, each week is judged
+  alone, and if it's not so of a week, each of that week's days is.
 - A story belongs to the UTC day of the first fetch that had it. Weeks begin on Monday.
 - Periods with the same error make one finding, and findings come in the order that they began.
 - Dates with no zone or at midnight, and the first snapshot's, aren't used.
+- A feed that always runs hours late is reported as "behind (or the feed runs that late)", since
+  snapshots can't tell the two apart.
 
 ### Evidence
+- The smallest pair has the fewest items in the two together, and among equals is the two that were
+  fetched closest together.
 - Of several fetches of an unchanged feed, only the first is ever named.
 - A snapshot is paired with itself if it lists a story twice, or gives two stories one identifier.
 - For a time zone, the pairs are those that a story arrived between: the first snapshot that has it,
