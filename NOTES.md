@@ -25,6 +25,8 @@
 - RSS 2.0, RSS 1.0 and Atom are read, in UTF-8, UTF-16 or Windows-1256. Dates may be in Arabic.
 - A file that's cut short, isn't a feed or isn't named for a time is reported and skipped. Names that
   begin with a dot are ignored.
+- So is a file with an `item` or `entry` that its format wouldn't list: outside the channel, in other
+  capitals, under another prefix, with no start tag, directly inside another, or in a second feed.
 - An item with no identifier is identified by its link, as it's written.
 - A feed is unchanged if it has the same items, in any order. The report counts versions, not fetches.
 

@@ -36,6 +36,24 @@ pub fn parse(source: Str) -> List<Element> {
   found
 }
 
+// Counts the elements with a wanted name, however deep they lie, but not those inside one that's
+// counted. An end tag with no start counts too.
+pub fn count_outermost(source: Str, is_wanted: fn(Str) -> Bool) -> Int {
+  var scanner = scan.new(source), count = 0
+  while not scanner.is_at_end() {
+    match next_token(edit scanner) {
+      :open(name, _) if is_wanted(name) => {
+        _ = read_content(edit scanner, name)
+        count += 1
+      }
+      :self_closing(name, _) | :close(name) if is_wanted(name) => count += 1
+      else => {}
+    }
+  }
+
+  count
+}
+
 pub fn Element.children(self) -> List<Element> { parse(@content) }
 
 pub fn Element.attribute(self, name: Str) -> Text? {

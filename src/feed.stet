@@ -20,6 +20,7 @@ pub table Problem | message: Str {
   bad_encoding    | "it isn't UTF-8 or UTF-16, or declared as Windows-1256"
   not_a_feed      | "it isn't an RSS or Atom feed"
   unclosed        | "an element is never closed, so the file may have been cut short"
+  stray_item      | "an item is misplaced or misspelled, so it would be missed"
 }
 
 pub fn parse(bytes: [u8]) -> List<Item> {
@@ -27,10 +28,24 @@ pub fn parse(bytes: [u8]) -> List<Item> {
   read_items(source) catch elements.Unclosed(_) { fail Problem.unclosed }
 }
 
+// An item that's left out would pass for one that dropped off the feed, so all that looks like an
+// item has to be read.
 fn read_items(source: Str) -> List<Item> {
+  items = listed_items(source)
+  if items.size != elements.count_outermost(source, is_item_name) { fail Problem.stray_item }
+  items
+}
+
+fn is_item_name(name: Str) -> Bool {
+  local_name(name).equals_no_case_ascii("item") or local_name(name).equals_no_case_ascii("entry")
+}
+
+fn local_name(name: Str) -> Str { name.cut(':').1 else name }
+
+// Returns the items that are where the feed's format puts them.
+fn listed_items(source: Str) -> List<Item> {
   for root in elements.parse(source) {
-    (_, local_name) = root.name.cut(':')
-    match local_name else root.name {
+    match local_name(root.name) {
       "rss" => {
         children = root.children()
         channel = children.first_where(child => child.name == "channel") else break
@@ -47,7 +62,7 @@ fn read_items(source: Str) -> List<Item> {
 
 fn rss_items(parent: Element) -> List<Item> {
   parent.children().filter(child => child.name == "item").map(item => {
-    parts = item.children()
+    parts = parts_of(item)
     link = field(parts, "link") else permalink(parts) else ""
     Item {
       id: field(parts, "guid") else item.attribute("rdf:about") else link,
@@ -61,6 +76,12 @@ fn rss_items(parent: Element) -> List<Item> {
   })
 }
 
+fn parts_of(item: Element) -> List<Element> {
+  parts = item.children()
+  if parts.any(part => part.name.equals_no_case_ascii(item.name)) { fail Problem.stray_item }
+  parts
+}
+
 // An RSS item needs no link if its guid is one.
 fn permalink(parts: [Element]) -> Text? {
   guid = try parts.first_where(part => part.name == "guid")
@@ -72,7 +93,7 @@ fn permalink(parts: [Element]) -> Text? {
 // `prefix` is the one that this feed puts on Atom's names, if any.
 fn atom_items(feed: Element, prefix: Str) -> List<Item> {
   feed.children().filter(child => child.name == "{prefix}entry").map(entry => {
-    parts = entry.children()
+    parts = parts_of(entry)
     link = atom_link(parts, "{prefix}link") else ""
     Item {
       id: field(parts, "{prefix}id") else link,

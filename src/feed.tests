@@ -93,6 +93,80 @@ test "an error page isn't an empty feed" {
   expect parse("<rss><channel/></rss>") == []
 }
 
+test "an item that would be missed doesn't leave an empty or a shorter feed" {
+  source = each(
+    "<rss><channel/><item><guid>1</guid></item></rss>",
+    "<rss><channel><Item><guid>1</guid></Item></channel></rss>",
+    "<rss><channel><items><item><guid>1</guid></item></items></channel></rss>",
+    "<rss><channel><item><guid>1</guid><item><guid>2</guid></item></item></channel></rss>",
+    "<rss><channel><guid>1</guid></item></channel></rss>",
+    "<rss><channel/><channel><item><guid>1</guid></item></channel></rss>",
+    "<rdf:RDF><rss:item><link>/1</link></rss:item></rdf:RDF>",
+    "<a:feed><entry><id>1</id></entry></a:feed>",
+    "<feed><item><guid>1</guid></item></feed>",
+    "{rss}{rss}",
+  )
+
+  expect parse(source) fails Problem.stray_item
+}
+
+test "what only mentions an item, or is part of one, isn't a stray" {
+  mention = each("<!-- <item> -->", "<![CDATA[<item>]]>", "&lt;item&gt;", "<items/>")
+  part = each("", "<media:item/>", "<related><item>2</item></related>")
+  source = "<rss><channel>{mention}<item><guid>1</guid>{part}{mention}</item></channel></rss>"
+  expect parse(source) == [Item { id: "1" }]
+}
+
+table Format | opening: Str          | closing: Str | end: Str     | item: Str | id: Str {
+  rss_2      | "<rss><channel>"      | "</channel>" | "</rss>"     | "item"    | "guid"
+  rss_1      | "<rdf:RDF><channel/>" | ""           | "</rdf:RDF>" | "item"    | "guid"
+  atom       | "<feed>"              | ""           | "</feed>"    | "entry"   | "id"
+}
+
+type Mistake = capitals | prefix | other_name | wrapper | nested | no_start | after_list | after_end
+
+// Writes a feed with an item for each of `mistakes`, whose identifiers count from 0.
+fn Format.write(self, mistakes: [Mistake?]) -> Text {
+  var listed = "", after_list = "", after_end = ""
+  for number, mistake in mistakes {
+    name = match mistake {
+      some(:capitals) => @item.upper_ascii()
+      some(:prefix) => "x:{@item}"
+      some(:other_name) => if self is :atom { "item" } else { "entry" }
+      else => copy @item
+    }
+
+    rest = "<{@id}>{number}</{@id}></{name}>"
+    item = "<{name}>{rest}"
+    match mistake {
+      some(:wrapper) => listed += "<list>{item}</list>"
+      some(:nested) => listed += "<{name}><title>outer</title>{item}</{name}>"
+      some(:no_start) => listed += rest
+      some(:after_list) if self is :rss_2 => after_list += item
+      some(:after_list | :after_end) => after_end += item
+      else => listed += item
+    }
+  }
+
+  "{@opening}{listed}{@closing}{after_list}{@end}{after_end}"
+}
+
+test "a feed is read whole, or else refused" (
+  format: Format,
+  items: u8,
+  at: u8,
+  mistake: Mistake?,
+) {
+  var mistakes = List<Mistake?>.filled(items % 8 + 1, none)
+  mistakes[at % mistakes.size] = mistake
+  source = format.write(mistakes)
+  if mistake is none {
+    expect parse(source).map(item => item.id) == List.filled_by(mistakes.size, each => "{each}")
+  } else {
+    expect parse(source) fails Problem.stray_item
+  }
+}
+
 test "a feed that is cut short anywhere is refused" {
   for size in 0..rss.size - 1 { expect parse(rss.bytes[..size]) fails _ }
 }

@@ -349,6 +349,11 @@ test "a snapshot that can't be read is reported, and the rest are checked" with 
       "<rss>",
       "an element is never closed, so the file may have been cut short",
     ),
+    (
+      "20270108T0930Z.xml",
+      "<rss><channel/><item>{metro}</item></rss>",
+      "an item is misplaced or misspelled, so it would be missed",
+    ),
     ("latest.xml", "", "it isn't named for a fetch time, such as 20270108T090000Z.xml"),
   )
 
