@@ -27,6 +27,8 @@
   begin with a dot are ignored.
 - So is a file with an `item` or `entry` that its format wouldn't list: outside the channel, in other
   capitals, under another prefix, with no start tag, directly inside another, or in a second feed.
+- So is a file whose items are all blank, as they are if their parts have unknown names. A feed with
+  no items is read. An item's parts may be in any capitals.
 - An item with no identifier is identified by its link, as it's written.
 - A feed is unchanged if it has the same items, in any order. The report counts versions, not fetches.
 

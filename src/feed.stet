@@ -21,6 +21,7 @@ pub table Problem | message: Str {
   not_a_feed      | "it isn't an RSS or Atom feed"
   unclosed        | "an element is never closed, so the file may have been cut short"
   stray_item      | "an item is misplaced or misspelled, so it would be missed"
+  blank_items     | "it has items, but nothing in them could be read"
 }
 
 pub fn parse(bytes: [u8]) -> List<Item> {
@@ -33,6 +34,7 @@ pub fn parse(bytes: [u8]) -> List<Item> {
 fn read_items(source: Str) -> List<Item> {
   items = listed_items(source)
   if items.size != elements.count_outermost(source, is_item_name) { fail Problem.stray_item }
+  if not items.is_empty() and items.all(item => item == Item {}) { fail Problem.blank_items }
   items
 }
 
@@ -84,7 +86,7 @@ fn parts_of(item: Element) -> List<Element> {
 
 // An RSS item needs no link if its guid is one.
 fn permalink(parts: [Element]) -> Text? {
-  guid = try parts.first_where(part => part.name == "guid")
+  guid = try part_named(parts, "guid")
   address = try field(parts, "guid")
   is_link = guid.attribute("ispermalink") != "false" and address.starts_with("http")
   if is_link { address } else { none }
@@ -109,21 +111,25 @@ fn atom_items(feed: Element, prefix: Str) -> List<Item> {
 
 fn atom_link(parts: [Element], name: Str) -> Text? {
   link = try parts.first_where(part => {
-    part.name == name and (part.attribute("rel") else "alternate") == "alternate"
+    part.name.equals_no_case_ascii(name) and (part.attribute("rel") else "alternate") == "alternate"
   })
 
   link.attribute("href")
 }
 
 fn atom_text(parts: [Element], name: Str) -> Text {
-  part = parts.first_where(each => each.name == name) else return ""
+  part = part_named(parts, name) else return ""
   is_markup = (part.attribute("type") else "text").contains("html")
   if is_markup { visible_text(part.text()) } else { single_spaced(part.text()) }
 }
 
+fn part_named(parts: [Element], name: Str) -> read Element? {
+  parts.first_where(part => part.name.equals_no_case_ascii(name))
+}
+
 // Returns none for a field that's missing or blank.
 fn field(parts: [Element], name: Str) -> Text? {
-  text = (try parts.first_where(part => part.name.equals_no_case_ascii(name))).text()
+  text = (try part_named(parts, name)).text()
   trimmed = unicode.trim(text)
   if trimmed.is_empty() { none } else { copy trimmed }
 }

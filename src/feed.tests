@@ -117,6 +117,25 @@ test "what only mentions an item, or is part of one, isn't a stray" {
   expect parse(source) == [Item { id: "1" }]
 }
 
+test "items with no part that's known aren't a feed with nothing wrong" {
+  source = each(
+    "<rss><channel><item><headline>Metro</headline><url>/1</url></item></channel></rss>",
+    `<rss><channel><item guid="1" title="Metro"/></channel></rss>`,
+    "<a:feed><a:entry><id>1</id><title>Metro</title></a:entry></a:feed>",
+  )
+
+  expect parse(source) fails Problem.blank_items
+  expect parse("<feed><entry/><entry><id>1</id></entry></feed>") == [Item {}, Item { id: "1" }]
+}
+
+test "an item's parts are read in any capitals" {
+  entry = `<ID>a</ID><Link href="l"/><Title>t</Title><Summary>s</Summary><Content>c</Content>`
+  expect parse("<feed><entry>{entry}</entry></feed>")
+    == [Item { id: "a", link: "l", headline: "t", summary: "s", article: "c" }]
+  expect rss_item("<GUID>http://a.example/1</GUID><Title>t</Title><Atom:Updated>u</Atom:Updated>")
+    == Item { id: "http://a.example/1", link: "http://a.example/1", headline: "t", updated: "u" }
+}
+
 table Format | opening: Str          | closing: Str | end: Str     | item: Str | id: Str {
   rss_2      | "<rss><channel>"      | "</channel>" | "</rss>"     | "item"    | "guid"
   rss_1      | "<rdf:RDF><channel/>" | ""           | "</rdf:RDF>" | "item"    | "guid"
