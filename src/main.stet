@@ -32,6 +32,10 @@ table Outcome | exit_code: u8 {
 const output_lost: u8 = 3
 
 fn main() -> u8 {
+  // Whatever couldn't be read, and for whichever publisher, the exit code says so.
+  claim if io.list_names failed _ or io.read failed _ or feed.parse failed _ { result >= 2 }
+  claim every read_folder(_) returned found { found.1.is_empty() or result >= 2 }
+
   options = cli.read<Options>("feedcheck") catch e { return cli.report(e) }
   detail: Detail = if options.all { :every_case } else { :smallest }
   var exit_code: u8 = 0, separator = ""
@@ -49,6 +53,10 @@ fn main() -> u8 {
 }
 
 fn check_publisher(folder: cli.File, detail: Detail) -> (Text, Outcome) {
+  claim (result.1 is :incomplete) == any read_folder(_) returned (audit, problems) {
+    audit.archive.versions.is_empty() or not problems.is_empty()
+  }
+
   (audit, problems) = read_folder(folder.path())
   for problem in problems { Log.line("feedcheck: {system.unquoted_line(problem)}") }
 
@@ -60,9 +68,20 @@ fn check_publisher(folder: cli.File, detail: Detail) -> (Text, Outcome) {
 
 // Also returns a message for each thing that couldn't be read.
 fn read_folder(folder: Path) -> (Audit, List<Text>) {
+  claim if io.list_names failed _ or io.read failed _ or feed.parse failed _ {
+    not result.1.is_empty()
+  }
+
+  // No file is passed over: there's a snapshot or a message for each.
+  claim every io.list_names(_) returned names {
+    Audit.add.calls.size + result.1.size == names.count(name => not name.starts_with("."))
+  }
+
   var audit = Audit.of([]), problems = List<Text>(), files = List<(Moment, Text)>()
   names = io.list_names(folder) catch e { return (audit, [e.unquoted()]) }
-  for name in names.filter(each => not each.starts_with(".")) {
+  for at, name in names.filter(each => not each.starts_with(".")) {
+    invariant files.size + problems.size == at
+
     if dates.fetch_time(name) is some(fetched) {
       files.push((fetched, name))
     } else {
@@ -72,7 +91,10 @@ fn read_folder(folder: Path) -> (Audit, List<Text>) {
     }
   }
 
-  for (fetched, name) in files.sorted() {
+  spec misnamed = problems.size
+  for at, (fetched, name) in files.sorted() {
+    invariant Audit.add.calls.size + problems.size == misnamed + at
+
     items = feed.parse(io.read("{folder}/{name}")) catch e {
       problems.push(match e {
         feed.Problem(problem) => "{folder}/{name}: {problem.message}"

@@ -368,6 +368,28 @@ test "a snapshot that can't be read is reported, and the rest are checked" with 
   })
 }
 
+test "a snapshot that can't be opened is reported, and outweighs a fault" with scenarios {
+  with_tool(() => {
+    scenarios.write_file("faulty/20270108T0930Z.xml/inside", "")
+    result = run_command(each("faulty healthy", "healthy faulty"))
+    expect result.exit_code == 2
+    expect result.stdout.contains("faulty: 1 fault in the snapshots that could be read\n")
+    expect result.stderr.starts_with("feedcheck: faulty/20270108T0930Z.xml: ")
+  })
+}
+
+test "whichever read or write fails, the report is whole or says that it isn't" with scenarios {
+  with_tool(() => {
+    result = simulate(except: [:crash, :power_loss], () => run_command("healthy"))
+    if result.stderr.contains("feedcheck: the output is incomplete: ") {
+      expect result.exit_code == 3
+    } else if result != CommandResult { stdout: healthy } {
+      expect result.exit_code == 2 and not result.stderr.is_empty()
+      expect not result.stdout.contains("no faults\n")
+    }
+  })
+}
+
 test "a folder with no snapshots isn't healthy" with scenarios {
   with_tool(() => {
     scenarios.write_file("empty/.keep", "")
