@@ -38,8 +38,12 @@
 - A body is the summary and the article. Words from the headlines don't count in it.
 - A link or a three-word phrase is boilerplate, and isn't evidence, if one snapshot has it under two
   unrelated headlines or in three differently worded items.
+- Nor is a section's page evidence. That's an address made only of common section names, in English
+  or Arabic (`/news/sports`), or one like `/section/115`, `/category/gold` or `/tag/nile`.
 - At the same link, items are one story if half of the shorter body's words match, or if half of the
   shorter headline's do and the bodies aren't unrelated. Texts are unrelated if under a quarter match.
+- If either body has under three words, the link also has to be plainly a story's (a number or a
+  three-word slug, and no `section`, `category` or `tag`), or else the dates have to be the same.
 - Otherwise it takes four fifths of both bodies (six words at least), the same numbers and weekdays,
   and either the same headline, or the same body with half of the headline.
 - Items are different stories if both headline and body are unrelated. With different links, an

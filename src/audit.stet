@@ -73,8 +73,7 @@ fn Audit.check(edit self, pair: Pair, fault: Fault, subject: Subject) {
 // Returns none if the story can say nothing about the time zone: it was there from the start, or
 // its date has no zone, or is at midnight, which usually stands for a whole day.
 fn Audit.arrival(self, sighting: Sighting) -> Arrival? {
-  profile = @archive.profile(sighting)
-  stamp = try (profile.published else profile.updated)
+  stamp = try @archive.profile(sighting).date()
   if sighting.version == 0 or stamp.clock == stamp.clock.round_down(24h) { return none }
   Arrival {
     dated: try stamp.moment(),

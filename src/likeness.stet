@@ -1,7 +1,8 @@
-// Decides whether two items are one story, by their links and wording alone. Their identifiers and
-// dates are what's being checked, so those have no say.
+// Decides whether two items are one story, by their links and wording. Their identifiers and dates
+// are what's being checked, so an identifier has no say, and a date can only raise a doubt.
 import xxh
 import ./boilerplate { Boilerplate }
+import ./links
 import ./profile { Profile }
 import ./wording { Overlap }
 
@@ -11,17 +12,18 @@ pub type Verdict = one_story | two_stories | unsure
 // An item, with the boilerplate of a snapshot that it's in.
 pub data Listing { profile: read Profile, boilerplate: read Boilerplate }
 
-type Link = same | different | unknown
+// `doubtful` is the same page, but one that may be a section's, on items with different dates.
+type Link = same | doubtful | different | unknown
 
 const fewest_words_to_compare = 3
 const fewest_words_in_copy = 6
 
 pub fn compare(a: Listing, b: Listing) -> Verdict {
-  // Headlines alone never make one story. It takes the same page, or bodies that share six words of
-  // their own.
+  // Headlines alone never make one story. It takes bodies that share six words of their own, or a
+  // page that has more to vouch for it than the headline.
   claim if result is :one_story {
-    (a.profile.page is not none and a.profile.page == b.profile.page)
-      or wording.in_common(own_words(a, b), own_words(b, a)) >= 6
+    shared_words = wording.in_common(own_words(a, b), own_words(b, a))
+    shared_words >= 6 or have_story_page(a, b, shared_words)
   }
 
   // No edit to the body makes a second story out of one that kept its page and headline.
@@ -43,6 +45,17 @@ pub fn compare(a: Listing, b: Listing) -> Verdict {
   verdict(compare_links(a, b, headline), headline, body)
 }
 
+// Both link to one page, which isn't known to be a section's. Unless its address is plainly a
+// story's, they also have the same date, or a word of the body.
+spec fn have_story_page(a: Listing, b: Listing, shared_words: Int) -> Bool {
+  page = a.profile.page else return false
+  b.profile.page == page
+    and not a.boilerplate.has_page(page)
+    and not b.boilerplate.has_page(page)
+    and links.kind(page) is not :section
+    and (links.kind(page) is :story or a.profile.date() == b.profile.date() or shared_words > 0)
+}
+
 // A hash that two items are likely to share if they're one story, and unlikely to otherwise. A
 // search only compares items that share one, and a collision just costs it a comparison.
 pub type Clue = u64
@@ -52,11 +65,20 @@ const sampled_word_pairs = 8
 pub fn clues(listing: Listing) -> List<Clue> {
   profile = listing.profile
   var found = List<Clue>()
+  words = own_words(listing, listing).keys()
   if profile.page is some(page) and not listing.boilerplate.has_page(page) {
-    found.push(xxh.xxh64(page))
+    match links.kind(page) {
+      :story => found.push(xxh.xxh64(page))
+      :section => {}
+      :unclear => {
+        // Thousands of bare headlines may share this page, and only those of one date can match.
+        clock = profile.date()?.clock else Moment.epoch()
+        found.push(xxh.xxh64("{page}|{clock}"))
+        if words.size >= fewest_words_to_compare { found.push(xxh.xxh64(page)) }
+      }
+    }
   }
 
-  words = own_words(listing, listing).keys()
   if words.size < fewest_words_in_copy { return found }
   particulars = profile.particulars()
   found.push(xxh.xxh64("{particulars}|{profile.body}"))
@@ -71,12 +93,13 @@ pub fn clues(listing: Listing) -> List<Clue> {
 
 // The verdict on two items when neither is a near copy of the other.
 table verdict(link: Link, headline: Overlap, body: Overlap) -> Verdict {
-  :same      | _       | :most                => :one_story
-  :same      | :most   | :partial or :unknown => :one_story
-  _          | :little | :little              => :two_stories
-  :different | _       | :little              => :two_stories
-  :different | :little | :partial or :unknown => :two_stories
-  _          | _       | _                    => :unsure
+  :same or :doubtful | _       | :most                => :one_story
+  :same or :doubtful | :most   | :partial             => :one_story
+  :same              | :most   | :unknown             => :one_story
+  _                  | :little | :little              => :two_stories
+  :different         | _       | :little              => :two_stories
+  :different         | :little | :partial or :unknown => :two_stories
+  _                  | _       | _                    => :unsure
 }
 
 fn compare_links(a: Listing, b: Listing, headline: Overlap) -> Link {
@@ -87,8 +110,12 @@ fn compare_links(a: Listing, b: Listing, headline: Overlap) -> Link {
     return if is_renamed { :unknown } else { :different }
   }
 
-  is_boilerplate = a.boilerplate.has_page(a_page) or b.boilerplate.has_page(b_page)
-  if is_boilerplate { :unknown } else { :same }
+  if a.boilerplate.has_page(a_page) or b.boilerplate.has_page(b_page) { return :unknown }
+  match links.kind(a_page) {
+    :story => :same
+    :section => :unknown
+    :unclear => if a.profile.date() == b.profile.date() { :same } else { :doubtful }
+  }
 }
 
 // Returns what an item's body says beyond boilerplate and the two headlines, which it often

@@ -52,10 +52,33 @@ test "a headline isn't enough, even if the summary repeats it" (headline: Text) 
 test "a headline isn't helped by boilerplate" {
   footer = "تابعوا آخر الأخبار والتقارير الحصرية عبر موقعنا وتطبيق الهاتف مجانا"
   gold = Item { link: "/1", headline: "أسعار الذهب", summary: footer }
-  others = [Item { link: "/news", headline: wheat.headline, summary: footer }]
-  in_section = Item { ..gold, link: "/news" }
+  section = each("/news", "/portal/13")
+  others = [Item { link: section, headline: wheat.headline, summary: footer }]
+  in_section = Item { ..gold, link: section }
   expect judge(gold, Item { ..gold, link: "/2" }, others) == :unsure
   expect judge(in_section, in_section, others) == :unsure
+}
+
+const next_day = "1970-01-02T00:00Z"
+
+test "a headline isn't helped by a section's page" {
+  link = each("https://news.example/economy/", "/section/115", "/category/gold")
+  gold = Item { link, headline: "أسعار الذهب", date: each("", metro.date[..]) }
+  expect judge(gold, Item { ..gold, date: each(gold.date[..], next_day) }) == :unsure
+  expect judge(Item { ..metro, link }, Item { ..metro, link, date: next_day }) == :one_story
+}
+
+test "a page that could be a section's also takes the same date, or a body" {
+  gold = Item { link: "/gold", headline: "أسعار الذهب", date: metro.date }
+  expect judge(gold, Item { ..gold, date: next_day }) == :unsure
+  expect judge(gold, Item { ..gold, date: "", updated: next_day }) == :unsure
+  expect judge(gold, Item { ..gold, id: "2", summary: each("", wheat.summary[..]) }) == :one_story
+  expect judge(metro, Item { ..metro, headline: wheat.headline, date: next_day }) == :one_story
+}
+
+test "a story's own page and its headline are enough, whatever the date" {
+  gold = Item { link: each("/economy/4417", "/gold-hits-record"), headline: "أسعار الذهب" }
+  expect judge(gold, Item { ..gold, date: next_day }) == :one_story
 }
 
 test "each day's report from a template is not the last one again" {

@@ -28,3 +28,30 @@ test "different pages stay different" {
 test "a home page is no story's page" {
   expect page(each("", "/", "https://news.example", "https://news.example/?utm_medium=x")) is none
 }
+
+fn kind_of(link: Str) -> Kind? { page(link).map(address => kind(address)) }
+
+test kind_of {
+  "https://news7.example/2027/01/metro" => :story
+  "/?p=17"                              => :story
+  "/sports/4417.html"                   => :story
+  "/افتتاح-الخط-الرابع"                 => :story
+  "/#/story/1"                          => :story
+  "https://news7.example/sports/"       => :section
+  "/ar/Breaking-News/index.php"         => :section
+  "/أخبار/رياضة"                        => :section
+  "/section/index/3"                    => :section
+  "/category/gold-prices-today"         => :section
+  "/?cat=3"                             => :section
+  "https://news7.example/cairo"         => :unclear
+  "/news/gold-prices"                   => :unclear
+  "/Section/عاجل/65/1"                  => :unclear
+  "/story.php?id=17&section=3"          => :unclear
+  "/category/sports/4417"               => :unclear
+}
+
+test "the word lists are spelled as words are" {
+  for word in site_furniture.union(section_markers).union(section_names) {
+    expect wording.words(word) == word
+  }
+}

@@ -332,6 +332,19 @@ test "an error that changes when summer time begins makes two findings" with sce
   })
 }
 
+test "two items with one headline and a section's page aren't a reissue" with scenarios {
+  with_tool(() => {
+    link = each("https://cairo.example/economy", "https://cairo.example/gold")
+    for day in [7, 8] {
+      date = "<pubDate>2027-01-0{day}T08:50Z</pubDate>"
+      item = "<guid>{day}</guid><link>{link}</link><title>أسعار الذهب اليوم</title>{date}"
+      scenarios.write_file("cairo/2027010{day}T0900Z.xml", rss([item]))
+    }
+
+    expect run_command("cairo") == no_faults(2)
+  })
+}
+
 test "an unchanged feed with a new build date changes nothing" with scenarios {
   with_tool(() => {
     items = rss(["<guid>2</guid>{wheat}", "<guid>1</guid>{metro}"])

@@ -22,6 +22,9 @@ pub fn Profile.new(item: Item) -> Profile {
   }
 }
 
+// When it was published, or else when it was last updated.
+pub fn Profile.date(self) -> Stamp? { @published else @updated }
+
 // Lists the numbers and weekdays in the headline and the body.
 pub fn Profile.particulars(self) -> Text {
   (wording.particulars(@headline) + wording.particulars(@body)).sorted().join(" ")

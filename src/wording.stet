@@ -73,7 +73,7 @@ const weekdays = word_set("""
   saturday sunday monday tuesday wednesday thursday friday
   """)
 
-fn word_set(list: Str) -> Set<Text> { Set.of(list.words().map(word => copy word)) }
+pub fn word_set(list: Str) -> Set<Text> { Set.of(list.words().map(word => copy word)) }
 
 // Whether a word is too common to say anything about which story it's in.
 pub fn is_filler(word: Str) -> Bool { filler.has(word) }

@@ -31,10 +31,12 @@ STORIES = [(prose(10), prose(50)) for _ in range(SNAPSHOTS + FEED_SIZE)]
 
 def item(publisher, fetch, position):
     number = fetch + FEED_SIZE - 1 - position
-    guid, (headline, summary) = number, STORIES[number]
+    guid, page, (headline, summary) = number, number, STORIES[number]
     date = START + INTERVAL * (fetch - position) - timedelta(minutes=7)
     if publisher == "one-headline":
         headline = "عاجل"
+    elif publisher == "one-headline-and-page":
+        headline, summary, page = "عاجل", "", "cairo"
     elif publisher == "corrects" and position >= 5:
         summary, date = summary + " تصحيح", date + INTERVAL * 5
     elif publisher == "one-id":
@@ -48,10 +50,11 @@ def item(publisher, fetch, position):
     elif publisher == "late-and-ahead-on-tuesdays":
         is_tuesday = (START + INTERVAL * (fetch - position)).weekday() == 1
         date += timedelta(hours=2 if is_tuesday else 0, minutes=-(number % 30))
+    body = f"<p>{summary}</p><p>{FOOTER}</p>" if summary else ""
     return (
-        f"<item><guid>{guid}</guid><link>https://news.example/{number}</link>"
+        f"<item><guid>{guid}</guid><link>https://news.example/{page}</link>"
         f"<title>{headline}</title><pubDate>{format_datetime(date)}</pubDate>"
-        f"<description><![CDATA[<p>{summary}</p><p>{FOOTER}</p>]]></description></item>\n"
+        f"<description><![CDATA[{body}]]></description></item>\n"
     )
 
 
@@ -73,6 +76,7 @@ def check(publisher, fault=None):
 
 check("healthy")
 check("one-headline")
+check("one-headline-and-page")
 check("corrects")
 check("one-id", "Recycled identifiers: 1 identifier")
 check("new-ids", f"Reissued as new: {len(STORIES) - 3:,} stories")
