@@ -6,12 +6,13 @@ import ./wording
 //
 // This doesn't use a URL parser, since feeds have links with spaces and unescaped Arabic.
 pub fn page(link: Str) -> Text? {
-  (address, fragment) = link.trim().cut('#')
+  unmarked = wording.unmarked(link)
+  (address, fragment) = unmarked.trim().cut('#')
   (location, query) = address.cut('?')
   (host, path) = split_host(location)
   parameters =
     (query else "").split('&').filter(part => names_page(part)).map(part => decoded(part))
-  route = if fragment is some(text) and text.get(0) is some('/' | '!') { text } else { "" }
+  route = if fragment is some(text) and text.get(0) is some('/' | '!') { decoded(text) } else { "" }
   within_site = decoded(path.trim_chars("/"))
   if within_site.is_empty() and parameters.is_empty() and route.is_empty() { return none }
   "{host.lower_ascii().trim_prefix("www.")}/{within_site}?{parameters.sorted().join("&")}#{route}"

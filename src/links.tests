@@ -9,6 +9,22 @@ test "one page has many links" {
   expect page(link) == page("https://news.example/مصر/7?a=1&b=2")
 }
 
+const arabic_link = "https://موقع.مصر/أخبار/المترو/?قسم=نقل#/خبر/7"
+
+test "a vowel mark anywhere in a link leaves it the same page" {
+  link = each(arabic_link[..], "https://موقع.مصر/")
+  chars = link.char_list().map(char => "{char}")
+  for at in 0..=chars.size {
+    expect page("{chars[..at].join("")}\u{64e}{chars[at..].join("")}") == page(link)
+  }
+}
+
+test "so does one that's escaped" {
+  word = each("أخبار", "المترو", "قسم", "نقل", "خبر")
+  escaped = word.replace("ر", "رِ").replace("ق", "قُ").percent_encode()
+  expect page(arabic_link.replace(word, escaped)) == page(arabic_link)
+}
+
 test "different pages stay different" {
   pages = [
     "https://news.example/a",

@@ -3,7 +3,10 @@ import unicode
 
 // Returns the text as a reader would copy it out: with no vowel marks, stretching or invisible
 // characters. Any difference that's left is an edit.
-pub fn plain(text: Str) -> Text {
+pub fn plain(text: Str) -> Text { unicode.words(unicode.nfkc(unmarked(text))).join(" ") }
+
+// Takes out just those marks and characters, and leaves the rest as it was written.
+pub fn unmarked(text: Str) -> Text {
   spelled_out(text.char_list().filter(char => not is_optional(char)))
 }
 
@@ -14,13 +17,26 @@ pub proof fn vowel_marks_are_ignored(bare: Str, marked: Str, at: Size, mark: Cha
   require is_vowel_mark(mark), at <= bare.char_list().size
   require marked.char_list() == bare.char_list()[..at] + [mark] + bare.char_list()[at..]
 
+  claim unmarked(marked) == unmarked(bare)
   claim plain(marked) == plain(bare)
 }
 
 fn spelled_out(chars: [Char]) -> Text {
   var text = ""
-  for char in chars { text.push_char(char) }
-  unicode.words(unicode.nfkc(text)).join(" ")
+  for char in chars { text.push_char(bare_letter(char)) }
+  text
+}
+
+// A few characters are a letter and its mark in one.
+fn bare_letter(char: Char) -> Char {
+  match char {
+    '\u{fc5b}' => 'ذ'
+    '\u{fc5c}' => 'ر'
+    '\u{fc5d}' | '\u{fc90}' => 'ى'
+    '\u{fcd9}' => 'ه'
+    '\u{fd3c}' | '\u{fd3d}' => 'ا'
+    else => char
+  }
 }
 
 // Madda and hamza (U+0653 to U+0655) are left out, since they're part of a word's spelling.
@@ -28,6 +44,9 @@ fn is_optional(char: Char) -> Bool {
   match char {
     '\u{64b}'..='\u{652}' | '\u{656}'..='\u{65f}' | '\u{670}' => true  // vowel marks
     '\u{610}'..='\u{61a}' | '\u{6d6}'..='\u{6ed}' => true  // honorifics and Quranic marks
+    '\u{898}'..='\u{89f}' | '\u{8ca}'..='\u{8ff}' => true  // rarer marks of both kinds
+    '\u{fc5e}'..='\u{fc63}' | '\u{fcf2}'..='\u{fcf4}' => true  // shadda and a vowel in one
+    '\u{fe70}'..='\u{fe7f}' => true  // marks on a space or a tatweel
     '\u{640}' => true  // tatweel, which stretches a word
     else => unicode.is_default_ignorable(char)
   }

@@ -10,6 +10,18 @@ test "a vowel mark anywhere changes nothing" (before: Text, after: Text) {
   expect plain("{before}{mark}{after}") == plain("{before}{after}")
 }
 
+test "no character leaves a vowel mark behind, in whatever form it holds one" {
+  for code in 0x600..=0xffff {
+    char = Char.of(u32(code)) else continue
+    expect not plain("{char}").char_list().any(left => left is '\u{64b}'..='\u{652}' | '\u{670}')
+  }
+
+  // These are a fatha and a shadda that stand alone, an open tanwin, and two marks for the Quran.
+  mark = each("\u{fe76}", "\u{fc60}", "\u{8f0}", "\u{610}", "\u{6e1}")
+  expect plain("شك{mark}را") == "شكرا"
+  expect plain("شكر\u{fd3c} ه\u{fc5b}ا عل\u{fc90}") == "شكرا هذا على"
+}
+
 test "a mended hamza is an edit, but leaves the words the same" {
   expect plain("الاهلى") != plain("الأهلي")
   expect words("الاهلى") == words("الأهلي")
