@@ -31,6 +31,8 @@
   no items is read. An item's parts may be in any capitals.
 - An item with no identifier is identified by its link, as it's written.
 - A feed is unchanged if it has the same items, in any order. The report counts versions, not fetches.
+- An item that differs from an earlier one only in its vowel marks is that item again, and nothing
+  new, though it makes a new version of the feed. Marks in an identifier do count.
 
 ### One story or two
 - Links are compared without their scheme, `www.`, last slash, anchor, escapes or tracking parameters

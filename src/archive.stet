@@ -6,10 +6,18 @@ import ./profile { Profile }
 
 pub data Snapshot { name: Text, fetched: Moment, items: List<Item> }
 
-// The first fetch of the feed after its items changed. `size` counts them.
-pub data Version { name: Text, fetched: Moment, size: Size, boilerplate: Boilerplate }
+// The first fetch of the feed after its items changed. `size` counts them. `marked` has the
+// positions, in the archive's own `marked`, of those that were written with vowel marks.
+pub type Version {
+  pub name: Text,
+  pub fetched: Moment,
+  pub size: Size,
+  pub boilerplate: Boilerplate,
+  marked: List<Size>,
+}
 
-// An item exactly as it once stood, and the versions that have it, oldest first.
+// An item as it once stood, apart from its vowel marks, and the versions that have it, oldest
+// first.
 type Revision { profile: Profile, versions: List<Size> = [] }
 
 // One item in one version. Versions and revisions are numbered in the order they were first seen.
@@ -18,10 +26,17 @@ pub data Sighting { version: Size, revision: Size }
 pub type Archive {
   pub readonly versions: List<Version> = [],
   revisions: Map<Item, Revision> = Map(),
+  marked: Map<Item, Size> = Map(),  // each item that was written with marks, and its revision
   latest: Set<Item>? = none,
 }
+  // Nothing that's compared has any vowel marks.
+  claim every item, revision in @revisions {
+    item.unmarked() == item and revision.profile == Profile(item)
+  }
+
+  claim every item, number in @marked { @revisions.position(item.unmarked()) == number }
   claim if @latest is some(items) {
-    every item in items { @revisions.has(item) }
+    every item in items { @revisions.has(item.unmarked()) }
   }
 
 pub fn Archive.new() -> Archive { Archive {} }
@@ -29,43 +44,83 @@ pub fn Archive.new() -> Archive { Archive {} }
 // Whether the latest snapshot had just these items, in any order.
 pub fn Archive.is_unchanged(self, items: [Item]) -> Bool { @latest == Set.of(items) }
 
-pub fn Archive.has(self, item: Item) -> Bool { @revisions.has(item) }
+// Whether it has had this item, with any vowel marks or none.
+pub fn Archive.has(self, item: Item) -> Bool { @revisions.has(item.unmarked()) }
 
 // Snapshots have to be added oldest first. Returns the items that were never seen before.
 pub fn Archive.add(edit self, snapshot: Snapshot) -> List<Sighting> {
   claim @is_unchanged(snapshot.items) and snapshot.items.all(item => @has(item))
   claim if (old self).is_unchanged(snapshot.items) { identical(self, old self) }
+  claim every item: Item {
+    if (old self).has(item) { @has(item) }
+  }
+
   claim result.is_empty() == snapshot.items.all(item => (old self).has(item))
 
   if @is_unchanged(snapshot.items) { return [] }
-  version = @versions.size
-  items = Set.of(snapshot.items)
-  var news = List<Sighting>()
+  (version, known) = (@versions.size, @revisions.size)
+  var listed = Set<Size>(), marked = List<Size>()
 
   // A feed puts its newest items first.
   for at, item in reverse snapshot.items {
-    invariant if news.is_empty() { identical(@revisions, old @revisions) }
-    invariant news.is_empty() == snapshot.items[at..].all(each => (old self).has(each))
+    invariant @revisions.size >= known
+    invariant every key, _ in old @revisions { @revisions.has(key) }
+    invariant if @revisions.size == known { identical(@revisions, old @revisions) }
+    invariant (@revisions.size == known) == snapshot.items[at..].all(each => (old self).has(each))
+    invariant every each in snapshot.items[at..] { @has(each) }
 
-    if not @revisions.has(item) {
-      news.push(Sighting { version, revision: @revisions.size })
-      @revisions[item] = Revision { profile: Profile(item) }
-    }
+    listed.add(@file(item))
+    if @marked.position(item) is some(position) { marked.push(position) }
   }
 
-  for item in items { @revisions[item].versions.push(version) }
+  for revision in listed { @revisions.value_at(revision).versions.push(version) }
+  items = Set.of(snapshot.items)
   @versions.push(Version {
     name: snapshot.name,
     fetched: snapshot.fetched,
     size: items.size,
-    boilerplate: boilerplate.find(items.map(item => @revisions[item].profile)),
+    boilerplate: boilerplate.find(listed.map(revision => @revisions.value_at(revision).profile)),
+    marked,
   })
 
   @latest = items
-  news
+  List.filled_by(@revisions.size - known, at => Sighting { version, revision: known + at })
 }
 
+// Returns the number of an item's revision, which is added if it's new.
+fn Archive.file(edit self, item: Item) -> Size {
+  claim @revisions.position(item.unmarked()) == result
+  claim if (old @revisions).has(item.unmarked()) {
+    identical(@revisions, old @revisions)
+  } else {
+    @revisions.keys() == (old @revisions).keys() + [item.unmarked()]
+  }
+
+  claim every key, _ in old @revisions { @revisions.has(key) }
+
+  // Taking the marks out at every fetch would be slow.
+  if (@revisions.position(item) else @marked.get(item)) is some(known) { return known }
+  unmarked = item.unmarked()
+  proof feed.unmarking_twice_is_once(item)
+  prove unmarked.unmarked() == unmarked
+  revision = @revisions.position(unmarked) else @revisions.size
+  if revision == @revisions.size {
+    @revisions[unmarked] = Revision { profile: Profile(unmarked) }
+  }
+
+  if item != unmarked { @marked[item] = revision }
+  revision
+}
+
+// The item has no vowel marks, so they can't sway what's found.
 pub fn Archive.item(self, sighting: Sighting) -> read Item { @revisions.key_at(sighting.revision) }
+
+// Returns the item with the vowel marks that it had in that version.
+pub fn Archive.item_as_written(self, sighting: Sighting) -> read Item {
+  marked = @versions[sighting.version].marked
+  position = marked.first_where(each => @marked.value_at(each) == sighting.revision)
+  if position is some(at) { @marked.key_at(at) } else { @item(sighting) }
+}
 
 pub fn Archive.profile(self, sighting: Sighting) -> read Profile {
   @revisions.value_at(sighting.revision).profile

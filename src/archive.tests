@@ -27,3 +27,18 @@ test "an empty first feed is a version" {
   expect archive.add(listing_of("")) == []
   expect archive.versions.size == 1
 }
+
+test "vowel marks make a new version but no news, and each version keeps its own" {
+  headlines = ["مِصر", "مصر", "مصرُ", "مِصر"]
+  var archive = Archive(), news = 0
+  for headline in headlines {
+    items = [Item { id: "1", headline }, Item { id: "2", summary: "نيلٌ" }].list()
+    news += archive.add(Snapshot { name: headline, fetched: Moment.epoch(), items }).size
+  }
+
+  expect news == 2 and archive.versions_with(1) == [0, 1, 2, 3]
+  for version, headline in headlines {
+    expect archive.item(Sighting { version, revision: 1 }).headline == "مصر"
+    expect archive.item_as_written(Sighting { version, revision: 1 }).headline == headline
+  }
+}

@@ -1,6 +1,7 @@
 // Goes through one publisher's snapshots, and collects its faults and corrections.
 import ./archive { Archive, Sighting, Snapshot }
 import ./faults { Fault, Pair }
+import ./feed { Item }
 import ./stories { Stories }
 import ./time_zone { Arrival, Drift }
 
@@ -30,8 +31,13 @@ pub fn Audit.add(edit self, snapshot: Snapshot) {
   claim @archive.is_unchanged(snapshot.items)
   claim if (old @archive).is_unchanged(snapshot.items) { identical(self, old self) }
 
-  // A snapshot that only lost stories, or got old ones back, is filed and does nothing else.
+  // A snapshot that only lost stories, got old ones back or changed their vowel marks is filed, and
+  // does nothing else.
   claim snapshot.items.all(item => @archive.has(item))
+  claim every item: Item {
+    if (old @archive).has(item) { @archive.has(item) }
+  }
+
   claim if snapshot.items.all(item => (old @archive).has(item)) {
     identical(self, Audit { ..old self, archive: @archive })
   }

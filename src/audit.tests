@@ -72,3 +72,33 @@ test "a day's error is found, whatever the other days hold" (days: Days) {
   if impossible.any(count => count >= 3) { expect not drifts.is_empty() }
   expect drifts.sum(drift => drift.witnesses.size) <= impossible.sum()
 }
+
+fn with_marks(item: Item) -> Item {
+  Item { ..item, headline: item.headline.replace("ا", "اَ"), link: item.link.replace("ا", "اَ") }
+}
+
+fn counts_in(feeds: [List<Item>]) -> (Int, Int, List<Int>) {
+  audit = Audit.of(hourly(feeds))
+  (audit.stories.revisions.size, audit.corrections, Fault.all.map(fault => times(audit, fault)))
+}
+
+test "vowel marks don't make two stories of an item that has little else to know it by" {
+  flash = Item { link: each("", "/اخبار"), headline: "انقطاع الكهرباء" }
+  expect counts_in([[flash], [with_marks(flash)]]) == (1, 0, [0, 0, 0])
+}
+
+test "vowel marks don't turn an old item that's back into a correction or a fault" {
+  later = each(
+    Item { ..metro, summary: "{metro.summary} صباحا" },
+    Item { ..metro, date: "1969-12-31T23:00Z" },
+    Item { ..wheat, id: metro.id },
+  )
+
+  expect counts_in([[metro], [later], [metro], [with_marks(metro)]])
+    == counts_in([[metro], [later]])
+}
+
+test "vowel marks in an identifier make it another one" {
+  item = Item { ..metro, id: "/المترو" }
+  expect faults_in([[item], [Item { ..item, id: "/المِترو" }]]) == [:reissued]
+}

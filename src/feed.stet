@@ -4,6 +4,7 @@ import unicode
 import html/appearance
 import ./elements { Element }
 import ./encoding
+import ./wording
 
 // What a feed says about one story. A part that it leaves out is empty, and none has any markup.
 pub data Item {
@@ -14,6 +15,47 @@ pub data Item {
   article: Text = "",
   date: Text = "",  // when it was published
   updated: Text = "",
+}
+
+// An identifier keeps its vowel marks, since the aggregator takes it as it's written.
+pub fn Item.unmarked(self) -> Item {
+  Item {
+    id: @id,
+    link: wording.unmarked(@link),
+    headline: wording.unmarked(@headline),
+    summary: wording.unmarked(@summary),
+    article: wording.unmarked(@article),
+    date: wording.unmarked(@date),
+    updated: wording.unmarked(@updated),
+  }
+}
+
+pub proof fn vowel_marks_are_ignored(a: Item, b: Item) {
+  require a.id == b.id, wording.differ_in_marks(a.link, b.link)
+  require wording.differ_in_marks(a.headline, b.headline)
+  require wording.differ_in_marks(a.summary, b.summary)
+  require wording.differ_in_marks(a.article, b.article)
+  require wording.differ_in_marks(a.date, b.date), wording.differ_in_marks(a.updated, b.updated)
+
+  claim a.unmarked() == b.unmarked()
+
+  wording.any_vowel_marks_are_ignored(a.link, b.link)
+  wording.any_vowel_marks_are_ignored(a.headline, b.headline)
+  wording.any_vowel_marks_are_ignored(a.summary, b.summary)
+  wording.any_vowel_marks_are_ignored(a.article, b.article)
+  wording.any_vowel_marks_are_ignored(a.date, b.date)
+  wording.any_vowel_marks_are_ignored(a.updated, b.updated)
+}
+
+pub proof fn unmarking_twice_is_once(item: Item) {
+  claim item.unmarked().unmarked() == item.unmarked()
+
+  wording.unmarking_twice_is_once(item.link)
+  wording.unmarking_twice_is_once(item.headline)
+  wording.unmarking_twice_is_once(item.summary)
+  wording.unmarking_twice_is_once(item.article)
+  wording.unmarking_twice_is_once(item.date)
+  wording.unmarking_twice_is_once(item.updated)
 }
 
 pub table Problem | message: Str {

@@ -332,6 +332,33 @@ test "an error that changes when summer time begins makes two findings" with sce
   })
 }
 
+test "vowel marks change no count, and a pair shows them as they were written" with scenarios {
+  with_tool(() => {
+    marked = wheat.replace("القمح", "القَمْح")
+    scenarios.write_file("cairo/20270108T0900Z.xml", rss(["<guid>1</guid>{wheat}"]))
+    scenarios.write_file("cairo/20270108T1000Z.xml", rss(["<guid>1</guid>{marked}"]))
+    scenarios.write_file("cairo/20270108T1100Z.xml", rss(["<guid>2</guid>{wheat}"]))
+    stdout = """
+      cairo: 1 fault
+        3 versions of the feed, 1 story, 0 ordinary corrections
+
+        Reissued as new: 1 story came back under a new identifier.
+          Smallest pair:
+            20270108T1000Z.xml (1 item)
+              id:       1
+              link:     /wheat
+              headline: حصاد القَمْح
+            20270108T1100Z.xml (1 item)
+              id:       2
+              link:     /wheat
+              headline: حصاد القمح
+
+      """
+
+    expect run_command("cairo") == CommandResult { exit_code: 1, stdout }
+  })
+}
+
 test "two items with one headline and a section's page aren't a reissue" with scenarios {
   with_tool(() => {
     link = each("https://cairo.example/economy", "https://cairo.example/gold")

@@ -121,7 +121,7 @@ fn entry(snapshot: Str, lines: [Text]) -> Text {
 
 // Each field has its own line, so that right-to-left text can't reorder its neighbors.
 fn item_lines(archive: Archive, sighting: Sighting) -> List<Text> {
-  item = archive.item(sighting)
+  item = archive.item_as_written(sighting)
   summary = unicode.truncate(item.summary, summary_columns)
   fields = [
     ("id:", item.id[..]),

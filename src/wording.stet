@@ -1,4 +1,6 @@
 // Reduces text to what matters when two items are compared.
+part proofs/wording
+
 import unicode
 
 // Returns the text as a reader would copy it out: with no vowel marks, stretching or invisible
@@ -7,7 +9,23 @@ pub fn plain(text: Str) -> Text { unicode.words(unicode.nfkc(unmarked(text))).jo
 
 // Takes out just those marks and characters, and leaves the rest as it was written.
 pub fn unmarked(text: Str) -> Text {
-  spelled_out(text.char_list().filter(char => not is_optional(char)))
+  claim never panics
+  claim terminates
+  claim result.char_list() == bare_chars(text.char_list())
+
+  var kept = ""
+  for char in text.chars {
+    invariant kept.size + _rest.size <= text.size
+    invariant kept.char_list() + bare_chars(_rest.char_list()) == bare_chars(text.char_list())
+
+    if not is_optional(char) { kept.push_char(bare_letter(char)) }
+  }
+
+  kept
+}
+
+spec fn bare_chars(chars: [Char]) -> [Char] {
+  chars.filter(char => not is_optional(char)).map(char => bare_letter(char))
 }
 
 // Fathatan to sukun, and the dagger alef.
@@ -19,12 +37,24 @@ pub proof fn vowel_marks_are_ignored(bare: Str, marked: Str, at: Size, mark: Cha
 
   claim unmarked(marked) == unmarked(bare)
   claim plain(marked) == plain(bare)
+
+  same_chars(unmarked(marked), unmarked(bare))
 }
 
-fn spelled_out(chars: [Char]) -> Text {
-  var text = ""
-  for char in chars { text.push_char(bare_letter(char)) }
-  text
+// The texts are the same but for their vowel marks, however many and wherever they are.
+pub spec fn differ_in_marks(a: Str, b: Str) -> Bool {
+  a.char_list().filter(char => not is_vowel_mark(char))
+    == b.char_list().filter(char => not is_vowel_mark(char))
+}
+
+pub proof fn any_vowel_marks_are_ignored(a: Str, b: Str) {
+  require differ_in_marks(a, b)
+
+  claim unmarked(a) == unmarked(b)
+
+  vowel_marks_are_optional(a.char_list())
+  vowel_marks_are_optional(b.char_list())
+  same_chars(unmarked(a), unmarked(b))
 }
 
 // A few characters are a letter and its mark in one.
