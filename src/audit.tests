@@ -102,3 +102,12 @@ test "vowel marks in an identifier make it another one" {
   item = Item { ..metro, id: "/المترو" }
   expect faults_in([[item], [Item { ..item, id: "/المِترو" }]]) == [:reissued]
 }
+
+test "correcting one of two stories with one identifier doesn't recycle it again" {
+  other = Item { ..wheat, id: metro.id }
+  corrected = Item { ..metro, summary: "{metro.summary} صباحا" }
+  expect counts_in([[metro], [other, metro], [other, corrected]]) == (2, 1, [1, 0, 0])
+
+  // Here it had left the feed, and takes the identifier back.
+  expect counts_in([[metro], [other], [corrected]]) == (2, 1, [2, 0, 0])
+}

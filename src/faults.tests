@@ -63,6 +63,24 @@ test "a news flash may be written up, with a new headline and a link to match" {
   expect faults_from(flash, Item { ..metro, date: later_date }) == []
 }
 
+test "a new headline may be made from the summary, with a link to match" {
+  before = Item { ..metro, summary: "شهد وزير النقل تشغيل المرحلة الأولى" }
+  after = Item { ..before, link: "/new-slug", headline: "وزير النقل يشهد تشغيل المرحلة الأولى" }
+  expect faults_from(before, after) == []
+}
+
+test "a mended hamza explains a new link, as any light edit does" {
+  flash = Item {
+    ..metro,
+    link: "/flash",
+    headline: metro.headline.replace("أ", "ا"),
+    summary: "سنوافيكم بالتفاصيل الكاملة بعد قليل",
+  }
+
+  expect faults_from(flash, metro) == []
+  expect faults_from(Item { ..flash, headline: metro.headline }, metro) == [:recycled]
+}
+
 test "a headline that comes back at a new link has no fault" {
   gold = Item { id: "1", link: "/1", headline: "أسعار الذهب اليوم", date: metro.date }
   expect faults_from(gold, Item { ..gold, id: each("1", "2"), link: "/2", date: later_date }) == []

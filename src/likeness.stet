@@ -42,7 +42,10 @@ pub fn compare(a: Listing, b: Listing) -> Verdict {
 
   has_bodies = min(a_words.size, b_words.size) >= fewest_words_to_compare
   body = if has_bodies { wording.overlap(a_words, b_words) } else { :unknown }
-  verdict(compare_links(a, b, headline), headline, body)
+  found = verdict(compare_links(a, b, headline), headline, body)
+
+  // A new headline that's made from the body may leave too little of that to compare.
+  if found is :two_stories and has_kept_body(a, b) { :unsure } else { found }
 }
 
 // Both link to one page, which isn't known to be a section's. Unless its address is plainly a
@@ -106,7 +109,7 @@ fn compare_links(a: Listing, b: Listing, headline: Overlap) -> Link {
   (some(a_page), some(b_page)) = (a.profile.page, b.profile.page) else return :unknown
   if a_page != b_page {
     // Links are often made from headlines, so editing one explains a change in the other.
-    is_renamed = headline is :most and a.profile.headline != b.profile.headline
+    is_renamed = headline is :most and a.profile.plain_headline != b.profile.plain_headline
     return if is_renamed { :unknown } else { :different }
   }
 
@@ -130,6 +133,12 @@ fn own_words(listing: Listing, other: Listing) -> Set<Str> {
   words.remove_all(wording.key_words(listing.profile.headline))
   words.remove_all(wording.key_words(other.profile.headline))
   words
+}
+
+fn has_kept_body(a: Listing, b: Listing) -> Bool {
+  a.profile.body == b.profile.body
+    and boilerplate.own_words(a.profile.body, a.boilerplate, b.boilerplate).size
+      >= fewest_words_to_compare
 }
 
 fn is_near_copy(a: Set<Str>, b: Set<Str>) -> Bool {

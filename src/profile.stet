@@ -8,16 +8,19 @@ pub data Profile {
   page: Text?,
   published: Stamp?,
   updated: Stamp?,
+  plain_headline: Text,
   headline: Text,  // as `wording.words` gives it
   body: Text,      // the same, for the summary and the article
 }
 
 pub fn Profile.new(item: Item) -> Profile {
+  plain_headline = wording.plain(item.headline)
   Profile {
     page: links.page(item.link),
     published: dates.parse(item.date),
     updated: dates.parse(item.updated),
-    headline: wording.words(wording.plain(item.headline)),
+    plain_headline,
+    headline: wording.words(plain_headline),
     body: wording.words(wording.plain("{item.summary} {item.article}")),
   }
 }

@@ -15,7 +15,8 @@ pub type Stories {
 // Where a revision comes from, with the earlier one that it follows.
 pub type Origin = new_story | known_id(Sighting) | new_id(Sighting)
 
-// `displaced` is the last item to have this id, if that was another story.
+// `displaced` is the last item to have this id, if that was another story and this one took it
+// over.
 pub data Placement { story: Size, origin: Origin, displaced: Sighting? }
 
 pub fn Stories.new() -> Stories { Stories {} }
@@ -46,7 +47,9 @@ pub fn Stories.place(edit self, archive: Archive, later: Sighting) -> Placement 
     @latest_with_clue.get_or_insert(clue, Map())[story] = later.revision
   }
 
-  is_displaced = holder is some(last) and @story_of[last.revision] != story
+  // Where two stories are listed under one id, a change to either doesn't take it from the other.
+  was_listed = origin is :known_id(last) and last.version + 1 >= later.version
+  is_displaced = not was_listed and holder is some(last) and @story_of[last.revision] != story
   Placement { story, origin, displaced: if is_displaced { holder } else { none } }
 }
 
