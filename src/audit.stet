@@ -52,6 +52,30 @@ pub fn Audit.drifts(self) -> List<Drift> { time_zone.drifts(@arrivals) }
 pub fn Audit.has_faults(self) -> Bool { not @cases.is_empty() or not @drifts().is_empty() }
 
 fn Audit.examine(edit self, later: Sighting) {
+  // A correction isn't a recycled id, and says nothing of the time zone. If it's plainly the same
+  // story, it's counted, and nothing at all is held against it.
+  claim if (old @stories).holder(old @archive, later) is some(earlier) {
+    pair = Pair { earlier, later }
+    if faults.is_correction(old @archive, pair) {
+      identical(@arrivals, old @arrivals)
+        and (every id: Text {
+          @cases.get((:recycled, :id(id))) == (old @cases).get((:recycled, :id(id)))
+        })
+    }
+  }
+
+  claim if (old @stories).holder(old @archive, later) is some(earlier) {
+    pair = Pair { earlier, later }
+    if faults.is_reworded(old @archive, pair) and faults.verdict(old @archive, pair) is :one_story {
+      identical(self, Audit {
+        ..old self,
+        stories: @stories,
+        corrections: old @corrections + 1,
+        unreadable_dates: @unreadable_dates,
+      })
+    }
+  }
+
   (item, profile) = (@archive.item(later), @archive.profile(later))
   if not item.date.is_empty() and profile.published is none { @unreadable_dates += 1 }
   if not item.updated.is_empty() and profile.updated is none { @unreadable_dates += 1 }

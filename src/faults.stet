@@ -12,6 +12,7 @@ pub data Pair { earlier: Sighting, later: Sighting }
 
 pub fn shows(archive: Archive, pair: Pair, fault: Fault) -> Bool {
   claim if is_correction(archive, pair) { not result }
+  claim if is_reworded(archive, pair) and fault is :bumped { not result }
   claim if result and fault is :reissued { verdict(archive, pair) is :one_story }
 
   // A stale copy of the feed may bring an old item back, and that isn't a change.
@@ -29,16 +30,23 @@ pub fn shows(archive: Archive, pair: Pair, fault: Fault) -> Bool {
   }
 }
 
-// The wording was edited, while the id, the page and the words of the headline stayed.
-spec fn is_correction(archive: Archive, pair: Pair) -> Bool {
-  (before, after) = (archive.profile(pair.earlier), archive.profile(pair.later))
+// The wording was edited, while the id stayed, and so did enough of the rest.
+pub spec fn is_correction(archive: Archive, pair: Pair) -> Bool {
   archive.item(pair.earlier).id == archive.item(pair.later).id
-    and is_edited(archive.item(pair.earlier), archive.item(pair.later))
-    and before.page == after.page
-    and before.headline == after.headline
+    and is_reworded(archive, pair)
+    and likeness.could_be_correction(archive.listing(pair.earlier), archive.listing(pair.later))
+}
+
+pub spec fn is_reworded(archive: Archive, pair: Pair) -> Bool {
+  (before, after) = (archive.item(pair.earlier), archive.item(pair.later))
+  wording.plain(before.headline) != wording.plain(after.headline)
+    or wording.plain(before.summary) != wording.plain(after.summary)
+    or wording.plain(before.article) != wording.plain(after.article)
 }
 
 pub fn verdict(archive: Archive, pair: Pair) -> Verdict {
+  claim if is_correction(archive, pair) { result is not :two_stories }
+
   likeness.compare(archive.listing(pair.earlier), archive.listing(pair.later))
 }
 

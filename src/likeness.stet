@@ -26,10 +26,10 @@ pub fn compare(a: Listing, b: Listing) -> Verdict {
     shared_words >= 6 or have_story_page(a, b, shared_words)
   }
 
-  // No edit to the body makes a second story out of one that kept its page and headline.
-  claim if a.profile.page == b.profile.page and a.profile.headline == b.profile.headline {
-    result is not :two_stories
-  }
+  // No correction makes two stories, and one that keeps the story's page and half of its body
+  // leaves no doubt.
+  claim if could_be_correction(a, b) { result is not :two_stories }
+  claim if have_story_page(a, b, 1) and kept_half_of_body(a, b) { result is :one_story }
 
   headline =
     wording.overlap(wording.key_words(a.profile.headline), wording.key_words(b.profile.headline))
@@ -46,6 +46,33 @@ pub fn compare(a: Listing, b: Listing) -> Verdict {
 
   // A new headline that's made from the body may leave too little of that to compare.
   if found is :two_stories and has_kept_body(a, b) { :unsure } else { found }
+}
+
+// Enough was kept that all the rest may have been corrected.
+pub spec fn could_be_correction(a: Listing, b: Listing) -> Bool {
+  (before, after) = (a.profile, b.profile)
+  (a_headline, b_headline) = (wording.key_words(before.headline), wording.key_words(after.headline))
+  kept_page = before.page == after.page
+    and (before.headline == after.headline
+      or shares_one_in(4, a_headline, b_headline)
+      or shares_one_in(4, own_words(a, b), own_words(b, a)))
+  reworded_headline = before.plain_headline != after.plain_headline
+    and not a_headline.is_empty()
+    and not b_headline.is_empty()
+    and shares_one_in(2, a_headline, b_headline)
+  kept_body = before.body == after.body
+    and boilerplate.own_words(before.body, a.boilerplate, b.boilerplate).size >= 3
+  kept_page or reworded_headline or kept_body or kept_half_of_body(a, b)
+}
+
+spec fn kept_half_of_body(a: Listing, b: Listing) -> Bool {
+  min(own_words(a, b).size, own_words(b, a).size) >= 3
+    and shares_one_in(2, own_words(a, b), own_words(b, a))
+}
+
+// At least that share of the shorter text's words are in the other.
+spec fn shares_one_in(parts: Int, a: Set<Str>, b: Set<Str>) -> Bool {
+  wording.in_common(a, b) * parts >= min(a.size, b.size)
 }
 
 // Both link to one page, which isn't known to be a section's. Unless its address is plainly a

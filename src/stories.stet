@@ -11,6 +11,11 @@ pub type Stories {
   latest_with_id: Map<(Size, Text), Size> = Map(),       // by story and id
   latest_with_clue: Map<Clue, Map<Size, Size>> = Map(),  // by clue, and then by story
 }
+  claim every id, revisions in @with_id {
+    if revisions.last() is some(last) {
+      last < @story_of.size and @latest_with_id.get((@story_of[last], id)) == last
+    }
+  }
 
 // Where a revision comes from, with the earlier one that it follows.
 pub type Origin = new_story | known_id(Sighting) | new_id(Sighting)
@@ -27,9 +32,23 @@ pub fn Stories.revisions_with_id(self, id: Str) -> [Size] { @with_id[id] }
 pub fn Stories.place(edit self, archive: Archive, later: Sighting) -> Placement {
   require later.revision == @story_of.size
 
+  // An item that's plainly the last one with its id again follows that one, and displaces nothing.
+  claim if (old self).holder(archive, later) is some(earlier)
+      and faults.verdict(archive, Pair { earlier, later }) is :one_story {
+    result.origin == :known_id(earlier) and result.displaced is none
+  }
+
+  // One that only may be is never taken for a new story.
+  claim if (old self).holder(archive, later) is some(earlier)
+      and faults.verdict(archive, Pair { earlier, later }) is :unsure {
+    result.origin is not :new_story
+  }
+
+  claim result.displaced is none or result.displaced == (old self).holder(archive, later)
+
   id = archive.item(later).id
   clues = likeness.clues(archive.listing(later))
-  holder = @holder_of(id).map(revision => archive.seen_before(revision, later.version))
+  holder = @holder(archive, later)
   earlier = @predecessor(archive, later, holder, clues)
   story = if earlier is some(found) { @story_of[found.revision] } else { @revisions.size }
   origin: Origin = match (@latest_with_id.get((story, id)), earlier) {
@@ -53,8 +72,11 @@ pub fn Stories.place(edit self, archive: Archive, later: Sighting) -> Placement 
   Placement { story, origin, displaced: if is_displaced { holder } else { none } }
 }
 
-fn Stories.holder_of(self, id: Str) -> Size? {
-  if id.is_empty() { none } else { (try @with_id.get(id)).last() }
+// Returns the last item before `later` to have its id.
+pub fn Stories.holder(self, archive: Archive, later: Sighting) -> Sighting? {
+  id = archive.item(later).id
+  if id.is_empty() { return none }
+  archive.seen_before(try (try @with_id.get(id)).last(), later.version)
 }
 
 // Links and wording come first. Where they leave a doubt, the publisher's id is believed.
