@@ -1,5 +1,5 @@
-import ./feed { Item }
-import ./newsroom { Step }
+import random
+import ./newsroom { Part, Step }
 import ./publisher { Days, Hours, Publisher }
 import ./samples { hourly, metro, story, wheat }
 
@@ -110,4 +110,60 @@ test "correcting one of two stories with one identifier doesn't recycle it again
 
   // Here it had left the feed, and takes the identifier back.
   expect counts_in([[metro], [other], [corrected]]) == (2, 1, [2, 0, 0])
+}
+
+test "the findings are the same with marks strewn over every fetch" (steps: List<Step>, seed: u64) {
+  feeds = newsroom.run(steps).feeds
+  var marked = copy feeds, rng = random.new(seed)
+  for edit items in marked {
+    for edit item in items {
+      for part in Part.all { newsroom.add_vowel_mark(edit item, part, u8(rng.below(256))) }
+    }
+  }
+
+  (before, after) = (Audit.of(hourly(feeds)), Audit.of(hourly(marked)))
+  expect after.stories.story_of == before.stories.story_of
+  expect (after.cases, after.corrections) == (before.cases, before.corrections)
+  expect after.unreadable_dates == 0
+  expect after.arrivals.map(each => (each.dated, each.absent_at, each.present_at))
+    == before.arrivals.map(each => (each.dated, each.absent_at, each.present_at))
+}
+
+type Correction =
+  | mend_comma
+  | extend_headline(moves: Bool)
+  | rewrite_headline(moves: Bool)
+  | headline_from_summary(moves: Bool)
+  | extend_summary(moves: Bool)
+  | rewrite_summary
+  | write_up_flash
+  | add_article
+
+// `fresh` has words and a link that the story never had.
+fn Correction.apply(self, item: Item, fresh: Item) -> Item {
+  (corrected, moves) = match self {
+    :mend_comma => (Item { ..item, summary: "{item.summary}،" }, false)
+    :extend_headline(moves) => (Item { ..item, headline: "{item.headline} {fresh.id}" }, moves)
+    :rewrite_headline(moves) => (Item { ..item, headline: fresh.headline }, moves)
+    :headline_from_summary(moves) => (Item { ..item, headline: "{item.summary} {fresh.id}" }, moves)
+    :extend_summary(moves) => (Item { ..item, summary: "{item.summary} {fresh.summary}" }, moves)
+    :rewrite_summary => (Item { ..item, summary: fresh.summary, article: "" }, false)
+    :write_up_flash =>
+      (Item { ..item, headline: "{item.headline}!", summary: fresh.summary, article: "" }, true)
+    :add_article => (Item { ..item, article: "{item.article} {fresh.summary}" }, false)
+  }
+
+  if moves { Item { ..corrected, link: fresh.link } } else { corrected }
+}
+
+test "no run of corrections is ever blamed" (corrections: List<Correction>) {
+  var item = Item { ..metro, link: each(metro.link[..], "/economy", "") }
+  var feeds: List<List<Item>> = [[item, wheat]]
+  for number, correction in corrections {
+    item = correction.apply(item, story(number))
+    item.date = "{Moment.epoch() + 1h * number + 30m}"
+    feeds.push([item, wheat])
+  }
+
+  expect counts_in(feeds) == (2, corrections.size, [0, 0, 0])
 }
