@@ -24,6 +24,20 @@ proof fn week_has_whole_day(arrivals: [Arrival], day: time.Date, monday: time.Da
   )
 }
 
+proof fn week_is_whole(arrivals: [Arrival], day: time.Date, monday: time.Date) {
+  require monday == day.monday()
+  claim identical(
+    arrivals.filter(arrival => arrival.week() == monday),
+    in_week_of(arrivals, day),
+  ) by {
+    filter_same(
+      arrivals,
+      arrival => arrival.week() == monday,
+      arrival => time.date(arrival.present_at).monday() == day.monday(),
+    )
+  }
+}
+
 proof fn days_are_whole(week: [Arrival], days: Map<time.Date, List<Arrival>>) {
   require every arrival in week { days.has(arrival.day()) }
   require every day, group in days {
