@@ -77,7 +77,8 @@
   alone, and if it's not so of a week, each of that week's days is.
 - A story belongs to the UTC day of the first fetch that had it. Weeks begin on Monday.
 - Periods with the same error make one finding, and findings come in the order that they began.
-- Dates with no zone or at midnight, and the first snapshot's, aren't used.
+- Dates with no zone or at midnight, and the first snapshot's, aren't used. Nor is one that an
+  earlier snapshot had with the same words, since that item may be a reissue that can't be proved.
 - A feed that always runs hours late is reported as "behind (or the feed runs that late)", since
   snapshots can't tell the two apart.
 

@@ -1,7 +1,10 @@
 // Goes through one publisher's snapshots, and collects its faults and corrections.
+import xxh
 import ./archive { Archive, Sighting, Snapshot }
+import ./dates { Stamp }
 import ./faults { Fault, Pair }
 import ./feed { Item }
+import ./profile { Profile }
 import ./stories { Stories }
 import ./time_zone { Arrival, Drift }
 
@@ -15,7 +18,8 @@ pub type Audit {
   pub readonly corrections: Int = 0,
   pub readonly unreadable_dates: Int = 0,
   arrivals: List<Arrival> = [],
-  last_with_news: Size = 0,  // the latest version that had anything new
+  last_with_news: Size = 0,                      // the latest version that had anything new
+  first_dated: Map<(u64, Stamp), Size> = Map(),  // the first version with each wording and date
 }
 
 pub fn Audit.of(snapshots: [Snapshot]) -> Audit {
@@ -72,6 +76,7 @@ fn Audit.examine(edit self, later: Sighting) {
         stories: @stories,
         corrections: old @corrections + 1,
         unreadable_dates: @unreadable_dates,
+        first_dated: @first_dated,
       })
     }
   }
@@ -80,6 +85,7 @@ fn Audit.examine(edit self, later: Sighting) {
   if not item.date.is_empty() and profile.published is none { @unreadable_dates += 1 }
   if not item.updated.is_empty() and profile.updated is none { @unreadable_dates += 1 }
 
+  is_repeat = note_date(edit @first_dated, profile, later.version)
   placement = @stories.place(@archive, later)
   story = Subject.story(placement.story)
   if placement.displaced is some(earlier) {
@@ -87,13 +93,21 @@ fn Audit.examine(edit self, later: Sighting) {
   }
 
   match placement.origin {
-    :new_story => if @arrival(later) is some(arrival) { @arrivals.push(arrival) }
+    :new_story => if not is_repeat and @arrival(later) is some(arrival) { @arrivals.push(arrival) }
     :new_id(earlier) => @check(Pair { earlier, later }, :reissued, story)
     :known_id(earlier) => {
       if faults.is_edited(@archive.item(earlier), @archive.item(later)) { @corrections += 1 }
       @check(Pair { earlier, later }, :bumped, story)
     }
   }
+}
+
+// Returns whether an earlier version had the same wording with the same date. A bare headline may
+// be reissued with nothing to prove it, and its old date would then pass for a wrong zone.
+fn note_date(edit first_dated: Map<(u64, Stamp), Size>, profile: Profile, version: Size) -> Bool {
+  stamp = profile.date() else return false
+  wording = xxh.xxh64(profile.body, xxh.xxh64(profile.headline))
+  first_dated.get_or_insert((wording, stamp), version) < version
 }
 
 fn Audit.check(edit self, pair: Pair, fault: Fault, subject: Subject) {

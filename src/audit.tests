@@ -1,6 +1,6 @@
 import random
 import ./newsroom { Part, Step }
-import ./publisher { Days, Hours, Publisher }
+import ./publisher { Days, Debut, Hours, Publisher, Story, Style }
 import ./samples { hourly, metro, story, wheat }
 
 fn times(audit: Audit, fault: Fault) -> Int {
@@ -52,25 +52,71 @@ test "stories that are dated only by their day aren't a wrong zone" {
   expect not audit.has_faults()
 }
 
-test "right dates aren't blamed for a delay under half an hour" (days: Days) {
-  var paper = Publisher()
+test "each new story is set against the fetches that it arrived between" (
+  days: Days,
+  style: Style,
+) {
+  var paper = Publisher(style)
+  for day in days { _ = paper.publish(day.stories(), day.hours) }
+  found = Audit.of(paper.snapshots).arrivals.map(each => {
+    Debut { dated: each.dated, absent_at: each.absent_at, present_at: each.present_at }
+  })
+
+  expect found == paper.debuts
+}
+
+test "right dates aren't blamed for a delay under half an hour" (days: Days, style: Style) {
+  var paper = Publisher(style)
   for day in days { _ = paper.publish(day.stories(), 0) }
-  expect not Audit.of(paper.snapshots).has_faults()
+  audit = Audit.of(paper.snapshots)
+  expect audit.drifts().is_empty()
+  expect audit.has_faults() == (style is :full and paper.reissues > 0)
 }
 
-test "a steady error is found by its impossible dates" (stories: publisher.Stories, hours: Hours) {
-  var paper = Publisher()
+test "a steady error is found by its impossible dates" (
+  stories: publisher.Stories,
+  hours: Hours,
+  style: Style,
+) {
+  var paper = Publisher(style)
   impossible = paper.publish(stories, hours)
-  witnesses = Audit.of(paper.snapshots).drifts().sum(drift => drift.witnesses.size)
-  expect witnesses == if impossible >= 3 { impossible } else { 0 }
+  found = Audit.of(paper.snapshots).drifts().map(drift => (drift.hours, drift.witnesses.size))
+  if impossible < 3 {
+    expect found == []
+  } else {
+    // The true error fits every date, and so may a smaller one in the same direction.
+    fitting = List
+      .filled_by(hours.abs(), size => (size + 1) * hours.sign())
+      .filter(shift => paper.debuts.all(debut => debut.is_possible(shift)))
+    expect found == [(fitting[0], impossible)]
+  }
 }
 
-test "a day's error is found, whatever the other days hold" (days: Days) {
-  var paper = Publisher(), impossible = List<Int>()
+test "a day's error is found, whatever the other days hold" (days: Days, style: Style) {
+  var paper = Publisher(style), impossible = List<Int>()
   for day in days { impossible.push(paper.publish(day.stories(), day.hours)) }
   drifts = Audit.of(paper.snapshots).drifts()
   if impossible.any(count => count >= 3) { expect not drifts.is_empty() }
   expect drifts.sum(drift => drift.witnesses.size) <= impossible.sum()
+}
+
+test "an old headline that gets a new identifier doesn't hide a wrong zone" {
+  quiet = Story { after: 59, delay: 0, wait: 0, change: :nothing, fetches: :once }
+  var paper = Publisher(:bare)
+  expect paper.publish([quiet, quiet, Story { ..quiet, change: :reissue }], 2) == 3
+  expect Audit.of(paper.snapshots).drifts().map(drift => drift.hours) == [2]
+}
+
+test "old headlines that get new identifiers aren't a wrong zone" {
+  old_items = List.filled_by(4, number => {
+    Item { id: "{number}", headline: story(number).headline, date: "1970-01-01T00:1{number}Z" }
+  })
+
+  renamed = old_items.map(item => Item { ..item, id: "new{item.id}" })
+  latest = Item { ..metro, date: "1970-01-01T00:50Z" }
+  var snapshots = hourly([old_items, [latest].list() + old_items, [latest].list() + renamed])
+  for edit snapshot in snapshots { snapshot.fetched += 20m }
+  expect not Audit.of(snapshots).has_faults()
 }
 
 fn with_marks(item: Item) -> Item {

@@ -1,5 +1,5 @@
 // A publisher for generated tests of time zones. It knows when each story was really published and
-// how long it took to reach the feed, so it can say how many of its dates are impossible.
+// which fetches it arrived between, so it can say how many of its dates are impossible.
 import ./archive { Snapshot }
 import ./feed { Item }
 import ./samples
@@ -8,9 +8,15 @@ pub type Hours = Int where -14 <= it <= 14
 type Minutes = Int where 0 <= it <= 59
 type Delay = Int where 0 <= it <= 29
 
-// In minutes: a story reaches the feed `after` the day's last fetch with news and `delay` after it
-// was published, and is fetched `wait` later.
-pub data Story { after: Minutes, delay: Delay, wait: Minutes }
+// What happens to the feed's oldest item just before a new story is added.
+pub type Change = nothing | correct | reissue | add_vowel_mark | drop | bring_back
+
+// When the feed is fetched: only with a later story, after this one, or after the change as well.
+pub type Fetches = later | once | twice
+
+// In minutes: a story reaches the feed `after` the last thing that happened that day and `delay`
+// after it was published, and is fetched `wait` later.
+pub data Story { after: Minutes, delay: Delay, wait: Minutes, change: Change, fetches: Fetches }
 
 // So few always fit in one day.
 pub type Stories = List<Story> where it.size <= 10
@@ -24,29 +30,99 @@ pub fn Day.stories(self) -> [Story] { @drafts[@unused..] }
 // So many reach into a second week.
 pub type Days = List<Day> where it.size <= 10
 
-pub data Publisher { snapshots: List<Snapshot>, today: Moment }
+// A bare item has no link or body, so nothing shows that it was reissued.
+pub type Style = full | bare
+
+// A new story's date, the last fetch with news before it, and the first fetch that had it.
+pub data Debut { dated: Moment, absent_at: Moment, present_at: Moment }
+
+pub fn Debut.is_possible(self, hours: Int) -> Bool {
+  published = @dated - 1h * hours
+  published - @present_at <= 5m and @absent_at - published < 30m
+}
+
+pub type Publisher {
+  pub readonly snapshots: List<Snapshot> = [],
+  pub readonly debuts: List<Debut> = [],
+  pub readonly reissues: Int = 0,
+  style: Style,
+  today: Moment,
+  now: Moment,
+  last_news: Moment,
+  has_news: Bool = false,
+  items: List<Item> = [],
+  dropped: List<Item> = [],
+  unfetched_dates: List<Moment> = [],
+}
+
+const feed_size = 3
 
 // Its first snapshot, which is empty, is fetched on a Monday. Every time here is 30 seconds past a
 // minute, so that no date is at midnight.
-pub fn Publisher.new() -> Publisher {
-  fetched = Moment.epoch() + 24h * 4 + 30s
-  Publisher { snapshots: [Snapshot { name: "{fetched}", fetched, items: [] }], today: fetched }
+pub fn Publisher.new(style: Style) -> Publisher {
+  start = Moment.epoch() + 24h * 4 + 30s
+  var paper = Publisher { style, today: start, now: start, last_news: start }
+  paper.fetch()
+  paper
 }
 
 // Publishes a day's stories with dates that are `hours` ahead, and returns how many are impossible.
 pub fn Publisher.publish(edit self, stories: [Story], hours: Hours) -> Int {
-  var impossible = 0
-  for story in stories {
-    last_fetch = @snapshots[@snapshots.size - 1].fetched
-    in_feed = max(last_fetch, @today) + 1m + 1m * story.after
-    dated = in_feed - 1m * story.delay + 1h * hours
-    fetched = in_feed + 1m * story.wait
-    if dated - fetched > 5m or last_fetch - dated >= 30m { impossible += 1 }
+  earlier = @debuts.size
+  @now = @today
+  for at, story in stories {
+    @now += 1m
+    @change(story.change, hours)
+    if story.fetches is :twice { @fetch() }
 
-    item = Item { ..samples.story(@snapshots.size), date: "{dated}" }
-    @snapshots.push(Snapshot { name: "{fetched}", fetched, items: [item] })
+    @now += 1m + 1m * story.after
+    @add_story(@now - 1m * story.delay + 1h * hours)
+    if story.fetches is not :later or story.change is not :nothing or at == stories.size - 1 {
+      @now += 1m * story.wait
+      @fetch()
+    }
   }
 
   @today += 24h
-  impossible
+  @debuts[earlier..].count(debut => not debut.is_possible(0))
+}
+
+fn Publisher.add_story(edit self, dated: Moment) {
+  story = Item { ..samples.story(@debuts.size + @unfetched_dates.size), date: "{dated}" }
+  @items.insert(0, if @style is :bare { Item { ..story, link: "", summary: "" } } else { story })
+  @unfetched_dates.push(dated)
+  @has_news = true
+}
+
+fn Publisher.change(edit self, change: Change, hours: Hours) {
+  if change is :bring_back and @dropped.pop() is some(item) { @items.push(item) }
+  if @items.size == @unfetched_dates.size { return }
+  oldest = @items.size - 1
+  match change {
+    :nothing | :bring_back => {}
+    :correct => {
+      @items[oldest].headline += "!"
+      @items[oldest].date = "{@now + 1h * hours}"
+      @has_news = true
+    }
+    :reissue => {
+      @items[oldest].id += "+"
+      @reissues += 1
+      @has_news = true
+    }
+    :add_vowel_mark => @items[oldest].headline += "\u{64e}"
+    :drop => @dropped.push(@items.remove(oldest))
+  }
+}
+
+fn Publisher.fetch(edit self) {
+  @snapshots.push(Snapshot { name: "{@now}", fetched: @now, items: @items })
+  for dated in @unfetched_dates {
+    @debuts.push(Debut { dated, absent_at: @last_news, present_at: @now })
+  }
+
+  if @has_news { @last_news = @now }
+  @has_news = false
+  @unfetched_dates.clear()
+  if @items.size > feed_size { @dropped.append(@items.split_off(feed_size)) }
 }
