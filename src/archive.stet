@@ -57,39 +57,95 @@ pub fn Archive.add(edit self, snapshot: Snapshot) -> List<Sighting> {
 
   claim result.is_empty() == snapshot.items.all(item => (old self).has(item))
 
-  if @is_unchanged(snapshot.items) { return [] }
-  (version, known) = (@versions.size, @revisions.size)
-  var listed = Set<Size>(), marked = List<Size>()
-
-  // A feed puts its newest items first.
-  for at, item in reverse snapshot.items {
-    invariant @revisions.size >= known
-    invariant every key, _ in old @revisions { @revisions.has(key) }
-    invariant if @revisions.size == known { identical(@revisions, old @revisions) }
-    invariant (@revisions.size == known) == snapshot.items[at..].all(each => (old self).has(each))
-    invariant every each in snapshot.items[at..] { @has(each) }
-
-    listed.add(@file(item))
-    if @marked.position(item) is some(position) { marked.push(position) }
+  // A changed feed becomes the latest version, which is the first to have each item that's
+  // returned.
+  claim if not (old self).is_unchanged(snapshot.items) {
+    @versions.size == (old @versions).size + 1
+      and identical(@versions[..(old @versions).size], old @versions)
+      and @versions[(old @versions).size].fetched == snapshot.fetched
   }
 
-  for revision in listed { @revisions.value_at(revision).versions.push(version) }
+  claim every sighting in result {
+    sighting.version == (old @versions).size and any item in snapshot.items {
+      not (old self).has(item) and @is_sighting_of(sighting, item)
+    }
+  }
+
+  // Each new revision is returned, once.
+  claim result.size == @revisions.size - (old @revisions).size
+  claim every at, sighting in result { sighting.revision == (old @revisions).size + at }
+
+  if @is_unchanged(snapshot.items) { return [] }
+  (version, known) = (@versions.size, @revisions.size)
+  listed = @file_all(snapshot.items)
+  spec filed = @revisions.keys()
+  for revision in listed {
+    invariant identical(@versions, old @versions)
+    invariant @revisions.keys() == filed
+
+    @revisions.value_at(revision).versions.push(version)
+  }
+
   items = Set.of(snapshot.items)
   @versions.push(Version {
     name: snapshot.name,
     fetched: snapshot.fetched,
     size: items.size,
     boilerplate: boilerplate.find(listed.map(revision => @revisions.value_at(revision).profile)),
-    marked,
+    marked: items.filter_map(item => @marked.position(item).map(at => Size(at))),
   })
 
   @latest = items
   List.filled_by(@revisions.size - known, at => Sighting { version, revision: known + at })
 }
 
+// Returns the numbers of the items' revisions.
+fn Archive.file_all(edit self, items: [Item]) -> Set<Size> {
+  claim identical(@versions, old @versions) and @revisions.size >= (old @revisions).size
+  claim every key, _ in old @revisions { @revisions.has(key) }
+  claim every item in items { @has(item) }
+  claim (@revisions.size == (old @revisions).size) == items.all(item => (old self).has(item))
+  claim every number in (old @revisions).size..@revisions.size {
+    any item in items {
+      not (old self).has(item) and @revisions.key_at(number) == item.unmarked()
+    }
+  }
+
+  spec known = @revisions.size
+  var listed = Set<Size>()
+
+  // A feed puts its newest items first.
+  for at, item in reverse items {
+    invariant @revisions.size >= known
+    invariant every key, _ in old @revisions { @revisions.has(key) }
+    invariant if @revisions.size == known { identical(@revisions, old @revisions) }
+    invariant (@revisions.size == known) == items[at..].all(each => (old self).has(each))
+    invariant every each in items[at..] { @has(each) }
+    invariant identical(@versions, old @versions)
+    invariant every number in 0..known {
+      @revisions.key_at(number) == (old @revisions).key_at(number)
+    }
+
+    invariant every number in known..@revisions.size {
+      any each in items {
+        not (old self).has(each) and @revisions.key_at(number) == each.unmarked()
+      }
+    }
+
+    listed.add(@file(item))
+  }
+
+  listed
+}
+
+pub spec fn Archive.is_sighting_of(self, sighting: Sighting, item: Item) -> Bool {
+  sighting.revision < @revisions.size and @revisions.key_at(sighting.revision) == item.unmarked()
+}
+
 // Returns the number of an item's revision, which is added if it's new.
 fn Archive.file(edit self, item: Item) -> Size {
   claim @revisions.position(item.unmarked()) == result
+  claim identical(@versions, old @versions)
   claim if (old @revisions).has(item.unmarked()) {
     identical(@revisions, old @revisions)
   } else {

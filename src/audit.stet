@@ -21,6 +21,7 @@ pub type Audit {
   last_with_news: Size = 0,                      // the latest version that had anything new
   first_dated: Map<(u64, Stamp), Size> = Map(),  // the first version with each wording and date
 }
+  claim @last_with_news == 0 or @last_with_news < @archive.versions.size
 
 pub fn Audit.of(snapshots: [Snapshot]) -> Audit {
   var audit = Audit {}
@@ -46,8 +47,41 @@ pub fn Audit.add(edit self, snapshot: Snapshot) {
     identical(self, Audit { ..old self, archive: @archive })
   }
 
+  // Any other becomes the last with news. No earlier fetch's time is ever changed.
+  claim (old @archive).versions
+    .map(each => each.fetched)
+    .is_prefix_of(@archive.versions.map(each => each.fetched))
+  claim if not snapshot.items.all(item => (old @archive).has(item)) {
+    @last_with_news == (old @archive).versions.size
+      and @archive.versions[@last_with_news].fetched == snapshot.fetched
+  }
+
+  // Each date that's added is of an item that no earlier snapshot had. It's judged between this
+  // fetch and the last one with news.
+  claim (old @arrivals).is_prefix_of(@arrivals)
+  claim every arrival in @arrivals[(old @arrivals).size..] {
+    arrival.absent_from == old @last_with_news
+      and arrival.absent_from < (old @archive).versions.size
+      and arrival.absent_at == (old @archive).versions[arrival.absent_from].fetched
+      and arrival.present_at == snapshot.fetched
+      and usable_date(@archive, arrival.sighting) == arrival.dated
+      and any item in snapshot.items {
+        not (old @archive).has(item) and @archive.is_sighting_of(arrival.sighting, item)
+      }
+  }
+
   news = @archive.add(snapshot)
-  for sighting in news { @examine(sighting) }
+  spec filed = @archive
+  for sighting in news {
+    invariant identical(@archive, filed) and @last_with_news == old @last_with_news
+    invariant (old @arrivals).is_prefix_of(@arrivals)
+    invariant every arrival in @arrivals[(old @arrivals).size..] {
+      news.has(arrival.sighting) and is_between_fetches(arrival, filed, @last_with_news)
+    }
+
+    @examine(sighting)
+  }
+
   if news.first() is some(sighting) { @last_with_news = sighting.version }
 }
 
@@ -79,6 +113,22 @@ fn Audit.examine(edit self, later: Sighting) {
         first_dated: @first_dated,
       })
     }
+  }
+
+  // At most this item's date is added for the time zone. A new story's always is, if it's usable
+  // and no earlier version had it.
+  claim identical(@archive, old @archive) and @last_with_news == old @last_with_news
+  claim identical(@arrivals, old @arrivals)
+    or (@arrivals.last() is some(arrival)
+      and identical(@arrivals, old @arrivals + [arrival])
+      and arrival.sighting == later
+      and is_between_fetches(arrival, @archive, @last_with_news))
+  claim if @stories.revisions.size > (old @stories).revisions.size
+      and usable_date(@archive, later) is not none
+      and (every key, version in old @first_dated {
+        @archive.profile(later).date() != key.1 or version >= later.version
+      }) {
+    @arrivals.size == (old @arrivals).size + 1
   }
 
   (item, profile) = (@archive.item(later), @archive.profile(later))
@@ -126,4 +176,19 @@ fn Audit.arrival(self, sighting: Sighting) -> Arrival? {
     absent_from: @last_with_news,
     sighting,
   }
+}
+
+spec fn usable_date(archive: Archive, sighting: Sighting) -> Moment? {
+  profile = archive.profile(sighting)
+  stamp = (profile.published else profile.updated) else return none
+  offset = stamp.offset else return none
+  if sighting.version == 0 or stamp.clock.round_down(24h) == stamp.clock { return none }
+  stamp.clock - offset
+}
+
+spec fn is_between_fetches(arrival: Arrival, archive: Archive, last_with_news: Size) -> Bool {
+  usable_date(archive, arrival.sighting) == arrival.dated
+    and arrival.absent_from == last_with_news
+    and arrival.absent_at == archive.versions[last_with_news].fetched
+    and arrival.present_at == archive.versions[arrival.sighting.version].fetched
 }

@@ -11,6 +11,8 @@ pub type Stories {
   latest_with_id: Map<(Size, Text), Size> = Map(),       // by story and id
   latest_with_clue: Map<Clue, Map<Size, Size>> = Map(),  // by clue, and then by story
 }
+  claim every story in @story_of { story < @revisions.size }
+  claim every key, _ in @latest_with_id { key.0 < @revisions.size }
   claim every id, revisions in @with_id {
     if revisions.last() is some(last) {
       last < @story_of.size and @latest_with_id.get((@story_of[last], id)) == last
@@ -44,6 +46,7 @@ pub fn Stories.place(edit self, archive: Archive, later: Sighting) -> Placement 
     result.origin is not :new_story
   }
 
+  claim (result.origin is :new_story) == (@revisions.size > (old @revisions).size)
   claim result.displaced is none or result.displaced == (old self).holder(archive, later)
 
   id = archive.item(later).id
