@@ -332,6 +332,67 @@ test "an error that changes when summer time begins makes two findings" with sce
   })
 }
 
+test "a recycled identifier and a creeping date are each counted, and shown" with scenarios {
+  with_tool(() => {
+    for hour in 10..13 {
+      creeping = "<guid>1</guid>{metro}<pubDate>2027-01-08T{hour}:00Z</pubDate>"
+      sharing = "<guid>1</guid>{wheat}<atom:updated>soon</atom:updated>"
+      items = if hour == 12 { rss([sharing, creeping]) } else { rss([creeping]) }
+      scenarios.write_file("cairo/20270108T{hour}00Z.xml", items)
+    }
+
+    stdout = """
+      cairo: 2 faults
+        3 versions of the feed, 2 stories, 0 ordinary corrections
+        Couldn't read or check 1 date.
+
+        Recycled identifiers: 1 identifier was given to a different story.
+          Smallest pair:
+            20270108T1100Z.xml (1 item)
+              id:       1
+              link:     /metro
+              date:     2027-01-08T11:00Z
+              headline: افتتاح المترو
+            20270108T1200Z.xml (2 items)
+              id:       1
+              link:     /wheat
+              updated:  soon
+              headline: حصاد القمح
+
+        Bumped dates: 1 story got a later date with no change in wording, 2 times in all.
+          Smallest pair:
+            20270108T1000Z.xml (1 item)
+              id:       1
+              link:     /metro
+              date:     2027-01-08T10:00Z
+              headline: افتتاح المترو
+            20270108T1100Z.xml (1 item)
+              id:       1
+              link:     /metro
+              date:     2027-01-08T11:00Z
+              headline: افتتاح المترو
+
+      """
+
+    expect run_command("cairo") == CommandResult { exit_code: 1, stdout }
+  })
+}
+
+test "a snapshot that lists a story twice is paired with itself" with scenarios {
+  with_tool(() => {
+    items = rss(["<guid>2</guid>{wheat}", "<guid>1</guid>{wheat}"])
+    scenarios.write_file("cairo/20270108T0900Z.xml", items)
+    expect run_command("cairo").stdout.contains("      the same snapshot\n        id:       2\n")
+  })
+}
+
+test "an error that lasts gives its first and last days" with scenarios {
+  with_tool(() => {
+    write_growing_feed(ahead_on_monday + [("20270105T081500Z", "Tue, 05 Jan 2027 10:10:00 +0000")])
+    expect run_command("cairo").stdout.contains("4 stories showed from 2027-01-04 to 2027-01-05.")
+  })
+}
+
 test "vowel marks change no count, and a pair shows them as they were written" with scenarios {
   with_tool(() => {
     marked = wheat.replace("القمح", "القَمْح")
