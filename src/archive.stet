@@ -78,13 +78,7 @@ pub fn Archive.add(edit self, snapshot: Snapshot) -> List<Sighting> {
   if @is_unchanged(snapshot.items) { return [] }
   (version, known) = (@versions.size, @revisions.size)
   listed = @file_all(snapshot.items)
-  spec filed = @revisions.keys()
-  for revision in listed {
-    invariant identical(@versions, old @versions)
-    invariant @revisions.keys() == filed
-
-    @revisions.value_at(revision).versions.push(version)
-  }
+  for revision in listed { @revisions.value_at(revision).versions.push(version) }
 
   items = Set.of(snapshot.items)
   @versions.push(Version {
@@ -117,20 +111,8 @@ fn Archive.file_all(edit self, items: [Item]) -> Set<Size> {
   // A feed puts its newest items first.
   for at, item in reverse items {
     invariant @revisions.size >= known
-    invariant every key, _ in old @revisions { @revisions.has(key) }
     invariant if @revisions.size == known { identical(@revisions, old @revisions) }
-    invariant (@revisions.size == known) == items[at..].all(each => (old self).has(each))
     invariant every each in items[at..] { @has(each) }
-    invariant identical(@versions, old @versions)
-    invariant every number in 0..known {
-      @revisions.key_at(number) == (old @revisions).key_at(number)
-    }
-
-    invariant every number in known..@revisions.size {
-      any each in items {
-        not (old self).has(each) and @revisions.key_at(number) == each.unmarked()
-      }
-    }
 
     listed.add(@file(item))
   }

@@ -73,8 +73,6 @@ pub fn Audit.add(edit self, snapshot: Snapshot) {
   news = @archive.add(snapshot)
   spec filed = @archive
   for sighting in news {
-    invariant identical(@archive, filed) and @last_with_news == old @last_with_news
-    invariant (old @arrivals).is_prefix_of(@arrivals)
     invariant every arrival in @arrivals[(old @arrivals).size..] {
       news.has(arrival.sighting) and is_between_fetches(arrival, filed, @last_with_news)
     }

@@ -39,6 +39,7 @@ pub proof fn vowel_marks_are_ignored(a: Item, b: Item) {
 
   claim a.unmarked() == b.unmarked()
 
+  // Each part is unmarked by itself.
   wording.any_vowel_marks_are_ignored(a.link, b.link)
   wording.any_vowel_marks_are_ignored(a.headline, b.headline)
   wording.any_vowel_marks_are_ignored(a.summary, b.summary)

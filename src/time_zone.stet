@@ -70,14 +70,9 @@ pub fn drifts(arrivals: [Arrival]) -> List<Drift> {
     }
   } by {
     week = weeks[day.monday()]
-    prove identical(on_day(week, day), on_day(arrivals, day))
     week_is_whole(arrivals, day, day.monday())
     prove identical(week, in_week_of(arrivals, day))
-    prove has_steady_error(on_day(week, day))
     prove weeks.values().has(week)
-    prove any drift in periods {
-      explains(on_day(week, day), drift.hours) or explains(week, drift.hours)
-    }
   }
 
   merged(periods)
@@ -118,16 +113,7 @@ fn drifts_in_weeks(weeks: [List<Arrival>]) -> List<Drift> {
   claim every week in weeks { has_each_days_error(result, week) }
 
   var periods = List<Drift>()
-  for at, week in weeks {
-    invariant every drift in periods { is_enough_to_blame(drift.witnesses, drift.hours) }
-    invariant if weeks.all(each => each.all(arrival => is_possible(arrival, 0))) {
-      periods.is_empty()
-    }
-
-    invariant every done in weeks[..at] { has_each_days_error(periods, done) }
-
-    periods.append(drifts_in_week(week))
-  }
+  for week in weeks { periods.append(drifts_in_week(week)) }
 
   periods
 }
@@ -243,10 +229,6 @@ fn likeliest_error(arrivals: [Arrival]) -> Int {
     for at, hours in [size, -size] {
       invariant every tried in 1 - size..size + min(at, 1) {
         count_fitting(arrivals, tried) <= most
-      }
-
-      invariant every tried in -14..=14 {
-        if tried.abs() < best.abs() { count_fitting(arrivals, tried) < most }
       }
 
       invariant if at == 2 { count_fitting(arrivals, -size) <= most }

@@ -15,7 +15,6 @@ pub fn unmarked(text: Str) -> Text {
 
   var kept = ""
   for char in text.chars {
-    invariant kept.size + _rest.size <= text.size
     invariant kept.char_list() + bare_chars(_rest.char_list()) == bare_chars(text.char_list())
 
     if not is_optional(char) { kept.push_char(bare_letter(char)) }
@@ -52,6 +51,7 @@ pub proof fn any_vowel_marks_are_ignored(a: Str, b: Str) {
 
   claim unmarked(a) == unmarked(b)
 
+  // Dropping the vowel marks first makes no difference to either text.
   vowel_marks_are_optional(a.char_list())
   vowel_marks_are_optional(b.char_list())
   same_chars(unmarked(a), unmarked(b))

@@ -6,8 +6,6 @@ pub proof fn unmarking_twice_is_once(text: Str) {
 
   once = bare_chars(text.char_list())
   prove every char in once { not is_optional(char) and bare_letter(char) == char }
-  prove once.filter(char => not is_optional(char)) == once
-  prove bare_chars(once) == once
   same_chars(unmarked(unmarked(text)), unmarked(text))
 }
 
