@@ -4,6 +4,15 @@
 - **Should a date at exactly midnight count toward a day's error?** We still leave it out, since it
   usually stands for a whole day, and counting it could blame a publisher whose dates are right
   (rule 8). So rule 9 needs three impossible dates besides any at midnight.
+- **How is a section's page told from a story's, when there's no body to compare?** Nothing in a
+  feed says, so we go by the address, and by the date where that's unclear (see One story or two). A
+  section with an unknown name, such as `/cairo`, still passes for a story's page if the dates are
+  the same or missing, and `/gold-prices-today` always does, which falls short of rule 2. The other
+  way round, a bare headline at `/metro` that's reissued with a new date goes unreported.
+- **Is it a reissue if vowel marks change in a link that serves as the identifier?** We say so,
+  since the aggregator sees a new identifier. It's still counted as one story (rule 4).
+- **Should a publisher whose snapshots never have an item be healthy?** We say so, since an empty
+  feed is valid. But then so is one whose items aren't called `item` or `entry` at all (rule 7).
 
 ## Rules that must always hold
 1. A story that simply drops off the end of a feed is never a fault.
