@@ -78,6 +78,10 @@ test "Windows-1256 is decoded if it's declared" {
   expect parse(encoded("UTF-8", [0xe3, 0xd5, 0xd1])) fails Problem.bad_encoding
 }
 
+test "UTF-8 with a letter cut in two is refused, though it's declared as Windows-1256" {
+  expect parse(encoded("Windows-1256", "حصاد القمح".bytes[..12])) fails Problem.bad_encoding
+}
+
 test "UTF-16 is decoded" {
   is_big_endian = each(false, true)
   var bytes = List<u8>()
