@@ -32,6 +32,8 @@
 - Each publisher has a folder, with files that are named for their fetch times. A file's own time
   isn't used, since copying changes it.
 - RSS 2.0, RSS 1.0 and Atom are read, in UTF-8, UTF-16 or Windows-1256. Dates may be in Arabic.
+- A file that's mostly UTF-8 is taken for UTF-8, whatever it declares. If it has a bad byte, it's
+  reported and skipped.
 - A file that's cut short, isn't a feed or isn't named for a time is reported and skipped. Names that
   begin with a dot are ignored.
 - So is a file with an `item` or `entry` that its format wouldn't list: outside the channel, in other

@@ -1,7 +1,7 @@
 // Decodes the encodings that Arabic feeds come in.
 
-// Returns none for any other encoding. Valid UTF-8 wins over the XML declaration, which is often
-// left over from an older system.
+// Returns none for damaged text, or any other encoding. UTF-8 wins over the XML declaration, which
+// is often left over from an older system.
 pub fn decode(bytes: [u8]) -> Text? {
   if bytes.utf8() is some(text) { return copy text }
   if bytes.be16(0) == 0xfeff {
@@ -13,12 +13,21 @@ pub fn decode(bytes: [u8]) -> Text? {
   }
 
   (declaration, _) = bytes.cut('>')
-  if not declaration.contains("1256") { return none }
+  if not declaration.contains("1256") or is_mostly_utf8(bytes) { return none }
   Text.from_utf16(bytes.map(byte => if byte < 0x80 {
     u16(byte)
   } else {
     windows_1256[byte - 0x80]
   }))
+}
+
+// Any bytes are valid Windows-1256, so damaged UTF-8 would be read as gibberish. Real Windows-1256
+// only forms a UTF-8 character by chance, here and there.
+fn is_mostly_utf8(bytes: [u8]) -> Bool {
+  text = bytes.utf8_lossy()
+  broken = text.count("\u{fffd}")
+  whole = text.char_list().count(char => char.utf8_size() > 1) - broken
+  whole > broken
 }
 
 // The characters that bytes 0x80 to 0xff stand for.

@@ -60,7 +60,7 @@ pub proof fn unmarking_twice_is_once(item: Item) {
 }
 
 pub table Problem | message: Str {
-  bad_encoding    | "it isn't UTF-8 or UTF-16, or declared as Windows-1256"
+  bad_encoding    | "its text is damaged, or isn't UTF-8, UTF-16 or declared as Windows-1256"
   not_a_feed      | "it isn't an RSS or Atom feed"
   unclosed        | "an element is never closed, so the file may have been cut short"
   stray_item      | "an item is misplaced or misspelled, so it would be missed"
