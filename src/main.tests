@@ -378,6 +378,37 @@ test "a recycled identifier and a creeping date are each counted, and shown" wit
   })
 }
 
+// Takes the rest of one story's parts, as they were at each hourly fetch.
+fn write_versions(versions: [Str]) {
+  for hour, parts in versions {
+    scenarios.write_file("cairo/20270108T1{hour}00Z.xml", rss(["{metro}{parts}"]))
+  }
+}
+
+test "a bump is found under the prefix that .NET gives Atom's parts" with scenarios {
+  with_tool(() => {
+    write_versions([
+      "<a10:updated>2027-01-08T09:50Z</a10:updated>",
+      "<a10:updated>2027-01-08T10:50Z</a10:updated>",
+    ])
+
+    expect run_command("cairo").stdout.contains("Bumped dates: 1 story")
+  })
+}
+
+test "a correction isn't a bump, whichever part holds the body" with scenarios {
+  with_tool(() => {
+    name = each("a10:content", "dc:description")
+    write_versions([
+      "<{name}>16 محطة</{name}><pubDate>2027-01-08T09:50Z</pubDate>",
+      "<{name}>17 محطة</{name}><pubDate>2027-01-08T10:50Z</pubDate>",
+    ])
+
+    stdout = "cairo: no faults\n  2 versions of the feed, 1 story, 1 ordinary correction\n"
+    expect run_command("cairo") == CommandResult { stdout }
+  })
+}
+
 test "a snapshot that lists a story twice is paired with itself" with scenarios {
   with_tool(() => {
     items = rss(["<guid>2</guid>{wheat}", "<guid>1</guid>{wheat}"])
