@@ -146,6 +146,49 @@ table Format | opening: Str          | closing: Str | end: Str     | item: Str |
   atom       | "<feed>"              | ""           | "</feed>"    | "entry"   | "id"
 }
 
+// A part that feeds borrow from Atom, Dublin Core or another vocabulary, and what it holds.
+table Borrowed | tag: Str      | item: Item {
+  title        | "title"       | Item { headline: "x" }
+  description  | "description" | Item { summary: "x" }
+  summary      | "summary"     | Item { summary: "x" }
+  encoded      | "encoded"     | Item { article: "x" }
+  content      | "content"     | Item { article: "x" }
+  full_text    | "full-text"   | Item { article: "x" }
+  date         | "date"        | Item { date: "x" }
+  published    | "published"   | Item { date: "x" }
+  issued       | "issued"      | Item { date: "x" }
+  updated      | "updated"     | Item { updated: "x" }
+  modified     | "modified"    | Item { updated: "x" }
+}
+
+fn Format.read_item(self, parts: Str) -> Item {
+  parse("{@opening}<{@item}><{@id}>1</{@id}>{parts}</{@item}>{@closing}{@end}")[0]
+}
+
+test "a part is read under any prefix, in any format, and a blank one doesn't hide it" {
+  (format, borrowed) = (each(Format.all), each(Borrowed.all))
+  name = each("", "a10:", "dc:", "ns2:") + borrowed.tag
+  blank = each("", "<{name}/>", "<{borrowed.tag}> </{borrowed.tag}>")
+  expect format.read_item("{blank}<{name}>x</{name}>") == Item { ..borrowed.item, id: "1" }
+}
+
+test "a format's own part comes before a borrowed one" {
+  (format, names) = each(
+    (Format.rss_2, "title description content:encoded pubDate atom:updated"),
+    (Format.atom, "title summary content published updated"),
+  )
+
+  borrowed = Borrowed.all.map(part => "<ns2:{part.tag}>x</ns2:{part.tag}>").join("")
+  own = names.words().map(name => "<{name}>y</{name}>").join("")
+  expect format.read_item(borrowed + own)
+    == Item { id: "1", headline: "y", summary: "y", article: "y", date: "y", updated: "y" }
+}
+
+test "a picture's title, caption and credit aren't the story's wording" {
+  name = "media:{each(Borrowed.all).tag}"
+  expect each(Format.all).read_item("<{name}>x</{name}>") == Item { id: "1" }
+}
+
 type Mistake = capitals | prefix | other_name | wrapper | nested | no_start | after_list | after_end
 
 // Writes a feed with an item for each of `mistakes`, whose identifiers count from 0.
