@@ -40,6 +40,9 @@
   capitals, under another prefix, with no start tag, directly inside another, or in a second feed.
 - So is a file whose items are all blank, as they are if their parts have unknown names. A feed with
   no items is read. An item's parts may be in any capitals.
+- If a format's own part is missing or blank, one with a usual name is read instead, under any prefix
+  but `media:`: `title`; `description` or `summary`; `encoded`, `content` or `full-text`; `date`,
+  `published` or `issued`; and `updated` or `modified`.
 - An item with no identifier is identified by its link, as it's written.
 - A feed is unchanged if it has the same items, in any order. The report counts versions, not fetches.
 - An item that differs from an earlier one only in its vowel marks is that item again, and nothing

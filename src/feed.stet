@@ -105,77 +105,105 @@ fn listed_items(source: Str) -> List<Item> {
   fail Problem.not_a_feed
 }
 
+// An element of an item. `name` lacks any prefix that the whole feed uses, and `text` is trimmed.
+data Part { name: Str, text: Text, element: Element }
+
+// Each format has its own name for these. Feeds also borrow parts from Atom, Dublin Core and other
+// vocabularies, under whatever prefix they like.
+table Role | in_rss: Str       | in_atom: Str | borrowed: Str {
+  headline | "title"           | "title"      | "title"
+  summary  | "description"     | "summary"    | "description summary"
+  article  | "content:encoded" | "content"    | "encoded content full-text"
+  date     | "pubDate"         | "published"  | "date published issued"
+  updated  | "atom:updated"    | "updated"    | "updated modified"
+}
+
 fn rss_items(parent: Element) -> List<Item> {
   parent.children().filter(child => child.name == "item").map(item => {
-    parts = parts_of(item)
+    parts = parts_of(item, "")
     link = field(parts, "link") else permalink(parts) else ""
     Item {
       id: field(parts, "guid") else item.attribute("rdf:about") else link,
       link,
-      headline: visible_text(field(parts, "title") else ""),
-      summary: visible_text(field(parts, "description") else ""),
-      article: visible_text(field(parts, "content:encoded") else ""),
-      date: field(parts, "pubDate") else field(parts, "dc:date") else "",
-      updated: field(parts, "atom:updated") else "",
+      headline: visible_text(rss_text(parts, :headline)),
+      summary: visible_text(rss_text(parts, :summary)),
+      article: visible_text(rss_text(parts, :article)),
+      date: rss_text(parts, :date),
+      updated: rss_text(parts, :updated),
     }
   })
 }
 
-fn parts_of(item: Element) -> List<Element> {
-  parts = item.children()
-  if parts.any(part => part.name.equals_no_case_ascii(item.name)) { fail Problem.stray_item }
-  parts
+fn rss_text(parts: [Part], role: Role) -> Str {
+  part = part_named(parts, role.in_rss) else borrowed_part(parts, role) else return ""
+  part.text
 }
 
 // An RSS item needs no link if its guid is one.
-fn permalink(parts: [Element]) -> Text? {
+fn permalink(parts: [Part]) -> Text? {
   guid = try part_named(parts, "guid")
-  address = try field(parts, "guid")
-  is_link = guid.attribute("ispermalink") != "false" and address.starts_with("http")
-  if is_link { address } else { none }
+  is_link = guid.element.attribute("ispermalink") != "false" and guid.text.starts_with("http")
+  if is_link { guid.text } else { none }
 }
 
 // `prefix` is the one that this feed puts on Atom's names, if any.
 fn atom_items(feed: Element, prefix: Str) -> List<Item> {
   feed.children().filter(child => child.name == "{prefix}entry").map(entry => {
-    parts = parts_of(entry)
-    link = atom_link(parts, "{prefix}link") else ""
+    parts = parts_of(entry, prefix)
+    link = atom_link(parts) else ""
     Item {
-      id: field(parts, "{prefix}id") else link,
+      id: field(parts, "id") else link,
       link,
-      headline: atom_text(parts, "{prefix}title"),
-      summary: atom_text(parts, "{prefix}summary"),
-      article: atom_text(parts, "{prefix}content"),
-      date: field(parts, "{prefix}published") else "",
-      updated: field(parts, "{prefix}updated") else "",
+      headline: atom_text(parts, :headline),
+      summary: atom_text(parts, :summary),
+      article: atom_text(parts, :article),
+      date: atom_text(parts, :date),
+      updated: atom_text(parts, :updated),
     }
   })
 }
 
-fn atom_link(parts: [Element], name: Str) -> Text? {
+fn atom_link(parts: [Part]) -> Text? {
   link = try parts.first_where(part => {
-    part.name.equals_no_case_ascii(name) and (part.attribute("rel") else "alternate") == "alternate"
+    part.name.equals_no_case_ascii("link")
+      and (part.element.attribute("rel") else "alternate") == "alternate"
   })
 
-  link.attribute("href")
+  link.element.attribute("href")
 }
 
-fn atom_text(parts: [Element], name: Str) -> Text {
-  part = part_named(parts, name) else return ""
-  is_markup = (part.attribute("type") else "text").contains("html")
-  if is_markup { visible_text(part.text()) } else { single_spaced(part.text()) }
+// Atom's own parts are plain text unless they say otherwise. Borrowed ones are HTML, as in RSS.
+fn atom_text(parts: [Part], role: Role) -> Text {
+  part = part_named(parts, role.in_atom)
+    else return visible_text((borrowed_part(parts, role) else return "").text)
+
+  is_markup = (part.element.attribute("type") else "text").contains("html")
+  if is_markup { visible_text(part.text) } else { single_spaced(part.text) }
 }
 
-fn part_named(parts: [Element], name: Str) -> read Element? {
-  parts.first_where(part => part.name.equals_no_case_ascii(name))
+fn parts_of(item: Element, prefix: Str) -> List<Part> {
+  children = item.children()
+  if children.any(child => child.name.equals_no_case_ascii(item.name)) { fail Problem.stray_item }
+  children.map(element => {
+    Part { name: element.name.trim_prefix(prefix), text: unicode.trim(element.text()), element }
+  })
 }
 
-// Returns none for a field that's missing or blank.
-fn field(parts: [Element], name: Str) -> Text? {
-  text = (try part_named(parts, name)).text()
-  trimmed = unicode.trim(text)
-  if trimmed.is_empty() { none } else { copy trimmed }
+// A blank part counts as a missing one.
+fn part_named(parts: [Part], name: Str) -> read Part? {
+  parts.first_where(part => part.name.equals_no_case_ascii(name) and not part.text.is_empty())
 }
+
+// Media RSS's parts describe a picture, which many stories may share.
+fn borrowed_part(parts: [Part], role: Role) -> read Part? {
+  parts.first_where(part => {
+    role.borrowed.words().any(name => local_name(part.name).equals_no_case_ascii(name))
+      and not part.name.starts_with("media:")
+      and not part.text.is_empty()
+  })
+}
+
+fn field(parts: [Part], name: Str) -> Text? { (try part_named(parts, name)).text }
 
 fn visible_text(markup: Str) -> Text {
   var text = "", is_hidden = false

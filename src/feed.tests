@@ -65,6 +65,8 @@ test "an Atom entry is read, with both of its dates" {
   ]
   expect parse("<a:feed><a:entry><a:updated>u</a:updated></a:entry></a:feed>")
     == [Item { updated: "u" }]
+  expect parse("<a:feed><a:entry><id>1</id><title>Metro</title></a:entry></a:feed>")
+    == [Item { id: "1", headline: "Metro" }]
 }
 
 fn encoded(name: Str, headline: [u8]) -> List<u8> {
@@ -125,7 +127,7 @@ test "items with no part that's known aren't a feed with nothing wrong" {
   source = each(
     "<rss><channel><item><headline>Metro</headline><url>/1</url></item></channel></rss>",
     `<rss><channel><item guid="1" title="Metro"/></channel></rss>`,
-    "<a:feed><a:entry><id>1</id><title>Metro</title></a:entry></a:feed>",
+    "<a:feed><a:entry><a:key>1</a:key><a:heading>Metro</a:heading></a:entry></a:feed>",
   )
 
   expect parse(source) fails Problem.blank_items
