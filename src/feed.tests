@@ -69,6 +69,17 @@ test "an Atom entry is read, with both of its dates" {
     == [Item { id: "1", headline: "Metro" }]
 }
 
+fn xhtml_article(content: Str) -> Text {
+  parse(
+    `<feed><entry><content type="xhtml"><div>` + content + "</div></content></entry></feed>"
+  )[0].article
+}
+
+test "XHTML's words are kept after an escaped bracket or an empty script" {
+  expect xhtml_article("فيلم &lt;Dune يفوز") == "فيلم <Dune يفوز"
+  expect xhtml_article(`<script src="embed.js"/><p>16 محطة</p>`) == "16 محطة"
+}
+
 fn encoded(name: Str, headline: [u8]) -> List<u8> {
   start = "<?xml encoding='{name}'?><feed><entry><title>"
   concat([start, headline, "</title></entry></feed>"])
