@@ -71,13 +71,45 @@ test "an Atom entry is read, with both of its dates" {
 
 fn xhtml_article(content: Str) -> Text {
   parse(
-    `<feed><entry><content type="xhtml"><div>` + content + "</div></content></entry></feed>"
+    `<feed><entry><id>1</id><content type="xhtml"><div>`
+      + content
+      + "</div></content></entry></feed>"
   )[0].article
 }
 
 test "XHTML's words are kept after an escaped bracket or an empty script" {
   expect xhtml_article("فيلم &lt;Dune يفوز") == "فيلم <Dune يفوز"
   expect xhtml_article(`<script src="embed.js"/><p>16 محطة</p>`) == "16 محطة"
+}
+
+type Piece = word | open_bracket | comment_start | entity | cdata | empty_tag(Tag) | wrapped(Tag)
+
+// HTML takes what follows most of these for raw text.
+type Tag = p | script | style | iframe | textarea | title
+
+fn xml_escaped(text: Str) -> Text { text.replace("&", "&amp;").replace("<", "&lt;") }
+
+test "XHTML reads as just what it shows" (pieces: List<Piece>) {
+  var written = "", shown = List<Text>()
+  for number, piece in pieces {
+    word = match piece {
+      :open_bracket | :cdata => "<w{number}"
+      :comment_start => "<!--{number}"
+      :entity => "&lt;{number}"
+      else => "w{number}"
+    }
+
+    written += match piece {
+      :cdata => " <![CDATA[{word}]]> "
+      :empty_tag(tag) => " <{tag.name}/>{word} "
+      :wrapped(tag) => " <{tag.name}>{word}</{tag.name}> "
+      else => " {xml_escaped(word)} "
+    }
+
+    if piece is not :wrapped(:script | :style) { shown.push(word) }
+  }
+
+  expect xhtml_article(written) == shown.join(" ")
 }
 
 fn encoded(name: Str, headline: [u8]) -> List<u8> {
