@@ -79,6 +79,23 @@ pub fn Element.text(self) -> Text {
   text
 }
 
+// Returns XHTML content as HTML that shows the same. HTML has no CDATA, and would take <script/>
+// for the start of a script.
+pub fn Element.as_html(self) -> Text {
+  var scanner = scan.new(@content), markup = ""
+  while not scanner.is_at_end() {
+    start = scanner.offset()
+    match next_token(edit scanner) {
+      :cdata(literal) => markup.add(literal.replace("&", "&amp;").replace("<", "&lt;"))
+      :self_closing(name, _) => markup.add("<{name}></{name}>")
+      :text(_) | :open(_, _) | :close(_) => markup.add(scanner.text_since(start))
+      :ignored => {}
+    }
+  }
+
+  markup
+}
+
 // Consumes the rest of an element. Only tags with its own name have to be balanced.
 fn read_content(edit scanner: scan.Scanner, name: Str) -> Str {
   rest = scanner.rest

@@ -177,8 +177,9 @@ fn atom_text(parts: [Part], role: Role) -> Text {
   part = part_named(parts, role.in_atom)
     else return visible_text((borrowed_part(parts, role) else return "").text)
 
-  is_markup = (part.element.attribute("type") else "text").contains("html")
-  if is_markup { visible_text(part.text) } else { single_spaced(part.text) }
+  kind = part.element.attribute("type") else "text"
+  if kind.contains("xhtml") { return visible_text(part.element.as_html()) }
+  if kind.contains("html") { visible_text(part.text) } else { single_spaced(part.text) }
 }
 
 fn parts_of(item: Element, prefix: Str) -> List<Part> {
