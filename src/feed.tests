@@ -159,6 +159,11 @@ test "an item that would be missed doesn't leave an empty or a shorter feed" {
   expect parse(source) fails Problem.stray_item
 }
 
+test "stories that aren't called items don't make an empty feed" {
+  story = "<story><guid>1</guid><title>Metro</title><link>/1</link></story>"
+  expect parse("<rss><channel><title>News</title>{story}</channel></rss>") fails Problem.stray_item
+}
+
 test "what only mentions an item, or is part of one, isn't a stray" {
   mention = each("<!-- <item> -->", "<![CDATA[<item>]]>", "&lt;item&gt;", "<items/>")
   part = each("", "<media:item/>", "<related><item>2</item></related>")
