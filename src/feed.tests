@@ -283,6 +283,34 @@ test "a feed is read whole, or else refused" (
   }
 }
 
+// What feeds say about themselves, which is all that an empty one has.
+const about_feed = """
+  <title type="xhtml"><div>News</div></title><description>All the <b>latest</b><br></description>
+  <link>/</link><atom:link rel="self" href="/rss"/><lastBuildDate>now</lastBuildDate>
+  <image><url>/logo.png</url><title>News</title><link>/</link></image>
+  <textInput><title>Search</title><link>/search</link></textInput>
+  <skipHours><hour>1</hour></skipHours><skipDays><day>Friday</day></skipDays>
+  <author><name>Desk</name></author><itunes:owner><itunes:name>Desk</itunes:name></itunes:owner>
+  """
+
+test "a feed is only empty if it has no stories, whatever they're called" {
+  (format, about) = (each(Format.all), each("", about_feed))
+  expect parse("{format.opening}{about}{format.closing}{format.end}") == []
+
+  name = each("story", "article", "news:post", "NewsItem", "row")
+  parts = each("<guid>1</guid><title>Metro</title>", "<headline>Metro</headline><url>/1</url>")
+  story = "<{name}>{parts}</{name}>"
+  list = each(story[..], "<items>{story}</items>"[..])
+  (inside, after) = each((list, ""), ("", list))
+  expect parse(
+    "{format.opening}{about}{inside}{format.closing}{after}{format.end}"
+  ) fails Problem.stray_item
+}
+
+test "RSS 1.0's empty list of items is an empty feed" {
+  expect parse("<rdf:RDF><channel><items><rdf:Seq/></items></channel></rdf:RDF>") == []
+}
+
 test "a feed that is cut short anywhere is refused" {
   for size in 0..rss.size - 1 { expect parse(rss.bytes[..size]) fails _ }
 }
