@@ -12,7 +12,7 @@
 - **Is it a reissue if vowel marks change in a link that serves as the identifier?** We say so,
   since the aggregator sees a new identifier. It's still counted as one story (rule 4).
 - **Should a publisher whose snapshots never have an item be healthy?** We say so, since an empty
-  feed is valid. But then so is one whose items aren't called `item` or `entry` at all (rule 7).
+  feed is valid. Stories that are written as attributes, as in `<story title="…"/>`, pass for that.
 
 ## Rules that must always hold
 1. A story that simply drops off the end of a feed is never a fault.
@@ -38,8 +38,10 @@
   begin with a dot are ignored.
 - So is a file with an `item` or `entry` that its format wouldn't list: outside the channel, in other
   capitals, under another prefix, with no start tag, directly inside another, or in a second feed.
-- So is a file whose items are all blank, as they are if their parts have unknown names. A feed with
-  no items is read. An item's parts may be in any capitals.
+- So is a file whose items are all blank, as they are if their parts have unknown names. An item's
+  parts may be in any capitals.
+- A feed with no items is read, unless it has an unknown element with others inside, which may be a
+  story under another name.
 - If a format's own part is missing or blank, one with a usual name is read instead, under any prefix
   but `media:`: `title`; `description` or `summary`; `encoded`, `content` or `full-text`; `date`,
   `published` or `issued`; and `updated` or `modified`.

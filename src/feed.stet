@@ -77,8 +77,28 @@ pub fn parse(bytes: [u8]) -> List<Item> {
 fn read_items(source: Str) -> List<Item> {
   items = listed_items(source)
   if items.size != elements.count_outermost(source, is_item_name) { fail Problem.stray_item }
+  if items.is_empty() and has_unknown_records(source) { fail Problem.stray_item }
   if not items.is_empty() and items.all(item => item == Item {}) { fail Problem.blank_items }
   items
+}
+
+// The elements that describe a feed, and may have others inside them.
+const about_the_feed = wording.word_set("""
+  title subtitle description rights copyright image textinput skiphours skipdays author contributor
+  owner category
+  """)
+
+// Whether any other element has parts, as a story would.
+fn has_unknown_records(source: Str) -> Bool {
+  var found = elements.parse(source).flat_map(root => root.children())
+  for list in ["channel", "items"] {
+    found =
+      found.flat_map(each => if local_name(each.name) == list { each.children() } else { [each] })
+  }
+
+  found.any(each => {
+    not about_the_feed.has(local_name(each.name).lower_ascii()) and not each.children().is_empty()
+  })
 }
 
 fn is_item_name(name: Str) -> Bool {
