@@ -158,6 +158,18 @@ test "correcting one of two stories with one identifier doesn't recycle it again
   expect counts_in([[metro], [other], [corrected]]) == (2, 1, [2, 0, 0])
 }
 
+test "a correction at a story's own page isn't a reissue of the story that it comes to match" {
+  flash = Item { ..metro, id: "2", link: "/2", summary: "سنوافيكم بالتفاصيل الكاملة بعد قليل" }
+  written_up = Item { ..flash, summary: metro.summary }
+  expect counts_in([[flash, metro], [written_up, metro]]) == (2, 1, [0, 0, 0])
+}
+
+test "nor does rewriting the older of two stories with one identifier recycle it again" {
+  other = Item { ..wheat, id: metro.id }
+  rewritten = Item { ..metro, summary: story(1).summary }
+  expect counts_in([[other, metro], [other, rewritten]]) == (2, 1, [1, 0, 0])
+}
+
 test "the findings are the same with marks strewn over every fetch" (steps: List<Step>, seed: u64) {
   feeds = newsroom.run(steps).feeds
   var marked = copy feeds, rng = random.new(seed)
