@@ -88,8 +88,8 @@ pub fn Audit.drifts(self) -> List<Drift> { time_zone.drifts(@arrivals) }
 pub fn Audit.has_faults(self) -> Bool { not @cases.is_empty() or not @drifts().is_empty() }
 
 fn Audit.examine(edit self, later: Sighting) {
-  // A correction isn't a recycled id, and says nothing of the time zone. If it's plainly the same
-  // story, it's counted, and nothing at all is held against it.
+  // A correction isn't a recycled id, and says nothing of the time zone. If it kept its own page
+  // or is plainly the same story, it's counted, and nothing at all is held against it.
   claim if (old @stories).holder(old @archive, later) is some(earlier) {
     pair = Pair { earlier, later }
     if faults.is_correction(old @archive, pair) {
@@ -102,7 +102,9 @@ fn Audit.examine(edit self, later: Sighting) {
 
   claim if (old @stories).holder(old @archive, later) is some(earlier) {
     pair = Pair { earlier, later }
-    if faults.is_reworded(old @archive, pair) and faults.verdict(old @archive, pair) is :one_story {
+    if faults.is_correction_in_place(old @archive, pair)
+        or (faults.is_reworded(old @archive, pair)
+          and faults.verdict(old @archive, pair) is :one_story) {
       identical(self, Audit {
         ..old self,
         stories: @stories,

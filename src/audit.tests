@@ -225,3 +225,35 @@ test "no run of corrections is ever blamed" (corrections: List<Correction>) {
 
   expect counts_in(feeds) == (2, corrections.size, [0, 0, 0])
 }
+
+// Which of three stories is changed, and whether its new wording is fresh or another's.
+data Rewrite { target: Third, part: Rewritten, source: Third? }
+type Third = Int where 0 <= it <= 2
+type Rewritten = headline | summary
+
+test "no rewrite at a story's own page adds a story or a fault" (rewrites: List<Rewrite>) {
+  shares_id = each(false, true)
+  var items = List.filled_by(3, number => {
+    Item { ..story(number), id: if shares_id { "1" } else { story(number).id } }
+  })
+
+  var feeds: List<List<Item>> = [items], edits = 0
+  for number, rewrite in rewrites {
+    source = if rewrite.source is some(at) { items[at] } else { story(3 + number) }
+    var item = copy items[rewrite.target]
+    match rewrite.part {
+      :headline => item.headline = source.headline
+      :summary => item.summary = source.summary
+    }
+
+    item.date = "{Moment.epoch() + 1h * number + 30m}"
+    if faults.is_edited(items[rewrite.target], item) {
+      items[rewrite.target] = item
+      edits += 1
+    }
+
+    feeds.push(items)
+  }
+
+  expect counts_in(feeds) == (3, edits, [if shares_id { 2 } else { 0 }, 0, 0])
+}

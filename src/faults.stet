@@ -37,6 +37,11 @@ pub spec fn is_correction(archive: Archive, pair: Pair) -> Bool {
     and likeness.could_be_correction(archive.listing(pair.earlier), archive.listing(pair.later))
 }
 
+pub spec fn is_correction_in_place(archive: Archive, pair: Pair) -> Bool {
+  is_correction(archive, pair)
+    and likeness.kept_own_page(archive.listing(pair.earlier), archive.listing(pair.later))
+}
+
 pub spec fn is_reworded(archive: Archive, pair: Pair) -> Bool {
   (before, after) = (archive.item(pair.earlier), archive.item(pair.later))
   wording.plain(before.headline) != wording.plain(after.headline)

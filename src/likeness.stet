@@ -75,14 +75,20 @@ spec fn shares_one_in(parts: Int, a: Set<Str>, b: Set<Str>) -> Bool {
   wording.in_common(a, b) * parts >= min(a.size, b.size)
 }
 
-// Both link to one page, which isn't known to be a section's. Unless its address is plainly a
-// story's, they also have the same date, or a word of the body.
-spec fn have_story_page(a: Listing, b: Listing, shared_words: Int) -> Bool {
+// Both link to one page, which isn't boilerplate or known to be a section's.
+pub spec fn kept_own_page(a: Listing, b: Listing) -> Bool {
   page = a.profile.page else return false
   b.profile.page == page
     and not a.boilerplate.has_page(page)
     and not b.boilerplate.has_page(page)
     and links.kind(page) is not :section
+}
+
+// Unless that page's address is plainly a story's, they also have the same date, or a word of the
+// body.
+spec fn have_story_page(a: Listing, b: Listing, shared_words: Int) -> Bool {
+  page = a.profile.page else return false
+  kept_own_page(a, b)
     and (links.kind(page) is :story or a.profile.date() == b.profile.date() or shared_words > 0)
 }
 
