@@ -68,12 +68,14 @@
   unrelated body is enough unless the headline was lightly edited, and so is an unrelated headline
   unless half of the body matches. A body that's kept whole always leaves a doubt, even if it's made
   of the headlines' words, as long as it has three that aren't boilerplate.
-- Anything in between is believed to be what its identifier says.
+- Anything in between is believed to be what its identifier says. If the item is plainly another
+  story again, that comes first, unless it kept its own page as well as its identifier.
 
 ### Faults
 - Any edit to the wording is a correction, even a comma or a hamza, and may come with a new date. A
   change in markup or vowel marks isn't one.
-- Where two stories are listed under one identifier, changing either doesn't recycle it again.
+- Where two stories are listed under one identifier, changing either doesn't recycle it again, as
+  long as it keeps its own page or is plainly the same story.
 - A story with a new identifier is reissued, and isn't also counted as corrected or bumped.
 - A daily item with exactly the same headline and summary is a reissue, unless the summary is
   boilerplate, since nothing in the feed tells it from yesterday's.

@@ -170,6 +170,13 @@ test "nor does rewriting the older of two stories with one identifier recycle it
   expect counts_in([[other, metro], [other, rewritten]]) == (2, 1, [1, 0, 0])
 }
 
+test "nor does correcting it until it matches the other one bump that" {
+  other = Item { ..metro, link: wheat.link, summary: wheat.summary }
+  reworded = Item { ..metro, summary: "{metro.summary} صباحا" }
+  matching = Item { ..reworded, link: other.link, date: "1970-01-01T01:30Z" }
+  expect counts_in([[other, metro], [other, reworded], [matching, reworded]]) == (2, 2, [1, 0, 0])
+}
+
 test "the findings are the same with marks strewn over every fetch" (steps: List<Step>, seed: u64) {
   feeds = newsroom.run(steps).feeds
   var marked = copy feeds, rng = random.new(seed)

@@ -55,6 +55,17 @@ pub fn verdict(archive: Archive, pair: Pair) -> Verdict {
   likeness.compare(archive.listing(pair.earlier), archive.listing(pair.later))
 }
 
+// Whether two items with one id are one story, whatever other story the later one looks like.
+pub fn is_continued(archive: Archive, pair: Pair) -> Bool {
+  claim if is_correction_in_place(archive, pair) or verdict(archive, pair) is :one_story { result }
+
+  match verdict(archive, pair) {
+    :one_story => true
+    :unsure => likeness.is_at_same_page(archive.listing(pair.earlier), archive.listing(pair.later))
+    :two_stories => false
+  }
+}
+
 fn has_later_date(archive: Archive, pair: Pair) -> Bool {
   (before, after) = (archive.profile(pair.earlier), archive.profile(pair.later))
   dates.has_advanced(before.published, after.published)

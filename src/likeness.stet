@@ -138,6 +138,12 @@ table verdict(link: Link, headline: Overlap, body: Overlap) -> Verdict {
   _                  | _       | _                    => :unsure
 }
 
+pub fn is_at_same_page(a: Listing, b: Listing) -> Bool {
+  claim result == kept_own_page(a, b)
+
+  compare_links(a, b, :unknown) is :same | :doubtful
+}
+
 fn compare_links(a: Listing, b: Listing, headline: Overlap) -> Link {
   (some(a_page), some(b_page)) = (a.profile.page, b.profile.page) else return :unknown
   if a_page != b_page {

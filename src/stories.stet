@@ -2,13 +2,14 @@
 // different story.
 import ./archive { Archive, Sighting }
 import ./faults { Pair }
-import ./likeness { Clue, Verdict }
+import ./likeness { Clue }
 
 pub type Stories {
   pub readonly revisions: List<List<Size>> = [],  // for each story
   pub readonly story_of: List<Size> = [],         // for each revision
   with_id: Map<Text, List<Size>> = Map(),
   latest_with_id: Map<(Size, Text), Size> = Map(),       // by story and id
+  latest_at_page: Map<(Text, Text), Size> = Map(),       // by id and page
   latest_with_clue: Map<Clue, Map<Size, Size>> = Map(),  // by clue, and then by story
 }
   claim every story in @story_of { story < @revisions.size }
@@ -34,9 +35,9 @@ pub fn Stories.revisions_with_id(self, id: Str) -> [Size] { @with_id[id] }
 pub fn Stories.place(edit self, archive: Archive, later: Sighting) -> Placement {
   require later.revision == @story_of.size
 
-  // An item that's plainly the last one with its id again follows that one, and displaces nothing.
+  // An item that continues its id's holder follows that one, and displaces nothing.
   claim if (old self).holder(archive, later) is some(earlier)
-      and faults.verdict(archive, Pair { earlier, later }) is :one_story {
+      and faults.is_continued(archive, Pair { earlier, later }) {
     result.origin == :known_id(earlier) and result.displaced is none
   }
 
@@ -65,24 +66,43 @@ pub fn Stories.place(edit self, archive: Archive, later: Sighting) -> Placement 
   @story_of.push(story)
   @with_id.get_or_insert(id, []).push(later.revision)
   @latest_with_id[(story, id)] = later.revision
+  if archive.profile(later).page is some(page) { @latest_at_page[(id, page)] = later.revision }
   for clue in clues {
     @latest_with_clue.get_or_insert(clue, Map())[story] = later.revision
   }
 
   // Where two stories are listed under one id, a change to either doesn't take it from the other.
-  was_listed = origin is :known_id(last) and last.version + 1 >= later.version
+  was_listed = origin is :known_id(last) and was_just_listed(last, later)
   is_displaced = not was_listed and holder is some(last) and @story_of[last.revision] != story
   Placement { story, origin, displaced: if is_displaced { holder } else { none } }
 }
 
-// Returns the last item before `later` to have its id.
+// Returns the last item before `later` to have its id. If several stories in the feed share that
+// id, it's the one at the same page.
 pub fn Stories.holder(self, archive: Archive, later: Sighting) -> Sighting? {
   id = archive.item(later).id
   if id.is_empty() { return none }
+  if @listed_at_page(archive, later) is some(earlier) { return earlier }
   archive.seen_before(try (try @with_id.get(id)).last(), later.version)
 }
 
-// Links and wording come first. Where they leave a doubt, the publisher's id is believed.
+// Returns the item that `later` replaces, if that had the same id and page and was still listed.
+fn Stories.listed_at_page(self, archive: Archive, later: Sighting) -> Sighting? {
+  id = archive.item(later).id
+  revision = try @latest_at_page.get((id, try archive.profile(later).page))
+  earlier = archive.seen_before(revision, later.version)
+  is_replaced = @latest_with_id.get((@story_of[revision], id)) == revision
+    and was_just_listed(earlier, later)
+    and faults.is_continued(archive, Pair { earlier, later })
+  if is_replaced { earlier } else { none }
+}
+
+fn was_just_listed(earlier: Sighting, later: Sighting) -> Bool {
+  earlier.version + 1 >= later.version
+}
+
+// An item that kept its id and its own page is that story still. Otherwise links and wording come
+// first, and where they leave a doubt, the publisher's id is believed.
 fn Stories.predecessor(
   self,
   archive: Archive,
@@ -90,9 +110,13 @@ fn Stories.predecessor(
   holder: Sighting?,
   clues: [Clue],
 ) -> Sighting? {
-  verdict: Verdict? = holder.map(earlier => faults.verdict(archive, Pair { earlier, later }))
-  if verdict == :one_story { return holder }
-  @lookalike(archive, later, clues) else (if verdict == :unsure { holder } else { none })
+  if holder is some(earlier) and faults.is_continued(archive, Pair { earlier, later }) {
+    return earlier
+  }
+
+  if @lookalike(archive, later, clues) is some(earlier) { return earlier }
+  earlier = try holder
+  if faults.verdict(archive, Pair { earlier, later }) is :unsure { earlier } else { none }
 }
 
 // Returns the latest revision that's the same story by its link and wording.
