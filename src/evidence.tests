@@ -24,6 +24,16 @@ test "of pairs with as many items, the closest wins" {
   expect versions_for(feeds) == (1, 2)
 }
 
+test "a feed that goes back and forth may show its fault in a later, smaller pair" {
+  padded = [story(1), story(2), metro].list()
+  expect versions_for([padded, [again], [metro]]) == (1, 2)
+
+  bumped = Item { ..metro, date: "1970-01-01T00:30Z" }
+  feeds: List<List<Item>> = [padded, [story(1), story(2), bumped], [metro], [bumped]]
+  pair = examples(Audit.of(hourly(feeds)), :bumped)[0].pair
+  expect (pair.earlier.version, pair.later.version) == (2, 3)
+}
+
 test "the pair shows the fault by itself, and no smaller pair does" (steps: List<Step>) {
   snapshots = hourly(newsroom.run(steps.first_items(14)).feeds)
   audit = Audit.of(snapshots)
