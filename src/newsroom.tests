@@ -19,6 +19,7 @@ pub type Step =
   | drop_last
   | bring_back
   | fetch_again
+  | serve_old_copy(age: Slot, size: Slot)
   | add_vowel_mark(Slot, Part, at: u8)
   | correct(Slot)
   | correct_headline(Slot)
@@ -49,6 +50,10 @@ pub fn run(steps: [Step]) -> Newsroom {
       :drop_last => if items.pop() is some(item) { dropped.push(item) }
       :bring_back => if dropped.pop() is some(item) { items.insert(0, item) }
       :fetch_again => {}
+      :serve_old_copy(age, size) => if room.feeds.get(number - 2 - age) is some(stale) {
+        room.feeds.push(copy stale.first_items(size + 1))
+        continue
+      }
       :add_vowel_mark(slot, part, at) => if edit items.get(slot) is some(item) {
         add_vowel_mark(edit item, part, at)
       }
