@@ -172,6 +172,11 @@ pub fn Archive.versions_with(self, revision: Size) -> [Size] {
   @revisions.value_at(revision).versions
 }
 
+pub fn Archive.lists(self, version: Size, revision: Size) -> Bool {
+  versions = @versions_with(revision)
+  versions.get(versions.partition_point(each => each < version)) == version
+}
+
 // Returns where a revision was last seen before `version`, or else where it was first seen.
 pub fn Archive.seen_before(self, revision: Size, version: Size) -> Sighting {
   versions = @versions_with(revision)

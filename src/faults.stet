@@ -10,13 +10,12 @@ pub type Fault = recycled | reissued | bumped
 // Both may be in one version, since a feed can list a story twice or give two stories one id.
 pub data Pair { earlier: Sighting, later: Sighting }
 
+// Only the pair's own two snapshots have a say.
 pub fn shows(archive: Archive, pair: Pair, fault: Fault) -> Bool {
   claim if is_correction(archive, pair) { not result }
   claim if is_reworded(archive, pair) and fault is :bumped { not result }
   claim if result and fault is :reissued { verdict(archive, pair) is :one_story }
 
-  // A stale copy of the feed may bring an old item back, and that isn't a change.
-  if pair.earlier.revision >= pair.later.revision { return false }
   (before, after) = (archive.item(pair.earlier), archive.item(pair.later))
   match fault {
     :recycled =>
@@ -86,7 +85,7 @@ fn have_ids(a: Item, b: Item) -> Bool { not a.id.is_empty() and not b.id.is_empt
 // Whether the later item came after the earlier one as the same story. The id is taken at its word
 // here, unless the link changed too.
 fn is_replaced(archive: Archive, pair: Pair) -> Bool {
-  first_seen = archive.versions_with(pair.later.revision)[0]
+  was_there = archive.lists(pair.earlier.version, pair.later.revision)
   has_same_page = archive.profile(pair.earlier).page == archive.profile(pair.later).page
-  first_seen > pair.earlier.version and (has_same_page or verdict(archive, pair) is :one_story)
+  not was_there and (has_same_page or verdict(archive, pair) is :one_story)
 }
