@@ -59,6 +59,14 @@ test "a headline isn't helped by boilerplate" {
   expect judge(in_section, in_section, others) == :unsure
 }
 
+test "a link with no scheme is the same page, or home page, as one that has it" {
+  gold = Item { link: "www.youm7.example", headline: "أسعار الذهب" }
+  expect judge(gold, Item { ..gold, id: "2" }) == :unsure
+
+  bare = Item { ..gold, link: "youm7.example/4417" }
+  expect judge(bare, Item { ..gold, link: "https://youm7.example/4417" }) == :one_story
+}
+
 const next_day = "1970-01-02T00:00Z"
 
 test "a headline isn't helped by a section's page" {
