@@ -45,6 +45,23 @@ test "a home page is no story's page" {
   expect page(each("", "/", "https://news.example", "https://news.example/?utm_medium=x")) is none
 }
 
+test "a page and its kind are the same however its host is introduced" {
+  host = each("news7.example", "gate.news.com.eg", "موقع.مصر", "news.example:8080")
+  rest =
+    each("", "/", "?p=17", "/sports", "/cairo/", "/4417.html", "/a//7", "/go/http://a.example/7")
+  link = each("", "//", "HTTP://") + each("", "www.") + host + rest
+  expect page(link) == page("https://{host}{rest}")
+  expect kind_of(link) == kind_of(if rest.starts_with("/") { copy rest } else { "/{rest}" })
+}
+
+test "no part of a relative link is taken for a host" {
+  links = [
+    "4417.html", "4418.aspx", "story.php/7", "../news/7", "v1.2/7", "/a//news/7", "/b//news/7",
+  ]
+  for link in links { expect page(link) == page("/{link.trim_prefix("/")}") }
+  expect Set.of(links.filter_map(link => page(link))).size == links.size
+}
+
 fn kind_of(link: Str) -> Kind? { page(link).map(address => kind(address)) }
 
 test kind_of {
