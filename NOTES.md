@@ -52,7 +52,8 @@
 
 ### One story or two
 - Links are compared without their scheme, `www.`, last slash, anchor, escapes or tracking parameters
-  (`utm_*`, `fbclid`, `gclid`). A home page counts as no link.
+  (`utm_*`, `fbclid`, `gclid`). A home page counts as no link. With no scheme, a link begins with a
+  host if its first part ends like one (`news.example`, but not `story.php`).
 - A body is the summary and the article. Words from the headlines don't count in it.
 - A link or a three-word phrase is boilerplate, and isn't evidence, if one snapshot has it under two
   unrelated headlines or in three differently worded items.

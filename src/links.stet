@@ -58,9 +58,24 @@ fn names_story(parts: [Text]) -> Bool {
 
 // A relative link has an empty host.
 fn split_host(location: Str) -> (Str, Str) {
-  (_, some(after_scheme)) = location.cut_text("//") else return ("", location)
-  (host, path) = after_scheme.cut('/')
-  (host, path else "")
+  (first, after_first) = location.cut('/')
+  rest = after_first else ""
+  if (first.is_empty() or first.ends_with(":")) and rest.strip_prefix("/") is some(after_scheme) {
+    (host, path) = after_scheme.cut('/')
+    return (host, path else "")
+  }
+
+  if is_host(first) { (first, rest) } else { ("", location) }
+}
+
+const page_endings = wording.word_set("html htm shtml php asp aspx jsp")
+
+// With no scheme, only its ending tells news.example from story.php or v1.2.
+fn is_host(name: Str) -> Bool {
+  ending = name.cut(':').0.cut_last('.').1 else return false
+  not ending.is_empty()
+    and not ending.bytes.any(byte => byte.is_digit())
+    and not page_endings.has(ending.lower_ascii())
 }
 
 fn names_page(parameter: Str) -> Bool {
