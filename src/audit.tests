@@ -119,6 +119,20 @@ test "old headlines that get new identifiers aren't a wrong zone" {
   expect not Audit.of(snapshots).has_faults()
 }
 
+test "nor are corrected headlines that get new links and identifiers" {
+  old_items = List.filled_by(3, number => {
+    link = story(number).link
+    Item { id: link, link, headline: story(number).headline, date: "1969-12-31T23:1{number}Z" }
+  })
+
+  corrected = old_items.map(item => {
+    link = "{item.link}-live"
+    Item { ..item, id: link, link, headline: "{item.headline} live" }
+  })
+
+  expect not Audit.of(hourly([old_items, corrected])).has_faults()
+}
+
 fn with_marks(item: Item) -> Item {
   Item { ..item, headline: item.headline.replace("ا", "اَ"), link: item.link.replace("ا", "اَ") }
 }
