@@ -9,7 +9,14 @@ type Minutes = Int where 0 <= it <= 59
 type Delay = Int where 0 <= it <= 29
 
 // What happens to the feed's oldest item just before a new story is added.
-pub type Change = nothing | correct | reissue | add_vowel_mark | drop | bring_back
+pub type Change =
+  | nothing
+  | correct
+  | reissue
+  | retitle(is_rewritten: Bool)
+  | add_vowel_mark
+  | drop
+  | bring_back
 
 // When the feed is fetched: only with a later story, after this one, or after the change as well.
 pub type Fetches = later | once | twice
@@ -108,6 +115,15 @@ fn Publisher.change(edit self, change: Change, hours: Hours) {
     :reissue => {
       @items[oldest].id += "+"
       @reissues += 1
+      @has_news = true
+    }
+    // The identifier and the link follow the headline, and too little is kept to prove a reissue.
+    :retitle(is_rewritten) => {
+      edit item = @items[oldest]
+      word = "edit{@snapshots.size}"
+      item.headline = if is_rewritten and @style is :full { word } else { "{item.headline} {word}" }
+      item.id = word
+      if @style is :full { item.link = "/{word}" }
       @has_news = true
     }
     :add_vowel_mark => @items[oldest].headline += "\u{64e}"
