@@ -96,8 +96,9 @@
   alone, and if it's not so of a week, each of that week's days is.
 - A story belongs to the UTC day of the first fetch that had it. Weeks begin on Monday.
 - Periods with the same error make one finding, and findings come in the order that they began.
-- Dates with no zone or at midnight, and the first snapshot's, aren't used. Nor is one that an
-  earlier snapshot had with the same words, since that item may be a reissue that can't be proved.
+- Dates with no zone or at midnight, and the first snapshot's, aren't used. Nor is one that
+  earlier snapshots had on twenty items, or on one that this may be a reissue of: one that isn't
+  plainly another story, and shares a quarter of the headline or half of the body.
 - A feed that always runs hours late is reported as "behind (or the feed runs that late)", since
   snapshots can't tell the two apart.
 

@@ -1,15 +1,18 @@
 // Goes through one publisher's snapshots, and collects its faults and corrections.
-import xxh
 import ./archive { Archive, Sighting, Snapshot }
 import ./dates { Stamp }
 import ./faults { Fault, Pair }
 import ./feed { Item }
+import ./likeness
 import ./profile { Profile }
 import ./stories { Stories }
 import ./time_zone { Arrival, Drift }
 
 // What a fault happened to: an id that was recycled, or else a story.
 pub type Subject = id(Text) | story(Size)
+
+// A date that this many items have had stands for a day or a batch, and not for a moment.
+const items_per_date = 20
 
 pub type Audit {
   pub readonly archive: Archive = Archive(),
@@ -18,8 +21,8 @@ pub type Audit {
   pub readonly corrections: Int = 0,
   pub readonly unreadable_dates: Int = 0,
   arrivals: List<Arrival> = [],
-  last_with_news: Size = 0,                      // the latest version that had anything new
-  first_dated: Map<(u64, Stamp), Size> = Map(),  // the first version with each wording and date
+  last_with_news: Size = 0,                         // the latest version that had anything new
+  first_dated: Map<Stamp, List<Sighting>> = Map(),  // the first items with each date
 }
   claim @last_with_news == 0 or @last_with_news < @archive.versions.size
 
@@ -125,8 +128,9 @@ fn Audit.examine(edit self, later: Sighting) {
       and is_between_fetches(arrival, @archive, @last_with_news))
   claim if @stories.revisions.size > (old @stories).revisions.size
       and usable_date(@archive, later) is not none
-      and (every key, version in old @first_dated {
-        @archive.profile(later).date() != key.1 or version >= later.version
+      and (every stamp, sightings in old @first_dated {
+        @archive.profile(later).date() != stamp
+          or sightings.all(each => each.version >= later.version)
       }) {
     @arrivals.size == (old @arrivals).size + 1
   }
@@ -135,7 +139,6 @@ fn Audit.examine(edit self, later: Sighting) {
   if not item.date.is_empty() and profile.published is none { @unreadable_dates += 1 }
   if not item.updated.is_empty() and profile.updated is none { @unreadable_dates += 1 }
 
-  is_repeat = note_date(edit @first_dated, profile, later.version)
   placement = @stories.place(@archive, later)
   story = Subject.story(placement.story)
   if placement.displaced is some(earlier) {
@@ -143,21 +146,33 @@ fn Audit.examine(edit self, later: Sighting) {
   }
 
   match placement.origin {
-    :new_story => if not is_repeat and @arrival(later) is some(arrival) { @arrivals.push(arrival) }
+    :new_story => if @arrival(later) is some(arrival) and not @has_old_date(later) {
+      @arrivals.push(arrival)
+    }
     :new_id(earlier) => @check(Pair { earlier, later }, :reissued, story)
     :known_id(earlier) => {
       if faults.is_edited(@archive.item(earlier), @archive.item(later)) { @corrections += 1 }
       @check(Pair { earlier, later }, :bumped, story)
     }
   }
+
+  note_date(edit @first_dated, @archive.profile(later), later)
 }
 
-// Returns whether an earlier version had the same wording with the same date. A bare headline may
-// be reissued with nothing to prove it, and its old date would then pass for a wrong zone.
-fn note_date(edit first_dated: Map<(u64, Stamp), Size>, profile: Profile, version: Size) -> Bool {
-  stamp = profile.date() else return false
-  wording = xxh.xxh64(profile.body, xxh.xxh64(profile.headline))
-  first_dated.get_or_insert((wording, stamp), version) < version
+// An item may be reissued with too little left to prove it, and its old date would then pass for a
+// wrong zone. So would a date that the publisher puts on everything.
+fn Audit.has_old_date(self, later: Sighting) -> Bool {
+  stamp = @archive.profile(later).date() else return false
+  sightings = @first_dated.get(stamp) else return false
+  earlier = sightings.filter(each => each.version < later.version)
+  earlier.size >= items_per_date
+    or earlier.any(each => likeness.resembles(@archive.listing(each), @archive.listing(later)))
+}
+
+fn note_date(edit first_dated: Map<Stamp, List<Sighting>>, profile: Profile, sighting: Sighting) {
+  stamp = profile.date() else return
+  edit sightings = first_dated.get_or_insert(stamp, [])
+  if sightings.size < items_per_date { sightings.push(sighting) }
 }
 
 fn Audit.check(edit self, pair: Pair, fault: Fault, subject: Subject) {

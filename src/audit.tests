@@ -133,6 +133,15 @@ test "nor are corrected headlines that get new links and identifiers" {
   expect not Audit.of(hourly([old_items, corrected])).has_faults()
 }
 
+test "a new story may share its date with other stories, but not with twenty" {
+  (others, judged) = each((1, 1), (19, 1), (20, 0))
+  items = List.filled_by(others + 1, number => {
+    Item { ..story(number), headline: "عاجل", date: "1970-01-01T00:10Z" }
+  })
+
+  expect Audit.of(hourly([copy items[1..], items])).arrivals.size == judged
+}
+
 fn with_marks(item: Item) -> Item {
   Item { ..item, headline: item.headline.replace("ا", "اَ"), link: item.link.replace("ا", "اَ") }
 }

@@ -31,9 +31,7 @@ pub fn compare(a: Listing, b: Listing) -> Verdict {
   claim if could_be_correction(a, b) { result is not :two_stories }
   claim if have_story_page(a, b, 1) and kept_half_of_body(a, b) { result is :one_story }
 
-  headline =
-    wording.overlap(wording.key_words(a.profile.headline), wording.key_words(b.profile.headline))
-
+  headline = overlap_of(a.profile.headline, b.profile.headline)
   a_words = own_words(a, b)
   b_words = own_words(b, a)
   if is_near_copy(a_words, b_words) and is_same_edition(a.profile, b.profile, headline) {
@@ -46,6 +44,17 @@ pub fn compare(a: Listing, b: Listing) -> Verdict {
 
   // A new headline that's made from the body may leave too little of that to compare.
   if found is :two_stories and has_kept_body(a, b) { :unsure } else { found }
+}
+
+// Whether the wording suggests one story, though it may fall far short of proving that.
+pub fn resembles(a: Listing, b: Listing) -> Bool {
+  has_like_wording = overlap_of(a.profile.headline, b.profile.headline) is not :little
+    or overlap_of(a.profile.body, b.profile.body) is :most
+  has_like_wording and compare(a, b) is not :two_stories
+}
+
+fn overlap_of(a: Str, b: Str) -> Overlap {
+  wording.overlap(wording.key_words(a), wording.key_words(b))
 }
 
 // Enough was kept that all the rest may have been corrected.
