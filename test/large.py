@@ -83,3 +83,25 @@ check("new-ids", f"Reissued as new: {len(STORIES) - 3:,} stories")
 check("creeps", f"Bumped dates: {len(STORIES) - 3:,} stories")
 check("cairo-as-gmt", "Wrong time zone: dates are 2 hours ahead")
 check("late-and-ahead-on-tuesdays", "Wrong time zone: dates are 2 hours ahead")
+
+
+def check_live_page():
+    """One long story is updated at every fetch for a month, and then its date is bumped."""
+    os.mkdir("live")
+    summary, article, fetches = prose(50), prose(500), 30 * 96
+    for fetch in range(fetches):
+        name = f"live/{START + INTERVAL * fetch:%Y%m%dT%H%M%SZ}.xml"
+        with open(name, "w", encoding="utf-8") as file:
+            file.write(
+                f"<rss><channel><item><guid>gold</guid><link>/gold/1</link><title>أسعار الذهب</title>"
+                f"<pubDate>{format_datetime(START + INTERVAL * fetch)}</pubDate>"
+                f"<description>{summary}</description>"
+                f"<content:encoded>{article} {min(fetch, fetches - 2)}</content:encoded>"
+                f"</item></channel></rss>"
+            )
+
+    run = subprocess.run([os.environ["PROGRAM"], "live"], capture_output=True, encoding="utf-8", timeout=30)
+    assert "Bumped dates: 1 story" in run.stdout, run.stdout + run.stderr
+
+
+check_live_page()
