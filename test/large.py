@@ -85,23 +85,40 @@ check("cairo-as-gmt", "Wrong time zone: dates are 2 hours ahead")
 check("late-and-ahead-on-tuesdays", "Wrong time zone: dates are 2 hours ahead")
 
 
-def check_live_page():
-    """One long story is updated at every fetch for a month, and then its date is bumped."""
-    os.mkdir("live")
-    summary, article, fetches = prose(50), prose(500), 30 * 96
-    for fetch in range(fetches):
-        name = f"live/{START + INTERVAL * fetch:%Y%m%dT%H%M%SZ}.xml"
-        with open(name, "w", encoding="utf-8") as file:
-            file.write(
-                f"<rss><channel><item><guid>gold</guid><link>/gold/1</link><title>أسعار الذهب</title>"
-                f"<pubDate>{format_datetime(START + INTERVAL * fetch)}</pubDate>"
-                f"<description>{summary}</description>"
-                f"<content:encoded>{article} {min(fetch, fetches - 2)}</content:encoded>"
-                f"</item></channel></rss>"
-            )
-
-    run = subprocess.run([os.environ["PROGRAM"], "live"], capture_output=True, encoding="utf-8", timeout=30)
-    assert "Bumped dates: 1 story" in run.stdout, run.stdout + run.stderr
+# A live page is one long story that's updated at every fetch for a month. Only the fetch after
+# that may have a fault.
+LIVE_PAGE = dict(guid="gold", page=1, headline=prose(10), summary=prose(50), article=prose(500))
+LIVE_FETCHES = 30 * 96
 
 
-check_live_page()
+def write_live_page(fetch, update, guid, page, headline, summary, article):
+    date = START + INTERVAL * fetch
+    with open(f"live/{date:%Y%m%dT%H%M%SZ}.xml", "w", encoding="utf-8") as file:
+        file.write(
+            f"<rss><channel><item><guid>{guid}</guid><link>https://news.example/{page}</link>"
+            f"<title>{headline}</title><pubDate>{format_datetime(date)}</pubDate>"
+            f"<description>{summary}</description>"
+            f"<content:encoded>{article} {update}</content:encoded></item></channel></rss>"
+        )
+
+
+def check_live_page(expected, time_limit, update=LIVE_FETCHES, **changes):
+    write_live_page(LIVE_FETCHES, update, **{**LIVE_PAGE, **changes})
+    began = time.monotonic()
+    command = [os.environ["PROGRAM"], "live"]
+    run = subprocess.run(command, capture_output=True, encoding="utf-8", timeout=time_limit)
+    seconds = time.monotonic() - began
+    print(f"live, {expected}: {seconds:.1f} s")
+    assert expected in run.stdout, run.stdout + run.stderr
+    return seconds
+
+
+os.mkdir("live")
+for number in range(LIVE_FETCHES):
+    write_live_page(number, number, **LIVE_PAGE)
+
+# Showing a fault, of any kind, mustn't take much longer than finding none.
+limit = 5 + 5 * check_live_page("no faults", None)
+check_live_page("Reissued as new", limit, guid="new")
+check_live_page("Recycled identifiers", limit, page=2, headline="عاجل", summary=FOOTER, article="")
+check_live_page("Bumped dates", limit, update=LIVE_FETCHES - 1)
