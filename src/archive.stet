@@ -151,7 +151,9 @@ fn Archive.file(edit self, item: Item) -> Size {
 }
 
 // The item has no vowel marks, so they can't sway what's found.
-pub fn Archive.item(self, sighting: Sighting) -> read Item { @revisions.key_at(sighting.revision) }
+pub fn Archive.item(self, sighting: Sighting) -> read Item { @revision_item(sighting.revision) }
+
+pub fn Archive.revision_item(self, revision: Size) -> read Item { @revisions.key_at(revision) }
 
 // Returns the item with the vowel marks that it had in that version.
 pub fn Archive.item_as_written(self, sighting: Sighting) -> read Item {

@@ -36,11 +36,33 @@ fn size_of(archive: Archive, pair: Pair) -> PairSize {
 }
 
 fn smallest_pair(audit: Audit, fault: Fault, subject: Subject) -> Pair {
-  sightings = sightings_of(audit, subject)
+  pairs = groups_of(audit, fault, subject).filter_map(revisions => {
+    smallest_among(audit, fault, sightings_of(audit.archive, revisions))
+  })
+
+  pairs.min_by(pair => size_of(audit.archive, pair))
+    else panic("the pair that opened a case is among its sightings")
+}
+
+// Returns a subject's revisions, in groups that no pair with this fault can span. A bump keeps the
+// wording, and a live page may have thousands of wordings, which are slow to compare in pairs.
+fn groups_of(audit: Audit, fault: Fault, subject: Subject) -> List<List<Size>> {
+  revisions = match subject {
+    :id(id) => audit.stories.revisions_with_id(id)
+    :story(story) => audit.stories.revisions[story][..]
+  }
+
+  if fault is not :bumped { return [copy revisions] }
+  revisions
+    .group_by(revision => faults.plain_wording(audit.archive.revision_item(revision)))
+    .values()
+}
+
+fn smallest_among(audit: Audit, fault: Fault, sightings: [Sighting]) -> Pair? {
   extents = sightings.map(sighting => extent(audit.archive, sighting.version))
-  (earlier, later) = smallest.find(extents, (first, second) => {
+  (earlier, later) = try smallest.find(extents, (first, second) => {
     is_evidence(audit, Pair { earlier: sightings[first], later: sightings[second] }, fault)
-  }) else panic("the pair that opened a case is among its sightings")
+  })
 
   Pair { earlier: sightings[earlier], later: sightings[later] }
 }
@@ -53,14 +75,9 @@ fn is_evidence(audit: Audit, pair: Pair, fault: Fault) -> Bool {
 }
 
 // They're returned oldest first.
-fn sightings_of(audit: Audit, subject: Subject) -> List<Sighting> {
-  revisions = match subject {
-    :id(id) => audit.stories.revisions_with_id(id)
-    :story(story) => audit.stories.revisions[story][..]
-  }
-
+fn sightings_of(archive: Archive, revisions: [Size]) -> List<Sighting> {
   sightings = revisions.flat_map(revision => {
-    audit.archive.versions_with(revision).map(version => Sighting { version, revision })
+    archive.versions_with(revision).map(version => Sighting { version, revision })
   })
 
   sightings.sorted_by(sighting => (sighting.version, sighting.revision))

@@ -73,9 +73,15 @@ fn has_later_date(archive: Archive, pair: Pair) -> Bool {
 
 // Even a mended comma is an edit, and may come with a new date.
 pub fn is_edited(before: Item, after: Item) -> Bool {
+  claim result == (plain_wording(before) != plain_wording(after))
+
   differs(before.headline, after.headline)
     or differs(before.summary, after.summary)
     or differs(before.article, after.article)
+}
+
+pub fn plain_wording(item: Item) -> (Text, Text, Text) {
+  (wording.plain(item.headline), wording.plain(item.summary), wording.plain(item.article))
 }
 
 fn differs(a: Str, b: Str) -> Bool { a != b and wording.plain(a) != wording.plain(b) }
