@@ -3,12 +3,33 @@
 ## Open questions
 - **Should a date at exactly midnight count toward a day's error?** We still leave it out, since it
   usually stands for a whole day, and counting it could blame a publisher whose dates are right
-  (rule 8). So rule 9 needs three impossible dates besides any at midnight.
+  (rule 8). So rule 9 needs three impossible dates besides any at midnight (see Time zones for the
+  others that are left out). Cairo's midnight written as 22:00 GMT does count, and can be blamed.
+- **Should an old story that turns up below known ones be judged for its time zone?** It is, if no
+  snapshot had it. Three of them, on a day with no other news, can pass for dates that are behind
+  (rule 8). Going by the feed's order would stop that, but would trust every feed to be sorted.
 - **How is a section's page told from a story's, when there's no body to compare?** Nothing in a
   feed says, so we go by the address, and by the date where that's unclear (see One story or two). A
   section with an unknown name, such as `/cairo`, still passes for a story's page if the dates are
   the same or missing, and `/gold-prices-today` always does, which falls short of rule 2. The other
   way round, a bare headline at `/metro` that's reissued with a new date goes unreported.
+- **Should more be reported when the evidence is thin?** We'd rather miss a fault than blame a
+  correction, so each of these gets "no faults":
+  - a story that's reissued at its own link while the old item is still listed, if the new headline
+    is unrelated or three wordings are listed at once, since the link then counts as boilerplate
+  - an identifier that goes from "Gold prices" to "Dollar prices", with another link and body
+  - an identifier that goes to an unrelated headline, if there's no body and no new link
+- **Is a correction at a new link, or with no link, a reissue if it now plainly matches another
+  story?** We say so, despite rule 5, since a feed that numbers its items by position looks the same.
+- **Is an old wording that comes back a stale copy, or a correction that was undone?** We take it for
+  a stale copy, and compare what comes next with the newest wording. If it was really undone, a bump
+  after that counts as a correction, and making the correction again with a new date counts as a bump.
+- **Should a change outside the headline, summary and article count as a correction?** It doesn't,
+  since comment counts and the like change all the time. So a new date is a bump if only a picture's
+  caption, a part with an unknown name, or a `<Word>` in an RSS title (which is HTML) was corrected.
+- **Should a publisher exit with 0 if much of it couldn't be checked?** It does if its dates can't be
+  read (`08/01/2027`, `GMT+2`), and the report counts them. It does with no warning if its dates have
+  no known zone (`CAT`), or if its items have an identifier but wording under unknown names.
 - **Is it a reissue if vowel marks change in a link that serves as the identifier?** We say so,
   since the aggregator sees a new identifier. It's still counted as one story (rule 4).
 - **Should a publisher whose snapshots never have an item be healthy?** We say so, since an empty
