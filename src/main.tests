@@ -533,6 +533,32 @@ test "a folder with no snapshots isn't healthy" with scenarios {
   })
 }
 
+// An item with a page of its own, and no date if that's empty.
+fn story(number: Int, headline: Str, date: Str) -> Text {
+  address = "<guid>{number}</guid><link>https://nile.example/{number}</link>"
+  "{address}<title>{headline}</title><pubDate>{date}</pubDate>"
+}
+
+fn write_feed(name: Str, items: [Text]) {
+  scenarios.write_file("{name}.xml", rss(items.map(item => item[..])))
+}
+
+test "a correction to wording that can't be read isn't a bump" with scenarios {
+  with_tool(() => {
+    first = story(1, headlines[0], "Fri, 08 Jan 2027 07:50:00 GMT")
+    second = story(1, "{headlines[0]} رسميا", "Fri, 08 Jan 2027 08:50:00 GMT")
+    write_feed("nile/20270108T080000Z", [first.replace("title>", "headline>")])
+    write_feed("nile/20270108T090000Z", [second.replace("title>", "headline>")])
+    reason = "it has items, but nothing in them could be read"
+    expect run_command("nile") == CommandResult {
+      exit_code: 2,
+      stdout: "nile: not checked, since it has no snapshot that could be read\n",
+      stderr: "feedcheck: nile/20270108T080000Z.xml: {reason}\n"
+        + "feedcheck: nile/20270108T090000Z.xml: {reason}\n",
+    }
+  })
+}
+
 test "odd dates are counted, and a feed can't send escapes to the terminal" with scenarios {
   with_tool(() => {
     item = "<guid>\u{1b}[2J\n</guid><pubDate>soon</pubDate>{wheat}"
