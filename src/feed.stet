@@ -68,6 +68,15 @@ pub table Problem | message: Str {
 }
 
 pub fn parse(bytes: [u8]) -> List<Item> {
+  // Items are never handed on unless one of them has wording that a reader could see.
+  claim if succeeds and not result.is_empty() {
+    any item in result {
+      not wording.plain(item.headline).is_empty()
+        or not wording.plain(item.summary).is_empty()
+        or not wording.plain(item.article).is_empty()
+    }
+  }
+
   source = encoding.decode(bytes) else fail Problem.bad_encoding
   read_items(source) catch elements.Unclosed(_) { fail Problem.unclosed }
 }

@@ -239,6 +239,37 @@ test "a picture's title, caption and credit aren't the story's wording" {
   expect each(Format.all).read_item("<{name}>x</{name}>") == Item { id: "1" }
 }
 
+// What an item has for a headline, a summary or an article. Only the first is wording.
+table Filling | markup: Str {
+  words       | "مصر"
+  nothing     | ""
+  picture     | "&lt;img src='/1.jpg'&gt;"
+  only_marks  | " &#x200f;\u{64e} "
+}
+
+data Draft { part: Borrowed, filling: Filling, is_misnamed: Bool }
+
+test "a file with items is read just if one of them has wording" (
+  format: Format,
+  drafts: List<Draft>,
+) {
+  var source = copy format.opening, has_wording = false
+  for number, draft in drafts {
+    name = if draft.is_misnamed { "headline" } else { "dc:{draft.part.tag}"[..] }
+    known = "<{format.id}>{number}</{format.id}><link>/{number}</link>"
+    source += "<{format.item}>{known}<{name}>{draft.filling.markup}</{name}></{format.item}>"
+    is_date = draft.part is :date | :published | :issued | :updated | :modified
+    if draft.filling is :words and not draft.is_misnamed and not is_date { has_wording = true }
+  }
+
+  source += "{format.closing}{format.end}"
+  if has_wording or drafts.is_empty() {
+    expect parse(source).size == drafts.size
+  } else {
+    expect parse(source) fails Problem.blank_items
+  }
+}
+
 type Mistake = capitals | prefix | other_name | wrapper | nested | no_start | after_list | after_end
 
 // Writes a feed with an item for each of `mistakes`, whose identifiers count from 0.
