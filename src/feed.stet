@@ -87,8 +87,15 @@ fn read_items(source: Str) -> List<Item> {
   items = listed_items(source)
   if items.size != elements.count_outermost(source, is_item_name) { fail Problem.stray_item }
   if items.is_empty() and has_unknown_records(source) { fail Problem.stray_item }
-  if not items.is_empty() and items.all(item => item == Item {}) { fail Problem.blank_items }
+  if not items.is_empty() and not items.any(has_wording) { fail Problem.blank_items }
   items
+}
+
+// Without any, a correction can't be told from a bump.
+fn has_wording(item: Item) -> Bool {
+  not wording.plain(item.headline).is_empty()
+    or not wording.plain(item.summary).is_empty()
+    or not wording.plain(item.article).is_empty()
 }
 
 // The elements that describe a feed, and may have others inside them.

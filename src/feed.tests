@@ -16,7 +16,7 @@ const rss = """
   """
 
 fn rss_item(parts: Str) -> Item {
-  parse("<rss><channel><item>{parts}</item></channel></rss>")[0]
+  listed_items("<rss><channel><item>{parts}</item></channel></rss>")[0]
 }
 
 test "an RSS item is read without its markup" {
@@ -40,8 +40,9 @@ test "a link and a guid stand in for each other" {
 }
 
 test "RSS 1.0 is read" {
-  source = `<rdf:RDF><channel/><item rdf:about="a"><dc:date>2027</dc:date></item></rdf:RDF>`
-  expect parse(source) == [Item { id: "a", date: "2027" }]
+  item = `<item rdf:about="a"><title>t</title><dc:date>2027</dc:date></item>`
+  expect parse("<rdf:RDF><channel/>{item}</rdf:RDF>")
+    == [Item { id: "a", headline: "t", date: "2027" }]
 }
 
 test "an Atom entry is read, with both of its dates" {
@@ -63,15 +64,15 @@ test "an Atom entry is read, with both of its dates" {
       updated: "u",
     },
   ]
-  expect parse("<a:feed><a:entry><a:updated>u</a:updated></a:entry></a:feed>")
-    == [Item { updated: "u" }]
+  expect parse("<a:feed><a:entry><a:title>t</a:title><a:updated>u</a:updated></a:entry></a:feed>")
+    == [Item { headline: "t", updated: "u" }]
   expect parse("<a:feed><a:entry><id>1</id><title>Metro</title></a:entry></a:feed>")
     == [Item { id: "1", headline: "Metro" }]
 }
 
 fn xhtml_article(content: Str) -> Text {
   parse(
-    `<feed><entry><id>1</id><content type="xhtml"><div>`
+    `<feed><entry><title>t</title><content type="xhtml"><div>`
       + content
       + "</div></content></entry></feed>"
   )[0].article
@@ -167,8 +168,8 @@ test "stories that aren't called items don't make an empty feed" {
 test "what only mentions an item, or is part of one, isn't a stray" {
   mention = each("<!-- <item> -->", "<![CDATA[<item>]]>", "&lt;item&gt;", "<items/>")
   part = each("", "<media:item/>", "<related><item>2</item></related>")
-  source = "<rss><channel>{mention}<item><guid>1</guid>{part}{mention}</item></channel></rss>"
-  expect parse(source) == [Item { id: "1" }]
+  source = "<rss><channel>{mention}<item><title>t</title>{part}{mention}</item></channel></rss>"
+  expect parse(source) == [Item { headline: "t" }]
 }
 
 test "items with no part that's known aren't a feed with nothing wrong" {
@@ -179,7 +180,8 @@ test "items with no part that's known aren't a feed with nothing wrong" {
   )
 
   expect parse(source) fails Problem.blank_items
-  expect parse("<feed><entry/><entry><id>1</id></entry></feed>") == [Item {}, Item { id: "1" }]
+  expect parse("<feed><entry/><entry><title>t</title></entry></feed>")
+    == [Item {}, Item { headline: "t" }]
 }
 
 test "an item's parts are read in any capitals" {
@@ -212,7 +214,7 @@ table Borrowed | tag: Str      | item: Item {
 }
 
 fn Format.read_item(self, parts: Str) -> Item {
-  parse("{@opening}<{@item}><{@id}>1</{@id}>{parts}</{@item}>{@closing}{@end}")[0]
+  listed_items("{@opening}<{@item}><{@id}>1</{@id}>{parts}</{@item}>{@closing}{@end}")[0]
 }
 
 test "a part is read under any prefix, in any format, and a blank one doesn't hide it" {
@@ -283,7 +285,7 @@ fn Format.write(self, mistakes: [Mistake?]) -> Text {
       else => copy @item
     }
 
-    rest = "<{@id}>{number}</{@id}></{name}>"
+    rest = "<{@id}>{number}</{@id}><title>t</title></{name}>"
     item = "<{name}>{rest}"
     match mistake {
       some(:wrapper) => listed += "<list>{item}</list>"

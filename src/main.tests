@@ -60,7 +60,7 @@ test "each publisher gets a report, and a fault sets the exit code" with scenari
 }
 
 fn dated(hour: Int, offset: Str) -> Text {
-  "<link>/{hour}</link><pubDate>Fri, 08 Jan 2027 {hour}:30:00 {offset}</pubDate>"
+  "<link>/{hour}</link><title>عاجل</title><pubDate>Fri, 08 Jan 2027 {hour}:30:00 {offset}</pubDate>"
 }
 
 // Each hour brings a story, with the time in Cairo and this offset. One snapshot has an extra item.
@@ -87,6 +87,7 @@ test "Cairo's time marked as GMT is a wrong time zone" with scenarios {
               id:       /14
               link:     /14
               date:     Fri, 08 Jan 2027 14:30:00 GMT
+              headline: عاجل
               That date is 90 minutes after this snapshot was fetched.
 
       """
