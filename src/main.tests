@@ -560,6 +560,19 @@ test "a correction to wording that can't be read isn't a bump" with scenarios {
   })
 }
 
+test "a publisher that never had an item isn't healthy, but one that ran out is" with scenarios {
+  with_tool(() => {
+    write_feed("empty/20270108T080000Z", [])
+    write_feed("empty/20270108T090000Z", [])
+    write_feed("quiet/20270108T080000Z", [story(1, headlines[0], "Fri, 08 Jan 2027 07:50:00 GMT")])
+    write_feed("quiet/20270108T090000Z", [])
+    empty = "empty: not checked, since it has no item that could be read\n"
+    quiet = "quiet: no faults\n  2 versions of the feed, 1 story, 0 ordinary corrections\n"
+    expect run_command("empty quiet") == CommandResult { exit_code: 2, stdout: "{empty}\n{quiet}" }
+    expect run_command("quiet") == CommandResult { stdout: quiet }
+  })
+}
+
 test "odd dates are counted, and a feed can't send escapes to the terminal" with scenarios {
   with_tool(() => {
     item = "<guid>\u{1b}[2J\n</guid><pubDate>soon</pubDate>{wheat}"
