@@ -36,6 +36,9 @@ fn main() -> u8 {
   claim if io.list_names failed _ or io.read failed _ or feed.parse failed _ { result >= 2 }
   claim every read_folder(_) returned found { found.1.is_empty() or result >= 2 }
 
+  // Nor can a publisher pass unless it had a story to check.
+  claim every read_folder(_) returned found { found.0.stories.revisions.size > 0 or result >= 2 }
+
   options = cli.read<Options>("feedcheck") catch e { return cli.report(e) }
   detail: Detail = if options.all { :every_case } else { :smallest }
   var exit_code: u8 = 0, separator = ""
@@ -54,7 +57,9 @@ fn main() -> u8 {
 
 fn check_publisher(folder: cli.File, detail: Detail) -> (Text, Outcome) {
   claim (result.1 is :incomplete) == any read_folder(_) returned (audit, problems) {
-    audit.archive.versions.is_empty() or not problems.is_empty()
+    audit.archive.versions.is_empty()
+      or audit.stories.revisions.is_empty()
+      or not problems.is_empty()
   }
 
   (audit, problems) = read_folder(folder.path())

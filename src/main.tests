@@ -573,6 +573,39 @@ test "a publisher that never had an item isn't healthy, but one that ran out is"
   })
 }
 
+// What one fetch saved.
+table Saved  | text: Str {
+  no_items   | "<rss><channel/></rss>"
+  attributes | `<rss><channel><story title="Metro"/></channel></rss>`
+  no_wording | "<rss><channel><item><guid>1</guid></item></channel></rss>"
+  cut_short  | "<rss><channel><item><title>Metro</title></item>"
+  story      | "<rss><channel><item><title>Metro</title></item></channel></rss>"
+}
+
+type Fetches = List<Saved> where it.size <= 5
+
+test "exit 0 takes an item with wording, and every snapshot read" (fetches: Fetches)
+    with scenarios {
+  with_tool(() => {
+    scenarios.write_file("nile/.keep", "")
+    for hour, saved in fetches {
+      scenarios.write_file("nile/20270108T1{hour}00Z.xml", saved.text)
+    }
+
+    result = run_command(each("nile healthy", "healthy nile"))
+    skipped = fetches.count(saved => saved is :no_wording | :cut_short)
+    expect result.stderr.lines().size == skipped
+    expect result.exit_code == if fetches.has(:story) and skipped == 0 { 0 } else { 2 }
+    if fetches.has(:story) {
+      expect result.stdout.contains("nile: no faults")
+    } else {
+      lacking = if skipped == fetches.size { "snapshot" } else { "item" }
+      expect result.stdout.replace(healthy, "").trim()
+        == "nile: not checked, since it has no {lacking} that could be read"
+    }
+  })
+}
+
 test "odd dates are counted, and a feed can't send escapes to the terminal" with scenarios {
   with_tool(() => {
     item = "<guid>\u{1b}[2J\n</guid><pubDate>soon</pubDate>{wheat}"
