@@ -65,7 +65,10 @@ fn check_publisher(folder: cli.File, detail: Detail) -> (Text, Outcome) {
   (audit, problems) = read_folder(folder.path())
   for problem in problems { Log.line("feedcheck: {system.unquoted_line(problem)}") }
 
-  if audit.archive.versions.is_empty() { return (report.unchecked(folder.text()), :incomplete) }
+  if audit.archive.versions.is_empty() or audit.stories.revisions.is_empty() {
+    return (report.unchecked(folder.text(), audit), :incomplete)
+  }
+
   text = report.write(folder.text(), audit, problems.size, detail)
   if not problems.is_empty() { return (text, :incomplete) }
   (text, if audit.has_faults() { :faulty } else { :healthy })

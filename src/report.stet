@@ -37,8 +37,10 @@ pub fn write(publisher: Str, audit: Audit, skipped: Int, detail: Detail) -> Text
   text
 }
 
-pub fn unchecked(publisher: Str) -> Text {
-  "{safe(publisher)}: not checked, since it has no snapshot that could be read\n"
+// For a publisher with no stories.
+pub fn unchecked(publisher: Str, audit: Audit) -> Text {
+  lacking = if audit.archive.versions.is_empty() { "snapshot" } else { "item" }
+  "{safe(publisher)}: not checked, since it has no {lacking} that could be read\n"
 }
 
 fn counts(audit: Audit) -> Text {
