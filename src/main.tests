@@ -606,6 +606,23 @@ test "exit 0 takes an item with wording, and every snapshot read" (fetches: Fetc
   })
 }
 
+test "a creeping date that can't be read doesn't exit with 0" with scenarios {
+  with_tool(() => {
+    for (fetched, time) in [("08", "09:50"), ("09", "10:50"), ("10", "11:50")] {
+      write_feed("nile/20270108T{fetched}0000Z", [story(1, headlines[0], "08/01/2027 {time}")])
+    }
+
+    stdout = """
+      nile: no faults
+        3 versions of the feed, 1 story, 0 ordinary corrections
+        Couldn't read or check 3 dates.
+
+      """
+
+    expect run_command("nile") == CommandResult { exit_code: 2, stdout }
+  })
+}
+
 test "odd dates are counted, and a feed can't send escapes to the terminal" with scenarios {
   with_tool(() => {
     item = "<guid>\u{1b}[2J\n</guid><pubDate>soon</pubDate>{wheat}"
