@@ -135,6 +135,13 @@ fn Audit.examine(edit self, later: Sighting) {
     @arrivals.size == (old @arrivals).size + 1
   }
 
+  // A date that can't be read is always counted.
+  claim @unreadable_dates >= old @unreadable_dates
+  claim if (@archive.item(later).date != "" and @archive.profile(later).published is none)
+      or (@archive.item(later).updated != "" and @archive.profile(later).updated is none) {
+    @unreadable_dates > old @unreadable_dates
+  }
+
   (item, profile) = (@archive.item(later), @archive.profile(later))
   if not item.date.is_empty() and profile.published is none { @unreadable_dates += 1 }
   if not item.updated.is_empty() and profile.updated is none { @unreadable_dates += 1 }

@@ -35,6 +35,9 @@ fn main() -> u8 {
   // Whatever couldn't be read, and for whichever publisher, the exit code says so.
   claim if io.list_names failed _ or io.read failed _ or feed.parse failed _ { result >= 2 }
   claim every read_folder(_) returned found { found.1.is_empty() or result >= 2 }
+  claim every read_folder(_) returned found {
+    if found.0.unreadable_dates > 0 { result >= 2 }
+  }
 
   // Nor can a publisher pass unless it had a story to check.
   claim every read_folder(_) returned found { found.0.stories.revisions.size > 0 or result >= 2 }
@@ -60,6 +63,7 @@ fn check_publisher(folder: cli.File, detail: Detail) -> (Text, Outcome) {
     audit.archive.versions.is_empty()
       or audit.stories.revisions.is_empty()
       or not problems.is_empty()
+      or audit.unreadable_dates > 0
   }
 
   (audit, problems) = read_folder(folder.path())

@@ -623,6 +623,52 @@ test "a creeping date that can't be read doesn't exit with 0" with scenarios {
   })
 }
 
+table Written | text: Str {
+  missing     | ""
+  zoned       | "Fri, 08 Jan 2027 09:50:00 +0200"
+  slashes     | "08/01/2027 09:50"
+  odd_offset  | "Fri, 08 Jan 2027 09:50:00 GMT+2"
+}
+
+// An item's dates. It's listed twice if it's `reissued`, which is a fault.
+data Dated { published: Written, updated: Written, is_reissued: Bool }
+type DatedItems = List<Dated> where 1 <= it.size <= 5
+
+test "dates that weren't checked are counted once, and any unread one means 2" (drafts: DatedItems)
+    with scenarios {
+  with_tool(() => {
+    var items = List<Text>(), written = List<Written>()
+    for number, draft in drafts {
+      item = story(number, headlines[number], draft.published.text)
+        + "<atom:updated>{draft.updated.text}</atom:updated>"
+      listed: List<Text> = if draft.is_reissued {
+        [item, item.replace("<guid>", "<guid>new")]
+      } else {
+        [item]
+      }
+
+      for each in listed {
+        items.insert(0, each)
+        written.extend([draft.published, draft.updated])
+      }
+
+      write_feed("nile/20270108T08{number}0Z", items)
+      write_feed("nile/20270108T08{number}5Z", items)
+    }
+
+    unread = written.count(date => date is :slashes | :odd_offset)
+    var warnings = List<Text>()
+    if unread > 0 {
+      warnings.push("  Couldn't read or check {unread.with_noun("date", "dates")}.")
+    }
+
+    result = run_command("nile healthy")
+    expect result.stdout.cut_text("\n\n").0.lines()[2..].map(line => copy line) == warnings
+    has_fault = drafts.any(draft => draft.is_reissued)
+    expect result.exit_code == if unread > 0 { 2 } else if has_fault { 1 } else { 0 }
+  })
+}
+
 test "odd dates are counted, and a feed can't send escapes to the terminal" with scenarios {
   with_tool(() => {
     item = "<guid>\u{1b}[2J\n</guid><pubDate>soon</pubDate>{wheat}"
