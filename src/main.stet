@@ -74,7 +74,7 @@ fn check_publisher(folder: cli.File, detail: Detail) -> (Text, Outcome) {
   }
 
   text = report.write(folder.text(), audit, problems.size, detail)
-  if not problems.is_empty() { return (text, :incomplete) }
+  if not problems.is_empty() or audit.unreadable_dates > 0 { return (text, :incomplete) }
   (text, if audit.has_faults() { :faulty } else { :healthy })
 }
 

@@ -375,7 +375,7 @@ test "a recycled identifier and a creeping date are each counted, and shown" wit
 
       """
 
-    expect run_command("cairo") == CommandResult { exit_code: 1, stdout }
+    expect run_command("cairo") == CommandResult { exit_code: 2, stdout }
   })
 }
 
