@@ -623,6 +623,29 @@ test "a creeping date that can't be read doesn't exit with 0" with scenarios {
   })
 }
 
+test "dates with no known zone get a warning" with scenarios {
+  with_tool(() => {
+    items = [
+      story(3, headlines[2], "Fri, 08 Jan 2027 14:50:00 CAT"),
+      story(2, headlines[1], "2027-01-08T13:50:00"),
+      story(1, headlines[0], "2027-01-08T12:50:00"),
+    ]
+
+    write_feed("nile/20270108T080000Z", items[2..])
+    write_feed("nile/20270108T090000Z", items[1..])
+    write_feed("nile/20270108T100000Z", items)
+    write_feed("nile/20270108T110000Z", items)
+    stdout = """
+      nile: no faults
+        3 versions of the feed, 3 stories, 0 ordinary corrections
+        Couldn't check the time zone of 3 dates.
+
+      """
+
+    expect run_command("nile") == CommandResult { stdout }
+  })
+}
+
 table Written | text: Str {
   missing     | ""
   zoned       | "Fri, 08 Jan 2027 09:50:00 +0200"
