@@ -646,11 +646,14 @@ test "dates with no known zone get a warning" with scenarios {
   })
 }
 
-table Written | text: Str {
-  missing     | ""
-  zoned       | "Fri, 08 Jan 2027 09:50:00 +0200"
-  slashes     | "08/01/2027 09:50"
-  odd_offset  | "Fri, 08 Jan 2027 09:50:00 GMT+2"
+table Written  | text: Str {
+  missing      | ""
+  zoned        | "Fri, 08 Jan 2027 09:50:00 +0200"
+  slashes      | "08/01/2027 09:50"
+  odd_offset   | "Fri, 08 Jan 2027 09:50:00 GMT+2"
+  no_zone      | "2027-01-08T09:50:00"
+  unknown_zone | "Fri, 08 Jan 2027 09:50:00 CAT"
+  only_a_day   | "2027-01-08"
 }
 
 // An item's dates. It's listed twice if it's `reissued`, which is a fault.
@@ -683,6 +686,11 @@ test "dates that weren't checked are counted once, and any unread one means 2" (
     var warnings = List<Text>()
     if unread > 0 {
       warnings.push("  Couldn't read or check {unread.with_noun("date", "dates")}.")
+    }
+
+    zoneless = written.count(date => date is :no_zone | :unknown_zone | :only_a_day)
+    if zoneless > 0 {
+      warnings.push("  Couldn't check the time zone of {zoneless.with_noun("date", "dates")}.")
     }
 
     result = run_command("nile healthy")
