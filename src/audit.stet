@@ -20,6 +20,7 @@ pub type Audit {
   pub readonly cases: Map<(Fault, Subject), Int> = Map(),  // how many times each happened
   pub readonly corrections: Int = 0,
   pub readonly unreadable_dates: Int = 0,
+  pub readonly zoneless_dates: Int = 0,  // those that were read, but have no known zone
   arrivals: List<Arrival> = [],
   last_with_news: Size = 0,                         // the latest version that had anything new
   first_dated: Map<Stamp, List<Sighting>> = Map(),  // the first items with each date
@@ -113,6 +114,7 @@ fn Audit.examine(edit self, later: Sighting) {
         stories: @stories,
         corrections: old @corrections + 1,
         unreadable_dates: @unreadable_dates,
+        zoneless_dates: @zoneless_dates,
         first_dated: @first_dated,
       })
     }
@@ -145,6 +147,8 @@ fn Audit.examine(edit self, later: Sighting) {
   (item, profile) = (@archive.item(later), @archive.profile(later))
   if not item.date.is_empty() and profile.published is none { @unreadable_dates += 1 }
   if not item.updated.is_empty() and profile.updated is none { @unreadable_dates += 1 }
+  if profile.published is some(Stamp { offset: none, .. }) { @zoneless_dates += 1 }
+  if profile.updated is some(Stamp { offset: none, .. }) { @zoneless_dates += 1 }
 
   placement = @stories.place(@archive, later)
   story = Subject.story(placement.story)

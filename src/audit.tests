@@ -212,7 +212,7 @@ test "the findings are the same with marks strewn over every fetch" (steps: List
   (before, after) = (Audit.of(hourly(feeds)), Audit.of(hourly(marked)))
   expect after.stories.story_of == before.stories.story_of
   expect (after.cases, after.corrections) == (before.cases, before.corrections)
-  expect after.unreadable_dates == 0
+  expect after.unreadable_dates == 0 and after.zoneless_dates == 0
   expect after.arrivals.map(each => (each.dated, each.absent_at, each.present_at))
     == before.arrivals.map(each => (each.dated, each.absent_at, each.present_at))
 }

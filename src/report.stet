@@ -33,6 +33,11 @@ pub fn write(publisher: Str, audit: Audit, skipped: Int, detail: Detail) -> Text
     text.add("  Couldn't read or check {audit.unreadable_dates.with_noun("date", "dates")}.\n")
   }
 
+  if audit.zoneless_dates > 0 {
+    dates = audit.zoneless_dates.with_noun("date", "dates")
+    text.add("  Couldn't check the time zone of {dates}.\n")
+  }
+
   for each in findings { text.add("\n{each}") }
   text
 }
