@@ -333,6 +333,23 @@ test "an error that changes when summer time begins makes two findings" with sce
   })
 }
 
+test "older stories that appear when a feed is lengthened aren't a wrong zone" with scenarios {
+  with_tool(() => {
+    items = [
+      story(5, headlines[0], "Fri, 08 Jan 2027 07:30:00 GMT"),
+      story(4, headlines[1], "Fri, 08 Jan 2027 07:00:00 GMT"),
+      story(3, headlines[2], "Fri, 08 Jan 2027 05:40:00 GMT"),
+      story(2, "الأهلي يفوز بكأس السوبر", "Fri, 08 Jan 2027 05:20:00 GMT"),
+      story(1, "اكتشاف مقبرة فرعونية بالأقصر", "Fri, 08 Jan 2027 05:00:00 GMT"),
+    ]
+
+    write_feed("nile/20270108T080000Z", items[..2])
+    write_feed("nile/20270108T090000Z", items)
+    stdout = "nile: no faults\n  2 versions of the feed, 5 stories, 0 ordinary corrections\n"
+    expect run_command("nile") == CommandResult { stdout }
+  })
+}
+
 test "a recycled identifier and a creeping date are each counted, and shown" with scenarios {
   with_tool(() => {
     for hour in 10..13 {
