@@ -142,6 +142,42 @@ test "a new story may share its date with other stories, but not with twenty" {
   expect Audit.of(hourly([copy items[1..], items])).arrivals.size == judged
 }
 
+// A date that's `minutes` from 12:00 UTC if it has a zone, though its clock says otherwise.
+data Dating { minutes: Near, offset: Hours? }
+type Near = Int where -2 <= it <= 2
+
+fn Dating.text(self) -> Text {
+  hours = @offset else return "1970-01-01T11:00"
+  clock = "{Moment.epoch() + 12h + 1m * @minutes + 1h * hours + 30s}".trim_suffix("Z")
+  "{clock}{if hours < 0 { "-" } else { "+" }}{hours.abs().zero_pad(2)}:00"
+}
+
+data Listed { published: Dating?, updated: Dating? }
+
+test "a story is judged unless it's before every known date of the last snapshot with news" (
+  listed: List<Listed>,
+  minutes: Near,
+) {
+  var items = List.filled_by(listed.size, number => {
+    Item {
+      ..story(number),
+      date: listed[number].published?.text() else "",
+      updated: listed[number].updated?.text() else "",
+    }
+  })
+
+  // Neither what was listed before that snapshot nor what has dropped off since has any say.
+  latest = Item { ..wheat, date: Dating { minutes, offset: 0 }.text() }
+  news = items + [Item { ..story(-1), date: "" }]
+  audit = Audit.of(hourly([items + [metro], news, copy news[news.size - 1..], [latest]]))
+
+  known = listed
+    .flat_map(each => [each.published, each.updated])
+    .filter_map(dating => if dating?.offset is none { none } else { dating?.minutes })
+  is_older = not known.is_empty() and known.all(each => minutes < each)
+  expect audit.arrivals.size == if is_older { 0 } else { 1 }
+}
+
 fn with_marks(item: Item) -> Item {
   Item { ..item, headline: item.headline.replace("ا", "اَ"), link: item.link.replace("ا", "اَ") }
 }

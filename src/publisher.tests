@@ -1,5 +1,6 @@
 // A publisher for generated tests of time zones. It knows when each story was really published and
 // which fetches it arrived between, so it can say how many of its dates are impossible.
+import time
 import ./archive { Snapshot }
 import ./feed { Item }
 import ./samples
@@ -8,7 +9,7 @@ pub type Hours = Int where -14 <= it <= 14
 type Minutes = Int where 0 <= it <= 59
 type Delay = Int where 0 <= it <= 29
 
-// What happens to the feed's oldest item just before a new story is added.
+// What happens at the end of the feed just before a new story is added.
 pub type Change =
   | nothing
   | correct
@@ -17,6 +18,9 @@ pub type Change =
   | add_vowel_mark
   | drop
   | bring_back
+  | lengthen(hours_older: Older)
+
+type Older = Int where 1 <= it <= 3
 
 // When the feed is fetched: only with a later story, after this one, or after the change as well.
 pub type Fetches = later | once | twice
@@ -40,7 +44,8 @@ pub type Days = List<Day> where it.size <= 10
 // A bare item has no link or body, so nothing shows that it was reissued.
 pub type Style = full | bare
 
-// A new story's date, the last fetch with news before it, and the first fetch that had it.
+// A new story's date, the last fetch with news before it, and the first fetch that had it. A story
+// that's dated before all of that last fetch's has none.
 pub data Debut { dated: Moment, absent_at: Moment, present_at: Moment }
 
 pub fn Debut.is_possible(self, hours: Int) -> Bool {
@@ -56,7 +61,9 @@ pub type Publisher {
   today: Moment,
   now: Moment,
   last_news: Moment,
+  last_news_dates: List<Moment> = [],
   has_news: Bool = false,
+  stories: Int = 0,
   items: List<Item> = [],
   dropped: List<Item> = [],
   unfetched_dates: List<Moment> = [],
@@ -83,7 +90,9 @@ pub fn Publisher.publish(edit self, stories: [Story], hours: Hours) -> Int {
     if story.fetches is :twice { @fetch() }
 
     @now += 1m + 1m * story.after
-    @add_story(@now - 1m * story.delay + 1h * hours)
+    dated = @now - 1m * story.delay + 1h * hours
+    @items.insert(0, @new_story(dated))
+    @unfetched_dates.push(dated)
     if story.fetches is not :later or story.change is not :nothing or at == stories.size - 1 {
       @now += 1m * story.wait
       @fetch()
@@ -94,11 +103,11 @@ pub fn Publisher.publish(edit self, stories: [Story], hours: Hours) -> Int {
   @debuts[earlier..].count(debut => not debut.is_possible(0))
 }
 
-fn Publisher.add_story(edit self, dated: Moment) {
-  story = Item { ..samples.story(@debuts.size + @unfetched_dates.size), date: "{dated}" }
-  @items.insert(0, if @style is :bare { Item { ..story, link: "", summary: "" } } else { story })
-  @unfetched_dates.push(dated)
+fn Publisher.new_story(edit self, dated: Moment) -> Item {
+  story = Item { ..samples.story(@stories), date: "{dated}" }
+  @stories += 1
   @has_news = true
+  if @style is :bare { Item { ..story, link: "", summary: "" } } else { story }
 }
 
 fn Publisher.change(edit self, change: Change, hours: Hours) {
@@ -128,16 +137,25 @@ fn Publisher.change(edit self, change: Change, hours: Hours) {
     }
     :add_vowel_mark => @items[oldest].headline += "\u{64e}"
     :drop => @dropped.push(@items.remove(oldest))
+    :lengthen(hours_older) => if @last_news_dates.min() is some(earliest) {
+      story = @new_story(earliest - 1h * hours_older)
+      @items.push(story)
+    }
   }
 }
 
 fn Publisher.fetch(edit self) {
   @snapshots.push(Snapshot { name: "{@now}", fetched: @now, items: @items })
   for dated in @unfetched_dates {
+    if not @last_news_dates.is_empty() and @last_news_dates.all(each => dated < each) { continue }
     @debuts.push(Debut { dated, absent_at: @last_news, present_at: @now })
   }
 
-  if @has_news { @last_news = @now }
+  if @has_news {
+    @last_news = @now
+    @last_news_dates = @items.map(item => time.parse(item.date) else panic("it wrote the date"))
+  }
+
   @has_news = false
   @unfetched_dates.clear()
   if @items.size > feed_size { @dropped.append(@items.split_off(feed_size)) }
