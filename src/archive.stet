@@ -12,6 +12,7 @@ pub type Version {
   pub name: Text,
   pub fetched: Moment,
   pub size: Size,
+  pub earliest_date: Moment?,  // of those with a known zone
   pub boilerplate: Boilerplate,
   marked: List<Size>,
 }
@@ -81,16 +82,40 @@ pub fn Archive.add(edit self, snapshot: Snapshot) -> List<Sighting> {
   for revision in listed { @revisions.value_at(revision).versions.push(version) }
 
   items = Set.of(snapshot.items)
+  profiles: List<read Profile> = listed.map(revision => @revisions.value_at(revision).profile)
   @versions.push(Version {
     name: snapshot.name,
     fetched: snapshot.fetched,
     size: items.size,
-    boilerplate: boilerplate.find(listed.map(revision => @revisions.value_at(revision).profile)),
+    earliest_date: earliest_date(profiles),
+    boilerplate: boilerplate.find(profiles),
     marked: items.filter_map(item => @marked.position(item).map(at => Size(at))),
   })
 
   @latest = items
   List.filled_by(@revisions.size - known, at => Sighting { version, revision: known + at })
+}
+
+// Goes by both of each item's dates, but only those with a known zone.
+fn earliest_date(profiles: [read Profile]) -> Moment? {
+  claim every profile in profiles {
+    (if profile.published?.moment() is some(moment) {
+      result is some(earliest) and earliest <= moment
+    })
+      and (if profile.updated?.moment() is some(moment) {
+        result is some(earliest) and earliest <= moment
+      })
+  }
+
+  claim if result is not none {
+    any profile in profiles {
+      profile.published?.moment() == result or profile.updated?.moment() == result
+    }
+  }
+
+  published = profiles.filter_map(profile => profile.published?.moment())
+  updated = profiles.filter_map(profile => profile.updated?.moment())
+  (published + updated).min()
 }
 
 // Returns the numbers of the items' revisions.

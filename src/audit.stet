@@ -68,7 +68,7 @@ pub fn Audit.add(edit self, snapshot: Snapshot) {
       and arrival.absent_from < (old @archive).versions.size
       and arrival.absent_at == (old @archive).versions[arrival.absent_from].fetched
       and arrival.present_at == snapshot.fetched
-      and usable_date(@archive, arrival.sighting) == arrival.dated
+      and usable_date(@archive, arrival.sighting, arrival.absent_from) == arrival.dated
       and any item in snapshot.items {
         not (old @archive).has(item) and @archive.is_sighting_of(arrival.sighting, item)
       }
@@ -129,7 +129,7 @@ fn Audit.examine(edit self, later: Sighting) {
       and arrival.sighting == later
       and is_between_fetches(arrival, @archive, @last_with_news))
   claim if @stories.revisions.size > (old @stories).revisions.size
-      and usable_date(@archive, later) is not none
+      and usable_date(@archive, later, @last_with_news) is not none
       and (every stamp, sightings in old @first_dated {
         @archive.profile(later).date() != stamp
           or sightings.all(each => each.version >= later.version)
@@ -190,30 +190,41 @@ fn Audit.check(edit self, pair: Pair, fault: Fault, subject: Subject) {
   if faults.shows(@archive, pair, fault) { @cases.increment((fault, subject)) }
 }
 
-// Returns none if the story can say nothing about the time zone: it was there from the start, or
-// its date has no zone, or is at midnight, which usually stands for a whole day.
+// Returns none if the story can say nothing about the time zone.
 fn Audit.arrival(self, sighting: Sighting) -> Arrival? {
   stamp = try @archive.profile(sighting).date()
+  dated = try stamp.moment()
+
+  // Midnight usually stands for a whole day.
   if sighting.version == 0 or stamp.clock == stamp.clock.round_down(24h) { return none }
+
+  // An older story may only have come into view because the feed got longer.
+  before = @archive.versions[@last_with_news]
+  if before.earliest_date is some(earliest) and dated < earliest { return none }
   Arrival {
-    dated: try stamp.moment(),
-    absent_at: @archive.versions[@last_with_news].fetched,
+    dated,
+    absent_at: before.fetched,
     present_at: @archive.versions[sighting.version].fetched,
     absent_from: @last_with_news,
     sighting,
   }
 }
 
-spec fn usable_date(archive: Archive, sighting: Sighting) -> Moment? {
+spec fn usable_date(archive: Archive, sighting: Sighting, last_with_news: Size) -> Moment? {
   profile = archive.profile(sighting)
   stamp = (profile.published else profile.updated) else return none
   offset = stamp.offset else return none
   if sighting.version == 0 or stamp.clock.round_down(24h) == stamp.clock { return none }
-  stamp.clock - offset
+  moment = stamp.clock - offset
+  if archive.versions[last_with_news].earliest_date is some(earliest) and moment < earliest {
+    return none
+  }
+
+  moment
 }
 
 spec fn is_between_fetches(arrival: Arrival, archive: Archive, last_with_news: Size) -> Bool {
-  usable_date(archive, arrival.sighting) == arrival.dated
+  usable_date(archive, arrival.sighting, last_with_news) == arrival.dated
     and arrival.absent_from == last_with_news
     and arrival.absent_at == archive.versions[last_with_news].fetched
     and arrival.present_at == archive.versions[arrival.sighting.version].fetched
