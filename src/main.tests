@@ -350,6 +350,21 @@ test "older stories that appear when a feed is lengthened aren't a wrong zone" w
   })
 }
 
+test "Cairo's midnight written in GMT isn't a wrong zone" with scenarios {
+  (day, date) = each(
+    ("20270108", "Thu, 07 Jan 2027 22:00:00 GMT"),
+    ("20270709", "Thu, 08 Jul 2027 21:00:00 GMT"),
+  )
+
+  with_tool(() => {
+    items = List.filled_by(4, at => story(4 - at, headlines[3 - at], date))
+    write_feed("nile/{day}T030000Z", items[3..])
+    write_feed("nile/{day}T040000Z", items)
+    stdout = "nile: no faults\n  2 versions of the feed, 4 stories, 0 ordinary corrections\n"
+    expect run_command("nile") == CommandResult { stdout }
+  })
+}
+
 test "a recycled identifier and a creeping date are each counted, and shown" with scenarios {
   with_tool(() => {
     for hour in 10..13 {
