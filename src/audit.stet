@@ -216,6 +216,10 @@ spec fn usable_date(archive: Archive, sighting: Sighting, last_with_news: Size) 
   offset = stamp.offset else return none
   if sighting.version == 0 or stamp.clock.round_down(24h) == stamp.clock { return none }
   moment = stamp.clock - offset
+  if moment == moment.round_down(24h) + 21h or moment == moment.round_down(24h) + 22h {
+    return none
+  }
+
   if archive.versions[last_with_news].earliest_date is some(earliest) and moment < earliest {
     return none
   }

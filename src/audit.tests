@@ -142,14 +142,17 @@ test "a new story may share its date with other stories, but not with twenty" {
   expect Audit.of(hourly([copy items[1..], items])).arrivals.size == judged
 }
 
-// A date that's `minutes` from 12:00 UTC if it has a zone, though its clock says otherwise.
+// A date that's `minutes` from about noon in UTC. One with no zone looks an hour earlier.
 data Dating { minutes: Near, offset: Hours? }
 type Near = Int where -2 <= it <= 2
 
 fn Dating.text(self) -> Text {
-  hours = @offset else return "1970-01-01T11:00"
-  clock = "{Moment.epoch() + 12h + 1m * @minutes + 1h * hours + 30s}".trim_suffix("Z")
-  "{clock}{if hours < 0 { "-" } else { "+" }}{hours.abs().zero_pad(2)}:00"
+  written_in(@offset else return "1970-01-01T11:00", Moment.epoch() + 12h + 1m * @minutes + 30s)
+}
+
+fn written_in(zone: Int, moment: Moment) -> Text {
+  clock = "{moment + 1h * zone}".trim_suffix("Z")
+  "{clock}{if zone < 0 { "-" } else { "+" }}{zone.abs().zero_pad(2)}:00"
 }
 
 data Listed { published: Dating?, updated: Dating? }
@@ -176,6 +179,20 @@ test "a story is judged unless it's before every known date of the last snapshot
     .filter_map(dating => if dating?.offset is none { none } else { dating?.minutes })
   is_older = not known.is_empty() and known.all(each => minutes < each)
   expect audit.arrivals.size == if is_older { 0 } else { 1 }
+}
+
+test "midnight is left out, as it's written or in Cairo, and no other time is" (
+  day: u16,
+  zone: Hours,
+) {
+  for hour in 0..24 {
+    for past in [0s, 1s, -1s, 1ms, 30m] {
+      moment = Moment.epoch() + 24h * Int(day) + 1h * hour + past
+      audit = Audit.of(hourly([[], [Item { ..metro, date: written_in(zone, moment) }]]))
+      is_midnight = past == 0s and (hour is 21 | 22 or (hour + zone) % 24 == 0)
+      expect audit.arrivals.size == if is_midnight { 0 } else { 1 }
+    }
+  }
 }
 
 fn with_marks(item: Item) -> Item {
