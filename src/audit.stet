@@ -194,9 +194,7 @@ fn Audit.check(edit self, pair: Pair, fault: Fault, subject: Subject) {
 fn Audit.arrival(self, sighting: Sighting) -> Arrival? {
   stamp = try @archive.profile(sighting).date()
   dated = try stamp.moment()
-
-  // Midnight usually stands for a whole day.
-  if sighting.version == 0 or stamp.clock == stamp.clock.round_down(24h) { return none }
+  if sighting.version == 0 or stamp.is_midnight() { return none }
 
   // An older story may only have come into view because the feed got longer.
   before = @archive.versions[@last_with_news]

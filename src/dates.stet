@@ -8,6 +8,15 @@ pub data Stamp { clock: Moment, offset: Duration? }
 // Returns none if no zone was stated.
 pub fn Stamp.moment(self) -> Moment? { @clock - try @offset }
 
+// Whether it's midnight as it's written, or in Cairo's winter or summer time, whatever the season.
+// Such a date usually stands for a whole day.
+pub fn Stamp.is_midnight(self) -> Bool {
+  if @clock == @clock.round_down(24h) { return true }
+  moment = @moment() else return false
+  in_utc = moment - moment.round_down(24h)
+  in_utc == 21h or in_utc == 22h
+}
+
 // Whether a date moved forward. Putting another zone on the same time of day is how a publisher
 // mends a wrong zone, so that isn't a move.
 pub fn has_advanced(earlier: Stamp?, later: Stamp?) -> Bool {
