@@ -497,6 +497,42 @@ test "two items with one headline and a section's page aren't a reissue" with sc
   })
 }
 
+// One bare headline, at a page that could be a section's.
+fn weather(id: Int, date: Str) -> Text {
+  story(id, "حالة الطقس", date).replace("example/{id}", "example/cairo")
+}
+
+test "two items with no date don't have the same date" with scenarios {
+  with_tool(() => {
+    write_feed("cairo/20270107T080000Z", [weather(1, "")])
+    write_feed("cairo/20270108T080000Z", [weather(2, "")])
+    expect run_command("cairo") == no_faults(2)
+
+    write_feed("dated/20270108T080000Z", [weather(1, "Fri, 08 Jan 2027 07:50:00 GMT")])
+    write_feed("dated/20270108T090000Z", [weather(2, "Fri, 08 Jan 2027 07:50:00 GMT")])
+    stdout = """
+      dated: 1 fault
+        2 versions of the feed, 1 story, 0 ordinary corrections
+
+        Reissued as new: 1 story came back under a new identifier.
+          Smallest pair:
+            20270108T080000Z.xml (1 item)
+              id:       1
+              link:     https://nile.example/cairo
+              date:     Fri, 08 Jan 2027 07:50:00 GMT
+              headline: حالة الطقس
+            20270108T090000Z.xml (1 item)
+              id:       2
+              link:     https://nile.example/cairo
+              date:     Fri, 08 Jan 2027 07:50:00 GMT
+              headline: حالة الطقس
+
+      """
+
+    expect run_command("dated") == CommandResult { exit_code: 1, stdout }
+  })
+}
+
 test "an unchanged feed with a new build date changes nothing" with scenarios {
   with_tool(() => {
     items = rss(["<guid>2</guid>{wheat}", "<guid>1</guid>{metro}"])
