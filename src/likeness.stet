@@ -97,8 +97,8 @@ pub spec fn kept_own_page(a: Listing, b: Listing) -> Bool {
 // body.
 spec fn have_story_page(a: Listing, b: Listing, shared_words: Int) -> Bool {
   page = a.profile.page else return false
-  kept_own_page(a, b)
-    and (links.kind(page) is :story or a.profile.date() == b.profile.date() or shared_words > 0)
+  kept_date = a.profile.date() is some(date) and b.profile.date() == date
+  kept_own_page(a, b) and (links.kind(page) is :story or kept_date or shared_words > 0)
 }
 
 // A hash that two items are likely to share if they're one story, and unlikely to otherwise. A

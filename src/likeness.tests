@@ -84,6 +84,20 @@ test "a page that could be a section's also takes the same date, or a body" {
   expect judge(metro, Item { ..metro, headline: wheat.headline, date: next_day }) == :one_story
 }
 
+test "only a date that was read can be the same as another" {
+  written = ["", "soon", "08/01/2027 09:50", "2027-01-08T09:50", next_day]
+  (first, second) = (each(written), each(written))
+  gold = Item { id: "1", link: "/gold", headline: "أسعار الذهب" }
+  (a, b) = each(
+    (Item { ..gold, date: first }, Item { ..gold, id: "2", date: second }),
+    (Item { ..gold, updated: first }, Item { ..gold, id: "2", updated: second }),
+    (Item { ..gold, date: first, updated: "soon" }, Item { ..gold, id: "2", updated: second }),
+  )
+
+  is_same = first == second and written[3..].has(first)
+  expect judge(a, b) == if is_same { :one_story } else { :unsure }
+}
+
 test "a story's own page and its headline are enough, whatever the date" {
   gold = Item { link: each("/economy/4417", "/gold-hits-record"), headline: "أسعار الذهب" }
   expect judge(gold, Item { ..gold, date: next_day }) == :one_story
