@@ -192,7 +192,11 @@ pub fn Archive.profile(self, sighting: Sighting) -> read Profile {
 }
 
 pub fn Archive.listing(self, sighting: Sighting) -> Listing {
-  Listing { profile: @profile(sighting), boilerplate: @versions[sighting.version].boilerplate }
+  Listing {
+    id: @item(sighting).id,
+    profile: @profile(sighting),
+    boilerplate: @versions[sighting.version].boilerplate,
+  }
 }
 
 pub fn Archive.versions_with(self, revision: Size) -> [Size] {

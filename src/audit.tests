@@ -225,6 +225,18 @@ test "vowel marks in an identifier make it another one" {
   expect faults_in([[item], [Item { ..item, id: "/المِترو" }]]) == [:reissued]
 }
 
+test "marks in a link that serves as the identifier don't split a story, even with no date" {
+  flash = Item {
+    id: "/الطقس",
+    link: "/الطقس",
+    headline: "شبورة",
+    date: each("", "soon", metro.date[..]),
+  }
+
+  marked = with_marks(flash)
+  expect counts_in([[flash], [Item { ..marked, id: marked.link }]]) == (1, 0, [0, 1, 0])
+}
+
 test "correcting one of two stories with one identifier doesn't recycle it again" {
   other = Item { ..wheat, id: metro.id }
   corrected = Item { ..metro, summary: "{metro.summary} صباحا" }

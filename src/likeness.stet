@@ -1,5 +1,5 @@
 // Decides whether two items are one story, by their links and wording. Their identifiers and dates
-// are what's being checked, so an identifier has no say, and a date can only raise a doubt.
+// are what's being checked, so they only have a say where the link may be a section's.
 import xxh
 import ./boilerplate { Boilerplate }
 import ./links
@@ -10,9 +10,9 @@ import ./wording { Overlap }
 pub type Verdict = one_story | two_stories | unsure
 
 // An item, with the boilerplate of a snapshot that it's in.
-pub data Listing { profile: read Profile, boilerplate: read Boilerplate }
+pub data Listing { id: Str = "", profile: read Profile, boilerplate: read Boilerplate }
 
-// `doubtful` is the same page, but one that may be a section's, on items with different dates.
+// `doubtful` is the same page, but one that may be a section's, with no date in common.
 type Link = same | doubtful | different | unknown
 
 const fewest_words_to_compare = 3
@@ -93,12 +93,16 @@ pub spec fn kept_own_page(a: Listing, b: Listing) -> Bool {
     and links.kind(page) is not :section
 }
 
-// Unless that page's address is plainly a story's, they also have the same date, or a word of the
-// body.
+// Unless that page's address is plainly a story's, they also have the same date, a word of the
+// body, or no dates and identifiers that only vowel marks tell apart.
 spec fn have_story_page(a: Listing, b: Listing, shared_words: Int) -> Bool {
   page = a.profile.page else return false
   kept_date = a.profile.date() is some(date) and b.profile.date() == date
-  kept_own_page(a, b) and (links.kind(page) is :story or kept_date or shared_words > 0)
+  kept_id = a.profile.date() is none
+    and b.profile.date() is none
+    and a.id != b.id
+    and wording.unmarked(a.id) == wording.unmarked(b.id)
+  kept_own_page(a, b) and (links.kind(page) is :story or kept_date or shared_words > 0 or kept_id)
 }
 
 // A hash that two items are likely to share if they're one story, and unlikely to otherwise. A
@@ -116,9 +120,9 @@ pub fn clues(listing: Listing) -> List<Clue> {
       :story => found.push(xxh.xxh64(page))
       :section => {}
       :unclear => {
-        // Thousands of bare headlines may share this page, and only those of one date can match.
-        clock = profile.date()?.clock else Moment.epoch()
-        found.push(xxh.xxh64("{page}|{clock}"))
+        // Thousands of bare headlines may share this page, so it goes with what could vouch for it.
+        voucher = profile.date().map(date => "{date.clock}") else wording.unmarked(listing.id)
+        found.push(xxh.xxh64("{page}|{voucher}"))
         if words.size >= fewest_words_to_compare { found.push(xxh.xxh64(page)) }
       }
     }
@@ -165,7 +169,16 @@ fn compare_links(a: Listing, b: Listing, headline: Overlap) -> Link {
   match links.kind(a_page) {
     :story => :same
     :section => :unknown
-    :unclear => if a.profile.date() == b.profile.date() { :same } else { :doubtful }
+    :unclear => if is_vouched_for(a, b) { :same } else { :doubtful }
+  }
+}
+
+// A missing date is never the same as another. But vowel marks mustn't split an undated story in
+// two, as they would if they changed a link that serves as its identifier.
+fn is_vouched_for(a: Listing, b: Listing) -> Bool {
+  match (a.profile.date(), b.profile.date()) {
+    (none, none) => a.id != b.id and wording.unmarked(a.id) == wording.unmarked(b.id)
+    (a_date, b_date) => a_date == b_date
   }
 }
 

@@ -6,8 +6,8 @@ fn judge(a: Item, b: Item, others: [Item] = []) -> Verdict {
   profiles = ([a, b].list() + others).map(item => Profile(item))
   found = boilerplate.find(profiles[1..].map(profile => profile))
   nothing = boilerplate.find([])
-  first = Listing { profile: profiles[0], boilerplate: nothing }
-  second = Listing { profile: profiles[1], boilerplate: found }
+  first = Listing { id: a.id, profile: profiles[0], boilerplate: nothing }
+  second = Listing { id: b.id, profile: profiles[1], boilerplate: found }
   expect compare(first, second) == compare(second, first)
   if compare(first, second) is :one_story {
     expect clues(first).any(clue => clues(second).has(clue))

@@ -5,8 +5,8 @@ fn rss(items: [Str]) -> Text {
   "<rss><channel>{items.map(parts => "<item>{parts}</item>").join("")}</channel></rss>"
 }
 
-const metro = "<link>/metro</link><title>افتتاح المترو</title>"
-const wheat = "<link>/wheat</link><title>حصاد القمح</title>"
+const metro = "<link>/metro/1</link><title>افتتاح المترو</title>"
+const wheat = "<link>/wheat/2</link><title>حصاد القمح</title>"
 
 // In "faulty", the names' order isn't the order of their times.
 fn with_tool(scene: fn()) {
@@ -40,11 +40,11 @@ const faulty = """
       Smallest pair:
         20270108T1100+0200.xml (2 items)
           id:       2
-          link:     /wheat
+          link:     /wheat/2
           headline: حصاد القمح
         20270108T1000Z.xml (2 items)
           id:       4
-          link:     /wheat
+          link:     /wheat/2
           headline: حصاد القمح
 
   """
@@ -54,7 +54,7 @@ test "each publisher gets a report, and a fault sets the exit code" with scenari
     expect run_command("healthy") == CommandResult { stdout: healthy }
     expect run_command("faulty healthy")
       == CommandResult { exit_code: 1, stdout: "{faulty}\n{healthy}" }
-    expect run_command("--all faulty").stdout.count("/metro") == 2
+    expect run_command("--all faulty").stdout.count("/metro/1") == 2
     expect run_command("").exit_code == 2
   })
 }
@@ -383,12 +383,12 @@ test "a recycled identifier and a creeping date are each counted, and shown" wit
           Smallest pair:
             20270108T1100Z.xml (1 item)
               id:       1
-              link:     /metro
+              link:     /metro/1
               date:     2027-01-08T11:00Z
               headline: افتتاح المترو
             20270108T1200Z.xml (2 items)
               id:       1
-              link:     /wheat
+              link:     /wheat/2
               updated:  soon
               headline: حصاد القمح
 
@@ -396,12 +396,12 @@ test "a recycled identifier and a creeping date are each counted, and shown" wit
           Smallest pair:
             20270108T1000Z.xml (1 item)
               id:       1
-              link:     /metro
+              link:     /metro/1
               date:     2027-01-08T10:00Z
               headline: افتتاح المترو
             20270108T1100Z.xml (1 item)
               id:       1
-              link:     /metro
+              link:     /metro/1
               date:     2027-01-08T11:00Z
               headline: افتتاح المترو
 
@@ -471,11 +471,11 @@ test "vowel marks change no count, and a pair shows them as they were written" w
           Smallest pair:
             20270108T1000Z.xml (1 item)
               id:       1
-              link:     /wheat
+              link:     /wheat/2
               headline: حصاد القَمْح
             20270108T1100Z.xml (1 item)
               id:       2
-              link:     /wheat
+              link:     /wheat/2
               headline: حصاد القمح
 
       """

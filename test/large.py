@@ -35,7 +35,7 @@ def item(publisher, fetch, position):
     date = START + INTERVAL * (fetch - position) - timedelta(minutes=7)
     if publisher == "one-headline":
         headline = "عاجل"
-    elif publisher == "one-headline-and-page":
+    elif publisher in ("one-headline-and-page", "one-headline-and-page-undated"):
         headline, summary, page = "عاجل", "", "cairo"
     elif publisher == "corrects" and position >= 5:
         summary, date = summary + " تصحيح", date + INTERVAL * 5
@@ -50,10 +50,11 @@ def item(publisher, fetch, position):
     elif publisher == "late-and-ahead-on-tuesdays":
         is_tuesday = (START + INTERVAL * (fetch - position)).weekday() == 1
         date += timedelta(hours=2 if is_tuesday else 0, minutes=-(number % 30))
+    written = "" if publisher.endswith("undated") else format_datetime(date)
     body = f"<p>{summary}</p><p>{FOOTER}</p>" if summary else ""
     return (
         f"<item><guid>{guid}</guid><link>https://news.example/{page}</link>"
-        f"<title>{headline}</title><pubDate>{format_datetime(date)}</pubDate>"
+        f"<title>{headline}</title><pubDate>{written}</pubDate>"
         f"<description><![CDATA[{body}]]></description></item>\n"
     )
 
@@ -77,6 +78,7 @@ def check(publisher, fault=None):
 check("healthy")
 check("one-headline")
 check("one-headline-and-page")
+check("one-headline-and-page-undated")
 check("corrects")
 check("one-id", "Recycled identifiers: 1 identifier")
 check("new-ids", f"Reissued as new: {len(STORIES) - 3:,} stories")

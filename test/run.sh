@@ -19,7 +19,7 @@ expect_text() {
 }
 
 mkdir paper
-echo '<rss><channel><item><guid>1</guid><link>/a</link><title>A story</title></item></channel></rss>' \
+echo '<rss><channel><item><guid>1</guid><link>/story/1</link><title>A story</title></item></channel></rss>' \
   > paper/20270108T090000Z.xml
 expect_exit 0 "$PROGRAM" paper
 expect_text out 'paper: no faults'
