@@ -365,6 +365,60 @@ test "Cairo's midnight written in GMT isn't a wrong zone" with scenarios {
   })
 }
 
+const other_headlines = [
+  "Pound steadies",
+  "Canal traffic rises",
+  "Museum opens gallery",
+  "Cotton exports grow",
+  "Schools resume Sunday",
+  "Cabinet approves budget",
+  "Ferry service restored",
+  "Hospital wing finished",
+  "Festival draws crowds",
+  "Solar plant expands",
+  "Airport adds flights",
+  "Bridge repairs begin",
+  "Fishing ban lifted",
+  "Squash title defended",
+  "Library loans double",
+  "Bread subsidy reviewed",
+  "Tourists return south",
+  "Gas field discovered",
+  "Tram fares frozen",
+  "Census results published",
+]
+
+test "twenty other stories with the same date don't hide a wrong zone" with scenarios {
+  (others, date) = (each(17, 20), "Fri, 08 Jan 2027 10:00:00 GMT")
+  with_tool(() => {
+    var items = List.filled_by(others, at => story(at + 1, other_headlines[at], date))
+    write_feed("nile/20270108T080000Z", items)
+    for at, minute in ["05", "10", "15"] {
+      items.insert(0, story(21 + at, headlines[at], date))
+      write_feed("nile/20270108T08{minute}00Z", items)
+    }
+
+    stdout = """
+      nile: 1 fault
+        4 versions of the feed, {others + 3} stories, 0 ordinary corrections
+
+        Wrong time zone: dates are 2 hours ahead, as 3 stories showed on 2027-01-08.
+          Smallest pair:
+            20270108T080000Z.xml ({others} items)
+              The story isn't there yet.
+            20270108T080500Z.xml ({others + 1} items)
+              id:       21
+              link:     https://nile.example/21
+              date:     Fri, 08 Jan 2027 10:00:00 GMT
+              headline: افتتاح الخط الرابع للمترو
+              That date is 115 minutes after this snapshot was fetched.
+
+      """
+
+    expect run_command("nile") == CommandResult { exit_code: 1, stdout }
+  })
+}
+
 test "a recycled identifier and a creeping date are each counted, and shown" with scenarios {
   with_tool(() => {
     for hour in 10..13 {
