@@ -121,7 +121,7 @@ fn Audit.examine(edit self, later: Sighting) {
   }
 
   // At most this item's date is added for the time zone. A new story's always is, if it's usable
-  // and no earlier version had it.
+  // and no earlier version had it on an item that this resembles.
   claim identical(@archive, old @archive) and @last_with_news == old @last_with_news
   claim identical(@arrivals, old @arrivals)
     or (@arrivals.last() is some(arrival)
@@ -131,8 +131,10 @@ fn Audit.examine(edit self, later: Sighting) {
   claim if @stories.revisions.size > (old @stories).revisions.size
       and usable_date(@archive, later, @last_with_news) is not none
       and (every stamp, sightings in old @first_dated {
-        @archive.profile(later).date() != stamp
-          or sightings.all(each => each.version >= later.version)
+        @archive.profile(later).date() != stamp or sightings.all(each => {
+          each.version >= later.version
+            or not likeness.resembles(@archive.listing(each), @archive.listing(later))
+        })
       }) {
     @arrivals.size == (old @arrivals).size + 1
   }

@@ -133,13 +133,30 @@ test "nor are corrected headlines that get new links and identifiers" {
   expect not Audit.of(hourly([old_items, corrected])).has_faults()
 }
 
-test "a new story may share its date with other stories, but not with twenty" {
-  (others, judged) = each((1, 1), (19, 1), (20, 0))
-  items = List.filled_by(others + 1, number => {
-    Item { ..story(number), headline: "عاجل", date: "1970-01-01T00:10Z" }
+type Crowd = Int where 0 <= it <= 60
+
+test "however many stories had a date, only a possible reissue is left out" (
+  others: Crowd,
+  at: u8,
+) {
+  headline = each("عاجل", "")
+  earlier = List.filled_by(others + 1, number => {
+    item = Item { ..story(number), date: "1970-01-01T00:10Z" }
+    if headline.is_empty() { item } else { Item { ..item, headline } }
   })
 
-  expect Audit.of(hourly([copy items[1..], items])).arrivals.size == judged
+  (known, fresh) = (copy earlier[1..], earlier[0])
+  expect Audit.of(hourly([known, [fresh]])).arrivals.size == 1
+
+  original = earlier[Int(at) % earlier.size]
+  retitled = Item {
+    id: "new",
+    link: "/new",
+    headline: "{original.headline} live",
+    date: original.date,
+  }
+
+  expect Audit.of(hourly([earlier, [retitled]])).arrivals.is_empty()
 }
 
 // A date that's `minutes` from about noon in UTC. One with no zone looks an hour earlier.
