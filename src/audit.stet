@@ -11,9 +11,6 @@ import ./time_zone { Arrival, Drift }
 // What a fault happened to: an id that was recycled, or else a story.
 pub type Subject = id(Text) | story(Size)
 
-// A date that this many items have had stands for a day or a batch, and not for a moment.
-const items_per_date = 20
-
 pub type Audit {
   pub readonly archive: Archive = Archive(),
   pub readonly stories: Stories = Stories(),
@@ -22,8 +19,8 @@ pub type Audit {
   pub readonly unreadable_dates: Int = 0,
   pub readonly zoneless_dates: Int = 0,  // those that were read, but have no known zone
   arrivals: List<Arrival> = [],
-  last_with_news: Size = 0,                         // the latest version that had anything new
-  first_dated: Map<Stamp, List<Sighting>> = Map(),  // the first items with each date
+  last_with_news: Size = 0,                       // the latest version that had anything new
+  with_date: Map<Stamp, List<Sighting>> = Map(),  // every item that has had each date
 }
   claim @last_with_news == 0 or @last_with_news < @archive.versions.size
 
@@ -115,7 +112,7 @@ fn Audit.examine(edit self, later: Sighting) {
         corrections: old @corrections + 1,
         unreadable_dates: @unreadable_dates,
         zoneless_dates: @zoneless_dates,
-        first_dated: @first_dated,
+        with_date: @with_date,
       })
     }
   }
@@ -130,7 +127,7 @@ fn Audit.examine(edit self, later: Sighting) {
       and is_between_fetches(arrival, @archive, @last_with_news))
   claim if @stories.revisions.size > (old @stories).revisions.size
       and usable_date(@archive, later, @last_with_news) is not none
-      and (every stamp, sightings in old @first_dated {
+      and (every stamp, sightings in old @with_date {
         @archive.profile(later).date() != stamp or sightings.all(each => {
           each.version >= later.version
             or not likeness.resembles(@archive.listing(each), @archive.listing(later))
@@ -169,23 +166,21 @@ fn Audit.examine(edit self, later: Sighting) {
     }
   }
 
-  note_date(edit @first_dated, @archive.profile(later), later)
+  note_date(edit @with_date, @archive.profile(later), later)
 }
 
 // An item may be reissued with too little left to prove it, and its old date would then pass for a
-// wrong zone. So would a date that the publisher puts on everything.
+// wrong zone.
 fn Audit.has_old_date(self, later: Sighting) -> Bool {
   stamp = @archive.profile(later).date() else return false
-  sightings = @first_dated.get(stamp) else return false
+  sightings = @with_date.get(stamp) else return false
   earlier = sightings.filter(each => each.version < later.version)
-  earlier.size >= items_per_date
-    or earlier.any(each => likeness.resembles(@archive.listing(each), @archive.listing(later)))
+  earlier.any(each => likeness.resembles(@archive.listing(each), @archive.listing(later)))
 }
 
-fn note_date(edit first_dated: Map<Stamp, List<Sighting>>, profile: Profile, sighting: Sighting) {
+fn note_date(edit with_date: Map<Stamp, List<Sighting>>, profile: Profile, sighting: Sighting) {
   stamp = profile.date() else return
-  edit sightings = first_dated.get_or_insert(stamp, [])
-  if sightings.size < items_per_date { sightings.push(sighting) }
+  with_date.get_or_insert(stamp, []).push(sighting)
 }
 
 fn Audit.check(edit self, pair: Pair, fault: Fault, subject: Subject) {
