@@ -1,5 +1,6 @@
 // Goes through one publisher's snapshots, and collects its faults and corrections.
 import ./archive { Archive, Sighting, Snapshot }
+import ./crowd { Crowds }
 import ./dates { Stamp }
 import ./faults { Fault, Pair }
 import ./feed { Item }
@@ -21,6 +22,7 @@ pub type Audit {
   arrivals: List<Arrival> = [],
   last_with_news: Size = 0,                       // the latest version that had anything new
   with_date: Map<Stamp, List<Sighting>> = Map(),  // every item that has had each date
+  crowds: Crowds = Crowds(),
 }
   claim @last_with_news == 0 or @last_with_news < @archive.versions.size
 
@@ -171,11 +173,11 @@ fn Audit.examine(edit self, later: Sighting) {
 
 // An item may be reissued with too little left to prove it, and its old date would then pass for a
 // wrong zone.
-fn Audit.has_old_date(self, later: Sighting) -> Bool {
+fn Audit.has_old_date(edit self, later: Sighting) -> Bool {
   stamp = @archive.profile(later).date() else return false
   sightings = @with_date.get(stamp) else return false
   earlier = sightings.filter(each => each.version < later.version)
-  earlier.any(each => likeness.resembles(@archive.listing(each), @archive.listing(later)))
+  @crowds.has_like(@archive, stamp, earlier, later)
 }
 
 fn note_date(edit with_date: Map<Stamp, List<Sighting>>, profile: Profile, sighting: Sighting) {

@@ -133,10 +133,10 @@ test "nor are corrected headlines that get new links and identifiers" {
   expect not Audit.of(hourly([old_items, corrected])).has_faults()
 }
 
-type Crowd = Int where 0 <= it <= 60
+type Others = Int where 0 <= it <= 60
 
 test "however many stories had a date, only a possible reissue is left out" (
-  others: Crowd,
+  others: Others,
   at: u8,
 ) {
   headline = each("عاجل", "")

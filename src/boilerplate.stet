@@ -45,6 +45,16 @@ pub fn find(profiles: [read Profile]) -> Boilerplate {
 
 pub fn Boilerplate.has_page(self, page: Str) -> Bool { @pages.has(page) }
 
+// Returns every word of the phrases.
+pub fn Boilerplate.words(self) -> Set<Str> {
+  var found = Set<Str>()
+  for phrase in @phrases {
+    for word in phrase.words() { found.add(word) }
+  }
+
+  found
+}
+
 // Returns the key words of `body`, apart from those in a phrase that either snapshot repeats.
 pub fn own_words(body: Str, here: Boilerplate, there: Boilerplate) -> Set<Str> {
   from body

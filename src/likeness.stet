@@ -48,9 +48,51 @@ pub fn compare(a: Listing, b: Listing) -> Verdict {
 
 // Whether the wording suggests one story, though it may fall far short of proving that.
 pub fn resembles(a: Listing, b: Listing) -> Bool {
-  has_like_wording = overlap_of(a.profile.headline, b.profile.headline) is not :little
-    or overlap_of(a.profile.body, b.profile.body) is :most
-  has_like_wording and compare(a, b) is not :two_stories
+  headline = overlap_of(a.profile.headline, b.profile.headline)
+  is_like_wording(headline, overlap_of(a.profile.body, b.profile.body))
+    and compare(a, b) is not :two_stories
+}
+
+pub fn is_like_wording(headline: Overlap, body: Overlap) -> Bool {
+  headline is not :little or body is :most
+}
+
+// An item's key words. Those in `masking` may not count as another item's own beside this one.
+pub data Words {
+  headline: Set<Str>,
+  body: Set<Str>,
+  own: Set<Str>,
+  masking: Set<Str>,
+  has_body: Bool,  // enough of one, apart from boilerplate, to count if it's kept whole
+}
+
+pub fn Words.new(listing: Listing) -> Words {
+  headline = wording.key_words(listing.profile.headline)
+  Words {
+    body: wording.key_words(listing.profile.body),
+    own: own_words(listing, listing),
+    masking: listing.boilerplate.words().union(headline),
+    has_body: has_kept_body(listing, listing),
+    headline,
+  }
+}
+
+// What two items' `Words` have in common. The counts are limits on the own words that `compare`
+// would find in both of them, and in whichever has fewer.
+pub data Tally { headline: Overlap, body: Overlap, most_shared: Int, fewest_own: Int }
+
+// A quick test, which is only false if `compare` would find two stories. `words` are those of `b`.
+pub fn may_be_one(a: Listing, b: Listing, words: Words, tally: Tally) -> Bool {
+  if words.has_body and a.profile.body == b.profile.body { return true }
+  likest =
+    wording.overlap_by_count(tally.most_shared, max(tally.fewest_own, fewest_words_to_compare))
+  body = if likest is :little and tally.fewest_own < fewest_words_to_compare {
+    :unknown
+  } else {
+    likest
+  }
+
+  verdict(compare_links(a, b, tally.headline), tally.headline, body) is not :two_stories
 }
 
 fn overlap_of(a: Str, b: Str) -> Overlap {

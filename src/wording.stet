@@ -138,8 +138,10 @@ pub type Overlap = unknown | little | partial | most
 
 // This goes by the shorter text, so that a story is still recognized after it has grown.
 pub fn overlap(a: Set<Str>, b: Set<Str>) -> Overlap {
-  shorter = min(a.size, b.size)
-  common = in_common(a, b)
+  overlap_by_count(in_common(a, b), min(a.size, b.size))
+}
+
+pub fn overlap_by_count(common: Int, shorter: Int) -> Overlap {
   if shorter == 0 { return :unknown }
   if common * 2 >= shorter { :most } else if common * 4 >= shorter { :partial } else { :little }
 }

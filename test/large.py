@@ -87,6 +87,36 @@ check("cairo-as-gmt", "Wrong time zone: dates are 2 hours ahead")
 check("late-and-ahead-on-tuesdays", "Wrong time zone: dates are 2 hours ahead")
 
 
+# A month of stories with one date mustn't take much longer than with a date for each.
+def check_dates(name, date_of, headline=None, time_limit=None):
+    os.mkdir(name)
+    items = []
+    for number in range(30 * 96):
+        items.insert(
+            0,
+            f"<item><guid>{number}</guid><link>https://news.example/{number}</link>"
+            f"<title>{headline or prose(10)}</title><description>{prose(50)} {FOOTER}</description>"
+            f"<pubDate>{format_datetime(date_of(number))}</pubDate></item>",
+        )
+        if number % 10 == 0:
+            path = f"{name}/{START + INTERVAL * number:%Y%m%dT%H%M%SZ}.xml"
+            with open(path, "w", encoding="utf-8") as file:
+                file.write(f"<rss><channel>{''.join(items[:FEED_SIZE])}</channel></rss>")
+
+    began = time.monotonic()
+    command = [os.environ["PROGRAM"], name]
+    run = subprocess.run(command, capture_output=True, encoding="utf-8", timeout=time_limit)
+    seconds = time.monotonic() - began
+    print(f"{name}: {seconds:.1f} s")
+    assert run.returncode == 0 and " 2,871 stories," in run.stdout, run.stdout + run.stderr
+    return seconds
+
+
+limit = 5 + 5 * check_dates("own-dates", lambda number: START + INTERVAL * number)
+check_dates("one-date", lambda _: START - timedelta(days=1), None, limit)
+check_dates("one-date-and-headline", lambda _: START - timedelta(days=1), "عاجل", limit)
+
+
 # A live page is one long story that's updated at every fetch for a month. Only the fetch after
 # that may have a fault.
 LIVE_PAGE = dict(guid="gold", page=1, headline=prose(10), summary=prose(50), article=prose(500))
