@@ -146,10 +146,8 @@ fn Audit.examine(edit self, later: Sighting) {
   }
 
   (item, profile) = (@archive.item(later), @archive.profile(later))
-  if not item.date.is_empty() and profile.published is none { @unreadable_dates += 1 }
-  if not item.updated.is_empty() and profile.updated is none { @unreadable_dates += 1 }
-  if profile.published is some(Stamp { offset: none, .. }) { @zoneless_dates += 1 }
-  if profile.updated is some(Stamp { offset: none, .. }) { @zoneless_dates += 1 }
+  @unreadable_dates += count_unreadable(item, profile)
+  @zoneless_dates += count_zoneless(profile)
 
   placement = @stories.place(@archive, later)
   story = Subject.story(placement.story)
@@ -169,6 +167,22 @@ fn Audit.examine(edit self, later: Sighting) {
   }
 
   note_date(edit @with_date, @archive.profile(later), later)
+}
+
+fn count_unreadable(item: Item, profile: Profile) -> Int {
+  claim 0 <= result <= 2
+  claim (result > 0)
+    == ((item.date != "" and profile.published is none)
+      or (item.updated != "" and profile.updated is none))
+
+  var count = 0
+  if not item.date.is_empty() and profile.published is none { count += 1 }
+  if not item.updated.is_empty() and profile.updated is none { count += 1 }
+  count
+}
+
+fn count_zoneless(profile: Profile) -> Int {
+  [profile.published, profile.updated].count(stamp => stamp is some(Stamp { offset: none, .. }))
 }
 
 // An item may be reissued with too little left to prove it, and its old date would then pass for a
@@ -191,6 +205,11 @@ fn Audit.check(edit self, pair: Pair, fault: Fault, subject: Subject) {
 
 // Returns none if the story can say nothing about the time zone.
 fn Audit.arrival(self, sighting: Sighting) -> Arrival? {
+  claim (result is none) == (usable_date(@archive, sighting, @last_with_news) is none)
+  claim if result is some(arrival) {
+    arrival.sighting == sighting and is_between_fetches(arrival, @archive, @last_with_news)
+  }
+
   stamp = try @archive.profile(sighting).date()
   dated = try stamp.moment()
   if sighting.version == 0 or stamp.is_midnight() { return none }
@@ -213,7 +232,7 @@ spec fn usable_date(archive: Archive, sighting: Sighting, last_with_news: Size) 
   offset = stamp.offset else return none
   if sighting.version == 0 or stamp.clock.round_down(24h) == stamp.clock { return none }
   moment = stamp.clock - offset
-  if moment == moment.round_down(24h) + 21h or moment == moment.round_down(24h) + 22h {
+  if moment - moment.round_down(24h) == 21h or moment - moment.round_down(24h) == 22h {
     return none
   }
 
