@@ -1,52 +1,40 @@
 # Notes
 
 ## Open questions
-- **Should a date at exactly midnight count toward a day's error?** We still leave it out, since it
-  usually stands for a whole day, and counting it could blame a publisher whose dates are right
-  (rule 8). So rule 9 needs three impossible dates besides any at midnight (see Time zones for the
-  others that are left out). Cairo's midnight written as 22:00 GMT does count, and can be blamed.
-- **Should an old story that turns up below known ones be judged for its time zone?** It is, if no
-  snapshot had it. Three of them, on a day with no other news, can pass for dates that are behind
-  (rule 8). Going by the feed's order would stop that, but would trust every feed to be sorted.
-- **How is a section's page told from a story's, when there's no body to compare?** Nothing in a
-  feed says, so we go by the address, and by the date where that's unclear (see One story or two). A
-  section with an unknown name, such as `/cairo`, still passes for a story's page if the dates are
-  the same or missing, and `/gold-prices-today` always does, which falls short of rule 2. The other
-  way round, a bare headline at `/metro` that's reissued with a new date goes unreported.
-- **Should more be reported when the evidence is thin?** We'd rather miss a fault than blame a
-  correction, so each of these gets "no faults":
-  - a story that's reissued at its own link while the old item is still listed, if the new headline
-    is unrelated or three wordings are listed at once, since the link then counts as boilerplate
-  - an identifier that goes from "Gold prices" to "Dollar prices", with another link and body
-  - an identifier that goes to an unrelated headline, if there's no body and no new link
-- **Is a correction at a new link, or with no link, a reissue if it now plainly matches another
-  story?** We say so, despite rule 5, since a feed that numbers its items by position looks the same.
-- **Is an old wording that comes back a stale copy, or a correction that was undone?** We take it for
-  a stale copy, and compare what comes next with the newest wording. If it was really undone, a bump
-  after that counts as a correction, and making the correction again with a new date counts as a bump.
-- **Should a change outside the headline, summary and article count as a correction?** It doesn't,
-  since comment counts and the like change all the time. So a new date is a bump if only a picture's
-  caption, a part with an unknown name, or a `<Word>` in an RSS title (which is HTML) was corrected.
-- **Should a publisher exit with 0 if much of it couldn't be checked?** It does if its dates can't be
-  read (`08/01/2027`, `GMT+2`), and the report counts them. It does with no warning if its dates have
-  no known zone (`CAT`), or if its items have an identifier but wording under unknown names.
-- **Is it a reissue if vowel marks change in a link that serves as the identifier?** We say so,
-  since the aggregator sees a new identifier. It's still counted as one story (rule 4).
-- **Should a publisher whose snapshots never have an item be healthy?** We say so, since an empty
-  feed is valid. Stories that are written as attributes, as in `<story title="…"/>`, pass for that.
+- **Are two undated headlines one story if their identifiers differ only in vowel marks?** We say so
+  at a page such as `/cairo`, and call it a reissue, although missing dates are never the same.
+  Otherwise marks in a link that serves as the identifier would split a story, against rule 4. With
+  two different dates they're still two stories.
+- **How far does rule 11 reach?** Such a story is never judged, but its snapshot still counts as one
+  with something new, so later stories are set against it and its old date. And if the last snapshot
+  with news has no date with a known zone, a story is judged however early it's dated.
 
 ## Rules that must always hold
 1. A story that simply drops off the end of a feed is never a fault.
-2. Matching headlines alone never prove that two items are one story.
+2. Matching headlines alone never prove that two items are one story. The exception is a section's
+   page that passes for a story's: `/cairo` does if the dates are the same, and `/gold-prices-today`
+   always does (see One story or two).
 3. Fetching an unchanged feed again adds no findings and changes no counts.
 4. Optional Arabic vowel marks never make one story look like two, or like a correction.
-5. A publisher is never blamed for an ordinary correction.
+5. A publisher is never blamed for an ordinary correction, with these exceptions (see Faults):
+   - One at a new link, or with no link, is a reissue if it now plainly matches another story.
+   - One that was undone, and is made again with a new date, is a bump.
+   - One outside the headline, summary and article is a bump if it comes with a new date.
 6. Each finding names a pair of snapshots that shows the fault, and no smaller pair does (see Evidence).
 7. A snapshot that can't be read is reported, and never passes for a healthy feed.
 8. A publisher whose dates are right, and whose stories reach the feed in under half an hour, is
-   never blamed for its time zone.
-9. An error that's the same on all of a day's new stories, and makes at least three of their dates
-   impossible, gets that publisher a time zone finding, whatever the other days hold.
+   never blamed for its time zone. The exceptions are old stories that no snapshot had, and dates
+   that stand for a whole day, unless rule 9 leaves them out.
+9. An error of whole hours, up to 14, that's the same on all of a day's new stories, and makes at
+   least three of their dates impossible, gets that publisher a time zone finding, whatever the
+   other days hold. These dates are left out (see Time zones):
+   - those in the first snapshot, and those that can't be read or have no known zone
+   - those at midnight as they're written, or at exactly 21:00:00 or 22:00:00 UTC
+   - one that's earlier than every date in the snapshot that it's set against
+   - a possible reissue's old date
+10. Exit 0 means that every publisher had an item with wording, and that every snapshot and date was
+    read.
+11. A story dated before all that the feed had listed never adds a time zone finding.
 
 ## Other rules
 ### Reading
@@ -59,14 +47,21 @@
   begin with a dot are ignored.
 - So is a file with an `item` or `entry` that its format wouldn't list: outside the channel, in other
   capitals, under another prefix, with no start tag, directly inside another, or in a second feed.
-- So is a file whose items are all blank, as they are if their parts have unknown names. An item's
-  parts may be in any capitals.
+- So is a file that has items, but none with wording: a headline, summary or article that's more than
+  markup, marks or invisible characters. Parts with unknown names aren't read. An item's parts may
+  be in any capitals.
 - A feed with no items is read, unless it has an unknown element with others inside, which may be a
-  story under another name.
+  story under another name. Stories that are written as attributes, as in `<story title="…"/>`, pass
+  for none.
+- A publisher is "not checked" if snapshots were read and none had an item, even if others were
+  skipped. Empty snapshots among others are valid.
+- Dates that can't be read (`08/01/2027`, `GMT+2`) are counted, and so are those with no known zone
+  (`CAT`). An item's publication date and last update count apart, and again whenever it changes.
 - If a format's own part is missing or blank, one with a usual name is read instead, under any prefix
   but `media:`: `title`; `description` or `summary`; `encoded`, `content` or `full-text`; `date`,
   `published` or `issued`; and `updated` or `modified`.
-- An item with no identifier is identified by its link, as it's written.
+- An item with no identifier is identified by its link, as it's written. So if vowel marks change in
+  that link, it's reissued, since the aggregator sees a new identifier. It's still one story.
 - A feed is unchanged if it has the same items, in any order. The report counts versions, not fetches.
 - An item that differs from an earlier one only in its vowel marks is that item again, and nothing
   new, though it makes a new version of the feed. Marks in an identifier do count.
@@ -83,7 +78,9 @@
 - At the same link, items are one story if half of the shorter body's words match, or if half of the
   shorter headline's do and the bodies aren't unrelated. Texts are unrelated if under a quarter match.
 - If either body has under three words, the link also has to be plainly a story's (a number or a
-  three-word slug, and no `section`, `category` or `tag`), or else the dates have to be the same.
+  three-word slug, and no `section`, `category` or `tag`), or else the dates have to be the same. A
+  missing or unreadable date is never the same as another. So a bare headline at `/metro` that's
+  reissued with a new date, or with none, goes unreported.
 - Otherwise it takes four fifths of both bodies (six words at least), the same numbers and weekdays,
   and either the same headline, or the same body with half of the headline.
 - Items are different stories if both headline and body are unrelated. With different links, an
@@ -96,6 +93,18 @@
 ### Faults
 - Any edit to the wording is a correction, even a comma or a hamza, and may come with a new date. A
   change in markup or vowel marks isn't one.
+- Nor is a change outside the headline, summary and article, since comment counts and the like change
+  all the time. That goes for a picture's caption, a part with an unknown name, and a `<Word>` in an
+  RSS title (which is HTML).
+- A correction at a new link, or with no link, is a reissue if it now plainly matches another story,
+  since a feed that numbers its items by position looks the same.
+- An old wording that comes back is taken for a stale copy, and what comes next is compared with the
+  newest wording. If a correction was really undone, a bump after that counts as a correction.
+- We'd rather miss a fault than blame a correction, so each of these gets "no faults":
+  - a story that's reissued at its own link while the old item is still listed, if the new headline
+    is unrelated or three wordings are listed at once, since the link then counts as boilerplate
+  - an identifier that goes from "Gold prices" to "Dollar prices", with another link and body
+  - an identifier that goes to an unrelated headline, if there's no body and no new link
 - Where two stories are listed under one identifier, changing either doesn't recycle it again, as
   long as it keeps its own page or is plainly the same story.
 - A story with a new identifier is reissued, and isn't also counted as corrected or bumped.
@@ -117,9 +126,14 @@
   alone, and if it's not so of a week, each of that week's days is.
 - A story belongs to the UTC day of the first fetch that had it. Weeks begin on Monday.
 - Periods with the same error make one finding, and findings come in the order that they began.
-- Dates with no zone or at midnight, and the first snapshot's, aren't used. Nor is one that
-  earlier snapshots had on twenty items, or on one that this may be a reissue of: one that isn't
-  plainly another story, and shares a quarter of the headline or half of the body.
+- Midnight usually stands for a whole day. 21:00 and 22:00 UTC are Cairo's, and are both left out in
+  any season and however they're written.
+- A story is set against the last snapshot with anything new. All of that one's dates with a known
+  zone are compared, both of publication and of the last update. If it has none, the story is
+  judged. The feed's order has no say.
+- A possible reissue's date is one that an earlier snapshot had on an item that isn't plainly another
+  story, and shares a quarter of the headline or half of the body. How many other stories had the
+  date has no say.
 - A feed that always runs hours late is reported as "behind (or the feed runs that late)", since
   snapshots can't tell the two apart.
 
