@@ -1,19 +1,14 @@
 # Notes
 
 ## Open questions
-- **Are two undated headlines one story if their identifiers differ only in vowel marks?** We say so
-  at a page such as `/cairo`, and call it a reissue, although missing dates are never the same.
-  Otherwise marks in a link that serves as the identifier would split a story, against rule 4. With
-  two different dates they're still two stories.
-- **How far does rule 11 reach?** Such a story is never judged, but its snapshot still counts as one
-  with something new, so later stories are set against it and its old date. And if the last snapshot
-  with news has no date with a known zone, a story is judged however early it's dated.
+None.
 
 ## Rules that must always hold
 1. A story that simply drops off the end of a feed is never a fault.
 2. Matching headlines alone never prove that two items are one story. The exception is a section's
    page that passes for a story's: `/cairo` does if the dates are the same, and `/gold-prices-today`
-   always does (see One story or two).
+   always does. So does `/cairo` for two undated items whose identifiers differ only in vowel marks
+   (see One story or two).
 3. Fetching an unchanged feed again adds no findings and changes no counts.
 4. Optional Arabic vowel marks never make one story look like two, or like a correction.
 5. A publisher is never blamed for an ordinary correction, with these exceptions (see Faults):
@@ -34,7 +29,12 @@
    - a possible reissue's old date
 10. Exit 0 means that every publisher had an item with wording, and that every snapshot and date was
     read.
-11. A story dated before all that the feed had listed never adds a time zone finding.
+11. A story dated before all that the feed had listed never adds a time zone finding, with these
+    limits:
+    - It's never judged, but its snapshot still counts as one with something new, so later stories
+      are set against that snapshot and its old date.
+    - If the last snapshot with news has no date with a known zone, a story is judged however early
+      it's dated.
 
 ## Other rules
 ### Reading
@@ -81,6 +81,9 @@
   three-word slug, and no `section`, `category` or `tag`), or else the dates have to be the same. A
   missing or unreadable date is never the same as another. So a bare headline at `/metro` that's
   reissued with a new date, or with none, goes unreported.
+- Two undated headlines at a page such as `/cairo` are still one story, and a reissue, if their
+  identifiers differ only in vowel marks. Otherwise marks in a link that serves as the identifier
+  would split a story, against rule 4. With two different dates they're two stories.
 - Otherwise it takes four fifths of both bodies (six words at least), the same numbers and weekdays,
   and either the same headline, or the same body with half of the headline.
 - Items are different stories if both headline and body are unrelated. With different links, an
