@@ -1,7 +1,9 @@
 # Notes
 
 ## Open questions
-None.
+- **Is an escaped vowel mark in a link, such as `%D9%8E`, only a change of marks?** It never splits a
+  story or counts as a correction, but the report takes the item for a changed one, as it does after
+  any other change to a link. So `--actions` gives it a line, which says `hide`.
 
 ## Rules that must always hold
 1. A story that simply drops off the end of a feed is never a fault.
@@ -35,6 +37,11 @@ None.
       are set against that snapshot and its old date.
     - If the last snapshot with news has no date with a known zone, a story is judged however early
       it's dated.
+12. Later snapshots never change or remove a publisher's `--actions` lines. They only add lines after
+    them.
+13. Each story has exactly one `show`, and the lines agree with the report on the number of stories,
+    and of times that each fault happened.
+14. Fetching an unchanged feed again adds no lines.
 
 ## Other rules
 ### Reading
@@ -148,3 +155,20 @@ None.
 - For a time zone, the pairs are those that a story arrived between: the first snapshot that has it,
   and the last one before that with anything new. A pair shows one impossible date, and the heading
   says how many stories agree.
+
+### Actions
+- Each item that no earlier snapshot had gets one line. It gets no other for staying, coming back,
+  being listed twice, or changing only vowel marks outside its identifier.
+- Of an item that's listed twice, the line has the place and the link of the lower copy.
+- The action is `show` on a story's first line, `update` if the story has never had this wording, and
+  otherwise `hide`. A wording is the headline, summary and article, compared as for a correction. So
+  a correction that's undone is never an update, and readers keep the corrected wording.
+- A story's date is its first item's publication date, or its last update if no publication date can
+  be read. The time of that item's fetch is used instead if the date is missing, can't be read, has no
+  known zone or is later than the fetch, or if the time zone check judges it and finds it impossible.
+  A publication date with no zone gives way to the fetch, and not to the last update.
+- Fractions of a second are dropped after the date has been judged.
+- Control characters, line and paragraph separators, and the characters that override or isolate a
+  text's direction are written as JSON escapes. Plain direction marks are printed as they are.
+- The exit code is the report's. Its warnings go to standard error, apart from the count of skipped
+  files, which are each named there already.
