@@ -19,6 +19,7 @@ pub type Audit {
   pub readonly corrections: Int = 0,
   pub readonly unreadable_dates: Int = 0,
   pub readonly zoneless_dates: Int = 0,  // those that were read, but have no known zone
+  blamed: Set<(Fault, Size)> = Set(),    // the revisions that each fault was counted for
   arrivals: List<Arrival> = [],
   last_with_news: Size = 0,                       // the latest version that had anything new
   with_date: Map<Stamp, List<Sighting>> = Map(),  // every item that has had each date
@@ -89,6 +90,19 @@ pub fn Audit.add(edit self, snapshot: Snapshot) {
 pub fn Audit.drifts(self) -> List<Drift> { time_zone.drifts(@arrivals) }
 
 pub fn Audit.has_faults(self) -> Bool { not @cases.is_empty() or not @drifts().is_empty() }
+
+// Returns the faults that were counted when a revision was first seen.
+pub fn Audit.faults_of(self, revision: Size) -> List<Fault> {
+  Fault.all.filter(fault => @blamed.has((fault, revision)))
+}
+
+// Whether a revision's date was judged for the time zone, and can't be right as it's written.
+pub fn Audit.has_impossible_date(self, revision: Size) -> Bool {
+  at = @arrivals.partition_point(each => each.sighting.revision < revision)
+  @arrivals.get(at) is some(arrival)
+    and arrival.sighting.revision == revision
+    and not arrival.fits(0)
+}
 
 fn Audit.examine(edit self, later: Sighting) {
   // A correction isn't a recycled id, and says nothing of the time zone. If it kept its own page
@@ -200,7 +214,9 @@ fn note_date(edit with_date: Map<Stamp, List<Sighting>>, profile: Profile, sight
 }
 
 fn Audit.check(edit self, pair: Pair, fault: Fault, subject: Subject) {
-  if faults.shows(@archive, pair, fault) { @cases.increment((fault, subject)) }
+  if not faults.shows(@archive, pair, fault) { return }
+  @cases.increment((fault, subject))
+  @blamed.add((fault, pair.later.revision))
 }
 
 // Returns none if the story can say nothing about the time zone.

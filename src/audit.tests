@@ -21,6 +21,13 @@ test "the audit finds just what the newsroom did" (steps: List<Step>) {
   }
 }
 
+test "each fault is held against the item that brought it" (steps: List<Step>) {
+  room = newsroom.run(steps)
+  audit = Audit.of(hourly(room.feeds))
+  by_revision = List.filled_by(audit.stories.story_of.size, revision => audit.faults_of(revision))
+  expect by_revision.flat_map(found => found) == room.faults
+}
+
 test "a story may drop off, and come back" {
   expect faults_in([[wheat, metro], [story(1), wheat], [], [story(1), wheat, metro]]) == []
 }
@@ -63,6 +70,21 @@ test "each new story is set against the fetches that it arrived between" (
   })
 
   expect found == paper.debuts
+}
+
+test "each impossible date is held against the item that had it" (days: Days, style: Style) {
+  var paper = Publisher(style)
+  for day in days { _ = paper.publish(day.stories(), day.hours) }
+  audit = Audit.of(paper.snapshots)
+  var found = List<Text>()
+  for revision in 0..audit.stories.story_of.size {
+    if audit.has_impossible_date(revision) {
+      found.push(audit.archive.revision_item(revision).date)
+    }
+  }
+
+  expect found
+    == paper.debuts.filter(debut => not debut.is_possible(0)).map(debut => "{debut.dated}")
 }
 
 test "right dates aren't blamed for a delay under half an hour" (days: Days, style: Style) {

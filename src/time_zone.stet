@@ -251,7 +251,7 @@ fn count_fitting(arrivals: [Arrival], hours: Int) -> Int {
 }
 
 // Whether the story's date is possible if the publisher's dates are `hours` ahead.
-fn Arrival.fits(self, hours: Int) -> Bool {
+pub fn Arrival.fits(self, hours: Int) -> Bool {
   @absent_at - delay_limit < @dated - 1h * hours <= @present_at + clock_tolerance
 }
 
