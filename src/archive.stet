@@ -162,7 +162,7 @@ fn Archive.file(edit self, item: Item) -> Size {
   claim every key, _ in old @revisions { @revisions.has(key) }
 
   // Taking the marks out at every fetch would be slow.
-  if (@revisions.position(item) else @marked.get(item)) is some(known) { return known }
+  if @revision_of(item) is some(known) { return known }
   unmarked = item.unmarked()
   proof feed.unmarking_twice_is_once(item)
   prove unmarked.unmarked() == unmarked
@@ -173,6 +173,11 @@ fn Archive.file(edit self, item: Item) -> Size {
 
   if item != unmarked { @marked[item] = revision }
   revision
+}
+
+// Finds any item that has been filed, with the vowel marks that it had then.
+pub fn Archive.revision_of(self, item: Item) -> Size? {
+  @revisions.position(item) else @marked.get(item)
 }
 
 // The item has no vowel marks, so they can't sway what's found.

@@ -1,0 +1,64 @@
+// Tells the aggregator what to do with each of one publisher's items.
+import ./archive { Snapshot }
+import ./audit { Audit }
+import ./faults { Fault }
+
+pub type Action = show | update | hide
+
+// `item` is a file's name and a place in it, and `story` is the `item` of the story's first line.
+pub data Line {
+  publisher: Text,
+  item: Text,
+  id: Text,
+  link: Text,
+  story: Text,
+  action: Action,
+  faults: List<Fault>,
+  story_number: Size,  // the audit's
+}
+
+pub type Actions {
+  publisher: Text,
+  pub readonly lines: List<Line> = [],                // one for each revision
+  first_lines: Map<Size, Size> = Map(),               // by story
+  wordings: Set<(Size, (Text, Text, Text))> = Set(),  // all that each story has had
+}
+
+pub fn Actions.new(publisher: Str) -> Actions { Actions { publisher } }
+
+// Adds a line for each item that's new in a snapshot. It has to be called for each snapshot, just
+// after that was added to the audit.
+pub fn Actions.add(edit self, audit: Audit, snapshot: Snapshot) {
+  // Of an item that's listed twice, this keeps the lower copy.
+  var positions = Map<Size?, Size>()
+  for at, item in snapshot.items { positions[audit.archive.revision_of(item)] = at }
+
+  while @lines.size < audit.stories.story_of.size {
+    at = positions.get(@lines.size) else panic("each new revision is in the latest snapshot")
+    @add_line(audit, snapshot, at)
+  }
+}
+
+// `at` is the position in the snapshot of the next revision.
+fn Actions.add_line(edit self, audit: Audit, snapshot: Snapshot, at: Size) {
+  (revision, item, place) = (@lines.size, snapshot.items[at], "{snapshot.name}#{at + 1}")
+  story_number = audit.stories.story_of[revision]
+  is_new_wording = @wordings.add((story_number, faults.plain_wording(item)))
+  (story, action) = if @first_lines.get(story_number) is some(first) {
+    (copy @lines[first].item, if is_new_wording { Action.update } else { Action.hide })
+  } else {
+    @first_lines[story_number] = revision
+    (copy place, Action.show)
+  }
+
+  @lines.push(Line {
+    publisher: @publisher,
+    item: place,
+    id: if item.id.is_empty() { item.link } else { item.id },
+    link: item.link,
+    story,
+    action,
+    faults: audit.faults_of(revision),
+    story_number,
+  })
+}

@@ -1,0 +1,123 @@
+import ./feed { Item }
+import ./newsroom { Step }
+import ./samples { hourly, metro, wheat }
+
+fn actions_for(snapshots: [Snapshot]) -> Actions {
+  var audit = Audit.of([]), actions = Actions("nile")
+  for snapshot in snapshots {
+    audit.add(snapshot)
+    actions.add(audit, snapshot)
+  }
+
+  actions
+}
+
+fn lines_for(feeds: [List<Item>]) -> List<Line> { actions_for(hourly(feeds)).lines }
+
+// Each line's item, story and action.
+fn outline(feeds: [List<Item>]) -> List<Text> {
+  lines_for(feeds).map(line => "{line.item} {line.story} {line.action}")
+}
+
+const corrected = Item { ..metro, summary: "{metro.summary} صباحا" }
+
+test "an item gets one line, from the bottom up, however often it's listed" {
+  marked = Item { ..metro, headline: "{metro.headline}\u{64e}" }
+  expect outline([[metro, wheat, metro], [wheat], [], [wheat, marked]])
+    == ["0#3 0#3 show", "0#2 0#2 show"]
+}
+
+test "a line has the vowel marks of the copy that it names" {
+  links = each(["/مصر", "/مِصر"], ["/مِصر", "/مصر"], ["/مِصر", "/مصرُ"])
+  lines = lines_for([links.map(link => Item { ..metro, link })])
+  expect lines.map(line => (line.item[..], line.link[..])) == [("0#2", links[1][..])]
+}
+
+test "a link serves for a blank identifier" {
+  expect lines_for([[Item { ..metro, id: "" }]])[0].id == metro.link
+}
+
+test "only a wording that the story never had is an update" {
+  marked = Item { ..metro, id: "3", summary: "\u{64e} {metro.summary}" }
+  with_article = Item { ..metro, id: "3", article: "نص" }
+  lines = lines_for([
+    [metro],
+    [Item { ..corrected, id: "2" }],
+    [marked],
+    [Item { ..corrected, id: "3" }],
+    [with_article],
+  ])
+
+  expect lines.map(line => line.action) == [:show, :update, :hide, :hide, :update]
+  expect lines.all(line => line.story == "0#1")
+}
+
+test "a wording that only another story had is an update" {
+  flash = Item { ..metro, id: "2", link: "/2", summary: "سنوافيكم بالتفاصيل الكاملة بعد قليل" }
+  expect outline([[flash, metro], [Item { ..flash, summary: metro.summary }, metro]])
+    == ["0#2 0#2 show", "0#1 0#1 show", "1#1 0#1 update"]
+}
+
+test "a story that's listed twice in one snapshot is shown once" {
+  expect outline([[Item { ..corrected, id: "3" }, Item { ..metro, id: "2" }, metro]])
+    == ["0#3 0#3 show", "0#2 0#3 hide", "0#1 0#3 update"]
+}
+
+test "the lines say just what the newsroom did" (steps: List<Step>) {
+  room = newsroom.run(steps)
+  lines = lines_for(room.feeds)
+  shown = lines.filter(line => line.action is :show)
+  expect shown.size == room.stories
+  expect Set.of(shown.map(line => copy line.item)) == Set.of(lines.map(line => copy line.story))
+  expect lines.count(line => line.action is :update) == room.corrections
+  expect lines.flat_map(line => line.faults) == room.faults
+  expect lines.all(
+    line => (line.action is :hide) == line.faults.any(fault => fault is not :recycled)
+  )
+}
+
+// An item made of parts that others have too, so that stories split, merge and swap identifiers.
+data Draft { id: Third, link: Third, headline: Third, summary: Third, hour: Third, is_marked: Bool }
+type Third = Int where 0 <= it <= 2
+
+fn Draft.item(self) -> Item {
+  Item {
+    id: if @id == 0 { "" } else { "{@id}" },
+    link: if @link == 0 { "" } else { samples.story(@link).link },
+    headline: samples.story(@headline).headline + if @is_marked { "\u{64e}" } else { "" },
+    summary: samples.story(@summary).summary,
+    date: "1970-01-01T0{@hour}:10Z",
+  }
+}
+
+fn feeds_of(drafts: [[Draft; 3]]) -> List<List<Item>> {
+  drafts.map(feed => feed.map(draft => draft.item()))
+}
+
+test "the lines agree with the report, whatever the feed does" (drafts: List<[Draft; 3]>) {
+  feeds = feeds_of(drafts)
+  (audit, lines) = (Audit.of(hourly(feeds)), lines_for(feeds))
+  expect lines.size == Set.of(feeds.flat_map(items => items.map(item => item.unmarked()))).size
+
+  by_story = lines.group_by(line => copy line.story)
+  expect by_story.size == audit.stories.revisions.size
+  for story, its_lines in by_story {
+    expect its_lines[0].item == story and its_lines[0].action is :show
+    expect its_lines.count(line => line.action is :show) == 1
+  }
+
+  for fault in Fault.all {
+    expect lines.count(line => line.faults.has(fault))
+      == audit.cases.filter((key, _) => key.0 == fault).values().sum()
+  }
+}
+
+test "later snapshots only add lines, and an unchanged one adds none" (drafts: List<[Draft; 3]>) {
+  feeds = feeds_of(drafts)
+  lines = lines_for(feeds)
+  for count in 1..=feeds.size {
+    earlier = lines_for(feeds[..count])
+    expect earlier == lines[..earlier.size]
+    expect lines_for(feeds[..count] + [feeds[count - 1].reversed()]) == earlier
+  }
+}
