@@ -1,6 +1,8 @@
 // Tells the aggregator what to do with each of one publisher's items.
+import time
 import ./archive { Snapshot }
 import ./audit { Audit }
+import ./dates { Stamp }
 import ./faults { Fault }
 
 pub type Action = show | update | hide
@@ -14,6 +16,7 @@ pub data Line {
   story: Text,
   action: Action,
   faults: List<Fault>,
+  date: Text,
   story_number: Size,  // the audit's
 }
 
@@ -44,11 +47,14 @@ fn Actions.add_line(edit self, audit: Audit, snapshot: Snapshot, at: Size) {
   (revision, item, place) = (@lines.size, snapshot.items[at], "{snapshot.name}#{at + 1}")
   story_number = audit.stories.story_of[revision]
   is_new_wording = @wordings.add((story_number, faults.plain_wording(item)))
-  (story, action) = if @first_lines.get(story_number) is some(first) {
-    (copy @lines[first].item, if is_new_wording { Action.update } else { Action.hide })
+  (story, action, date) = if @first_lines.get(story_number) is some(number) {
+    first = @lines[number]
+    (copy first.item, if is_new_wording { Action.update } else { Action.hide }, copy first.date)
   } else {
     @first_lines[story_number] = revision
-    (copy place, Action.show)
+    stamp = audit.archive.revision_profile(revision).date()
+    moment = timeline_date(stamp, snapshot.fetched, audit.has_impossible_date(revision))
+    (copy place, Action.show, in_whole_seconds(moment))
   }
 
   @lines.push(Line {
@@ -59,6 +65,15 @@ fn Actions.add_line(edit self, audit: Audit, snapshot: Snapshot, at: Size) {
     story,
     action,
     faults: audit.faults_of(revision),
+    date,
     story_number,
   })
 }
+
+// A story goes at its first item's date if that can be believed, and otherwise at its fetch.
+fn timeline_date(stamp: Stamp?, fetched: Moment, is_impossible: Bool) -> Moment {
+  dated = stamp?.moment() else fetched
+  if is_impossible or dated > fetched { fetched } else { dated }
+}
+
+fn in_whole_seconds(moment: Moment) -> Text { "{time.format(moment).cut('.').0}Z" }

@@ -1,5 +1,6 @@
 import ./feed { Item }
 import ./newsroom { Step }
+import ./publisher { Days, Publisher, Style }
 import ./samples { hourly, metro, wheat }
 
 fn actions_for(snapshots: [Snapshot]) -> Actions {
@@ -104,6 +105,7 @@ test "the lines agree with the report, whatever the feed does" (drafts: List<[Dr
   for story, its_lines in by_story {
     expect its_lines[0].item == story and its_lines[0].action is :show
     expect its_lines.count(line => line.action is :show) == 1
+    expect its_lines.all(line => line.date == its_lines[0].date)
   }
 
   for fault in Fault.all {
@@ -119,5 +121,59 @@ test "later snapshots only add lines, and an unchanged one adds none" (drafts: L
     earlier = lines_for(feeds[..count])
     expect earlier == lines[..earlier.size]
     expect lines_for(feeds[..count] + [feeds[count - 1].reversed()]) == earlier
+  }
+}
+
+// The date of the last story in hourly snapshots, which begin at midnight on 1970-01-01.
+fn last_date(feeds: [List<Item>]) -> Text { (lines_for(feeds).last() else panic("no line")).date }
+
+test "a story has its publication date, or else its last update, or else its fetch" {
+  (early, earlier, fetch) = ("1969-12-31T23:10:00Z", "1969-12-31T20:10:00Z", "1970-01-01T00:00:00Z")
+  (date, updated, expected) = each(
+    (earlier, early, earlier),
+    ("", early, early),
+    ("soon", early, early),
+    ("1970-01-01T01:10:00.9+02:00", "", early),
+    ("0001-01-01T00:00:00Z", "", "0001-01-01T00:00:00Z"),
+    ("", "", fetch),
+    ("soon", "later", fetch),
+    ("1969-12-31T20:10:00", early, fetch),
+    ("1970-01-01T00:00:01Z", early, fetch),
+    ("", "9999-12-31T23:59:59-14:00", fetch),
+  )
+
+  expect last_date([[Item { ..metro, date, updated }]]) == expected
+}
+
+test "a fetch's time is in whole seconds too" {
+  items = [Item { ..metro, date: each("", "1970-01-01T00:00:02Z") }].list()
+  lines = actions_for([Snapshot { name: "", fetched: Moment.epoch() + 1999ms, items }]).lines
+  expect lines[0].date == "1970-01-01T00:00:01Z"
+}
+
+test "one date that's judged to be impossible gives way to the fetch" {
+  (date, expected) = each(
+    ("1969-12-31T23:30:00Z", "1970-01-01T01:00:00Z"),
+    ("1969-12-31T23:30:00.5Z", "1969-12-31T23:30:00Z"),
+    ("1969-12-31T22:00:00Z", "1969-12-31T22:00:00Z"),  // Cairo's midnight
+    ("1969-12-31T11:59:59Z", "1969-12-31T11:59:59Z"),  // before all that was listed
+  )
+
+  expect last_date([[Item { ..wheat, date: "1969-12-31T12:00Z" }], [Item { ..metro, date }]])
+    == expected
+}
+
+test "each story is placed where its publisher's dates allow" (days: Days, style: Style) {
+  var paper = Publisher(style)
+  for day in days { _ = paper.publish(day.stories(), day.hours) }
+  dates_by_item =
+    Map.of(actions_for(paper.snapshots).lines, line => (copy line.item, time.parse(line.date)))
+  for debut in paper.debuts {
+    snapshot = paper.snapshots.last_where(each => each.fetched == debut.present_at)
+      else panic("it was fetched")
+    at = snapshot.items.find_where(item => item.date == "{debut.dated}") else panic("it was listed")
+    is_believed = debut.is_possible(0) and debut.dated <= debut.present_at
+    expect dates_by_item["{snapshot.name}#{at + 1}"]
+      == if is_believed { debut.dated } else { debut.present_at }
   }
 }

@@ -193,7 +193,11 @@ pub fn Archive.item_as_written(self, sighting: Sighting) -> read Item {
 }
 
 pub fn Archive.profile(self, sighting: Sighting) -> read Profile {
-  @revisions.value_at(sighting.revision).profile
+  @revision_profile(sighting.revision)
+}
+
+pub fn Archive.revision_profile(self, revision: Size) -> read Profile {
+  @revisions.value_at(revision).profile
 }
 
 pub fn Archive.listing(self, sighting: Sighting) -> Listing {
