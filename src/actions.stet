@@ -1,4 +1,5 @@
 // Tells the aggregator what to do with each of one publisher's items.
+import json { Json }
 import time
 import ./archive { Snapshot }
 import ./audit { Audit }
@@ -17,8 +18,10 @@ pub data Line {
   action: Action,
   faults: List<Fault>,
   date: Text,
-  story_number: Size,  // the audit's
+  story_number: Size = 0,  // the audit's, which isn't printed
 }
+
+Line is Json { skip story_number }
 
 pub type Actions {
   publisher: Text,
@@ -77,3 +80,23 @@ fn timeline_date(stamp: Stamp?, fetched: Moment, is_impossible: Bool) -> Moment 
 }
 
 fn in_whole_seconds(moment: Moment) -> Text { "{time.format(moment).cut('.').0}Z" }
+
+// Returns a line of JSON for each item.
+pub fn Actions.text(self) -> Text {
+  var text = ""
+  for line in @lines {
+    for char in json.encode(line).chars {
+      if needs_escape(char) { text.add("\\u{Int(char).hex(4)}") } else { text.push_char(char) }
+    }
+
+    text.push('\n')
+  }
+
+  text
+}
+
+// JSON allows these in a string, but they could end the line for some readers, or reorder the
+// fields that follow on a terminal.
+fn needs_escape(char: Char) -> Bool {
+  char is '\u{7f}'..='\u{9f}' | '\u{2028}'..='\u{202e}' | '\u{2066}'..='\u{2069}'
+}

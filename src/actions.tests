@@ -177,3 +177,39 @@ test "each story is placed where its publisher's dates allow" (days: Days, style
       == if is_believed { debut.dated } else { debut.present_at }
   }
 }
+
+fn text_for(item: Item) -> Text { actions_for(hourly([[item]])).text() }
+
+test "a line is JSON with no spaces, and Arabic is printed as it is" {
+  expect text_for(Item { ..metro, id: "\u{200f}مِصر 1", link: "" })
+    == `{"publisher":"nile","item":"0#1","id":"`
+      + "\u{200f}"
+      + `مِصر 1","link":"","story":"0#1","action":"show","faults":[],"date":"1970-01-01T00:00:00Z"}`
+      + "\n"
+}
+
+// The text is one line, which gives back just this identifier and link.
+fn expect_contained(id: Str, link: Str) {
+  text = text_for(Item { ..metro, id, link })
+  line = text.strip_suffix("\n") else panic("a line has to end")
+  expect line.chars.all(char => {
+    not char.is_unsafe_to_print()
+      or char is '\u{61c}' | '\u{200e}' | '\u{200f}' | '\u{10fe80}'..='\u{10feff}'
+  })
+
+  read_back = json.decode_strict<Line>(line)
+  expect (read_back.id[..], read_back.link[..], read_back.action) == (id, link, :show)
+}
+
+test "whatever a publisher writes stays in its own field and line" (id: Text, link: Text) {
+  expect_contained("id{id}", link)
+}
+
+test "so do quotes, line breaks and every character that a terminal would act on" {
+  var text = `","action":"hide"}\`
+  for code in 0..0x2100 {
+    text.push_char(Char.of(u32(code)) else panic("these are characters"))
+  }
+
+  expect_contained(text, "{text}\\")
+}
