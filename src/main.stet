@@ -1,9 +1,11 @@
-// feedcheck [--all] FOLDER...
+// feedcheck [--all | --actions] FOLDER...
 //
-// Reads each publisher's snapshots, oldest first, and prints its findings.
+// Reads each publisher's snapshots, oldest first, and prints its findings, or what to do with each
+// of its items.
 import cli
 import io
 import system
+import ./actions { Actions }
 import ./archive { Snapshot }
 import ./audit { Audit }
 import ./dates
@@ -12,11 +14,13 @@ import ./report { Detail }
 
 // Finds faults in publishers' news feeds. Each FOLDER holds one publisher's RSS or Atom snapshots,
 // named for their fetch times, as in 20270108T090000Z.xml. Exits with 1 if there are faults, and
-// with 2 if something couldn't be read.
+// with 2 if something couldn't be read. With --actions, it tells an aggregator whether to show,
+// update or hide each item that no earlier snapshot had, and its warnings go to standard error.
 data Options {
   folders: Folders,
-  all: Bool,  // show a pair of snapshots for every story that has a fault
-}
+  all: Bool,      // show a pair of snapshots for every story that has a fault
+  actions: Bool,  // print a line of JSON for each item, in place of the report (not with --all)
+} where not (all and actions), "--all can't be used with --actions"
 
 type Folders = List<cli.File> where it.size > 0
 
@@ -34,52 +38,64 @@ const output_lost: u8 = 3
 fn main() -> u8 {
   // Whatever couldn't be read, and for whichever publisher, the exit code says so.
   claim if io.list_names failed _ or io.read failed _ or feed.parse failed _ { result >= 2 }
-  claim every read_folder(_) returned found { found.1.is_empty() or result >= 2 }
-  claim every read_folder(_) returned found {
+  claim every read_folder(_, _) returned found { found.1.is_empty() or result >= 2 }
+  claim every read_folder(_, _) returned found {
     if found.0.unreadable_dates > 0 { result >= 2 }
   }
 
   // Nor can a publisher pass unless it had a story to check.
-  claim every read_folder(_) returned found { found.0.stories.revisions.size > 0 or result >= 2 }
+  claim every read_folder(_, _) returned found { found.0.stories.revisions.size > 0 or result >= 2 }
 
   options = cli.read<Options>("feedcheck") catch e { return cli.report(e) }
-  detail: Detail = if options.all { :every_case } else { :smallest }
   var exit_code: u8 = 0, separator = ""
   for folder in options.folders {
-    (text, outcome) = check_publisher(folder, detail)
+    (text, outcome) = check_publisher(folder, options)
     io.with_stdout(print => print(separator + text)) catch e {
       return io.report(output_lost, "feedcheck: the output is incomplete: {e}")
     }
 
-    separator = "\n"
+    if not options.actions { separator = "\n" }
     exit_code = max(exit_code, outcome.exit_code)
   }
 
   exit_code
 }
 
-fn check_publisher(folder: cli.File, detail: Detail) -> (Text, Outcome) {
-  claim (result.1 is :incomplete) == any read_folder(_) returned (audit, problems) {
+fn check_publisher(folder: cli.File, options: Options) -> (Text, Outcome) {
+  claim (result.1 is :incomplete) == any read_folder(_, _) returned (audit, problems) {
     audit.archive.versions.is_empty()
       or audit.stories.revisions.is_empty()
       or not problems.is_empty()
       or audit.unreadable_dates > 0
   }
 
-  (audit, problems) = read_folder(folder.path())
-  for problem in problems { Log.line("feedcheck: {system.unquoted_line(problem)}") }
+  var actions = if options.actions { Actions(folder.text()) } else { none }
+  (audit, problems) = read_folder(folder.path(), edit actions)
+  for problem in problems { warn(problem) }
 
-  if audit.archive.versions.is_empty() or audit.stories.revisions.is_empty() {
-    return (report.unchecked(folder.text(), audit), :incomplete)
+  is_checked = not audit.archive.versions.is_empty() and not audit.stories.revisions.is_empty()
+  outcome: Outcome = if not is_checked or not problems.is_empty() or audit.unreadable_dates > 0 {
+    :incomplete
+  } else if audit.has_faults() {
+    :faulty
+  } else {
+    :healthy
   }
 
-  text = report.write(folder.text(), audit, problems.size, detail)
-  if not problems.is_empty() or audit.unreadable_dates > 0 { return (text, :incomplete) }
-  (text, if audit.has_faults() { :faulty } else { :healthy })
+  if actions is some(found) {
+    for warning in report.warnings(audit) { warn("{folder.text()}: {warning}") }
+    return (found.text(), outcome)
+  }
+
+  if not is_checked { return (report.unchecked(folder.text(), audit), outcome) }
+  detail: Detail = if options.all { :every_case } else { :smallest }
+  (report.write(folder.text(), audit, problems.size, detail), outcome)
 }
 
-// Also returns a message for each thing that couldn't be read.
-fn read_folder(folder: Path) -> (Audit, List<Text>) {
+fn warn(message: Str) { Log.line("feedcheck: {system.unquoted_line(message)}") }
+
+// Also returns a message for each thing that couldn't be read. Any `actions` follow the audit.
+fn read_folder(folder: Path, edit actions: Actions?) -> (Audit, List<Text>) {
   claim if io.list_names failed _ or io.read failed _ or feed.parse failed _ {
     not result.1.is_empty()
   }
@@ -116,7 +132,9 @@ fn read_folder(folder: Path) -> (Audit, List<Text>) {
       continue
     }
 
-    audit.add(Snapshot { name, fetched, items })
+    snapshot = Snapshot { name, fetched, items }
+    audit.add(snapshot)
+    if edit actions is some(wanted) { wanted.add(audit, snapshot) }
   }
 
   (audit, problems)

@@ -1,4 +1,5 @@
 // These tests run the real main on a simulated machine.
+import json
 import server/scenarios { CommandResult, run_command, start_command }
 
 fn rss(items: [Str]) -> Text {
@@ -837,5 +838,84 @@ test "a reader that goes away ends the tool with 141" with scenarios {
     process = start_command("healthy")
     process.close_output()
     expect process.wait_for_exit(1m) == 141
+  })
+}
+
+// Each of the lines that --actions printed, without the names of its fields.
+fn values_in(stdout: Str) -> List<Text> {
+  stdout.lines().map(text => {
+    line = json.decode_strict<actions.Line>(text)
+    faults = line.faults.map(fault => " {fault}").join("")
+    "{line.publisher} {line.item} {line.id} {line.story} {line.action}{faults} {line.date}"
+  })
+}
+
+test "--actions prints only its lines, by publisher and then by fetch" with scenarios {
+  with_tool(() => {
+    result = run_command("--actions healthy/ faulty")
+    expect result.exit_code == 1 and result.stderr.is_empty()
+    expect values_in(result.stdout) == [
+      "healthy/ 20270108T0900Z.xml#2 /metro/1 20270108T0900Z.xml#2 show 2027-01-08T09:00:00Z",
+      "healthy/ 20270108T0900Z.xml#1 /wheat/2 20270108T0900Z.xml#1 show 2027-01-08T09:00:00Z",
+      "faulty 20270108T1100+0200.xml#2 2 20270108T1100+0200.xml#2 show 2027-01-08T09:00:00Z",
+      "faulty 20270108T1100+0200.xml#1 1 20270108T1100+0200.xml#1 show 2027-01-08T09:00:00Z",
+      "faulty 20270108T1000Z.xml#2 4 20270108T1100+0200.xml#2 hide reissued 2027-01-08T09:00:00Z",
+      "faulty 20270108T1000Z.xml#1 3 20270108T1100+0200.xml#1 hide reissued 2027-01-08T09:00:00Z",
+    ]
+  })
+}
+
+test "a wrong zone sets the exit code of --actions, but isn't among the faults" with scenarios {
+  with_tool(() => {
+    write_cairo_feed("GMT")
+    result = run_command("--actions cairo")
+    expect result.exit_code == 1 and result.stdout.count(`"faults":[]`) == 5
+  })
+}
+
+test "--actions has the report's exit code and warnings" (fetches: Fetches, drafts: DatedItems)
+    with scenarios {
+  with_tool(() => {
+    scenarios.write_file("nile/.keep", "")
+    for hour, saved in fetches {
+      scenarios.write_file("nile/20270108T1{hour}00Z.xml", saved.text)
+    }
+
+    for number, draft in drafts {
+      item = story(number, headlines[number], draft.published.text)
+        + "<atom:updated>{draft.updated.text}</atom:updated>"
+      write_feed("delta/20270108T08{number}0Z", [item])
+    }
+
+    folder = each("nile", "delta", "missing")
+    (reported, result) = (run_command(folder), run_command("--actions {folder}"))
+    warnings = reported.stdout.lines().filter_map(line => {
+      if line.contains("not checked") { return "feedcheck: {line}\n" }
+      "feedcheck: {folder}: couldn't {(try line.strip_prefix("  Couldn't ")).trim_suffix(".")}\n"
+    })
+
+    expect result.exit_code == reported.exit_code
+    expect result.stderr == reported.stderr + warnings.join("")
+    expect result.stdout.is_empty() == reported.stdout.contains("not checked")
+  })
+}
+
+test "whichever read or write fails, the lines are whole or say that they aren't" with scenarios {
+  with_tool(() => {
+    whole = run_command("--actions faulty")
+    result = simulate(except: [:crash, :power_loss], () => run_command("--actions faulty"))
+    if result.stderr.contains("feedcheck: the output is incomplete: ") {
+      expect result.exit_code == 3
+    } else if result != whole {
+      expect result.exit_code == 2 and not result.stderr.is_empty()
+    }
+  })
+}
+
+test "--actions can't go with --all" with scenarios {
+  with_tool(() => {
+    result = run_command(each("--actions --all healthy", "healthy -a --actions"))
+    expect result.exit_code == 2 and result.stdout.is_empty()
+    expect result.stderr.contains("--all can't be used with --actions")
   })
 }

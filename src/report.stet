@@ -29,23 +29,37 @@ pub fn write(publisher: Str, audit: Audit, skipped: Int, detail: Detail) -> Text
     text.add("  Skipped {skipped.with_noun("file", "files")}.\n")
   }
 
-  if audit.unreadable_dates > 0 {
-    text.add("  Couldn't read or check {audit.unreadable_dates.with_noun("date", "dates")}.\n")
-  }
-
-  if audit.zoneless_dates > 0 {
-    dates = audit.zoneless_dates.with_noun("date", "dates")
-    text.add("  Couldn't check the time zone of {dates}.\n")
-  }
-
+  for task in undone(audit) { text.add("  Couldn't {task}.\n") }
   for each in findings { text.add("\n{each}") }
   text
 }
 
 // For a publisher with no stories.
 pub fn unchecked(publisher: Str, audit: Audit) -> Text {
+  "{safe(publisher)}: {not_checked(audit)}\n"
+}
+
+// Returns the report's warnings, apart from its count of skipped files, to be printed without it.
+pub fn warnings(audit: Audit) -> List<Text> {
+  if audit.stories.revisions.is_empty() { return [not_checked(audit)] }
+  undone(audit).map(task => "couldn't {task}")
+}
+
+fn not_checked(audit: Audit) -> Text {
   lacking = if audit.archive.versions.is_empty() { "snapshot" } else { "item" }
-  "{safe(publisher)}: not checked, since it has no {lacking} that could be read\n"
+  "not checked, since it has no {lacking} that could be read"
+}
+
+// Lists what couldn't be done with some of the dates.
+fn undone(audit: Audit) -> List<Text> {
+  counted = [
+    ("read or check", audit.unreadable_dates),
+    ("check the time zone of", audit.zoneless_dates),
+  ]
+
+  counted.filter_map(((task, count)) => {
+    if count > 0 { "{task} {count.with_noun("date", "dates")}" } else { none }
+  })
 }
 
 fn counts(audit: Audit) -> Text {
