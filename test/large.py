@@ -3,8 +3,10 @@
 misbehave. Common words are shared between stories about as often as in real news. To try more
 snapshots for each publisher, pass their number."""
 import itertools
+import json
 import os
 import random
+import re
 import subprocess
 import sys
 import time
@@ -59,6 +61,24 @@ def item(publisher, fetch, position):
     )
 
 
+# The lines of --actions have to agree with the report, and take about as long.
+def check_actions(folder, report, report_seconds):
+    began = time.monotonic()
+    command = [os.environ["PROGRAM"], "--actions", folder]
+    run = subprocess.run(command, capture_output=True, encoding="utf-8", timeout=5 + 3 * report_seconds)
+    print(f"{folder} --actions: {time.monotonic() - began:.1f} s")
+    assert run.returncode == report.returncode and not run.stderr, run.stderr
+
+    lines = [json.loads(line) for line in run.stdout.splitlines()]
+    shown = [line["item"] for line in lines if line["action"] == "show"]
+    assert f" {len(shown):,} stor" in report.stdout, len(shown)
+    assert sorted(shown) == sorted({line["story"] for line in lines})
+    for fault in ("recycled", "reissued", "bumped"):
+        heading = re.search(rf"^  {fault.title()} .*?: ([\d,]+) .*?(?:([\d,]+) times in all)?\.$", report.stdout, re.M)
+        times = int((heading[2] or heading[1]).replace(",", "")) if heading else 0
+        assert sum(fault in line["faults"] for line in lines) == times, fault
+
+
 def check(publisher, fault=None):
     os.mkdir(publisher)
     for fetch in range(SNAPSHOTS):
@@ -69,10 +89,12 @@ def check(publisher, fault=None):
 
     began = time.monotonic()
     run = subprocess.run([os.environ["PROGRAM"], publisher], capture_output=True, encoding="utf-8")
-    print(f"{publisher}: {time.monotonic() - began:.1f} s")
+    seconds = time.monotonic() - began
+    print(f"{publisher}: {seconds:.1f} s")
     expected = [f"{publisher}: {'1 fault' if fault else 'no faults'}\n", f" {len(STORIES) - 1:,} stories,"]
     assert run.returncode == (1 if fault else 0), run.stdout + run.stderr
     assert all(text in run.stdout for text in expected + [fault or ""]), run.stdout
+    check_actions(publisher, run, seconds)
 
 
 check("healthy")
@@ -109,6 +131,7 @@ def check_dates(name, date_of, headline=None, time_limit=None):
     seconds = time.monotonic() - began
     print(f"{name}: {seconds:.1f} s")
     assert run.returncode == 0 and " 2,871 stories," in run.stdout, run.stdout + run.stderr
+    check_actions(name, run, seconds)
     return seconds
 
 
@@ -142,6 +165,7 @@ def check_live_page(expected, time_limit, update=LIVE_FETCHES, **changes):
     seconds = time.monotonic() - began
     print(f"live, {expected}: {seconds:.1f} s")
     assert expected in run.stdout, run.stdout + run.stderr
+    check_actions("live", run, seconds)
     return seconds
 
 

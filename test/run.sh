@@ -35,15 +35,21 @@ expect_text out 'samples/nile-daily: 3 faults'
 expect_text out '3 versions of the feed, 4 stories, 1 ordinary correction'
 expect_text out 'samples/sinai-post: no faults'
 
-# Fetching every feed again half an hour later leaves the report as it was.
+# Fetching every feed again half an hour later leaves the report and the actions as they were.
+expect_exit 1 "$PROGRAM" --actions samples/*
+mv out actions_before
 expect_exit 1 "$PROGRAM" --all samples/*
 mv out before
 for snapshot in samples/*/*; do cp "$snapshot" "${snapshot%0000Z.xml}3000Z.xml"; done
 expect_exit 1 "$PROGRAM" --all samples/*
 diff before out
+expect_exit 1 "$PROGRAM" --actions samples/*
+diff actions_before out
+expect_text out '"action":"hide","faults":["reissued"]'
 
 expect_exit 2 "$PROGRAM" missing
 expect_text err 'no such file or folder'
 
 expect_exit 0 "$PROGRAM" --help
 expect_text out usage
+expect_text out --actions
