@@ -29,12 +29,48 @@ pub type Actions {
   first_lines: Map<Size, Size> = Map(),               // by story
   wordings: Set<(Size, (Text, Text, Text))> = Set(),  // all that each story has had
 }
+  // A story's first line is its only `show`, and gives the others their `story` and their date.
+  claim every at, line in @lines {
+    @first_lines.get(line.story_number) is some(first)
+      and first <= at
+      and (line.action is :show) == (first == at)
+      and line.story == @lines[first].item
+      and line.date == @lines[first].date
+  }
+
+  claim every story, first in @first_lines {
+    first < @lines.size and @lines[first].story_number == story
+  }
 
 pub fn Actions.new(publisher: Str) -> Actions { Actions { publisher } }
+
+// There's a line for each of the audit's revisions, with the story that the audit gave it.
+pub spec fn Actions.follows(self, audit: Audit) -> Bool {
+  @lines.size == audit.stories.story_of.size
+    and every revision, line in @lines { line.story_number == audit.stories.story_of[revision] }
+}
+
+pub proof fn each_story_is_shown_once(actions: Actions, audit: Audit, story: Size) {
+  require actions.follows(audit), story < audit.stories.revisions.size
+
+  claim any at, line in actions.lines {
+    line.story_number == story and line.action is :show and every other_at, other in actions.lines {
+      if other.story_number == story and other.action is :show { other_at == at }
+    }
+  }
+}
 
 // Adds a line for each item that's new in a snapshot. It has to be called for each snapshot, just
 // after that was added to the audit.
 pub fn Actions.add(edit self, audit: Audit, snapshot: Snapshot) {
+  // No line is ever changed or removed, and only a new revision adds one.
+  claim (old @lines).is_prefix_of(@lines)
+  claim @lines.size == max((old @lines).size, audit.stories.story_of.size)
+  claim every revision in (old @lines).size..@lines.size {
+    @lines[revision].story_number == audit.stories.story_of[revision]
+      and @lines[revision].faults == audit.faults_of(revision)
+  }
+
   // Of an item that's listed twice, this keeps the lower copy.
   var positions = Map<Size?, Size>()
   for at, item in snapshot.items { positions[audit.archive.revision_of(item)] = at }
@@ -75,6 +111,16 @@ fn Actions.add_line(edit self, audit: Audit, snapshot: Snapshot, at: Size) {
 
 // A story goes at its first item's date if that can be believed, and otherwise at its fetch.
 fn timeline_date(stamp: Stamp?, fetched: Moment, is_impossible: Bool) -> Moment {
+  // No date can hold a story at the top of the timeline, and a good one is never replaced.
+  claim result <= fetched
+  claim if stamp is some(Stamp { clock, offset: some(offset) })
+      and clock - offset <= fetched
+      and not is_impossible {
+    result == clock - offset
+  } else {
+    result == fetched
+  }
+
   dated = stamp?.moment() else fetched
   if is_impossible or dated > fetched { fetched } else { dated }
 }

@@ -74,6 +74,9 @@ pub fn Audit.add(edit self, snapshot: Snapshot) {
       }
   }
 
+  // No item is ever moved to another story.
+  claim (old @stories).story_of.is_prefix_of(@stories.story_of)
+
   news = @archive.add(snapshot)
   spec filed = @archive
   for sighting in news {
@@ -151,6 +154,8 @@ fn Audit.examine(edit self, later: Sighting) {
       }) {
     @arrivals.size == (old @arrivals).size + 1
   }
+
+  claim (old @stories).story_of.is_prefix_of(@stories.story_of)
 
   // A date that can't be read is always counted.
   claim @unreadable_dates >= old @unreadable_dates

@@ -105,6 +105,11 @@ fn read_folder(folder: Path, edit actions: Actions?) -> (Audit, List<Text>) {
     Audit.add.calls.size + result.1.size == names.count(name => not name.starts_with("."))
   }
 
+  // The lines keep up with the audit, whichever files are skipped.
+  claim if old actions is some(before) and before.lines.is_empty() {
+    actions is some(after) and after.follows(result.0)
+  }
+
   var audit = Audit.of([]), problems = List<Text>(), files = List<(Moment, Text)>()
   names = io.list_names(folder) catch e { return (audit, [e.unquoted()]) }
   for at, name in names.filter(each => not each.starts_with(".")) {
@@ -122,6 +127,9 @@ fn read_folder(folder: Path, edit actions: Actions?) -> (Audit, List<Text>) {
   spec misnamed = problems.size
   for at, (fetched, name) in files.sorted() {
     invariant Audit.add.calls.size + problems.size == misnamed + at
+    invariant if old actions is some(before) and before.lines.is_empty() {
+      actions is some(after) and after.follows(audit)
+    }
 
     items = feed.parse(io.read("{folder}/{name}")) catch e {
       problems.push(match e {

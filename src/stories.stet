@@ -13,6 +13,7 @@ pub type Stories {
   latest_with_clue: Map<Clue, Map<Size, Size>> = Map(),  // by clue, and then by story
 }
   claim every story in @story_of { story < @revisions.size }
+  claim every story in 0..@revisions.size { @story_of.has(story) }
   claim every key, _ in @latest_with_id { key.0 < @revisions.size }
   claim every id, revisions in @with_id {
     if revisions.last() is some(last) {
@@ -47,6 +48,7 @@ pub fn Stories.place(edit self, archive: Archive, later: Sighting) -> Placement 
     result.origin is not :new_story
   }
 
+  claim @story_of == old @story_of + [result.story]
   claim (result.origin is :new_story) == (@revisions.size > (old @revisions).size)
   claim result.displaced is none or result.displaced == (old self).holder(archive, later)
 
