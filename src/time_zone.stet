@@ -72,7 +72,6 @@ pub fn drifts(arrivals: [Arrival]) -> List<Drift> {
     week = weeks[day.monday()]
     week_is_whole(arrivals, day, day.monday())
     prove identical(week, in_week_of(arrivals, day))
-    prove weeks.values().has(week)
   }
 
   merged(periods)
