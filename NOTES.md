@@ -1,9 +1,9 @@
 # Notes
 
 ## Open questions
-- **Is an escaped vowel mark in a link, such as `%D9%8E`, only a change of marks?** It never splits a
-  story or counts as a correction, but the report takes the item for a changed one, as it does after
-  any other change to a link. So `--actions` gives it a line, which says `hide`.
+- **Should an escaped vowel mark be allowed to split a story in this one case?** It does today, against
+  rule 4: an undated headline with no body and no identifier, at a page that could be a section's, is
+  shown again if its link gains `%D9%8E`. Mending that would change answers without `--since`.
 
 ## Rules that must always hold
 1. A story that simply drops off the end of a feed is never a fault.
@@ -72,6 +72,9 @@
 - A feed is unchanged if it has the same items, in any order. The report counts versions, not fetches.
 - An item that differs from an earlier one only in its vowel marks is that item again, and nothing
   new, though it makes a new version of the feed. Marks in an identifier do count.
+- So does an escaped vowel mark in a link, such as `%D9%8E`. It doesn't split a story (but see the open
+  question) or count as a correction, but the item is a changed one, as after any other change to a
+  link. So `--actions` gives it a line, which says `hide`.
 
 ### One story or two
 - Links are compared without their scheme, `www.`, last slash, anchor, escapes or tracking parameters
@@ -158,7 +161,7 @@
 
 ### Actions
 - Each item that no earlier snapshot had gets one line. It gets no other for staying, coming back,
-  being listed twice, or changing only vowel marks outside its identifier.
+  being listed twice, or changing only unescaped vowel marks outside its identifier.
 - Of an item that's listed twice, the line has the place and the link of the lower copy.
 - The action is `show` on a story's first line, `update` if the story has never had this wording, and
   otherwise `hide`. A wording is the headline, summary and article, compared as for a correction. So

@@ -34,6 +34,15 @@ test "a line has the vowel marks of the copy that it names" {
   expect lines.map(line => (line.item[..], line.link[..])) == [("0#2", links[1][..])]
 }
 
+test "an escaped vowel mark in a link gets a line, which hides it" {
+  links = ["/%D9%85%D8%B5%D8%B1", "/%D9%85%D9%8E%D8%B5%D8%B1"]
+  feeds: List<List<Item>> = links.map(link => [Item { ..metro, link }].list())
+  expect outline(feeds) == ["0#1 0#1 show", "1#1 0#1 hide"]
+
+  audit = Audit.of(hourly(feeds))
+  expect audit.corrections == 0 and not audit.has_faults()
+}
+
 test "a link serves for a blank identifier" {
   expect lines_for([[Item { ..metro, id: "" }]])[0].id == metro.link
 }
