@@ -1,6 +1,9 @@
 # Notes
 
 ## Open questions
+- **Should `--since` leave old trouble out of the exit code and the warnings too?** It doesn't: it only
+  leaves out lines. Rules 7 and 10 need an unreadable file or date to be reported, however old it is, and
+  an old fault still gives 1. So they come again at every run, for as long as that file is in the folder.
 - **Should an escaped vowel mark be allowed to split a story in this one case?** It does today, against
   rule 4: an undated headline with no body and no identifier, at a page that could be a section's, is
   shown again if its link gains `%D9%8E`. Mending that would change answers without `--since`.
@@ -40,8 +43,11 @@
 12. Later snapshots never change or remove a publisher's `--actions` lines. They only add lines after
     them.
 13. Each story has exactly one `show`, and the lines agree with the report on the number of stories,
-    and of times that each fault happened.
+    and of times that each fault happened. With `--since`, that counts the lines that it leaves out.
 14. Fetching an unchanged feed again adds no lines.
+15. With `--since TIME`, no line is printed for a snapshot that was fetched at or before TIME. The
+    rest are just the lines of a run without it, in the same order.
+16. Every way of writing the same moment for `--since` gives the same lines.
 
 ## Other rules
 ### Reading
@@ -175,3 +181,5 @@
   text's direction are written as JSON escapes. Plain direction marks are printed as they are.
 - The exit code is the report's. Its warnings go to standard error, apart from the count of skipped
   files, which are each named there already.
+- `--since` takes any text that could be a snapshot's name, with any extension or none, but no folder.
+  Times are compared to the microsecond.
