@@ -18,10 +18,11 @@ pub data Line {
   action: Action,
   faults: List<Fault>,
   date: Text,
-  story_number: Size = 0,  // the audit's, which isn't printed
+  story_number: Size = 0,            // the audit's, which isn't printed
+  fetched: Moment = Moment.epoch(),  // the time of the item's snapshot, which isn't either
 }
 
-Line is Json { skip story_number }
+Line is Json { skip story_number, fetched }
 
 pub type Actions {
   publisher: Text,
@@ -106,6 +107,7 @@ fn Actions.add_line(edit self, audit: Audit, snapshot: Snapshot, at: Size) {
     faults: audit.faults_of(revision),
     date,
     story_number,
+    fetched: snapshot.fetched,
   })
 }
 
@@ -127,10 +129,11 @@ fn timeline_date(stamp: Stamp?, fetched: Moment, is_impossible: Bool) -> Moment 
 
 fn in_whole_seconds(moment: Moment) -> Text { "{time.format(moment).cut('.').0}Z" }
 
-// Returns a line of JSON for each item.
-pub fn Actions.text(self) -> Text {
+// Returns a line of JSON for each item, apart from those that were fetched at or before `since`.
+pub fn Actions.text(self, since: Moment? = none) -> Text {
   var text = ""
   for line in @lines {
+    if since is some(moment) and line.fetched <= moment { continue }
     for char in json.encode(line).chars {
       if needs_escape(char) { text.add("\\u{Int(char).hex(4)}") } else { text.push_char(char) }
     }

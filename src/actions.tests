@@ -133,6 +133,27 @@ test "later snapshots only add lines, and an unchanged one adds none" (drafts: L
   }
 }
 
+test "only the lines of snapshots after a moment are kept, whatever the items' dates" {
+  (since, items) = each((-1us, "0#1 1#1"), (0s, "1#1"), (1h - 1us, "1#1"), (1h, ""))
+
+  feeds = [[Item { ..metro, date: "2027-01-08T09:00Z" }].list(), [wheat].list()]
+  text = actions_for(hourly(feeds)).text(Moment.epoch() + since)
+  expect text.lines().map(line => json.decode_strict<Line>(line).item).join(" ") == items
+}
+
+test "asking after each fetch for what's new gives every line once" (drafts: List<[Draft; 3]>) {
+  snapshots = hourly(feeds_of(drafts))
+  whole = actions_for(snapshots)
+  var received = "", since: Moment? = none
+  for at, snapshot in snapshots {
+    received.add(actions_for(snapshots[..at + 1]).text(since))
+    since = snapshot.fetched
+    expect received + whole.text(since) == whole.text()
+  }
+
+  expect received == whole.text()
+}
+
 // The date of the last story in hourly snapshots, which begin at midnight on 1970-01-01.
 fn last_date(feeds: [List<Item>]) -> Text { (lines_for(feeds).last() else panic("no line")).date }
 
