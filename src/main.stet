@@ -1,4 +1,4 @@
-// feedcheck [--all | --actions] FOLDER...
+// feedcheck [--all | --actions [--since TIME]] FOLDER...
 //
 // Reads each publisher's snapshots, oldest first, and prints its findings, or what to do with each
 // of its items.
@@ -16,15 +16,27 @@ import ./report { Detail }
 // named for their fetch times, as in 20270108T090000Z.xml. Exits with 1 if there are faults, and
 // with 2 if something couldn't be read. With --actions, it tells an aggregator whether to show,
 // update or hide each item that no earlier snapshot had, and its warnings go to standard error.
+// --since leaves out the lines of the snapshots that were fetched at or before TIME, which is a
+// snapshot's name, or a time with a zone, as in 2027-01-08T11:00+02:00. Those snapshots are still
+// read, and count toward the warnings and the exit code.
 data Options {
   folders: Folders,
   all: Bool,      // show a pair of snapshots for every story that has a fault
   actions: Bool,  // print a line of JSON for each item, in place of the report (not with --all)
-} where not (all and actions), "--all can't be used with --actions"
+  since: Text?,   // with --actions, print only the lines of snapshots fetched after TIME
+}
+  where not (all and actions), "--all can't be used with --actions",
+    since is none or actions, "--since can only be used with --actions",
+    since is none or cutoff(since) is not none,
+    "--since needs a date, a time and a zone, as in 20270108T090000Z"
+
+fn cutoff(since: Text?) -> Moment? { dates.fetch_time(try since) }
 
 type Folders = List<cli.File> where it.size > 0
 
-Options is cli.Cli { folders as "FOLDER", all as "-a --all" }
+Options is cli.Cli {
+  folders as "FOLDER", all as "-a --all", since as "--since TIME"
+}
 
 // The highest of the publishers' codes is the program's.
 table Outcome | exit_code: u8 {
@@ -84,7 +96,7 @@ fn check_publisher(folder: cli.File, options: Options) -> (Text, Outcome) {
 
   if actions is some(found) {
     for warning in report.warnings(audit) { warn("{folder.text()}: {warning}") }
-    return (found.text(), outcome)
+    return (found.text(cutoff(options.since)), outcome)
   }
 
   if not is_checked { return (report.unchecked(folder.text(), audit), outcome) }

@@ -1149,3 +1149,86 @@ test "what can't be read gives no lines, and is reported on standard error" with
       == CommandResult { exit_code: 2, stdout: sinai + stdout, stderr }
   })
 }
+
+test "every way of writing a moment for --since gives the same lines" with scenarios {
+  since = each(
+    "20270108T090000Z",
+    "20270108T090000Z.xml",
+    "20270108T1100+0200.xml",
+    "2027-01-08T11:00+02:00",
+    "2027-01-07T23:30:00-09:30.rss",
+    "2027-01-08T09:00:00.000Z",
+    "2027-01-08T09:00:00.000Z.xml",
+  )
+
+  with_tool(() => {
+    expect values_in(run_command("--actions --since {since} healthy faulty").stdout) == [
+      "faulty 20270108T1000Z.xml#2 4 20270108T1100+0200.xml#2 hide reissued 2027-01-08T09:00:00Z",
+      "faulty 20270108T1000Z.xml#1 3 20270108T1100+0200.xml#1 hide reissued 2027-01-08T09:00:00Z",
+    ]
+  })
+}
+
+test "a fraction of a second counts in --since" with scenarios {
+  (since, lines) = each(("20270108T095959.999999Z", 2), ("20270108T100000.000001Z.xml", 0))
+  with_tool(() => {
+    expect run_command("--actions --since {since} faulty").stdout.lines().size == lines
+  })
+}
+
+test "a publisher with nothing after --since gets no lines and no warning" with scenarios {
+  with_tool(() => {
+    since = each("20270108T100000Z", "99991231T235959Z")
+    expect run_command("--actions --since {since} healthy") == CommandResult {}
+    expect run_command("--actions --since {since} faulty") == CommandResult { exit_code: 1 }
+  })
+}
+
+test "--since changes no warning or exit code, so an earlier file that's lost is still reported" (
+  fetches: Fetches,
+) with scenarios {
+  with_tool(() => {
+    scenarios.write_file("nile/.keep", "")
+    for hour, saved in fetches {
+      scenarios.write_file("nile/20270108T1{hour}00Z.xml", saved.text)
+    }
+
+    whole = run_command("--actions nile")
+    for hour in 0..5 {
+      stdout = if fetches.first_items(hour + 1).has(:story) { "" } else { whole.stdout }
+      expect run_command("--actions --since 20270108T1{hour}00Z nile")
+        == CommandResult { ..whole, stdout }
+    }
+  })
+}
+
+test "--since refuses what isn't a moment" with scenarios {
+  since = each(
+    "",
+    "yesterday",
+    "2027-01-07",
+    "20270107.xml",
+    "2027-01-07Z",
+    "2027-01-07+02:00",
+    "2027-01-08T07:00",
+    "2027-01-08T07:00:00.5",
+    "20270108T070000.xml",
+    "20270230T070000Z",
+    "healthy/20270108T0900Z.xml",
+  )
+
+  with_tool(() => {
+    stderr =
+      "feedcheck: --since needs a date, a time and a zone, as in 20270108T090000Z (see --help)\n"
+    expect run_command("--actions --since={since} healthy")
+      == CommandResult { exit_code: 2, stderr }
+  })
+}
+
+test "--since needs --actions" with scenarios {
+  with_tool(() => {
+    options = each("--since 20270108T070000Z", "--all --since 20270108T070000Z", "--since soon")
+    stderr = "feedcheck: --since can only be used with --actions (see --help)\n"
+    expect run_command("{options} healthy") == CommandResult { exit_code: 2, stderr }
+  })
+}
