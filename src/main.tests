@@ -1232,3 +1232,89 @@ test "--since needs --actions" with scenarios {
     expect run_command("{options} healthy") == CommandResult { exit_code: 2, stderr }
   })
 }
+
+// This story is in the owner's cases for --since, which follow.
+const canal_traffic = "<guid>104</guid><link>https://nile.example/canal</link>"
+  + "<title>Canal traffic rises</title><description>Sixty ships crossed northward carrying grain, "
+  + "fuel and containers toward Europe</description><pubDate>Fri, 08 Jan 2027 11:30:00 +0200</pubDate>"
+
+test "--since may fall between two snapshots" with scenarios {
+  with_tool(() => {
+    rain = News.rain.item(103, "10:45")
+    write_feed("nile/20270108T080000Z", [News.metro.item(101, "09:05")])
+    write_feed("nile/20270108T090000Z", [rain, News.wheat.item(102, "10:20")])
+    write_feed("nile/20270108T100000Z", [canal_traffic, rain])
+    stdout = nile_lines("""
+      09#2 102 wheat 09#2 show 08T08:20:00
+      09#1 103 rain  09#1 show 08T08:45:00
+      10#1 104 canal 10#1 show 08T09:30:00
+      """)
+
+    expect run_command("--actions --since 20270108T083000Z nile") == CommandResult { stdout }
+  })
+}
+
+test "a snapshot that's a second after --since is kept, whatever the zones" with scenarios {
+  with_tool(() => {
+    write_feed("nile/20270108T080000Z", [News.metro.item(101, "09:05")])
+    write_feed("nile/20270108T090000Z", [News.wheat.item(102, "10:20")])
+    write_feed("nile/2027-01-08T04:00:01-05:00", [News.rain.item(103, "10:45")])
+    stdout = nile_lines("09#1 103 rain 09#1 show 08T08:45:00")
+      .replace("20270108T090000Z", "2027-01-08T04:00:01-05:00")
+    expect run_command("--actions --since 2027-01-08T11:00+02:00 nile") == CommandResult { stdout }
+  })
+}
+
+test "one --since applies to every folder" with scenarios {
+  with_tool(() => {
+    write_feed("sinai/20270108T080000Z", [News.rain.item(1, "09:40").replace("nile", "sinai")])
+    write_feed("nile/20270108T090000Z", [News.wheat.item(102, "10:20")])
+    write_feed("nile/20270108T100000Z", [canal_traffic])
+    expect run_command("--actions --since 20270108T090000Z.xml sinai nile")
+      == CommandResult { stdout: nile_lines("10#1 104 canal 10#1 show 08T09:30:00") }
+  })
+}
+
+test "updates, bumps and reissues keep their stories, wherever --since falls" with scenarios {
+  (hour, left_out) = each(("08", 0), ("09", 2), ("10", 4))
+  with_tool(() => {
+    this_year = News.wheat.item(102, "10:20").replace("</description>", " هذا العام</description>")
+    reissued = this_year.replace("102", "105").replace("10:20", "12:40")
+    write_feed("nile/20270108T080000Z", [News.metro.item(101, "09:05")])
+    write_feed("nile/20270108T090000Z", [
+      News.rain.item(103, "10:45"),
+      News.wheat.item(102, "10:20"),
+    ])
+    write_feed("nile/20270108T100000Z", [News.rain.item(103, "11:50"), this_year])
+    write_feed("nile/20270108T110000Z", [reissued])
+    rows = """
+      09#2 102 wheat 09#2 show   08T08:20:00
+      09#1 103 rain  09#1 show   08T08:45:00
+      10#2 102 wheat 09#2 update 08T08:20:00
+      10#1 103 rain  09#1 hide   08T08:45:00 bumped
+      11#1 105 wheat 09#2 hide   08T08:20:00 reissued
+      """
+
+    expect run_command("--actions --since 20270108T{hour}0000Z nile")
+      == CommandResult { exit_code: 1, stdout: nile_lines(rows.lines()[left_out..].join("\n")) }
+  })
+}
+
+test "a file after --since that can't be read is reported" with scenarios {
+  with_tool(() => {
+    write_feed("nile/20270108T080000Z", [News.metro.item(101, "09:05")])
+    scenarios.write_file(
+      "nile/20270108T090000Z.xml",
+      "<rss><channel>\n<item><guid>102</guid><title>بدء",
+    )
+    write_feed("nile/20270108T100000Z", [canal_traffic, News.metro.item(101, "09:05")])
+    stdout = nile_lines("""
+      08#1 101 metro 08#1 show 08T07:05:00
+      10#1 104 canal 10#1 show 08T09:30:00
+      """)
+
+    stderr = "feedcheck: nile/20270108T090000Z.xml: {feed.Problem.unclosed.message}\n"
+    expect run_command("--since 20270101T000000Z.xml --actions nile")
+      == CommandResult { exit_code: 2, stdout, stderr }
+  })
+}
