@@ -61,12 +61,27 @@ def item(publisher, fetch, position):
     )
 
 
+# With --since, the last two snapshots get the lines that they got without it, in no more time. The
+# time limit leaves room for a busy machine.
+def check_since(folder, whole, whole_seconds):
+    since, *later = sorted(os.listdir(folder))[-3:]
+    began = time.monotonic()
+    command = [os.environ["PROGRAM"], "--actions", "--since", since, folder]
+    run = subprocess.run(command, capture_output=True, encoding="utf-8", timeout=5 + 2 * whole_seconds)
+    print(f"{folder} --since: {time.monotonic() - began:.1f} s")
+    assert run.returncode == whole.returncode and not run.stderr, run.stderr
+
+    expected = [line for line in whole.stdout.splitlines() if json.loads(line)["item"].split("#")[0] in later]
+    assert expected and run.stdout.splitlines() == expected, run.stdout
+
+
 # The lines of --actions have to agree with the report, and take about as long.
 def check_actions(folder, report, report_seconds):
     began = time.monotonic()
     command = [os.environ["PROGRAM"], "--actions", folder]
     run = subprocess.run(command, capture_output=True, encoding="utf-8", timeout=5 + 3 * report_seconds)
-    print(f"{folder} --actions: {time.monotonic() - began:.1f} s")
+    seconds = time.monotonic() - began
+    print(f"{folder} --actions: {seconds:.1f} s")
     assert run.returncode == report.returncode and not run.stderr, run.stderr
 
     lines = [json.loads(line) for line in run.stdout.splitlines()]
@@ -77,6 +92,7 @@ def check_actions(folder, report, report_seconds):
         heading = re.search(rf"^  {fault.title()} .*?: ([\d,]+) .*?(?:([\d,]+) times in all)?\.$", report.stdout, re.M)
         times = int((heading[2] or heading[1]).replace(",", "")) if heading else 0
         assert sum(fault in line["faults"] for line in lines) == times, fault
+    check_since(folder, run, seconds)
 
 
 def check(publisher, fault=None):
