@@ -70,6 +70,7 @@ pub fn Actions.add(edit self, audit: Audit, snapshot: Snapshot) {
   claim every revision in (old @lines).size..@lines.size {
     @lines[revision].story_number == audit.stories.story_of[revision]
       and @lines[revision].faults == audit.faults_of(revision)
+      and @lines[revision].fetched == snapshot.fetched
   }
 
   // Of an item that's listed twice, this keeps the lower copy.
@@ -131,6 +132,14 @@ fn in_whole_seconds(moment: Moment) -> Text { "{time.format(moment).cut('.').0}Z
 
 // Returns a line of JSON for each item, apart from those that were fetched at or before `since`.
 pub fn Actions.text(self, since: Moment? = none) -> Text {
+  // The aggregator gets nothing that it has dealt with, and misses nothing else.
+  claim before json.encode<Line>(line) {
+    if since is some(moment) { line.fetched > moment }
+  }
+
+  claim json.encode.calls.size
+    == @lines.count(line => if since is some(moment) { line.fetched > moment } else { true })
+
   var text = ""
   for line in @lines {
     if since is some(moment) and line.fetched <= moment { continue }

@@ -81,6 +81,15 @@ fn check_publisher(folder: cli.File, options: Options) -> (Text, Outcome) {
       or audit.unreadable_dates > 0
   }
 
+  // The lines are cut at the moment that --since names, which is never taken for no --since.
+  claim before Actions.text(_, since) {
+    if options.since is some(written) {
+      since is not none and since == dates.fetch_time(written)
+    } else {
+      since is none
+    }
+  }
+
   var actions = if options.actions { Actions(folder.text()) } else { none }
   (audit, problems) = read_folder(folder.path(), edit actions)
   for problem in problems { warn(problem) }
@@ -116,6 +125,9 @@ fn read_folder(folder: Path, edit actions: Actions?) -> (Audit, List<Text>) {
   claim every io.list_names(_) returned names {
     Audit.add.calls.size + result.1.size == names.count(name => not name.starts_with("."))
   }
+
+  // Each snapshot's lines go by the time in its name.
+  claim before Actions.add(_, _, snapshot) { dates.fetch_time(snapshot.name) == snapshot.fetched }
 
   // The lines keep up with the audit, whichever files are skipped.
   claim if old actions is some(before) and before.lines.is_empty() {
