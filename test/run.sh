@@ -47,6 +47,17 @@ expect_exit 1 "$PROGRAM" --actions samples/*
 diff actions_before out
 expect_text out '"action":"hide","faults":["reissued"]'
 
+# As in the README, the aggregator takes each run's --since from the last line that it got.
+mkdir growing
+: > received
+for snapshot in samples/nile-daily/*; do
+  cp "$snapshot" growing
+  since=$(tail -n 1 received | sed 's/.*"item":"\([^#]*\)#.*/\1/')
+  "$PROGRAM" --actions ${since:+--since "$since"} growing >> received || [ $? = 1 ]
+done
+expect_exit 1 "$PROGRAM" --actions growing
+diff received out
+
 expect_exit 2 "$PROGRAM" missing
 expect_text err 'no such file or folder'
 
