@@ -96,3 +96,111 @@ Blame and dates:
   story goes to the bottom of the timeline, with no warning.
 - A time with a dash for its colon is read as an hour and a zone. So `--since 2027-01-08T09-05` means 14:00
   UTC, and hourly files named in Cairo time as `2027-01-08T10-00.xml` got a sound feed a wrong time zone.
+
+## 2027-01-09, second review, at aa00334
+This looked where the first didn't, also on the built program. That one's bugs still stand, since no code
+has changed. These showed nothing wrong:
+- Months whose feed changes size at random or starts afresh each day, with identifiers that are by
+  position, all the same or always new, creeping dates, or changing links. None took over 11 seconds.
+  A year of a ten-item feed (35,000 files) took 4.
+- 45 more spellings of dates. Each was read as written, or counted as unreadable or as having no zone.
+- Changes in `<img>`, `<noscript>`, `<svg>` and comments, terminal escapes in a headline, and a FOLDER
+  that's empty text, `-`, a file or given twice.
+
+### Bugs, worst first
+Links are at `https://p.example`, and snapshots are an hour apart. Random words are drawn as in
+test/large.py. "The metro summary" is the one in bug 2 above.
+
+**1. In a feed of full articles, an unrelated story that takes an identifier and its link passes for a
+correction, and is never shown.**
+- Input: guid 1, `/story/1`, "Metro line opens", with a body of 1,000 random words. The next snapshot has
+  guid 1, `/story/1`, "Storm hits Alexandria", with a later date and 100 other random words.
+- Right: two stories, "Recycled identifiers", exit 1 and two `show` lines. The two have only common words
+  in common, by chance. The quarter in NOTES.md lets this through, but it's the spec's first fault.
+- Got: "no faults", "1 ordinary correction" and exit 0, in 98 of 100 tries. The storm is an `update` of
+  the metro story, with that one's date.
+- With 50 items of 100 to 1,000 words, all replaced at each of 20 fetches, 328 of the 1,000 stories were
+  lost. None was lost if every body had 50 words, or every body 500.
+
+**2. A site's name at the end of its headlines hides recycled identifiers, and stories are lost.**
+- Input: three items, whose headlines all end in " - Nile Daily News". One has guid 1, `/story/1`, "Metro
+  line opens" and the metro summary. In the next snapshot, guid 1 has `/story/4`, "Storm hits Alexandria"
+  with the same ending, and "Heavy rain closed the port and flooded coastal roads overnight".
+- Right: four stories, "Recycled identifiers" and exit 1, as it says without the ending. By NOTES.md, a
+  three-word phrase that's in three differently worded items is boilerplate, and isn't evidence.
+- Got: "no faults", "3 stories", "1 ordinary correction" and exit 0. The storm is an `update`.
+- Headlines of eight or nine words do it too, if the link stays the same. In a month of bare headlines
+  that were numbered by position, a three-word ending cut 2,929 stories to 2,200. Without it, one was lost.
+
+**3. A sound feed with a "top story" at a fixed link takes minutes, and gets slower every week.**
+- Input: a healthy feed of 50 items, fetched every 15 minutes. Its top item is always at `/top-story-now`,
+  and each new one has its own guid, headline and date, and 500 random words.
+- Right: a few seconds. README.md only warns of feeds that list one or two stories, and says 30 seconds.
+  The two archives below take 1.3 and 3.5 seconds if each top story has its own link.
+- Got: the right answer after 258 seconds, for a month (132 MB) with a new top story at each fetch. With
+  one an hour, a month took 18 seconds, as did `--actions`, and three months took 150.
+
+**4. Writing the same dates in another zone gets a publisher blamed for its time zone.**
+- Input: the 08:00 UTC snapshot has three unrelated headlines with no bodies, dated 08:05, 08:15 and 08:25
+  `+0200`. The next has them under new guids and links, as after a move to a new system, and dated 06:05,
+  06:15 and 06:25 `+0000`, which are the same moments.
+- Right: no time zone finding, by rule 8, since the dates are right and a snapshot had these stories. That's
+  what it says if the second snapshot keeps `+0200`.
+- Got: "Wrong time zone: dates are 2 hours behind" and exit 1. `--actions` dates all three at 09:00, the
+  top of the timeline.
+- Likewise, a bare headline at `/cairo` that's reissued with its date in another zone is shown twice, with
+  "no faults". With the date written as before, it's a reissue.
+
+**5. A story with a short summary can creep forward for ever, if its link changes too.**
+- Input: four snapshots of guid 1, "Metro line opens", with the summary "Trains now run from Giza to
+  Fustat". The date moves on an hour in each, and the link goes from `/story/1?t=0` to `?t=3`.
+- Right: "Bumped dates" and exit 1, as it says with the longer metro summary. The identifier and all of the
+  wording stay the same, and NOTES.md says that a doubtful item is what its identifier says.
+- Got: "no faults", "1 story" and exit 0. So it's taken for one story, but its `hide` lines have no faults.
+- The same happens to a bare headline whose link holds its date, as in `/2027/01/08/metro-line-opens`.
+  A test in src/faults.tests expects that, but NOTES.md doesn't list it among the faults that are missed.
+
+**6. Markup inside an `<iframe>` counts as wording, and hides a bump.**
+- Input: three snapshots of one item, whose date moves on an hour in each. Its description is the metro
+  summary and `<iframe src="…"><a href="https://v.example/1?t=0">Watch</a></iframe>`. Only `t` changes.
+- Right: "Bumped dates", exit 1 and two `hide` lines, as it says with `<div>` for `<iframe>`. By NOTES.md, a
+  change in markup isn't a correction.
+- Got: "no faults", "2 ordinary corrections", exit 0 and two `update` lines.
+- After `<iframe src="…"/>`, that goes for all the rest of the description. After `<script src="…"/>` the
+  rest isn't read at all, so a score that's corrected there is called a bump, and is hidden.
+
+### Gaps for the owner to decide
+Each was seen. Most follow from a rule in NOTES.md.
+
+New stories that readers never get:
+- **A daily report at a fixed link is one story.** Three days of gold prices at `/gold`, each with its own
+  guid, date, weekday and price, were "reissued". The later days are `update`s with the first day's date.
+- **Links that differ only in their anchors are one page.** "New tax law" at `/laws/2027#n1` and "New rent
+  law" at `/laws/2027#n2`, listed side by side, were one story and a reissue. So were two entries of a
+  live blog, and two Atom entries with one headline and one relative link, but a different `xml:base`.
+- In a feed of one item, a footer is never seen to be boilerplate. Two unrelated stories with a 16-word
+  footer were one, with "no faults" if they shared a guid, and as a reissue if they shared a link.
+
+Repeats, with "no faults":
+- **With no guids or bodies, a changing `?t=` in the links shows every story at every fetch.** A month of
+  2,929 stories became 144,000.
+- With no guid, a corrected number splits a story if the link follows the headline. "5 dead in Minya crash"
+  became "7 dead", with the same summary and date, and the same number in `/story/7654321/…`.
+- A reissue at a new link is missed if the footer of every item went from "Copyright 2026" to "2027".
+- A summary that ends in "Posted 2 hours ago" makes each bump a correction, and an `update`.
+- A bare headline that's reissued at the same page is missed if its link was relative, and now has a host.
+
+Blame:
+- **A news flash that's written up and moved is called recycled, and shown twice.** It kept its guid,
+  headline and date, went from `/breaking/1` to `/transport/1`, and had a real summary in place of "More
+  details will follow shortly". Rule 5 doesn't list this exception, though a test expects it.
+- A publisher that mends dates which were two hours behind, by changing the time of day, is blamed for a bump.
+- If the first snapshot is empty, three older stories in the second can get a wrong time zone.
+
+What the aggregator and the report's reader are left with:
+- If a feed lists a story's first wording above its corrected one, as an oldest-first feed would, the last
+  line is an `update` to the first. Readers keep "1-0", though "2-0" has the later date.
+- A story that moves to a new link with the same wording gets `hide`, so readers keep the old link.
+- Full vowelling that writes `ٱ` for `ا` is a correction and an `update`, and so it hides a bump.
+- If two identifiers differ only by a direction mark, the pair for "Reissued as new" shows the same one twice.
+- A file that lists one item five times is said to have "1 item", and so wins the smallest pair.
