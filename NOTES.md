@@ -1,9 +1,6 @@
 # Notes
 
 ## Open questions
-- **Should `--since` leave old trouble out of the exit code and the warnings too?** It doesn't: it only
-  leaves out lines. Rules 7 and 10 need an unreadable file or date to be reported, however old it is, and
-  an old fault still gives 1. So they come again at every run, for as long as that file is in the folder.
 - **Should an escaped vowel mark be allowed to split a story in this one case?** It does today, against
   rule 4: an undated headline with no body and no identifier, at a page that could be a section's, is
   shown again if its link gains `%D9%8E`. Mending that would change answers without `--since`.
@@ -183,3 +180,5 @@
   files, which are each named there already.
 - `--since` takes any text that could be a snapshot's name, with any extension or none, but no folder.
   Times are compared to the microsecond.
+- `--since` only leaves out lines. An old fault still gives 1, and an old file or date that can't be
+  read is still reported (rules 7 and 10), at every run for as long as that file is in the folder.
