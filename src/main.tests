@@ -1318,3 +1318,89 @@ test "a file after --since that can't be read is reported" with scenarios {
       == CommandResult { exit_code: 2, stdout, stderr }
   })
 }
+
+// An RSS item, whose empty parts count as missing. `time` is in 2027, in UTC, as in 01-04T05:50.
+fn posted(id: Str, path: Str, headline: Str, summary: Str, time: Str) -> Text {
+  link = if path.is_empty() { "" } else { "https://p.example{path}" }
+  date = if time.is_empty() { "" } else { "2027-{time}Z" }
+  "<guid>{id}</guid><link>{link}</link><title>{headline}</title>"
+    + "<description>{summary}</description><pubDate>{date}</pubDate>"
+}
+
+// Saves each feed under its time, and checks the exit codes and the lines of --actions. Each row
+// has an item, its story, the action and any faults, with the items named by feed and place.
+fn expect_actions(feeds: [(Str, List<Text>)], rows: Str) {
+  with_tool(() => {
+    for (time, items) in feeds { write_feed("paper/2027-{time}Z", items) }
+
+    result = run_command("--actions paper")
+    var found = result.stdout.lines()
+      .map(text => {
+        line = json.decode_strict<actions.Line>(text)
+        "{line.item} {line.story} {line.action}{line.faults.map(fault => " {fault}").join("")}"
+      })
+      .join("\n")
+    for at, (time, _) in feeds { found = found.replace("2027-{time}Z.xml", "{at + 1}") }
+    expect found == rows
+
+    has_faults = rows.lines().any(row => row.words().count() > 3)
+    expect result.exit_code == if has_faults { 1 } else { 0 }
+    expect run_command("paper").exit_code == result.exit_code
+  })
+}
+
+const metro_summary = "The minister opened the first stage linking Giza with Fustat on time"
+
+test "a site's name on every headline doesn't hide a recycled identifier" with scenarios {
+  name = " - Nile Daily News"
+  silos = "Silos take the crop from farmers across Minya"
+  ships = "Sixty ships crossed northward carrying grain and fuel"
+  rain = "Heavy rain closed the port and flooded coastal roads overnight"
+  canal = posted("3", "/story/3", "Canal traffic rises{name}", ships, "01-04T05:30")
+  before: List<Text> = [
+    posted("1", "/story/1", "Metro line opens{name}", metro_summary, "01-04T05:50"),
+    posted("2", "/story/2", "Wheat harvest begins{name}", silos, "01-04T05:40"),
+    canal,
+  ]
+
+  after: List<Text> = [
+    posted("1", "/story/4", "Storm hits Alexandria{name}", rain, "01-04T06:50"),
+    posted("2", "/story/2", "Wheat harvest begins early{name}", silos, "01-04T05:40"),
+    canal,
+  ]
+
+  expect_actions([("01-04T06:01", before), ("01-04T07:01", after)], """
+    1#3 1#3 show
+    1#2 1#2 show
+    1#1 1#1 show
+    2#2 1#2 update
+    2#1 2#1 show recycled
+    """)
+}
+
+test "nor does it join bare headlines that are numbered by position" with scenarios {
+  stories = [
+    ("/story/4", "الأهلي يفوز بالدوري", "01-04T06:50"),
+    ("/story/3", "أمطار تغرق الإسكندرية", "01-04T05:50"),
+    ("/story/2", "افتتاح خط المترو", "01-04T05:40"),
+    ("/story/1", "بدء حصاد القمح", "01-04T05:30"),
+  ]
+
+  feeds = [("01-04T06:01", 1), ("01-04T07:01", 0)].map(((fetched, top)) => {
+    items = List.filled_by(3, at => {
+      (path, headline, time) = stories[top + at]
+      posted("{at + 1}", path, "{headline} - بوابة النيل", "", time)
+    })
+
+    (fetched, items)
+  })
+
+  expect_actions(feeds, """
+    1#3 1#3 show
+    1#2 1#2 show
+    1#1 1#1 show
+    2#3 1#2 hide recycled reissued
+    2#2 1#1 hide recycled reissued
+    2#1 2#1 show recycled
+    """)
+}
