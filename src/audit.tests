@@ -1,4 +1,5 @@
 import random
+import ./jumble { Drafts }
 import ./newsroom { Part, Step }
 import ./publisher { Days, Debut, Hours, Publisher, Story, Style }
 import ./samples { hourly, metro, story, wheat }
@@ -390,4 +391,34 @@ test "no rewrite at a story's own page adds a story or a fault" (rewrites: List<
   }
 
   expect counts_in(feeds) == (3, edits, [if shares_id { 2 } else { 0 }, 0, 0])
+}
+
+table Name | text: Str {
+  missing  | ""
+  one_word | "الأهرام"
+  long     | "| The Nile Daily News 24 |"
+  shared   | "بوابة النيل"  // Some headlines have this word too.
+}
+
+test "a site's name on every headline changes nothing that's found" (
+  drafts: Drafts,
+  opening: Name,
+  ending: Name,
+) {
+  // Each snapshot has three different headlines at least, and an item that has none.
+  others = [story(7), story(8), story(9), Item { ..story(10), headline: "" }].list()
+  feeds = jumble.feeds(drafts).map(items => items + others)
+  var named = copy feeds
+  for edit items in named {
+    for edit item in items {
+      if item.headline != "" {
+        item.headline = "{opening.text} {item.headline} {ending.text}"
+      }
+    }
+  }
+
+  (before, after) = (Audit.of(hourly(feeds)), Audit.of(hourly(named)))
+  expect after.stories.story_of == before.stories.story_of
+  expect (after.cases, after.corrections) == (before.cases, before.corrections)
+  expect after.arrivals == before.arrivals
 }
