@@ -45,6 +45,7 @@
 15. With `--since TIME`, no line is printed for a snapshot that was fetched at or before TIME. The
     rest are just the lines of a run without it, in the same order.
 16. Every way of writing the same moment for `--since` gives the same lines.
+17. A site's name on all of three or more headlines never joins two stories.
 
 ## Other rules
 ### Reading
@@ -86,7 +87,11 @@
 - A body is the summary and the article. Words from the headlines don't count in it.
 - A link or a three-word phrase is boilerplate, and isn't evidence, if one snapshot has it under two
   unrelated headlines or in three differently worded items.
-- Nor is a section's page evidence. That's an address made only of common section names, in English
+- Words that begin all of a snapshot's headlines, or end them all, are a site's name if it has three
+  different ones. Headlines that differ only in case or punctuation count once, and an item with none
+  has no say. Two items' headlines are compared without as much of either snapshot's name as they begin
+  or end with. The same word still counts elsewhere in a headline, and editing a name is a correction.
+- A section's page isn't evidence. That's an address made only of common section names, in English
   or Arabic (`/news/sports`), or one like `/section/115`, `/category/gold` or `/tag/nile`.
 - At the same link, items are one story if half of the shorter body's words match, or if half of the
   shorter headline's do and the bodies aren't unrelated. Texts are unrelated if under a quarter match.

@@ -422,3 +422,25 @@ test "a site's name on every headline changes nothing that's found" (
   expect (after.cases, after.corrections) == (before.cases, before.corrections)
   expect after.arrivals == before.arrivals
 }
+
+test "editing, adding or dropping a site's name is a correction, even at a new link" {
+  (first, second) = each((" - Nile", " | Delta Post"), ("", " - Nile"), (" - Nile", ""))
+  feeds: List<List<Item>> = [first, second].map(name => {
+    List.filled_by(3, number => {
+      Item { id: "{number}", link: "/{number}/{name}", headline: story(number).headline + name }
+    })
+  })
+
+  expect counts_in(feeds) == (3, 3, [0, 0, 0])
+}
+
+test "a headline that's only the site's name is no more evidence than none" {
+  others = [wheat, story(1)].map(item => Item { ..item, headline: "{item.headline} - Nile" })
+  first = Item { ..metro, headline: "Nile" }
+  second = each(
+    Item { ..first, id: "2", summary: "" },
+    Item { ..first, id: "2", link: "/2", summary: "{metro.summary} صباحا" },
+  )
+
+  expect counts_in([others + [first], others + [second]]) == (4, 0, [0, 0, 0])
+}

@@ -1,9 +1,14 @@
 // Finds the links and phrases that a publisher puts on many stories, such as a section's page or
 // "read the full story on our site". Two items that share only those aren't one story.
 import ./profile { Profile }
+import ./site_name { SiteName }
 import ./wording
 
-pub type Boilerplate { pages: Set<Text> = Set(), phrases: Set<Text> = Set() }
+pub type Boilerplate {
+  pub readonly name: SiteName = SiteName([]),
+  pages: Set<Text> = Set(),
+  phrases: Set<Text> = Set(),
+}
 
 const words_in_phrase = 3
 
@@ -12,29 +17,32 @@ type Uses { first: read Profile, second: read Profile? = none }
 
 // Returns whether this use shows it to be boilerplate. Two items with headlines that are alike may
 // be one story before and after an edit, so that takes two unrelated ones, or any three.
-fn Uses.add(edit self, profile: read Profile) -> Bool {
+fn Uses.add(edit self, profile: read Profile, name: SiteName) -> Bool {
   from profile
 
   if has_same_words(profile, @first) { return false }
   if @second is some(second) { return not has_same_words(profile, second) }
   @second = profile
-  wording.overlap(wording.key_words(@first.headline), wording.key_words(profile.headline))
-    is :little
+  first_words = site_name.own_words(@first.headline, name, name)
+  wording.overlap(first_words, site_name.own_words(profile.headline, name, name)) is :little
 }
 
 fn has_same_words(a: Profile, b: Profile) -> Bool { a.headline == b.headline and a.body == b.body }
 
 // `profiles` are the items of one snapshot.
 pub fn find(profiles: [read Profile]) -> Boilerplate {
-  var found = Boilerplate {}, pages = Map<Str, Uses>(), phrases = Map<Str, Uses>()
+  name = SiteName(profiles.map(profile => profile.headline[..]))
+  var found = Boilerplate { name }, pages = Map<Str, Uses>(), phrases = Map<Str, Uses>()
   for profile in profiles {
     if profile.page is some(page) {
-      if pages.get_or_insert(page, Uses { first: profile }).add(profile) { found.pages.add(page) }
+      if pages.get_or_insert(page, Uses { first: profile }).add(profile, name) {
+        found.pages.add(page)
+      }
     }
 
     for phrase in phrases_of(profile.body) {
       if found.phrases.has(phrase) { continue }
-      if phrases.get_or_insert(phrase, Uses { first: profile }).add(profile) {
+      if phrases.get_or_insert(phrase, Uses { first: profile }).add(profile, name) {
         found.phrases.add(phrase)
       }
     }

@@ -45,13 +45,14 @@ pub fn Crowds.has_like(
   crowd.has_like(archive, earlier, later)
 }
 
-// The four indexes are of the parts of its members' `Words`.
+// The five indexes are of the parts of its members' `Words`.
 type Crowd {
   searched: Moment,
   offered: Size = 0,                       // how many items it has been given
   members: List<Size> = [],                // their positions, apart from repeats
   latest: Map<Profile, Sighting> = Map(),  // the last member with each profile
   headlines: Index = Index {},
+  names: Index = Index {},
   bodies: Index = Index {},
   own: Index = Index {},
   masking: Index = Index {},
@@ -69,17 +70,16 @@ fn Crowd.has_like(edit self, archive: Archive, earlier: [Sighting], later: Sight
   listing = archive.listing(later)
   words = Words(listing)
   (headlines, bodies) = (@headlines.in_common(words.headline), @bodies.in_common(words.body))
+  (named_there, named_here) = (@headlines.in_common(words.name), @names.in_common(words.headline))
   own = @own.in_common(words.own)
   (masked_there, masked_here) = (@own.in_common(words.masking), @masking.in_common(words.own))
   for at, member in @members {
+    in_headline = min(@headlines.sizes[at] - named_there[at], words.headline.size - named_here[at])
+    fewest_own = min(@own.sizes[at] - masked_there[at], words.own.size - masked_here[at])
     tally = Tally {
-      headline: wording.overlap_by_count(
-        headlines[at],
-        min(@headlines.sizes[at], words.headline.size),
-      ),
+      headline: likeness.likest(headlines[at], in_headline),
       body: wording.overlap_by_count(bodies[at], min(@bodies.sizes[at], words.body.size)),
-      most_shared: own[at],
-      fewest_own: min(@own.sizes[at] - masked_there[at], words.own.size - masked_here[at]),
+      own: likeness.likest(own[at], fewest_own, likeness.fewest_words_to_compare),
     }
 
     if not likeness.is_like_wording(tally.headline, tally.body) { continue }
@@ -104,6 +104,7 @@ fn Crowd.add(edit self, archive: Archive, sighting: Sighting) {
 
   words = Words(listing)
   @headlines.add(words.headline)
+  @names.add(words.name)
   @bodies.add(words.body)
   @own.add(words.own)
   @masking.add(words.masking)

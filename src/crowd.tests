@@ -41,7 +41,9 @@ fn random_archive(seed: u64, vocabulary: Int, snapshots: Int) -> (Archive, List<
       items.push(random_item(edit rng, items.size, vocabulary, items))
     }
 
-    listed = copy items.last_items(1 + rng.below(5))
+    var listed = copy items.last_items(1 + rng.below(5))
+    name = ["", "", "w1", "w1 w2"][rng.below(4)]
+    for edit item in listed { item.headline += " {name}" }
     fetched = Moment.epoch() + 12h * number
     sightings.append(archive.add(Snapshot { name: "{number}", fetched, items: listed }))
   }

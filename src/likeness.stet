@@ -4,6 +4,7 @@ import xxh
 import ./boilerplate { Boilerplate }
 import ./links
 import ./profile { Profile }
+import ./site_name
 import ./wording { Overlap }
 
 // A fault is never built on `unsure`.
@@ -15,7 +16,7 @@ pub data Listing { id: Str = "", profile: read Profile, boilerplate: read Boiler
 // `doubtful` is the same page, but one that may be a section's, with no date in common.
 type Link = same | doubtful | different | unknown
 
-const fewest_words_to_compare = 3
+pub const fewest_words_to_compare = 3
 const fewest_words_in_copy = 6
 
 pub fn compare(a: Listing, b: Listing) -> Verdict {
@@ -31,12 +32,10 @@ pub fn compare(a: Listing, b: Listing) -> Verdict {
   claim if could_be_correction(a, b) { result is not :two_stories }
   claim if have_story_page(a, b, 1) and kept_half_of_body(a, b) { result is :one_story }
 
-  headline = overlap_of(a.profile.headline, b.profile.headline)
+  headline = headline_overlap(a, b)
   a_words = own_words(a, b)
   b_words = own_words(b, a)
-  if is_near_copy(a_words, b_words) and is_same_edition(a.profile, b.profile, headline) {
-    return :one_story
-  }
+  if is_near_copy(a_words, b_words) and is_same_edition(a, b, headline) { return :one_story }
 
   has_bodies = min(a_words.size, b_words.size) >= fewest_words_to_compare
   body = if has_bodies { wording.overlap(a_words, b_words) } else { :unknown }
@@ -48,18 +47,19 @@ pub fn compare(a: Listing, b: Listing) -> Verdict {
 
 // Whether the wording suggests one story, though it may fall far short of proving that.
 pub fn resembles(a: Listing, b: Listing) -> Bool {
-  headline = overlap_of(a.profile.headline, b.profile.headline)
-  is_like_wording(headline, overlap_of(a.profile.body, b.profile.body))
-    and compare(a, b) is not :two_stories
+  body = wording.overlap(wording.key_words(a.profile.body), wording.key_words(b.profile.body))
+  is_like_wording(headline_overlap(a, b), body) and compare(a, b) is not :two_stories
 }
 
 pub fn is_like_wording(headline: Overlap, body: Overlap) -> Bool {
   headline is not :little or body is :most
 }
 
-// An item's key words. Those in `masking` may not count as another item's own beside this one.
+// An item's key words. Beside this item, those in `name` may not count in another's headline, nor
+// those in `masking` as its own.
 pub data Words {
   headline: Set<Str>,
+  name: Set<Str>,
   body: Set<Str>,
   own: Set<Str>,
   masking: Set<Str>,
@@ -67,42 +67,50 @@ pub data Words {
 }
 
 pub fn Words.new(listing: Listing) -> Words {
-  headline = wording.key_words(listing.profile.headline)
   Words {
+    headline: own_headlines(listing, listing).0,
+    name: listing.boilerplate.name.words(),
     body: wording.key_words(listing.profile.body),
     own: own_words(listing, listing),
-    masking: listing.boilerplate.words().union(headline),
+    masking: listing.boilerplate.words().union(wording.key_words(listing.profile.headline)),
     has_body: has_kept_body(listing, listing),
-    headline,
   }
 }
 
-// What two items' `Words` have in common. The counts are limits on the own words that `compare`
-// would find in both of them, and in whichever has fewer.
-pub data Tally { headline: Overlap, body: Overlap, most_shared: Int, fewest_own: Int }
+// What two items' `Words` have in common. `compare` would find no more than this in their headlines
+// and their own words.
+pub data Tally { headline: Overlap, body: Overlap, own: Overlap }
+
+// Returns the likest that two texts could be, given limits on the words that they share, and on
+// those of the shorter. It takes `enough` words to compare them.
+pub fn likest(most_shared: Int, fewest: Int, enough: Int = 1) -> Overlap {
+  overlap = wording.overlap_by_count(most_shared, max(fewest, enough))
+  if overlap is :little and fewest < enough { :unknown } else { overlap }
+}
 
 // A quick test, which is only false if `compare` would find two stories. `words` are those of `b`.
 pub fn may_be_one(a: Listing, b: Listing, words: Words, tally: Tally) -> Bool {
   if words.has_body and a.profile.body == b.profile.body { return true }
-  likest =
-    wording.overlap_by_count(tally.most_shared, max(tally.fewest_own, fewest_words_to_compare))
-  body = if likest is :little and tally.fewest_own < fewest_words_to_compare {
-    :unknown
-  } else {
-    likest
-  }
-
-  verdict(compare_links(a, b, tally.headline), tally.headline, body) is not :two_stories
+  verdict(compare_links(a, b, tally.headline), tally.headline, tally.own) is not :two_stories
 }
 
-fn overlap_of(a: Str, b: Str) -> Overlap {
-  wording.overlap(wording.key_words(a), wording.key_words(b))
+fn headline_overlap(a: Listing, b: Listing) -> Overlap {
+  (a_words, b_words) = own_headlines(a, b)
+  wording.overlap(a_words, b_words)
+}
+
+// Returns what each item's headline says beyond the site's name.
+fn own_headlines(a: Listing, b: Listing) -> (Set<Str>, Set<Str>) {
+  (
+    site_name.own_words(a.profile.headline, a.boilerplate.name, b.boilerplate.name),
+    site_name.own_words(b.profile.headline, a.boilerplate.name, b.boilerplate.name),
+  )
 }
 
 // Enough was kept that all the rest may have been corrected.
 pub spec fn could_be_correction(a: Listing, b: Listing) -> Bool {
   (before, after) = (a.profile, b.profile)
-  (a_headline, b_headline) = (wording.key_words(before.headline), wording.key_words(after.headline))
+  (a_headline, b_headline) = own_headlines(a, b)
   kept_page = before.page == after.page
     and (before.headline == after.headline
       or shares_one_in(4, a_headline, b_headline)
@@ -251,8 +259,9 @@ fn is_near_copy(a: Set<Str>, b: Set<Str>) -> Bool {
 
 // Daily reports are written from a template, so they're near copies of each other. A story that has
 // only moved keeps its numbers and weekdays, and all of its headline or all of its body.
-fn is_same_edition(a: Profile, b: Profile, headline: Overlap) -> Bool {
-  kept_headline = a.headline == b.headline and not a.headline.is_empty()
-  kept_body = a.body == b.body and headline is :most | :unknown
-  (kept_headline or kept_body) and a.particulars() == b.particulars()
+fn is_same_edition(a: Listing, b: Listing, headline: Overlap) -> Bool {
+  kept_headline = a.profile.headline == b.profile.headline
+    and not site_name.strip(a.profile.headline, a.boilerplate.name, b.boilerplate.name).is_empty()
+  kept_body = a.profile.body == b.profile.body and headline is :most | :unknown
+  (kept_headline or kept_body) and a.profile.particulars() == b.profile.particulars()
 }

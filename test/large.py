@@ -17,6 +17,7 @@ SNAPSHOTS = int(sys.argv[1]) if len(sys.argv) > 1 else 500
 FEED_SIZE = 50
 START = datetime(2027, 1, 4, 0, 1, tzinfo=timezone.utc)
 INTERVAL = timedelta(minutes=15)
+NAME = " - بوابة النيل اليومية"
 FOOTER = "تابعوا آخر الأخبار والتقارير عبر موقعنا وتطبيق الهاتف"
 
 random.seed(1)
@@ -45,6 +46,8 @@ def item(publisher, fetch, position):
         guid = "same"
     elif publisher == "new-ids":
         guid = f"{number}-{fetch}"
+    elif publisher == "named-and-numbered":
+        guid, headline, summary = position, " ".join(VOCABULARY[3 * number : 3 * number + 3]) + NAME, ""
     elif publisher == "creeps":
         date = START + INTERVAL * fetch
     elif publisher == "cairo-as-gmt":
@@ -95,7 +98,7 @@ def check_actions(folder, report, report_seconds):
     check_since(folder, run, seconds)
 
 
-def check(publisher, fault=None):
+def check(publisher, *faults):
     os.mkdir(publisher)
     for fetch in range(SNAPSHOTS):
         items = "".join(item(publisher, fetch, position) for position in range(FEED_SIZE))
@@ -107,9 +110,10 @@ def check(publisher, fault=None):
     run = subprocess.run([os.environ["PROGRAM"], publisher], capture_output=True, encoding="utf-8")
     seconds = time.monotonic() - began
     print(f"{publisher}: {seconds:.1f} s")
-    expected = [f"{publisher}: {'1 fault' if fault else 'no faults'}\n", f" {len(STORIES) - 1:,} stories,"]
-    assert run.returncode == (1 if fault else 0), run.stdout + run.stderr
-    assert all(text in run.stdout for text in expected + [fault or ""]), run.stdout
+    outcome = ["no faults", "1 fault", "2 faults"][len(faults)]
+    expected = [f"{publisher}: {outcome}\n", f" {len(STORIES) - 1:,} stories,", *faults]
+    assert run.returncode == (1 if faults else 0), run.stdout + run.stderr
+    assert all(text in run.stdout for text in expected), run.stdout
     check_actions(publisher, run, seconds)
 
 
@@ -120,6 +124,7 @@ check("one-headline-and-page-undated")
 check("corrects")
 check("one-id", "Recycled identifiers: 1 identifier")
 check("new-ids", f"Reissued as new: {len(STORIES) - 3:,} stories")
+check("named-and-numbered", f"Recycled identifiers: {FEED_SIZE} identifiers", "Reissued as new")
 check("creeps", f"Bumped dates: {len(STORIES) - 3:,} stories")
 check("cairo-as-gmt", "Wrong time zone: dates are 2 hours ahead")
 check("late-and-ahead-on-tuesdays", "Wrong time zone: dates are 2 hours ahead")
