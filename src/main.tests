@@ -1404,3 +1404,28 @@ test "nor does it join bare headlines that are numbered by position" with scenar
     2#1 2#1 show recycled
     """)
 }
+
+// Made-up words, one for each number from `first`.
+fn article(first: Int, words: Int) -> Text {
+  List.filled_by(words, at => "word{first + at}").join(" ")
+}
+
+test "a long article doesn't swallow the story that takes its identifier and link" with scenarios {
+  // A third of the second story's words are somewhere in the first.
+  first = posted("1", "/story/1", "Metro line opens", article(0, 1000), "01-04T05:50")
+  second = posted("1", "/story/1", "Storm hits Alexandria", article(967, 100), "01-04T06:50")
+  expect_actions([("01-04T06:01", [first]), ("01-04T07:01", [second])], """
+    1#1 1#1 show
+    2#1 2#1 show recycled
+    """)
+}
+
+test "a story may still grow into a long article under a new headline" with scenarios {
+  grown = "{metro_summary} {article(0, 250)}"
+  first = posted("1", "/story/1", "Metro line opens", metro_summary, "01-04T05:50")
+  second = posted("1", "/story/1", "Trains reach pyramids", grown, "01-04T06:50")
+  expect_actions([("01-04T06:01", [first]), ("01-04T07:01", [second])], """
+    1#1 1#1 show
+    2#1 1#1 update
+    """)
+}
