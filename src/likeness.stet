@@ -27,6 +27,10 @@ pub fn compare(a: Listing, b: Listing) -> Verdict {
     shared_words >= 6 or have_story_page(a, b, shared_words)
   }
 
+  // A long article shares words with any story, so it never holds on to an unrelated headline by
+  // less than half of a body.
+  claim if is_long_and_unrelated(a, b) { result is :two_stories }
+
   // No correction makes two stories, and one that keeps the story's page and half of its body
   // leaves no doubt.
   claim if could_be_correction(a, b) { result is not :two_stories }
@@ -122,6 +126,13 @@ pub spec fn could_be_correction(a: Listing, b: Listing) -> Bool {
   kept_body = before.body == after.body
     and boilerplate.own_words(before.body, a.boilerplate, b.boilerplate).size >= 3
   kept_page or reworded_headline or kept_body or kept_half_of_body(a, b)
+}
+
+spec fn is_long_and_unrelated(a: Listing, b: Listing) -> Bool {
+  (a_headline, b_headline) = own_headlines(a, b)
+  (a.profile.body.words().count() >= 200 or b.profile.body.words().count() >= 200)
+    and not shares_one_in(4, a_headline, b_headline)
+    and not shares_one_in(2, own_words(a, b), own_words(b, a))
 }
 
 spec fn kept_half_of_body(a: Listing, b: Listing) -> Bool {

@@ -109,3 +109,22 @@ test "each day's report from a template is not the last one again" {
   weather = Item { link: "/1", headline: "حالة الطقس", summary: "{template} {first}" }
   expect judge(weather, Item { ..weather, link: "/2", summary: "{template} {second}" }) == :unsure
 }
+
+type Length = Int where 0 <= it <= 40
+
+test "beside 200 words, an unrelated headline takes half of the shorter body" (
+  kept: Length,
+  new: Length,
+) {
+  // The longer body has 100 different words, and makes up its length by repeating one.
+  length = each(199, 200, 1000)
+  long = List.filled_by(length, at => "old{min(at, 99)}").join(" ")
+  short = List.filled_by(kept + new, at => if at < kept { "old{at}" } else { "new{at}" }).join(" ")
+  first = Item { ..metro, summary: "", article: long }
+  second = Item { ..wheat, link: each(metro.link[..], ""), summary: short }
+  is_another = if length >= 200 { kept < new } else { kept + new >= 3 and kept * 3 < new }
+  expect (judge(first, second) is :two_stories) == is_another
+
+  // At its own page, a story that keeps its headline may be rewritten however long it is.
+  expect judge(first, Item { ..metro, summary: short }) is not :two_stories
+}
