@@ -16,6 +16,8 @@
 5. A publisher is never blamed for an ordinary correction, with these exceptions (see Faults):
    - One at a new link, or with no link, is a reissue if it now plainly matches another story.
    - One that was undone, and is made again with a new date, is a bump.
+   - One under an unrelated headline is a recycled identifier if either body has 200 words or more,
+     and under half of the shorter one's match.
    - One outside the headline, summary and article is a bump if it comes with a new date.
 6. Each finding names a pair of snapshots that shows the fault, and no smaller pair does (see Evidence).
 7. A snapshot that can't be read is reported, and never passes for a healthy feed.
@@ -108,6 +110,10 @@
   unrelated body is enough unless the headline was lightly edited, and so is an unrelated headline
   unless half of the body matches. A body that's kept whole always leaves a doubt, even if it's made
   of the headlines' words, as long as it has three that aren't boilerplate.
+- Under unrelated headlines, where either body has 200 words or more, items are different stories at
+  any link unless half of the shorter body's words match. Every word counts toward the 200, but the half
+  is of different words, without filler, boilerplate or the headlines' words. A body with none of those
+  leaves a doubt, so a bare headline may still be written up.
 - Anything in between is believed to be what its identifier says. If the item is plainly another
   story again, that comes first, unless it kept its own page as well as its identifier.
 

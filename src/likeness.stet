@@ -18,6 +18,7 @@ type Link = same | doubtful | different | unknown
 
 pub const fewest_words_to_compare = 3
 const fewest_words_in_copy = 6
+const fewest_words_in_long_body = 200
 
 pub fn compare(a: Listing, b: Listing) -> Verdict {
   // Headlines alone never make one story. It takes bodies that share six words of their own, or a
@@ -41,9 +42,13 @@ pub fn compare(a: Listing, b: Listing) -> Verdict {
   b_words = own_words(b, a)
   if is_near_copy(a_words, b_words) and is_same_edition(a, b, headline) { return :one_story }
 
+  shared = wording.overlap(a_words, b_words)
   has_bodies = min(a_words.size, b_words.size) >= fewest_words_to_compare
-  body = if has_bodies { wording.overlap(a_words, b_words) } else { :unknown }
-  found = verdict(compare_links(a, b, headline), headline, body)
+  found = if headline is :little and shared is :little | :partial and (is_long(a) or is_long(b)) {
+    Verdict.two_stories
+  } else {
+    verdict(compare_links(a, b, headline), headline, if has_bodies { shared } else { :unknown })
+  }
 
   // A new headline that's made from the body may leave too little of that to compare.
   if found is :two_stories and has_kept_body(a, b) { :unsure } else { found }
@@ -116,6 +121,7 @@ pub spec fn could_be_correction(a: Listing, b: Listing) -> Bool {
   (before, after) = (a.profile, b.profile)
   (a_headline, b_headline) = own_headlines(a, b)
   kept_page = before.page == after.page
+    and not is_long_and_unrelated(a, b)
     and (before.headline == after.headline
       or shares_one_in(4, a_headline, b_headline)
       or shares_one_in(4, own_words(a, b), own_words(b, a)))
@@ -132,6 +138,7 @@ spec fn is_long_and_unrelated(a: Listing, b: Listing) -> Bool {
   (a_headline, b_headline) = own_headlines(a, b)
   (a.profile.body.words().count() >= 200 or b.profile.body.words().count() >= 200)
     and not shares_one_in(4, a_headline, b_headline)
+    and a.profile.body != b.profile.body
     and not shares_one_in(2, own_words(a, b), own_words(b, a))
 }
 
@@ -255,6 +262,11 @@ fn own_words(listing: Listing, other: Listing) -> Set<Str> {
   words.remove_all(wording.key_words(listing.profile.headline))
   words.remove_all(wording.key_words(other.profile.headline))
   words
+}
+
+// So long a body may have a quarter of any story's words by chance.
+fn is_long(listing: Listing) -> Bool {
+  listing.profile.body.words().count() >= fewest_words_in_long_body
 }
 
 fn has_kept_body(a: Listing, b: Listing) -> Bool {
