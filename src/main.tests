@@ -1429,3 +1429,43 @@ test "a story may still grow into a long article under a new headline" with scen
     2#1 1#1 update
     """)
 }
+
+fn gold(id: Str, day: Str, price: Int, time: Str) -> List<Text> {
+  summary = "A gram sold for {price} pounds in Cairo shops this morning"
+  [posted(id, "/gold", "Gold prices on {day}", summary, time)]
+}
+
+test "each day's gold prices at one link are a story of their own" with scenarios {
+  feeds = [
+    ("01-04T06:01", gold("1", "Monday", 4000, "01-04T05:50")),
+    ("01-05T06:01", gold("2", "Tuesday", 4010, "01-05T05:50")),
+    ("01-11T06:01", gold("3", "Monday", 4020, "01-11T05:50")),
+  ]
+
+  expect_actions(feeds, "1#1 1#1 show\n2#1 2#1 show\n3#1 3#1 show")
+}
+
+test "so are prayer times that differ only in their month" with scenarios {
+  summary = "ننشر مواعيد الفجر والظهر والعصر والمغرب والعشاء بحسب هيئة المساحة"
+  january = posted("1", "/story/1", "مواقيت الصلاة 4 يناير", summary, "01-04T05:50")
+  february = posted("2", "/story/2", "مواقيت الصلاة 4 فبراير", summary, "02-04T05:50")
+  expect_actions(
+    [("01-04T06:01", [january]), ("02-04T06:01", [february])],
+    "1#1 1#1 show\n2#1 2#1 show",
+  )
+}
+
+test "a new report takes 12 hours and a change, or it's a reissue" with scenarios {
+  (price, time, row) = each(
+    (4010, "01-04T17:50", "2#1 2#1 show"),
+    (4010, "01-04T17:49", "2#1 1#1 update reissued"),
+    (4000, "01-04T17:50", "2#1 1#1 hide reissued"),
+  )
+
+  feeds = [
+    ("01-04T06:01", gold("1", "Monday", 4000, "01-04T05:50")),
+    ("01-04T18:01", gold("2", "Monday", price, time)),
+  ]
+
+  expect_actions(feeds, "1#1 1#1 show\n{row}")
+}
