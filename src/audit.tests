@@ -444,3 +444,77 @@ test "a headline that's only the site's name is no more evidence than none" {
 
   expect counts_in([others + [first], others + [second]]) == (4, 0, [0, 0, 0])
 }
+
+// What differs between two reports from one template, and whether that makes them two stories.
+table Difference | first: Str    | second: Str    | counts: Bool {
+  nothing        | "4000"        | "4000"         | false
+  digits_script  | "4000"        | "٤٠٠٠"         | false
+  capitals       | "MONDAY"      | "Monday"       | false
+  hamza          | "ابريل"       | "أبريل"        | false
+  order          | "8 January"   | "January 8"    | false
+  city           | "Cairo"       | "Aswan"        | false
+  ordinal        | "الشوط الأول" | "الشوط الثاني" | false
+  number         | "4000"        | "4010"         | true
+  added_number   | "pounds"      | "4010 pounds"  | true
+  arabic_number  | "٤٠٠٠"        | "٤٠١٠"         | true
+  weekday        | "Monday"      | "Tuesday"      | true
+  arabic_weekday | "الأحد"       | "الاثنين"      | true
+  month          | "8 May"       | "8 June"       | true
+  short_month    | "8 Jan"       | "8 Feb"        | true
+  arabic_month   | "8 أبريل"     | "8 يونية"      | true
+  levant_month   | "كانون الأول" | "كانون الثاني" | true
+  hijri_month    | "8 رجب"       | "8 شعبان"      | true
+}
+
+// How the second report is dated, if the first is at noon UTC on 2 January.
+table Gap    | date: Str                | counts: Bool {
+  same       | "1970-01-02T12:00Z"      | false
+  just_under | "1970-01-02T23:59:59Z"   | false
+  by_clock   | "1970-01-03T01:00+02:00" | false
+  no_zone    | "1970-01-09T12:00"       | false
+  undated    | ""                       | false
+  twelve     | "1970-01-02T19:00-05:00" | true
+  earlier    | "1970-01-02T00:00Z"      | true
+  far_ahead  | "9999-01-02T12:00Z"      | true
+}
+
+test "reports from a template are two stories just if their ids, days and figures differ" (
+  difference: Difference,
+  gap: Gap,
+  page: jumble.Page,
+) {
+  (id, part) = (each("metro", "2"), each(Part.headline, Part.summary, Part.article))
+  [first, second] = [difference.first, difference.second].map(words => {
+    var item = Item { ..metro, link: page.link, date: Gap.same.date }
+    if part is :headline { item.headline += " {words}" }
+    if part is :summary { item.summary += " {words}" }
+    if part is :article { item.article += words }
+    item
+  }) else panic("there are two")
+
+  // Without dates to go by, only their links and wording have a say.
+  feeds: List<List<Item>> = [[first], [Item { ..second, id, date: gap.date }]]
+  undated = feeds.map(items => items.map(item => Item { ..item, date: "" }))
+  if id != metro.id and difference.counts and gap.counts {
+    expect counts_in(feeds) == (2, 0, [0, 0, 0])
+  } else {
+    expect counts_in(feeds).0 == counts_in(undated).0
+  }
+}
+
+test "any two months tell reports apart" {
+  names = each(
+    "January February March April May June July August September October November December",
+    "يناير فبراير مارس أبريل مايو يونيو يوليو أغسطس سبتمبر أكتوبر نوفمبر ديسمبر",
+    "كانون-الثاني شباط آذار نيسان أيار حزيران تموز آب أيلول تشرين-الأول تشرين-الثاني كانون-الأول",
+    "محرم صفر ربيع-الأول ربيع-الآخر جمادى-الأولى جمادى-الآخرة رجب شعبان رمضان شوال ذو-القعدة ذو-الحجة",
+  )
+
+  var feeds = List<List<Item>>()
+  for at, name in [""].list() + names.words().list() {
+    date = "{Moment.epoch() + 24h * 30 * at}"
+    feeds.push([Item { ..metro, id: "{at}", headline: "{metro.headline} {name}", date }])
+  }
+
+  expect counts_in(feeds) == (13, 0, [0, 0, 0])
+}

@@ -14,7 +14,7 @@ table Word | text: Str {
   filler   | "في"
 }
 
-table Page    | link: Str {
+pub table Page    | link: Str {
   missing     | ""
   home        | "https://news.example/"
   section     | "/رياضة"
