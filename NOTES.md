@@ -95,6 +95,13 @@
   or end with. The same word still counts elsewhere in a headline, and editing a name is a correction.
 - A section's page isn't evidence. That's an address made only of common section names, in English
   or Arabic (`/news/sports`), or one like `/section/115`, `/category/gold` or `/tag/nile`.
+- Items with different identifiers are different stories, whatever else they share, if their dates have
+  known zones and are 12 hours or more apart, and their numbers, weekdays or months differ.
+  - The date is that of publication, or else of the last update. Identifiers that differ only in vowel
+    marks count as one here, by rule 4.
+  - Those words are compared in any order, but a repeat counts. They have to be whole words, so `بيناير`
+    isn't a month. Months may be in English (`January`, `Jan`), or have their Egyptian, Levantine or
+    Hijri names.
 - At the same link, items are one story if half of the shorter body's words match, or if half of the
   shorter headline's do and the bodies aren't unrelated. Texts are unrelated if under a quarter match.
 - If either body has under three words, the link also has to be plainly a story's (a number or a

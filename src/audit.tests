@@ -518,3 +518,9 @@ test "any two months tell reports apart" {
 
   expect counts_in(feeds) == (13, 0, [0, 0, 0])
 }
+
+test "vowel marks in an identifier don't make a late correction another day's report" {
+  item = Item { ..metro, id: "/المترو" }
+  corrected = Item { ..item, summary: item.summary.replace("16", "17"), date: Gap.same.date }
+  expect counts_in([[item], [Item { ..corrected, id: "/المِترو" }]]) == (1, 0, [0, 1, 0])
+}

@@ -14,13 +14,13 @@ table Word | text: Str {
   filler   | "في"
 }
 
-pub table Page    | link: Str {
-  missing     | ""
-  home        | "https://news.example/"
-  section     | "/رياضة"
-  unclear     | "/قنا"
-  story       | "/خبر/1"
-  other_story | "/خبر/2"
+pub table Page | link: Str {
+  missing      | ""
+  home         | "https://news.example/"
+  section      | "/رياضة"
+  unclear      | "/قنا"
+  story        | "/خبر/1"
+  other_story  | "/خبر/2"
 }
 
 type Summary = missing | short(Third) | long(Third)

@@ -1,5 +1,6 @@
 // Decides whether two items are one story, by their links and wording. Their identifiers and dates
-// are what's being checked, so they only have a say where the link may be a section's.
+// are what's being checked, so they only have a say between daily reports, and where the link may
+// be a section's.
 import xxh
 import ./boilerplate { Boilerplate }
 import ./links
@@ -19,6 +20,7 @@ type Link = same | doubtful | different | unknown
 pub const fewest_words_to_compare = 3
 const fewest_words_in_copy = 6
 const fewest_words_in_long_body = 200
+const shortest_gap_between_reports = 12h
 
 pub fn compare(a: Listing, b: Listing) -> Verdict {
   // Headlines alone never make one story. It takes bodies that share six words of their own, or a
@@ -33,10 +35,16 @@ pub fn compare(a: Listing, b: Listing) -> Verdict {
   claim if is_long_and_unrelated(a, b) { result is :two_stories }
 
   // No correction makes two stories, and one that keeps the story's page and half of its body
-  // leaves no doubt.
-  claim if could_be_correction(a, b) { result is not :two_stories }
-  claim if have_story_page(a, b, 1) and kept_half_of_body(a, b) { result is :one_story }
+  // leaves no doubt, unless it passes for another day's report.
+  claim if could_be_correction(a, b) and not are_separate_reports(a, b) {
+    result is not :two_stories
+  }
 
+  claim if have_story_page(a, b, 1) and kept_half_of_body(a, b) and not are_separate_reports(a, b) {
+    result is :one_story
+  }
+
+  if are_separate_reports(a, b) { return :two_stories }
   headline = headline_overlap(a, b)
   a_words = own_words(a, b)
   b_words = own_words(b, a)
@@ -197,12 +205,11 @@ pub fn clues(listing: Listing) -> List<Clue> {
   }
 
   if words.size < fewest_words_in_copy { return found }
-  particulars = profile.particulars()
-  found.push(xxh.xxh64("{particulars}|{profile.body}"))
+  found.push(xxh.xxh64("{profile.particulars}|{profile.body}"))
 
   // A headline alone would be a poor clue, since some publishers put one on thousands of stories.
   // So it goes with a sample of the body. Near copies have mostly the same lowest hashes (MinHash).
-  seed = xxh.xxh64("{particulars}|{profile.headline}")
+  seed = xxh.xxh64("{profile.particulars}|{profile.headline}")
   hashes =
     List.filled_by(words.size - 1, at => xxh.xxh64(words[at + 1], xxh.xxh64(words[at], seed)))
   found + hashes.sorted().first_items(sampled_word_pairs)
@@ -280,11 +287,23 @@ fn is_near_copy(a: Set<Str>, b: Set<Str>) -> Bool {
   common >= fewest_words_in_copy and common * 5 >= max(a.size, b.size) * 4
 }
 
+// A daily report may keep its link and nearly all of its words. Vowel marks in its identifier
+// aren't enough, or they would make two stories of one that was corrected.
+fn are_separate_reports(a: Listing, b: Listing) -> Bool {
+  claim if result { a.id != b.id }
+
+  a_moment = a.profile.date()?.moment() else return false
+  b_moment = b.profile.date()?.moment() else return false
+  (a_moment - b_moment).abs() >= shortest_gap_between_reports
+    and (a.profile.particulars != b.profile.particulars or a.profile.months != b.profile.months)
+    and wording.unmarked(a.id) != wording.unmarked(b.id)
+}
+
 // Daily reports are written from a template, so they're near copies of each other. A story that has
 // only moved keeps its numbers and weekdays, and all of its headline or all of its body.
 fn is_same_edition(a: Listing, b: Listing, headline: Overlap) -> Bool {
   kept_headline = a.profile.headline == b.profile.headline
     and not site_name.strip(a.profile.headline, a.boilerplate.name, b.boilerplate.name).is_empty()
   kept_body = a.profile.body == b.profile.body and headline is :most | :unknown
-  (kept_headline or kept_body) and a.profile.particulars() == b.profile.particulars()
+  (kept_headline or kept_body) and a.profile.particulars == b.profile.particulars
 }

@@ -9,26 +9,32 @@ pub data Profile {
   published: Stamp?,
   updated: Stamp?,
   plain_headline: Text,
-  headline: Text,  // as `wording.words` gives it
-  body: Text,      // the same, for the summary and the article
+  headline: Text,     // as `wording.words` gives it
+  body: Text,         // the same, for the summary and the article
+  particulars: Text,  // the numbers and weekdays in both
+  months: Text,
 }
 
 pub fn Profile.new(item: Item) -> Profile {
   plain_headline = wording.plain(item.headline)
+  headline = wording.words(plain_headline)
+  body = wording.words(wording.plain("{item.summary} {item.article}"))
   Profile {
     page: links.page(item.link),
     published: dates.parse(item.date),
     updated: dates.parse(item.updated),
     plain_headline,
-    headline: wording.words(plain_headline),
-    body: wording.words(wording.plain("{item.summary} {item.article}")),
+    particulars: listed(headline, body, wording.particulars),
+    months: listed(headline, body, wording.months),
+    headline,
+    body,
   }
 }
 
 // When it was published, or else when it was last updated.
 pub fn Profile.date(self) -> Stamp? { @published else @updated }
 
-// Lists the numbers and weekdays in the headline and the body.
-pub fn Profile.particulars(self) -> Text {
-  (wording.particulars(@headline) + wording.particulars(@body)).sorted().join(" ")
+// Lists what `find` picks out of the headline and the body, so that their order has no say.
+fn listed(headline: Str, body: Str, find: fn(Str) -> List<Str>) -> Text {
+  (find(headline) + find(body)).sorted().join(" ")
 }

@@ -122,6 +122,18 @@ const weekdays = word_set("""
   saturday sunday monday tuesday wednesday thursday friday
   """)
 
+// Arabic has three sets of names: Egypt's, the Levant's and the Hijri calendar's.
+const month_names = word_set("""
+  january february march april may june july august september october november december
+  jan feb mar apr jun jul aug sep sept oct nov dec
+  يناير فبراير مارس ابريل مايو يونيو يونيه يوليو يوليه اغسطس سبتمبر اكتوبر نوفمبر ديسمبر
+  شباط اذار نيسان ايار حزيران تموز اب ايلول
+  محرم صفر رجب شعبان رمضان شوال القعده الحجه
+  """)
+
+// Each of these names two months, and the next word says which.
+const month_pairs = word_set("كانون تشرين ربيع جمادي")
+
 pub fn word_set(list: Str) -> Set<Text> { Set.of(list.words().map(word => copy word)) }
 
 // Whether a word is too common to say anything about which story it's in.
@@ -131,6 +143,18 @@ pub fn is_filler(word: Str) -> Bool { filler.has(word) }
 // prices or weather from the next day's.
 pub fn particulars(all_words: Str) -> List<Str> {
   all_words.words().filter(word => weekdays.has(word) or word.bytes.any(byte => byte.is_digit()))
+}
+
+// Returns the words that name months.
+pub fn months(all_words: Str) -> List<Str> {
+  var found = List<Str>(), follows_pair = false
+  for word in all_words.words() {
+    is_pair = month_pairs.has(word)
+    if is_pair or follows_pair or month_names.has(word) { found.push(word) }
+    follows_pair = is_pair
+  }
+
+  found
 }
 
 // How much two texts have in common. It's `unknown` if either has nothing to compare.

@@ -32,7 +32,9 @@ test "words lose their case and punctuation, and digits are the same in any scri
 }
 
 test "the word lists are spelled as words are" {
-  for word in filler.union(weekdays) { expect words(word) == word }
+  for word in filler.union(weekdays).union(month_names).union(month_pairs) {
+    expect words(word) == word
+  }
 }
 
 test "numbers and weekdays are particulars" {
