@@ -1469,3 +1469,20 @@ test "a new report takes 12 hours and a change, or it's a reissue" with scenario
 
   expect_actions(feeds, "1#1 1#1 show\n{row}")
 }
+
+test "a vowel mark in an identifier is a reissue, whatever the item links to" with scenarios {
+  (bare, marked, time) = ("الأهلي يفوز بالدوري", "الأهلي يَفوز بالدوري", "01-04T05:50")
+  (first, second) = each(
+    (posted("", "/رياضة", bare, "", time), posted("", "/رِياضة", bare, "", time)),
+    (posted(bare, "", bare, "", time), posted(marked, "", marked, "", time)),
+    (
+      posted("", "/%D9%82%D9%86%D8%A7", bare, "", ""),
+      posted("", "/%D9%82%D9%8E%D9%86%D8%A7", bare, "", ""),
+    ),
+  )
+
+  expect_actions(
+    [("01-04T06:01", [first]), ("01-04T07:01", [second])],
+    "1#1 1#1 show\n2#1 1#1 hide reissued",
+  )
+}
