@@ -1,4 +1,5 @@
 import ./feed { Item }
+import ./jumble { Marking }
 import ./newsroom { Step }
 import ./publisher { Days, Publisher, Style }
 import ./samples { hourly, metro, wheat }
@@ -41,6 +42,56 @@ test "an escaped vowel mark in a link gets a line, which hides it" {
 
   audit = Audit.of(hourly(feeds))
   expect audit.corrections == 0 and not audit.has_faults()
+}
+
+// Which of a few items is listed, and with what marks.
+type Relistings = List<(Third, Marking)>
+
+test "items that differ only in vowel marks are one story, whatever came between" (
+  drafts: [jumble.Draft; 3],
+  relistings: Relistings,
+) {
+  // Some items are too bare to be compared with anything.
+  has_headline = each(true, false)
+  items = drafts.map(draft => {
+    if has_headline { draft.item() } else { Item { ..draft.item(), headline: "" } }
+  })
+
+  feeds = relistings.map(((at, marking)) => [marking.apply(items[at])].list())
+  var story_of = Map<Item, Text>()
+  for line in lines_for(feeds) {
+    hour = line.item.cut('#').0.to_int() else panic("it's named for its hour")
+    original = items[relistings[hour].0]
+    if story_of.get(original) is some(story) { expect line.story == story and line.action is :hide }
+    story_of[original] = line.story
+  }
+}
+
+test "marks make a reissue just if they change the identifier" (
+  draft: jumble.Draft,
+  markings: [Marking; 2],
+) {
+  items = markings.map(marking => marking.apply(draft.item()))
+  lines = lines_for(items.map(item => [item].list()))
+  expect lines[1..].all(line => line.action is :hide)
+  expect lines.flat_map(line => line.faults).map(fault => fault.name)
+    == if items[0].id == items[1].id { [] } else { ["reissued"] }
+}
+
+test "nor do they split a story that's corrected as they change" (
+  draft: jumble.Draft,
+  marking: Marking,
+) {
+  item = Item { ..draft.item(), id: "خبر", headline: "عاجل {draft.item().headline}" }
+  later = each(
+    Item { ..item, headline: "{item.headline} الآن" },
+    Item { ..item, article: "نص الخبر كاملا" },
+    Item { ..item, link: "/moved" },
+    // Only a body can show that a new date isn't the next day's story.
+    if item.summary == "" { copy item } else { Item { ..item, date: "1970-01-02T00:10Z" } },
+  )
+
+  expect lines_for([[item], [marking.apply(later)]]).count(line => line.action is :show) == 1
 }
 
 test "a link serves for a blank identifier" {

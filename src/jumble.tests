@@ -55,3 +55,30 @@ pub type Drafts = List<[Draft; 2]>
 pub fn feeds(drafts: Drafts) -> List<List<Item>> {
   drafts.map(feed => feed.map(draft => draft.item()))
 }
+
+// A vowel mark or none, as it may be written in a link or an identifier.
+pub table Mark | text: Str {
+  missing      | ""
+  fatha        | "\u{64e}"
+  escaped      | "%D9%8E"
+  lowercase    | "%d9%91%d9%90"
+  rare         | "%E0%A3%B0"
+}
+
+// Puts a mark `at` characters into the link and the identifier, counting round and round.
+pub data Marking { link: Mark, id: Mark, at: u8 }
+
+pub fn Marking.apply(self, item: Item) -> Item {
+  link = marked(item.link, @link, @at)
+  Item {
+    ..item,
+    link,
+    id: if item.id == item.link { copy link } else { marked(item.id, @id, @at) },
+  }
+}
+
+fn marked(text: Str, mark: Mark, at: u8) -> Text {
+  if text.is_empty() { return "" }
+  start = text.first_chars(at % (text.char_count() + 1))
+  "{start}{mark.text}{text[start.size..]}"
+}

@@ -25,6 +25,11 @@ test "so does one that's escaped" {
   expect page(arabic_link.replace(word, escaped)) == page(arabic_link)
 }
 
+test "even in a link whose other escapes can't be read" {
+  start = each("/خصم-50%-", "/%E3%D5", "/%", "https://موقع")
+  expect page("{start}%D9%8Eك/7") == page("{start}ك/7")
+}
+
 test "different pages stay different" {
   pages = [
     "https://news.example/a",
