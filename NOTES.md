@@ -1,20 +1,23 @@
 # Notes
 
 ## Open questions
-- **Should an escaped vowel mark be allowed to split a story in this one case?** It does today, against
-  rule 4: an undated headline with no body and no identifier, at a page that could be a section's, is
-  shown again if its link gains `%D9%8E`. Mending that would change answers without `--since`.
+- **Is a bare headline one story if marks change its identifier and it gets a new date at the same
+  fetch?** It's taken for two, unless its link is plainly a story's. Rule 4 asks for one, as it would be
+  with the identifier unchanged. But the items differ in more than marks, and the next day's story under
+  the same headline looks just like that, so rule 2 asks for two. This errs toward showing a story twice.
 
 ## Rules that must always hold
 1. A story that simply drops off the end of a feed is never a fault.
 2. Matching headlines alone never prove that two items are one story. The exception is a section's
    page that passes for a story's: `/cairo` does if the dates are the same, and `/gold-prices-today`
-   always does. So does `/cairo` for two undated items whose identifiers differ only in vowel marks
-   (see One story or two).
+   always does. Identifiers that differ only in vowel marks are more than matching headlines (see One
+   story or two).
 3. Fetching an unchanged feed again adds no findings and changes no counts.
-4. Optional Arabic vowel marks never make one story look like two, or like a correction.
+4. Optional Arabic vowel marks never make one story look like two, wherever they are, or like a
+   correction.
 5. A publisher is never blamed for an ordinary correction, with these exceptions (see Faults):
    - One at a new link, or with no link, is a reissue if it now plainly matches another story.
+   - One that leaves it the same as another story's item, but for vowel marks, is that story.
    - One that was undone, and is made again with a new date, is a bump.
    - One under an unrelated headline is a recycled identifier if either body has 200 words or more,
      and under half of the shorter one's match.
@@ -78,11 +81,14 @@
 - A feed is unchanged if it has the same items, in any order. The report counts versions, not fetches.
 - An item that differs from an earlier one only in its vowel marks is that item again, and nothing
   new, though it makes a new version of the feed. Marks in an identifier do count.
-- So does an escaped vowel mark in a link, such as `%D9%8E`. It doesn't split a story (but see the open
-  question) or count as a correction, but the item is a changed one, as after any other change to a
-  link. So `--actions` gives it a line, which says `hide`.
+- So does an escaped vowel mark in a link, such as `%D9%8E`. It doesn't split a story or count as a
+  correction, but the item is a changed one, as after any other change to a link. So `--actions` gives
+  it a line, which says `hide`.
 
 ### One story or two
+- Items that differ only in vowel marks, escaped or not, are one story before any other rule. If the
+  marks give the story an identifier that it never had, the later one is reissued. An escaped mark is
+  one in UTF-8, in a link or an identifier.
 - Links are compared without their scheme, `www.`, last slash, anchor, escapes or tracking parameters
   (`utm_*`, `fbclid`, `gclid`). A home page counts as no link. With no scheme, a link begins with a
   host if its first part ends like one (`news.example`, but not `story.php`).
@@ -108,9 +114,9 @@
   three-word slug, and no `section`, `category` or `tag`), or else the dates have to be the same. A
   missing or unreadable date is never the same as another. So a bare headline at `/metro` that's
   reissued with a new date, or with none, goes unreported.
-- Two undated headlines at a page such as `/cairo` are still one story, and a reissue, if their
-  identifiers differ only in vowel marks. Otherwise marks in a link that serves as the identifier
-  would split a story, against rule 4. With two different dates they're two stories.
+- Identifiers that differ only in vowel marks, escaped or not, count as a page such as `/cairo` does,
+  whatever the links, and are enough for two undated items too. So a story that's corrected as its
+  identifier gains a mark is one story, and a reissue.
 - Otherwise it takes four fifths of both bodies (six words at least), the same numbers and weekdays,
   and either the same headline, or the same body with half of the headline.
 - Items are different stories if both headline and body are unrelated. With different links, an

@@ -109,7 +109,8 @@ pub fn Audit.has_impossible_date(self, revision: Size) -> Bool {
 
 fn Audit.examine(edit self, later: Sighting) {
   // A correction isn't a recycled id, and says nothing of the time zone. If it kept its own page
-  // or is plainly the same story, it's counted, and nothing at all is held against it.
+  // or is plainly the same story, it's counted, and nothing at all is held against it, unless
+  // only vowel marks tell it from another story's item.
   claim if (old @stories).holder(old @archive, later) is some(earlier) {
     pair = Pair { earlier, later }
     if faults.is_correction(old @archive, pair) {
@@ -120,7 +121,8 @@ fn Audit.examine(edit self, later: Sighting) {
     }
   }
 
-  claim if (old @stories).holder(old @archive, later) is some(earlier) {
+  claim if (old @stories).holder(old @archive, later) is some(earlier)
+      and not (old @stories).has_twin_elsewhere(old @archive, Pair { earlier, later }) {
     pair = Pair { earlier, later }
     if faults.is_correction_in_place(old @archive, pair)
         or (faults.is_reworded(old @archive, pair)

@@ -51,7 +51,13 @@ pub spec fn is_reworded(archive: Archive, pair: Pair) -> Bool {
 pub fn verdict(archive: Archive, pair: Pair) -> Verdict {
   claim if is_correction(archive, pair) { result is not :two_stories }
 
+  if are_twins(archive.item(pair.earlier), archive.item(pair.later)) { return :one_story }
   likeness.compare(archive.listing(pair.earlier), archive.listing(pair.later))
+}
+
+// Whether two of the archive's items differ only in vowel marks. The first test is just quicker.
+fn are_twins(a: Item, b: Item) -> Bool {
+  a.headline == b.headline and a.with_bare_address() == b.with_bare_address()
 }
 
 // Whether two items with one id are one story, whatever other story the later one looks like.

@@ -4,6 +4,7 @@ import unicode
 import html/appearance
 import ./elements { Element }
 import ./encoding
+import ./links
 import ./wording
 
 // What a feed says about one story. A part that it leaves out is empty, and none has any markup.
@@ -28,6 +29,12 @@ pub fn Item.unmarked(self) -> Item {
     date: wording.unmarked(@date),
     updated: wording.unmarked(@updated),
   }
+}
+
+// Takes out the marks that `unmarked` leaves: those in the identifier, and escaped ones in the
+// link.
+pub fn Item.with_bare_address(self) -> Item {
+  Item { ..self, id: links.unmarked(@id), link: links.unmarked(@link) }
 }
 
 pub proof fn vowel_marks_are_ignored(a: Item, b: Item) {

@@ -1,6 +1,6 @@
 // Decides whether two items are one story, by their links and wording. Their identifiers and dates
-// are what's being checked, so they only have a say between daily reports, and where the link may
-// be a section's.
+// are what's being checked, so they only have a say between daily reports, where the link may be a
+// section's, and where vowel marks changed the identifier.
 import xxh
 import ./boilerplate { Boilerplate }
 import ./links
@@ -24,10 +24,10 @@ const shortest_gap_between_reports = 12h
 
 pub fn compare(a: Listing, b: Listing) -> Verdict {
   // Headlines alone never make one story. It takes bodies that share six words of their own, or a
-  // page that has more to vouch for it than the headline.
+  // page or an identifier that has more to vouch for it than the headline.
   claim if result is :one_story {
     shared_words = wording.in_common(own_words(a, b), own_words(b, a))
-    shared_words >= 6 or have_story_page(a, b, shared_words)
+    shared_words >= 6 or have_story_page(a, b, shared_words) or have_story_id(a, b, shared_words)
   }
 
   // A long article shares words with any story, so it never holds on to an unrelated headline by
@@ -52,10 +52,15 @@ pub fn compare(a: Listing, b: Listing) -> Verdict {
 
   shared = wording.overlap(a_words, b_words)
   has_bodies = min(a_words.size, b_words.size) >= fewest_words_to_compare
+  body = if has_bodies { shared } else { :unknown }
   found = if headline is :little and shared is :little | :partial and (is_long(a) or is_long(b)) {
     Verdict.two_stories
   } else {
-    verdict(compare_links(a, b, headline), headline, if has_bodies { shared } else { :unknown })
+    verdict(compare_links(a, b, headline), headline, body)
+  }
+
+  if found is :unsure and verdict(link_by_id(a, b), headline, body) is :one_story {
+    return :one_story
   }
 
   // A new headline that's made from the body may leave too little of that to compare.
@@ -169,16 +174,20 @@ pub spec fn kept_own_page(a: Listing, b: Listing) -> Bool {
     and links.kind(page) is not :section
 }
 
-// Unless that page's address is plainly a story's, they also have the same date, a word of the
-// body, or no dates and identifiers that only vowel marks tell apart.
+// Unless that page's address is plainly a story's, they also have the same date or a word of the
+// body.
 spec fn have_story_page(a: Listing, b: Listing, shared_words: Int) -> Bool {
   page = a.profile.page else return false
   kept_date = a.profile.date() is some(date) and b.profile.date() == date
-  kept_id = a.profile.date() is none
-    and b.profile.date() is none
-    and a.id != b.id
-    and wording.unmarked(a.id) == wording.unmarked(b.id)
-  kept_own_page(a, b) and (links.kind(page) is :story or kept_date or shared_words > 0 or kept_id)
+  kept_own_page(a, b) and (links.kind(page) is :story or kept_date or shared_words > 0)
+}
+
+// Only vowel marks tell their identifiers apart, and they have a word of the body in common, or the
+// same date, or none.
+spec fn have_story_id(a: Listing, b: Listing, shared_words: Int) -> Bool {
+  a.id != b.id
+    and links.unmarked(a.id) == links.unmarked(b.id)
+    and (shared_words > 0 or a.profile.date() == b.profile.date())
 }
 
 // A hash that two items are likely to share if they're one story, and unlikely to otherwise. A
@@ -197,7 +206,7 @@ pub fn clues(listing: Listing) -> List<Clue> {
       :section => {}
       :unclear => {
         // Thousands of bare headlines may share this page, so it goes with what could vouch for it.
-        voucher = profile.date().map(date => "{date.clock}") else wording.unmarked(listing.id)
+        voucher = profile.date().map(date => "{date.clock}") else links.unmarked(listing.id)
         found.push(xxh.xxh64("{page}|{voucher}"))
         if words.size >= fewest_words_to_compare { found.push(xxh.xxh64(page)) }
       }
@@ -244,17 +253,18 @@ fn compare_links(a: Listing, b: Listing, headline: Overlap) -> Link {
   match links.kind(a_page) {
     :story => :same
     :section => :unknown
-    :unclear => if is_vouched_for(a, b) { :same } else { :doubtful }
+    :unclear => if have_same_date(a.profile, b.profile) { :same } else { :doubtful }
   }
 }
 
-// A missing date is never the same as another. But vowel marks mustn't split an undated story in
-// two, as they would if they changed a link that serves as its identifier.
-fn is_vouched_for(a: Listing, b: Listing) -> Bool {
-  match (a.profile.date(), b.profile.date()) {
-    (none, none) => a.id != b.id and wording.unmarked(a.id) == wording.unmarked(b.id)
-    (a_date, b_date) => a_date == b_date
-  }
+// A missing date is never the same as another.
+fn have_same_date(a: Profile, b: Profile) -> Bool { a.date() is not none and a.date() == b.date() }
+
+// An identifier that only changed its vowel marks says as much as a page that could be a section's.
+// It's enough for two undated items, which the marks would otherwise split.
+fn link_by_id(a: Listing, b: Listing) -> Link {
+  if a.id == b.id or links.unmarked(a.id) != links.unmarked(b.id) { return :unknown }
+  if a.profile.date() == b.profile.date() { :same } else { :doubtful }
 }
 
 // Returns what an item's body says beyond boilerplate and the two headlines, which it often
@@ -296,7 +306,7 @@ fn are_separate_reports(a: Listing, b: Listing) -> Bool {
   b_moment = b.profile.date()?.moment() else return false
   (a_moment - b_moment).abs() >= shortest_gap_between_reports
     and (a.profile.particulars != b.profile.particulars or a.profile.months != b.profile.months)
-    and wording.unmarked(a.id) != wording.unmarked(b.id)
+    and links.unmarked(a.id) != links.unmarked(b.id)
 }
 
 // Daily reports are written from a template, so they're near copies of each other. A story that has

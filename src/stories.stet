@@ -2,14 +2,18 @@
 // different story.
 import ./archive { Archive, Sighting }
 import ./faults { Pair }
+import ./feed { Item }
 import ./likeness { Clue }
+import ./links
 
 pub type Stories {
   pub readonly revisions: List<List<Size>> = [],  // for each story
   pub readonly story_of: List<Size> = [],         // for each revision
   with_id: Map<Text, List<Size>> = Map(),
-  latest_with_id: Map<(Size, Text), Size> = Map(),       // by story and id
-  latest_at_page: Map<(Text, Text), Size> = Map(),       // by id and page
+  latest_with_id: Map<(Size, Text), Size> = Map(),  // by story and id
+  latest_with_bare_id: Map<Text, Size> = Map(),  // by id, without its vowel marks
+  latest_marked: Map<Item, Size> = Map(),  // of those with marks in the id or link, without them
+  latest_at_page: Map<(Text, Text), Size> = Map(),  // by id and page
   latest_with_clue: Map<Clue, Map<Size, Size>> = Map(),  // by clue, and then by story
 }
   claim every story in @story_of { story < @revisions.size }
@@ -36,8 +40,14 @@ pub fn Stories.revisions_with_id(self, id: Str) -> [Size] { @with_id[id] }
 pub fn Stories.place(edit self, archive: Archive, later: Sighting) -> Placement {
   require later.revision == @story_of.size
 
-  // An item that continues its id's holder follows that one, and displaces nothing.
+  // Vowel marks never move an item to another story, whatever has happened to its id since.
+  claim if (old self).twin(archive, later) is some(earlier) {
+    (old @story_of).get(earlier.revision) == result.story
+  }
+
+  // Otherwise an item that continues its id's holder follows that one, and displaces nothing.
   claim if (old self).holder(archive, later) is some(earlier)
+      and not (old self).has_twin_elsewhere(archive, Pair { earlier, later })
       and faults.is_continued(archive, Pair { earlier, later }) {
     result.origin == :known_id(earlier) and result.displaced is none
   }
@@ -68,6 +78,9 @@ pub fn Stories.place(edit self, archive: Archive, later: Sighting) -> Placement 
   @story_of.push(story)
   @with_id.get_or_insert(id, []).push(later.revision)
   @latest_with_id[(story, id)] = later.revision
+  bare = archive.item(later).with_bare_address()
+  @latest_with_bare_id[bare.id] = later.revision
+  if bare != archive.item(later) { @latest_marked[bare] = later.revision }
   if archive.profile(later).page is some(page) { @latest_at_page[(id, page)] = later.revision }
   for clue in clues {
     @latest_with_clue.get_or_insert(clue, Map())[story] = later.revision
@@ -77,6 +90,19 @@ pub fn Stories.place(edit self, archive: Archive, later: Sighting) -> Placement 
   was_listed = origin is :known_id(last) and was_just_listed(last, later)
   is_displaced = not was_listed and holder is some(last) and @story_of[last.revision] != story
   Placement { story, origin, displaced: if is_displaced { holder } else { none } }
+}
+
+// Returns an earlier item that differs from `later` only in vowel marks.
+pub fn Stories.twin(self, archive: Archive, later: Sighting) -> Sighting? {
+  bare = archive.item(later).with_bare_address()
+  revision = try (@latest_marked.get(bare) else archive.revision_of(bare))
+  if revision < later.revision { archive.seen_before(revision, later.version) } else { none }
+}
+
+// The later item is that of another story again, but for its marks.
+pub spec fn Stories.has_twin_elsewhere(self, archive: Archive, pair: Pair) -> Bool {
+  @twin(archive, pair.later) is some(twin)
+    and @story_of.get(twin.revision) != @story_of.get(pair.earlier.revision)
 }
 
 // Returns the last item before `later` to have its id. If several stories in the feed share that
@@ -103,8 +129,9 @@ fn was_just_listed(earlier: Sighting, later: Sighting) -> Bool {
   earlier.version + 1 >= later.version
 }
 
-// An item that kept its id and its own page is that story still. Otherwise links and wording come
-// first, and where they leave a doubt, the publisher's id is believed.
+// An item that only changed its marks, or else kept its id and its own page, is that story still.
+// Otherwise links and wording come first, and where they leave a doubt, the publisher's id is
+// believed.
 fn Stories.predecessor(
   self,
   archive: Archive,
@@ -112,6 +139,7 @@ fn Stories.predecessor(
   holder: Sighting?,
   clues: [Clue],
 ) -> Sighting? {
+  if @twin(archive, later) is some(earlier) { return earlier }
   if holder is some(earlier) and faults.is_continued(archive, Pair { earlier, later }) {
     return earlier
   }
@@ -121,11 +149,18 @@ fn Stories.predecessor(
   if faults.verdict(archive, Pair { earlier, later }) is :unsure { earlier } else { none }
 }
 
-// Returns the latest revision that's the same story by its link and wording.
+// Returns the latest revision that's the same story by its wording, and its link or an id that only
+// had other marks.
 fn Stories.lookalike(self, archive: Archive, later: Sighting, clues: [Clue]) -> Sighting? {
   var candidates = List<Size>()
   for clue in clues {
     if @latest_with_clue.get(clue) is some(by_story) { candidates.append(by_story.values()) }
+  }
+
+  id = archive.item(later).id
+  if @latest_with_bare_id.get(links.unmarked(id)) is some(revision)
+      and archive.revision_item(revision).id != id {
+    candidates.push(revision)
   }
 
   candidates.sort()
