@@ -1486,3 +1486,40 @@ test "a vowel mark in an identifier is a reissue, whatever the item links to" wi
     "1#1 1#1 show\n2#1 1#1 hide reissued",
   )
 }
+
+const trains = "Trains now run from Giza to Fustat"
+
+test "a changing link doesn't hide creeping dates" with scenarios {
+  fetches = ["01-04T06:01", "01-04T07:01", "01-04T08:01", "01-04T09:01"]
+  feeds = List.filled_by(fetches.size, at => {
+    item = posted("1", "/story/1?t={at}", "Metro line opens", trains, "01-04T0{5 + at}:50")
+    (fetches[at], [item].list())
+  })
+
+  expect_actions(feeds, """
+    1#1 1#1 show
+    2#1 1#1 hide bumped
+    3#1 1#1 hide bumped
+    4#1 1#1 hide bumped
+    """)
+}
+
+test "a bare headline or a correction at a new link is no bump" with scenarios {
+  (first, second, action) = each(
+    (
+      posted("1", "/story/1", "Match results", "", "01-04T05:50"),
+      posted("1", "/story/2", "Match results", "", "01-04T06:50"),
+      "hide",
+    ),
+    (
+      posted("1", "/story/1?t=0", "Metro line opens", trains, "01-04T05:50"),
+      posted("1", "/story/1?t=1", "Metro line opens", "{trains} daily", "01-04T06:50"),
+      "update",
+    ),
+  )
+
+  expect_actions(
+    [("01-04T06:01", [first]), ("01-04T07:01", [second])],
+    "1#1 1#1 show\n2#1 1#1 {action}",
+  )
+}
