@@ -1,5 +1,6 @@
 import random
 import ./jumble { Drafts }
+import ./links
 import ./newsroom { Part, Step }
 import ./publisher { Days, Debut, Hours, Publisher, Story, Style }
 import ./samples { hourly, metro, story, wheat }
@@ -523,4 +524,42 @@ test "vowel marks in an identifier don't make a late correction another day's re
   item = Item { ..metro, id: "/المترو" }
   corrected = Item { ..item, summary: item.summary.replace("16", "17"), date: Gap.same.date }
   expect counts_in([[item], [Item { ..corrected, id: "/المِترو" }]]) == (1, 0, [0, 1, 0])
+}
+
+type Few = Int where 0 <= it <= 7
+
+// What else is in the feed: nothing, a story with the same identifier, or one with the same
+// wording.
+type Company = alone | same_id | same_wording
+
+test "three words of a body show each bump, whatever the link does" (
+  pages: List<jumble.Page>,
+  words: Few,
+  company: Company,
+) {
+  // Filler, the headline's words and a footer don't count.
+  footer = "read more on our site"
+  own = story(0).summary.words().list().last_items(words).join(" ")
+  item = Item { ..metro, summary: "{metro.headline} on the {own}", article: footer }
+  others = [Item { ..story(1), article: footer }, Item { ..story(2), article: footer }].list()
+    + match company {
+      :alone => []
+      :same_id => [Item { ..wheat, id: item.id }]
+      :same_wording => [Item { ..item, id: "2", link: jumble.Page.story.link }]
+    }
+
+  is_updated = each(false, true)
+  feeds = List.filled_by(pages.size, hour => {
+    date = "{Moment.epoch() + 1h * hour}"
+    dated = if is_updated { Item { ..item, updated: date } } else { Item { ..item, date } }
+    others + [Item { ..dated, link: pages[hour].link }]
+  })
+
+  moves = List.filled_by(max(pages.size - 1, 0), at => (pages[at].link, pages[at + 1].link))
+  bumps = times(Audit.of(hourly(feeds)), :bumped)
+  if words >= 3 {
+    expect bumps == moves.size
+  } else if company is :alone {
+    expect bumps == moves.count(((from, to)) => links.page(from) == links.page(to))
+  }
 }

@@ -16,6 +16,15 @@ pub fn shows(archive: Archive, pair: Pair, fault: Fault) -> Bool {
   claim if is_reworded(archive, pair) and fault is :bumped { not result }
   claim if result and fault is :reissued { verdict(archive, pair) is :one_story }
 
+  // No link lets a story with a body move its date on unreported.
+  claim if fault is :bumped
+      and archive.item(pair.earlier).id == archive.item(pair.later).id
+      and not is_reworded(archive, pair)
+      and likeness.own_words(archive.listing(pair.earlier), archive.listing(pair.later)).size >= 3
+      and not archive.lists(pair.earlier.version, pair.later.revision) {
+    result == has_later_date(archive, pair)
+  }
+
   (before, after) = (archive.item(pair.earlier), archive.item(pair.later))
   match fault {
     :recycled =>

@@ -269,7 +269,7 @@ fn link_by_id(a: Listing, b: Listing) -> Link {
 
 // Returns what an item's body says beyond boilerplate and the two headlines, which it often
 // repeats.
-fn own_words(listing: Listing, other: Listing) -> Set<Str> {
+pub fn own_words(listing: Listing, other: Listing) -> Set<Str> {
   claim every word in result {
     not wording.key_words(listing.profile.headline).has(word)
       and not wording.key_words(other.profile.headline).has(word)
