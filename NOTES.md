@@ -152,6 +152,8 @@
   boilerplate, since nothing in the feed tells it from yesterday's.
 - One move of a date is a bump if the wording stayed the same, since a pair of snapshots has to be
   able to show the fault.
+- It's a bump at any link if the body has three different words, apart from filler, boilerplate and the
+  headline's. With fewer, it has to be at the same page.
 - Both the publication date and the time of the last update can be bumped. Moving a date back isn't a
   fault, and nor is putting another zone on the same time of day.
 

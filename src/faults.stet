@@ -31,10 +31,7 @@ pub fn shows(archive: Archive, pair: Pair, fault: Fault) -> Bool {
       before.id == after.id and have_ids(before, after) and verdict(archive, pair) is :two_stories
     :reissued =>
       before.id != after.id and have_ids(before, after) and verdict(archive, pair) is :one_story
-    :bumped => before.id == after.id
-      and has_later_date(archive, pair)
-      and not is_edited(before, after)
-      and is_replaced(archive, pair)
+    :bumped => is_redated(archive, pair) and is_replaced(archive, pair)
   }
 }
 
@@ -57,10 +54,17 @@ pub spec fn is_reworded(archive: Archive, pair: Pair) -> Bool {
     or wording.plain(before.article) != wording.plain(after.article)
 }
 
+// A vowel mark or a bump leaves a story what it was, even if its link and wording couldn't show
+// that.
 pub fn verdict(archive: Archive, pair: Pair) -> Verdict {
   claim if is_correction(archive, pair) { result is not :two_stories }
 
   if are_twins(archive.item(pair.earlier), archive.item(pair.later)) { return :one_story }
+  if is_redated(archive, pair)
+      and likeness.has_body(archive.listing(pair.earlier), archive.listing(pair.later)) {
+    return :one_story
+  }
+
   likeness.compare(archive.listing(pair.earlier), archive.listing(pair.later))
 }
 
@@ -78,6 +82,12 @@ pub fn is_continued(archive: Archive, pair: Pair) -> Bool {
     :unsure => likeness.is_at_same_page(archive.listing(pair.earlier), archive.listing(pair.later))
     :two_stories => false
   }
+}
+
+// Whether the same id and wording have a later date.
+fn is_redated(archive: Archive, pair: Pair) -> Bool {
+  (before, after) = (archive.item(pair.earlier), archive.item(pair.later))
+  before.id == after.id and has_later_date(archive, pair) and not is_edited(before, after)
 }
 
 fn has_later_date(archive: Archive, pair: Pair) -> Bool {
@@ -104,7 +114,7 @@ fn differs(a: Str, b: Str) -> Bool { a != b and wording.plain(a) != wording.plai
 fn have_ids(a: Item, b: Item) -> Bool { not a.id.is_empty() and not b.id.is_empty() }
 
 // Whether the later item came after the earlier one as the same story. The id is taken at its word
-// here, unless the link changed too.
+// here, unless the link changed too and there's no body.
 fn is_replaced(archive: Archive, pair: Pair) -> Bool {
   was_there = archive.lists(pair.earlier.version, pair.later.revision)
   has_same_page = archive.profile(pair.earlier).page == archive.profile(pair.later).page

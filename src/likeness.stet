@@ -213,6 +213,11 @@ pub fn clues(listing: Listing) -> List<Clue> {
     }
   }
 
+  // A story whose date is bumped may have a new link, and share its id with others.
+  if words.size >= fewest_words_to_compare {
+    found.push(xxh.xxh64("{listing.id}|{profile.headline}|{profile.body}"))
+  }
+
   if words.size < fewest_words_in_copy { return found }
   found.push(xxh.xxh64("{profile.particulars}|{profile.body}"))
 
@@ -279,6 +284,11 @@ pub fn own_words(listing: Listing, other: Listing) -> Set<Str> {
   words.remove_all(wording.key_words(listing.profile.headline))
   words.remove_all(wording.key_words(other.profile.headline))
   words
+}
+
+// Whether an item's body says enough, beside another item, to be more than a bare headline.
+pub fn has_body(listing: Listing, other: Listing) -> Bool {
+  own_words(listing, other).size >= fewest_words_to_compare
 }
 
 // So long a body may have a quarter of any story's words by chance.
