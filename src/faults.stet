@@ -54,18 +54,17 @@ pub spec fn is_reworded(archive: Archive, pair: Pair) -> Bool {
     or wording.plain(before.article) != wording.plain(after.article)
 }
 
-// A vowel mark or a bump leaves a story what it was, even if its link and wording couldn't show
-// that.
+// Two items that only vowel marks tell apart are one story, whatever they link to. So is an item
+// with a body, before and after a bump.
 pub fn verdict(archive: Archive, pair: Pair) -> Verdict {
   claim if is_correction(archive, pair) { result is not :two_stories }
 
-  if are_twins(archive.item(pair.earlier), archive.item(pair.later)) { return :one_story }
-  if is_redated(archive, pair)
-      and likeness.has_body(archive.listing(pair.earlier), archive.listing(pair.later)) {
-    return :one_story
-  }
-
-  likeness.compare(archive.listing(pair.earlier), archive.listing(pair.later))
+  (before, after) = (archive.listing(pair.earlier), archive.listing(pair.later))
+  found = likeness.compare(before, after)
+  is_one_story = found is :one_story
+    or are_twins(archive.item(pair.earlier), archive.item(pair.later))
+    or (is_redated(archive, pair) and likeness.has_body(before, after))
+  if is_one_story { :one_story } else { found }
 }
 
 // Whether two of the archive's items differ only in vowel marks. The first test is just quicker.

@@ -213,11 +213,6 @@ pub fn clues(listing: Listing) -> List<Clue> {
     }
   }
 
-  // A story whose date is bumped may have a new link, and share its id with others.
-  if words.size >= fewest_words_to_compare {
-    found.push(xxh.xxh64("{listing.id}|{profile.headline}|{profile.body}"))
-  }
-
   if words.size < fewest_words_in_copy { return found }
   found.push(xxh.xxh64("{profile.particulars}|{profile.body}"))
 
@@ -227,6 +222,15 @@ pub fn clues(listing: Listing) -> List<Clue> {
   hashes =
     List.filled_by(words.size - 1, at => xxh.xxh64(words[at + 1], xxh.xxh64(words[at], seed)))
   found + hashes.sorted().first_items(sampled_word_pairs)
+}
+
+// Clues to a story whose id changed its vowel marks, or that was bumped to a new link under an id
+// that others have had since. Thousands of stories may share one, so a search only tries the last.
+pub fn id_clues(listing: Listing) -> [Clue; 2] {
+  [
+    xxh.xxh64(links.unmarked(listing.id)),
+    xxh.xxh64("{listing.id}|{listing.profile.headline}|{listing.profile.body}"),
+  ]
 }
 
 // The verdict on two items when neither is a near copy of the other.

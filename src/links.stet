@@ -21,6 +21,8 @@ pub fn page(link: Str) -> Text? {
 // Takes the vowel marks out of a link or an identifier, even those that are escaped, and leaves the
 // rest as it was written.
 pub fn unmarked(link: Str) -> Text {
+  // Most links have none, and it's slow to try each escape of a long Arabic one.
+  if link.percent_decode() is some(text) and wording.unmarked(text) == text { return link }
   written = wording.unmarked(link)
   var kept = "", rest = written[..]
   while rest.find('%') is some(at) {

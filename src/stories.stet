@@ -4,17 +4,17 @@ import ./archive { Archive, Sighting }
 import ./faults { Pair }
 import ./feed { Item }
 import ./likeness { Clue }
-import ./links
 
 pub type Stories {
   pub readonly revisions: List<List<Size>> = [],  // for each story
   pub readonly story_of: List<Size> = [],         // for each revision
   with_id: Map<Text, List<Size>> = Map(),
-  latest_with_id: Map<(Size, Text), Size> = Map(),  // by story and id
-  latest_with_bare_id: Map<Text, Size> = Map(),  // by id, without its vowel marks
-  latest_marked: Map<Item, Size> = Map(),  // of those with marks in the id or link, without them
-  latest_at_page: Map<(Text, Text), Size> = Map(),  // by id and page
+  latest_with_id: Map<(Size, Text), Size> = Map(),       // by story and id
+  latest_at_page: Map<(Text, Text), Size> = Map(),       // by id and page
   latest_with_clue: Map<Clue, Map<Size, Size>> = Map(),  // by clue, and then by story
+  latest_with_id_clue: Map<Clue, Size> = Map(),
+  // The items that have marks in their id or link, by what they'd be without them.
+  latest_marked: Map<Item, Size> = Map(),
 }
   claim every story in @story_of { story < @revisions.size }
   claim every story in 0..@revisions.size { @story_of.has(story) }
@@ -79,11 +79,14 @@ pub fn Stories.place(edit self, archive: Archive, later: Sighting) -> Placement 
   @with_id.get_or_insert(id, []).push(later.revision)
   @latest_with_id[(story, id)] = later.revision
   bare = archive.item(later).with_bare_address()
-  @latest_with_bare_id[bare.id] = later.revision
   if bare != archive.item(later) { @latest_marked[bare] = later.revision }
   if archive.profile(later).page is some(page) { @latest_at_page[(id, page)] = later.revision }
   for clue in clues {
     @latest_with_clue.get_or_insert(clue, Map())[story] = later.revision
+  }
+
+  for clue in likeness.id_clues(archive.listing(later)) {
+    @latest_with_id_clue[clue] = later.revision
   }
 
   // Where two stories are listed under one id, a change to either doesn't take it from the other.
@@ -149,18 +152,12 @@ fn Stories.predecessor(
   if faults.verdict(archive, Pair { earlier, later }) is :unsure { earlier } else { none }
 }
 
-// Returns the latest revision that's the same story by its wording, and its link or an id that only
-// had other marks.
+// Returns the latest revision that's plainly the same story.
 fn Stories.lookalike(self, archive: Archive, later: Sighting, clues: [Clue]) -> Sighting? {
-  var candidates = List<Size>()
+  var candidates =
+    likeness.id_clues(archive.listing(later)).filter_map(clue => @latest_with_id_clue.get(clue))
   for clue in clues {
     if @latest_with_clue.get(clue) is some(by_story) { candidates.append(by_story.values()) }
-  }
-
-  id = archive.item(later).id
-  if @latest_with_bare_id.get(links.unmarked(id)) is some(revision)
-      and archive.revision_item(revision).id != id {
-    candidates.push(revision)
   }
 
   candidates.sort()
