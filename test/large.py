@@ -50,6 +50,9 @@ def item(publisher, fetch, position):
         guid, headline, summary = position, " ".join(VOCABULARY[3 * number : 3 * number + 3]) + NAME, ""
     elif publisher == "creeps":
         date = START + INTERVAL * fetch
+    elif publisher == "creeps-and-moves":
+        page, summary = f"{number}?t={fetch}", " ".join(f"{word}{number}" for word in "xyz")
+        date = START + INTERVAL * fetch
     elif publisher == "cairo-as-gmt":
         date += timedelta(hours=2)
     elif publisher == "late-and-ahead-on-tuesdays":
@@ -126,6 +129,7 @@ check("one-id", "Recycled identifiers: 1 identifier")
 check("new-ids", f"Reissued as new: {len(STORIES) - 3:,} stories")
 check("named-and-numbered", f"Recycled identifiers: {FEED_SIZE} identifiers", "Reissued as new")
 check("creeps", f"Bumped dates: {len(STORIES) - 3:,} stories")
+check("creeps-and-moves", f"Bumped dates: {len(STORIES) - 3:,} stories")
 check("cairo-as-gmt", "Wrong time zone: dates are 2 hours ahead")
 check("late-and-ahead-on-tuesdays", "Wrong time zone: dates are 2 hours ahead")
 
@@ -159,6 +163,41 @@ def check_dates(name, date_of, headline=None, time_limit=None):
 limit = 5 + 5 * check_dates("own-dates", lambda number: START + INTERVAL * number)
 check_dates("one-date", lambda _: START - timedelta(days=1), None, limit)
 check_dates("one-date-and-headline", lambda _: START - timedelta(days=1), "عاجل", limit)
+
+
+# Each day, every item is replaced by another story, and each of those has to be shown.
+def check_replaced(name, days, parts_of, outcome):
+    os.mkdir(name)
+    for day in range(days):
+        date = START + timedelta(days=day)
+        items = "".join(
+            "<item><guid>{}</guid><link>https://news.example/story/{}</link><title>{}</title>"
+            "<description>{}</description>".format(*parts_of(day, position))
+            + f"<pubDate>{format_datetime(date)}</pubDate></item>"
+            for position in range(FEED_SIZE)
+        )
+        with open(f"{name}/{date:%Y%m%dT%H%M%SZ}.xml", "w", encoding="utf-8") as file:
+            file.write(f"<rss><channel>{items}</channel></rss>")
+
+    began = time.monotonic()
+    run = subprocess.run([os.environ["PROGRAM"], name], capture_output=True, encoding="utf-8")
+    seconds = time.monotonic() - began
+    print(f"{name}: {seconds:.1f} s")
+    assert outcome in run.stdout and f" {days * FEED_SIZE:,} stories," in run.stdout, run.stdout + run.stderr
+    check_actions(name, run, seconds)
+
+
+def article(day, position):
+    return position, position, f"headline{day}x{position}", prose(random.randint(100, 1000))
+
+
+def daily_report(day, position):
+    headline, summary = STORIES[position]
+    return f"{day}-{position}", position, headline, f"{summary} {4000 + day}"
+
+
+check_replaced("articles", 20, article, f"Recycled identifiers: {FEED_SIZE} identifiers")
+check_replaced("daily-reports", 365, daily_report, "no faults")
 
 
 # A live page is one long story that's updated at every fetch for a month. Only the fetch after
