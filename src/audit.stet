@@ -221,6 +221,14 @@ fn note_date(edit with_date: Map<Stamp, List<Sighting>>, profile: Profile, sight
 }
 
 fn Audit.check(edit self, pair: Pair, fault: Fault, subject: Subject) {
+  claim identical(self, Audit { ..old self, cases: @cases, blamed: @blamed })
+  claim if not faults.shows(old @archive, pair, fault) { identical(self, old self) }
+  claim every id: Text {
+    if fault is not :recycled {
+      @cases.get((:recycled, :id(id))) == (old @cases).get((:recycled, :id(id)))
+    }
+  }
+
   if not faults.shows(@archive, pair, fault) { return }
   @cases.increment((fault, subject))
   @blamed.add((fault, pair.later.revision))

@@ -3,6 +3,7 @@ import ./archive { Archive, Sighting }
 import ./dates
 import ./feed { Item }
 import ./likeness { Verdict }
+import ./links
 import ./wording
 
 pub type Fault = recycled | reissued | bumped
@@ -58,6 +59,12 @@ pub spec fn is_reworded(archive: Archive, pair: Pair) -> Bool {
 // with a body, before and after a bump.
 pub fn verdict(archive: Archive, pair: Pair) -> Verdict {
   claim if is_correction(archive, pair) { result is not :two_stories }
+
+  // Neither joins items whose ids differ in more than their marks.
+  claim if links.unmarked(archive.item(pair.earlier).id)
+      != links.unmarked(archive.item(pair.later).id) {
+    result == likeness.compare(archive.listing(pair.earlier), archive.listing(pair.later))
+  }
 
   (before, after) = (archive.listing(pair.earlier), archive.listing(pair.later))
   found = likeness.compare(before, after)
