@@ -21,6 +21,7 @@
    - One that was undone, and is made again with a new date, is a bump.
    - One under an unrelated headline is a recycled identifier if either body has 200 words or more,
      and under half of the shorter one's match.
+   - So is one that keeps too little besides the words that begin or end every headline (rule 17).
    - One outside the headline, summary and article is a bump if it comes with a new date.
 6. Each finding names a pair of snapshots that shows the fault, and no smaller pair does (see Evidence).
 7. A snapshot that can't be read is reported, and never passes for a healthy feed.
@@ -148,8 +149,8 @@
 - Where two stories are listed under one identifier, changing either doesn't recycle it again, as
   long as it keeps its own page or is plainly the same story.
 - A story with a new identifier is reissued, and isn't also counted as corrected or bumped.
-- A daily item with exactly the same headline and summary is a reissue, unless the summary is
-  boilerplate, since nothing in the feed tells it from yesterday's.
+- A daily item with exactly the same wording is a reissue, unless the summary is boilerplate, since
+  nothing in the feed tells it from yesterday's.
 - One move of a date is a bump if the wording stayed the same, since a pair of snapshots has to be
   able to show the fault.
 - It's a bump at any link if the body has three different words, apart from filler, boilerplate and the

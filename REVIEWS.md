@@ -204,3 +204,8 @@ What the aggregator and the report's reader are left with:
 - Full vowelling that writes `ٱ` for `ا` is a correction and an `update`, and so it hides a bump.
 - If two identifiers differ only by a direction mark, the pair for "Reissued as new" shows the same one twice.
 - A file that lists one item five times is said to have "1 item", and so wins the smallest pair.
+
+## Mended since
+The ticket "Five faults" mended these. All else above is still open.
+- Of the first review: bug 5, the case of `%D9%8E`, and bug 1 apart from reports that differ only in a city.
+- Of the second: bugs 1 and 2, the daily report at a fixed link, and bug 5 apart from bare headlines.
