@@ -70,7 +70,7 @@ pub fn verdict(archive: Archive, pair: Pair) -> Verdict {
   found = likeness.compare(before, after)
   is_one_story = found is :one_story
     or are_twins(archive.item(pair.earlier), archive.item(pair.later))
-    or (is_redated(archive, pair) and likeness.has_body(before, after))
+    or (is_redated(archive, pair) and likeness.has_own_body(before, after))
   if is_one_story { :one_story } else { found }
 }
 

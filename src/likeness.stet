@@ -291,7 +291,7 @@ pub fn own_words(listing: Listing, other: Listing) -> Set<Str> {
 }
 
 // Whether an item's body says enough, beside another item, to be more than a bare headline.
-pub fn has_body(listing: Listing, other: Listing) -> Bool {
+pub fn has_own_body(listing: Listing, other: Listing) -> Bool {
   own_words(listing, other).size >= fewest_words_to_compare
 }
 
