@@ -1,11 +1,5 @@
 # Notes
 
-## Open questions
-- **Is a bare headline one story if marks change its identifier and it gets a new date at the same
-  fetch?** It's taken for two, unless its link is plainly a story's. Rule 4 asks for one, as it would be
-  with the identifier unchanged. But the items differ in more than marks, and the next day's story under
-  the same headline looks just like that, so rule 2 asks for two. This errs toward showing a story twice.
-
 ## Rules that must always hold
 1. A story that simply drops off the end of a feed is never a fault.
 2. Matching headlines alone never prove that two items are one story. The exception is a section's
@@ -14,7 +8,8 @@
    story or two).
 3. Fetching an unchanged feed again adds no findings and changes no counts.
 4. Optional Arabic vowel marks never make one story look like two, wherever they are, or like a
-   correction.
+   correction. The exception is a bare headline that gets a new date just as marks change its
+   identifier. That's two stories, unless its link is plainly a story's.
 5. A publisher is never blamed for an ordinary correction, with these exceptions (see Faults):
    - One at a new link, or with no link, is a reissue if it now plainly matches another story.
    - One that leaves it the same as another story's item, but for vowel marks, is that story.
