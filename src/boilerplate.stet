@@ -23,8 +23,8 @@ fn Uses.add(edit self, profile: read Profile, name: SiteName) -> Bool {
   if has_same_words(profile, @first) { return false }
   if @second is some(second) { return not has_same_words(profile, second) }
   @second = profile
-  first_words = site_name.own_words(@first.headline, name, name)
-  wording.overlap(first_words, site_name.own_words(profile.headline, name, name)) is :little
+  first_words = site_name.words_beyond_name(@first.headline, name, name)
+  wording.overlap(first_words, site_name.words_beyond_name(profile.headline, name, name)) is :little
 }
 
 fn has_same_words(a: Profile, b: Profile) -> Bool { a.headline == b.headline and a.body == b.body }
@@ -64,7 +64,7 @@ pub fn Boilerplate.words(self) -> Set<Str> {
 }
 
 // Returns the key words of `body`, apart from those in a phrase that either snapshot repeats.
-pub fn own_words(body: Str, here: Boilerplate, there: Boilerplate) -> Set<Str> {
+pub fn words_beyond_phrases(body: Str, here: Boilerplate, there: Boilerplate) -> Set<Str> {
   from body
 
   all_words = body.words().list()

@@ -9,20 +9,20 @@ fn under(headlines: [Str]) -> Boilerplate {
   find(profiles.map(profile => profile))
 }
 
-fn own_in(found: Boilerplate) -> List<Str> {
-  own_words("ferry sinks visit our site now", found, Boilerplate {}).keys()
+fn words_left_by(found: Boilerplate) -> List<Str> {
+  words_beyond_phrases("ferry sinks visit our site now", found, Boilerplate {}).keys()
 }
 
 test "what unrelated headlines share is boilerplate" {
   found = under(["Metro opens", "Wheat harvest"])
   expect found.has_page("/news?#")
-  expect own_in(found) == ["ferry", "sinks"]
+  expect words_left_by(found) == ["ferry", "sinks"]
 }
 
 test "so is what any three headlines share" {
   found = under(["Prayer times: Cairo", "Prayer times: Giza", "Prayer times: Aswan"])
   expect found.has_page("/news?#")
-  expect own_in(found) == ["ferry", "sinks"]
+  expect words_left_by(found) == ["ferry", "sinks"]
 }
 
 test "a footer is found even if every story has the same headline" {
@@ -30,13 +30,13 @@ test "a footer is found even if every story has the same headline" {
     Profile(Item { headline: "Breaking", summary: "{topic}. Visit our site now" })
   })
 
-  expect own_in(find(profiles.map(profile => profile))) == ["ferry", "sinks"]
+  expect words_left_by(find(profiles.map(profile => profile))) == ["ferry", "sinks"]
 }
 
 test "a story that is listed again makes no boilerplate" {
   found = under(["Metro line opens", "Metro line opens early", "Metro line opens"])
   expect found == Boilerplate {}
-  expect own_in(found).size == 6
+  expect words_left_by(found).size == 6
 }
 
 test "each run of three words is a phrase" {

@@ -21,7 +21,8 @@ pub fn shows(archive: Archive, pair: Pair, fault: Fault) -> Bool {
   claim if fault is :bumped
       and archive.item(pair.earlier).id == archive.item(pair.later).id
       and not is_reworded(archive, pair)
-      and likeness.own_words(archive.listing(pair.earlier), archive.listing(pair.later)).size >= 3
+      and likeness.own_body_words(archive.listing(pair.earlier), archive.listing(pair.later)).size
+        >= 3
       and not archive.lists(pair.earlier.version, pair.later.revision) {
     result == has_later_date(archive, pair)
   }

@@ -26,7 +26,7 @@ pub fn compare(a: Listing, b: Listing) -> Verdict {
   // Headlines alone never make one story. It takes bodies that share six words of their own, or a
   // page or an identifier that has more to vouch for it than the headline.
   claim if result is :one_story {
-    shared_words = wording.in_common(own_words(a, b), own_words(b, a))
+    shared_words = wording.in_common(own_body_words(a, b), own_body_words(b, a))
     shared_words >= 6 or have_story_page(a, b, shared_words) or have_story_id(a, b, shared_words)
   }
 
@@ -46,8 +46,8 @@ pub fn compare(a: Listing, b: Listing) -> Verdict {
 
   if are_separate_reports(a, b) { return :two_stories }
   headline = headline_overlap(a, b)
-  a_words = own_words(a, b)
-  b_words = own_words(b, a)
+  a_words = own_body_words(a, b)
+  b_words = own_body_words(b, a)
   if is_near_copy(a_words, b_words) and is_same_edition(a, b, headline) { return :one_story }
 
   shared = wording.overlap(a_words, b_words)
@@ -93,7 +93,7 @@ pub fn Words.new(listing: Listing) -> Words {
     headline: own_headlines(listing, listing).0,
     name: listing.boilerplate.name.words(),
     body: wording.key_words(listing.profile.body),
-    own: own_words(listing, listing),
+    own: own_body_words(listing, listing),
     masking: listing.boilerplate.words().union(wording.key_words(listing.profile.headline)),
     has_body: has_kept_body(listing, listing),
   }
@@ -124,8 +124,8 @@ fn headline_overlap(a: Listing, b: Listing) -> Overlap {
 // Returns what each item's headline says beyond the site's name.
 fn own_headlines(a: Listing, b: Listing) -> (Set<Str>, Set<Str>) {
   (
-    site_name.own_words(a.profile.headline, a.boilerplate.name, b.boilerplate.name),
-    site_name.own_words(b.profile.headline, a.boilerplate.name, b.boilerplate.name),
+    site_name.words_beyond_name(a.profile.headline, a.boilerplate.name, b.boilerplate.name),
+    site_name.words_beyond_name(b.profile.headline, a.boilerplate.name, b.boilerplate.name),
   )
 }
 
@@ -137,13 +137,13 @@ pub spec fn could_be_correction(a: Listing, b: Listing) -> Bool {
     and not is_long_and_unrelated(a, b)
     and (before.headline == after.headline
       or shares_one_in(4, a_headline, b_headline)
-      or shares_one_in(4, own_words(a, b), own_words(b, a)))
+      or shares_one_in(4, own_body_words(a, b), own_body_words(b, a)))
   reworded_headline = before.plain_headline != after.plain_headline
     and not a_headline.is_empty()
     and not b_headline.is_empty()
     and shares_one_in(2, a_headline, b_headline)
   kept_body = before.body == after.body
-    and boilerplate.own_words(before.body, a.boilerplate, b.boilerplate).size >= 3
+    and boilerplate.words_beyond_phrases(before.body, a.boilerplate, b.boilerplate).size >= 3
   kept_page or reworded_headline or kept_body or kept_half_of_body(a, b)
 }
 
@@ -152,12 +152,12 @@ spec fn is_long_and_unrelated(a: Listing, b: Listing) -> Bool {
   (a.profile.body.words().count() >= 200 or b.profile.body.words().count() >= 200)
     and not shares_one_in(4, a_headline, b_headline)
     and a.profile.body != b.profile.body
-    and not shares_one_in(2, own_words(a, b), own_words(b, a))
+    and not shares_one_in(2, own_body_words(a, b), own_body_words(b, a))
 }
 
 spec fn kept_half_of_body(a: Listing, b: Listing) -> Bool {
-  min(own_words(a, b).size, own_words(b, a).size) >= 3
-    and shares_one_in(2, own_words(a, b), own_words(b, a))
+  min(own_body_words(a, b).size, own_body_words(b, a).size) >= 3
+    and shares_one_in(2, own_body_words(a, b), own_body_words(b, a))
 }
 
 // At least that share of the shorter text's words are in the other.
@@ -199,7 +199,7 @@ const sampled_word_pairs = 8
 pub fn clues(listing: Listing) -> List<Clue> {
   profile = listing.profile
   var found = List<Clue>()
-  words = own_words(listing, listing).keys()
+  words = own_body_words(listing, listing).keys()
   if profile.page is some(page) and not listing.boilerplate.has_page(page) {
     match links.kind(page) {
       :story => found.push(xxh.xxh64(page))
@@ -278,13 +278,14 @@ fn link_by_id(a: Listing, b: Listing) -> Link {
 
 // Returns what an item's body says beyond boilerplate and the two headlines, which it often
 // repeats.
-pub fn own_words(listing: Listing, other: Listing) -> Set<Str> {
+pub fn own_body_words(listing: Listing, other: Listing) -> Set<Str> {
   claim every word in result {
     not wording.key_words(listing.profile.headline).has(word)
       and not wording.key_words(other.profile.headline).has(word)
   }
 
-  var words = boilerplate.own_words(listing.profile.body, listing.boilerplate, other.boilerplate)
+  var words =
+    boilerplate.words_beyond_phrases(listing.profile.body, listing.boilerplate, other.boilerplate)
   words.remove_all(wording.key_words(listing.profile.headline))
   words.remove_all(wording.key_words(other.profile.headline))
   words
@@ -292,7 +293,7 @@ pub fn own_words(listing: Listing, other: Listing) -> Set<Str> {
 
 // Whether an item's body says enough, beside another item, to be more than a bare headline.
 pub fn has_own_body(listing: Listing, other: Listing) -> Bool {
-  own_words(listing, other).size >= fewest_words_to_compare
+  own_body_words(listing, other).size >= fewest_words_to_compare
 }
 
 // So long a body may have a quarter of any story's words by chance.
@@ -302,7 +303,7 @@ fn is_long(listing: Listing) -> Bool {
 
 fn has_kept_body(a: Listing, b: Listing) -> Bool {
   a.profile.body == b.profile.body
-    and boilerplate.own_words(a.profile.body, a.boilerplate, b.boilerplate).size
+    and boilerplate.words_beyond_phrases(a.profile.body, a.boilerplate, b.boilerplate).size
       >= fewest_words_to_compare
 }
 

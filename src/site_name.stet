@@ -41,7 +41,7 @@ pub fn strip(headline: Str, here: SiteName, there: SiteName) -> List<Str> {
 }
 
 // Returns the key words among those.
-pub fn own_words(headline: Str, here: SiteName, there: SiteName) -> Set<Str> {
+pub fn words_beyond_name(headline: Str, here: SiteName, there: SiteName) -> Set<Str> {
   from headline
 
   Set.of(strip(headline, here, there).filter(word => not wording.is_filler(word)))
