@@ -2,9 +2,9 @@
 // on thousands, which would be slow to compare in pairs, so the words in common are counted first.
 import ./archive { Archive, Sighting }
 import ./dates { Stamp }
-import ./likeness { Tally, Words }
+import ./likeness { Listing }
 import ./profile { Profile }
-import ./wording
+import ./wording { Overlap }
 
 // Up to this many items are quicker to compare one by one.
 const few_items = 20
@@ -77,14 +77,14 @@ fn Crowd.has_like(edit self, archive: Archive, earlier: [Sighting], later: Sight
     in_headline = min(@headlines.sizes[at] - named_there[at], words.headline.size - named_here[at])
     fewest_own = min(@own.sizes[at] - masked_there[at], words.own.size - masked_here[at])
     tally = Tally {
-      headline: likeness.likest(headlines[at], in_headline),
+      headline: likest(headlines[at], in_headline),
       body: wording.overlap_by_count(bodies[at], min(@bodies.sizes[at], words.body.size)),
-      own: likeness.likest(own[at], fewest_own, likeness.fewest_words_to_compare),
+      own: likest(own[at], fewest_own, likeness.fewest_words_to_compare),
     }
 
     if not likeness.is_like_wording(tally.headline, tally.body) { continue }
     other = archive.listing(earlier[member])
-    if likeness.may_be_one(other, listing, words, tally) and likeness.resembles(other, listing) {
+    if may_be_one(other, listing, words, tally) and likeness.resembles(other, listing) {
       return true
     }
   }
@@ -108,6 +108,46 @@ fn Crowd.add(edit self, archive: Archive, sighting: Sighting) {
   @bodies.add(words.body)
   @own.add(words.own)
   @masking.add(words.masking)
+}
+
+// An item's key words. Beside this item, those in `name` may not count in another's headline, nor
+// those in `masking` as its own.
+data Words {
+  headline: Set<Str>,
+  name: Set<Str>,
+  body: Set<Str>,
+  own: Set<Str>,
+  masking: Set<Str>,
+  has_body: Bool,  // enough of one, apart from boilerplate, to count if it's kept whole
+}
+
+fn Words.new(listing: Listing) -> Words {
+  Words {
+    headline: likeness.own_headlines(listing, listing).0,
+    name: listing.boilerplate.name.words(),
+    body: wording.key_words(listing.profile.body),
+    own: likeness.own_body_words(listing, listing),
+    masking: listing.boilerplate.words().union(wording.key_words(listing.profile.headline)),
+    has_body: likeness.has_kept_body(listing, listing),
+  }
+}
+
+// What two items' `Words` have in common. `likeness.compare` would find no more than this in their
+// headlines and their own words.
+data Tally { headline: Overlap, body: Overlap, own: Overlap }
+
+// Returns the likest that two texts could be, given limits on the words that they share, and on
+// those of the shorter. It takes `enough` words to compare them.
+fn likest(most_shared: Int, fewest: Int, enough: Int = 1) -> Overlap {
+  overlap = wording.overlap_by_count(most_shared, max(fewest, enough))
+  if overlap is :little and fewest < enough { :unknown } else { overlap }
+}
+
+// A quick test, which is only false if `likeness.compare` would find two stories. `words` are
+// those of `b`.
+fn may_be_one(a: Listing, b: Listing, words: Words, tally: Tally) -> Bool {
+  if words.has_body and a.profile.body == b.profile.body { return true }
+  not likeness.are_unrelated(a, b, tally.headline, tally.own)
 }
 
 // Sets of words, numbered as they were added.

@@ -1,7 +1,6 @@
 // Decides whether two items are one story, by their links and wording. Their identifiers and dates
 // are what's being checked, so they only have a say between daily reports, where the link may be a
 // section's, and where vowel marks changed the identifier.
-import xxh
 import ./boilerplate { Boilerplate }
 import ./links
 import ./profile { Profile }
@@ -18,7 +17,7 @@ pub data Listing { id: Str = "", profile: read Profile, boilerplate: read Boiler
 type Link = same | doubtful | different | unknown
 
 pub const fewest_words_to_compare = 3
-const fewest_words_in_copy = 6
+pub const fewest_words_in_copy = 6
 const fewest_words_in_long_body = 200
 const shortest_gap_between_reports = 12h
 
@@ -77,43 +76,9 @@ pub fn is_like_wording(headline: Overlap, body: Overlap) -> Bool {
   headline is not :little or body is :most
 }
 
-// An item's key words. Beside this item, those in `name` may not count in another's headline, nor
-// those in `masking` as its own.
-pub data Words {
-  headline: Set<Str>,
-  name: Set<Str>,
-  body: Set<Str>,
-  own: Set<Str>,
-  masking: Set<Str>,
-  has_body: Bool,  // enough of one, apart from boilerplate, to count if it's kept whole
-}
-
-pub fn Words.new(listing: Listing) -> Words {
-  Words {
-    headline: own_headlines(listing, listing).0,
-    name: listing.boilerplate.name.words(),
-    body: wording.key_words(listing.profile.body),
-    own: own_body_words(listing, listing),
-    masking: listing.boilerplate.words().union(wording.key_words(listing.profile.headline)),
-    has_body: has_kept_body(listing, listing),
-  }
-}
-
-// What two items' `Words` have in common. `compare` would find no more than this in their headlines
-// and their own words.
-pub data Tally { headline: Overlap, body: Overlap, own: Overlap }
-
-// Returns the likest that two texts could be, given limits on the words that they share, and on
-// those of the shorter. It takes `enough` words to compare them.
-pub fn likest(most_shared: Int, fewest: Int, enough: Int = 1) -> Overlap {
-  overlap = wording.overlap_by_count(most_shared, max(fewest, enough))
-  if overlap is :little and fewest < enough { :unknown } else { overlap }
-}
-
-// A quick test, which is only false if `compare` would find two stories. `words` are those of `b`.
-pub fn may_be_one(a: Listing, b: Listing, words: Words, tally: Tally) -> Bool {
-  if words.has_body and a.profile.body == b.profile.body { return true }
-  verdict(compare_links(a, b, tally.headline), tally.headline, tally.own) is not :two_stories
+// Whether texts with so little in common make these items two stories.
+pub fn are_unrelated(a: Listing, b: Listing, headline: Overlap, body: Overlap) -> Bool {
+  verdict(compare_links(a, b, headline), headline, body) is :two_stories
 }
 
 fn headline_overlap(a: Listing, b: Listing) -> Overlap {
@@ -122,7 +87,7 @@ fn headline_overlap(a: Listing, b: Listing) -> Overlap {
 }
 
 // Returns what each item's headline says beyond the site's name.
-fn own_headlines(a: Listing, b: Listing) -> (Set<Str>, Set<Str>) {
+pub fn own_headlines(a: Listing, b: Listing) -> (Set<Str>, Set<Str>) {
   (
     site_name.words_beyond_name(a.profile.headline, a.boilerplate.name, b.boilerplate.name),
     site_name.words_beyond_name(b.profile.headline, a.boilerplate.name, b.boilerplate.name),
@@ -188,49 +153,6 @@ spec fn have_story_id(a: Listing, b: Listing, shared_words: Int) -> Bool {
   a.id != b.id
     and links.unmarked(a.id) == links.unmarked(b.id)
     and (shared_words > 0 or a.profile.date() == b.profile.date())
-}
-
-// A hash that two items are likely to share if they're one story, and unlikely to otherwise. A
-// search only compares items that share one, and a collision just costs it a comparison.
-pub type Clue = u64
-
-const sampled_word_pairs = 8
-
-pub fn clues(listing: Listing) -> List<Clue> {
-  profile = listing.profile
-  var found = List<Clue>()
-  words = own_body_words(listing, listing).keys()
-  if profile.page is some(page) and not listing.boilerplate.has_page(page) {
-    match links.kind(page) {
-      :story => found.push(xxh.xxh64(page))
-      :section => {}
-      :unclear => {
-        // Thousands of bare headlines may share this page, so it goes with what could vouch for it.
-        voucher = profile.date().map(date => "{date.clock}") else links.unmarked(listing.id)
-        found.push(xxh.xxh64("{page}|{voucher}"))
-        if words.size >= fewest_words_to_compare { found.push(xxh.xxh64(page)) }
-      }
-    }
-  }
-
-  if words.size < fewest_words_in_copy { return found }
-  found.push(xxh.xxh64("{profile.particulars}|{profile.body}"))
-
-  // A headline alone would be a poor clue, since some publishers put one on thousands of stories.
-  // So it goes with a sample of the body. Near copies have mostly the same lowest hashes (MinHash).
-  seed = xxh.xxh64("{profile.particulars}|{profile.headline}")
-  hashes =
-    List.filled_by(words.size - 1, at => xxh.xxh64(words[at + 1], xxh.xxh64(words[at], seed)))
-  found + hashes.sorted().first_items(sampled_word_pairs)
-}
-
-// Clues to a story whose id changed its vowel marks, or that was bumped to a new link under an id
-// that others have had since. Thousands of stories may share one, so a search only tries the last.
-pub fn id_clues(listing: Listing) -> [Clue; 2] {
-  [
-    xxh.xxh64(links.unmarked(listing.id)),
-    xxh.xxh64("{listing.id}|{listing.profile.headline}|{listing.profile.body}"),
-  ]
 }
 
 // The verdict on two items when neither is a near copy of the other.
@@ -301,7 +223,7 @@ fn is_long(listing: Listing) -> Bool {
   listing.profile.body.words().count() >= fewest_words_in_long_body
 }
 
-fn has_kept_body(a: Listing, b: Listing) -> Bool {
+pub fn has_kept_body(a: Listing, b: Listing) -> Bool {
   a.profile.body == b.profile.body
     and boilerplate.words_beyond_phrases(a.profile.body, a.boilerplate, b.boilerplate).size
       >= fewest_words_to_compare

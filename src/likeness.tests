@@ -1,3 +1,4 @@
+import ./clues
 import ./feed { Item }
 import ./samples { metro, wheat }
 
@@ -10,7 +11,7 @@ fn judge(a: Item, b: Item, others: [Item] = []) -> Verdict {
   second = Listing { id: b.id, profile: profiles[1], boilerplate: found }
   expect compare(first, second) == compare(second, first)
   if compare(first, second) is :one_story {
-    expect clues(first).any(clue => clues(second).has(clue))
+    expect clues.from_content(first).any(clue => clues.from_content(second).has(clue))
   }
 
   compare(first, second)

@@ -1,9 +1,9 @@
 // Follows each story from one revision to the next, so that many small edits don't add up to a
 // different story.
 import ./archive { Archive, Sighting }
+import ./clues { Clue }
 import ./faults { Pair }
 import ./feed { Item }
-import ./likeness { Clue }
 
 pub type Stories {
   pub readonly revisions: List<List<Size>> = [],  // for each story
@@ -63,9 +63,9 @@ pub fn Stories.place(edit self, archive: Archive, later: Sighting) -> Placement 
   claim result.displaced is none or result.displaced == (old self).holder(archive, later)
 
   id = archive.item(later).id
-  clues = likeness.clues(archive.listing(later))
+  content_clues = clues.from_content(archive.listing(later))
   holder = @holder(archive, later)
-  earlier = @predecessor(archive, later, holder, clues)
+  earlier = @predecessor(archive, later, holder, content_clues)
   story = if earlier is some(found) { @story_of[found.revision] } else { @revisions.size }
   origin: Origin = match (@latest_with_id.get((story, id)), earlier) {
     (some(revision), _) => :known_id(archive.seen_before(revision, later.version))
@@ -81,13 +81,11 @@ pub fn Stories.place(edit self, archive: Archive, later: Sighting) -> Placement 
   bare = archive.item(later).with_bare_address()
   if bare != archive.item(later) { @latest_marked[bare] = later.revision }
   if archive.profile(later).page is some(page) { @latest_at_page[(id, page)] = later.revision }
-  for clue in clues {
+  for clue in content_clues {
     @latest_with_clue.get_or_insert(clue, Map())[story] = later.revision
   }
 
-  for clue in likeness.id_clues(archive.listing(later)) {
-    @latest_with_id_clue[clue] = later.revision
-  }
+  for clue in clues.from_id(archive.listing(later)) { @latest_with_id_clue[clue] = later.revision }
 
   // Where two stories are listed under one id, a change to either doesn't take it from the other.
   was_listed = origin is :known_id(last) and was_just_listed(last, later)
@@ -140,23 +138,23 @@ fn Stories.predecessor(
   archive: Archive,
   later: Sighting,
   holder: Sighting?,
-  clues: [Clue],
+  content_clues: [Clue],
 ) -> Sighting? {
   if @twin(archive, later) is some(earlier) { return earlier }
   if holder is some(earlier) and faults.is_continued(archive, Pair { earlier, later }) {
     return earlier
   }
 
-  if @lookalike(archive, later, clues) is some(earlier) { return earlier }
+  if @lookalike(archive, later, content_clues) is some(earlier) { return earlier }
   earlier = try holder
   if faults.verdict(archive, Pair { earlier, later }) is :unsure { earlier } else { none }
 }
 
 // Returns the latest revision that's plainly the same story.
-fn Stories.lookalike(self, archive: Archive, later: Sighting, clues: [Clue]) -> Sighting? {
+fn Stories.lookalike(self, archive: Archive, later: Sighting, content_clues: [Clue]) -> Sighting? {
   var candidates =
-    likeness.id_clues(archive.listing(later)).filter_map(clue => @latest_with_id_clue.get(clue))
-  for clue in clues {
+    clues.from_id(archive.listing(later)).filter_map(clue => @latest_with_id_clue.get(clue))
+  for clue in content_clues {
     if @latest_with_clue.get(clue) is some(by_story) { candidates.append(by_story.values()) }
   }
 
