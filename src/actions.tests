@@ -158,7 +158,10 @@ fn feeds_of(drafts: [[Draft; 3]]) -> List<List<Item>> {
 test "the lines agree with the report, whatever the feed does" (drafts: List<[Draft; 3]>) {
   feeds = feeds_of(drafts)
   (audit, lines) = (Audit.of(hourly(feeds)), lines_for(feeds))
-  expect lines.size == Set.of(feeds.flat_map(items => items.map(item => item.unmarked()))).size
+  expect lines.size
+    == Set.of(
+      feeds.flat_map(items => items.map(item => item.without_literal_marks_outside_id()))
+    ).size
 
   by_story = lines.group_by(line => copy line.story)
   expect by_story.size == audit.stories.revisions.size

@@ -32,12 +32,14 @@ pub type Archive {
 }
   // Nothing that's compared has any vowel marks.
   claim every item, revision in @revisions {
-    item.unmarked() == item and revision.profile == Profile(item)
+    item.without_literal_marks_outside_id() == item and revision.profile == Profile(item)
   }
 
-  claim every item, number in @marked { @revisions.position(item.unmarked()) == number }
+  claim every item, number in @marked {
+    @revisions.position(item.without_literal_marks_outside_id()) == number
+  }
   claim if @latest is some(items) {
-    every item in items { @revisions.has(item.unmarked()) }
+    every item in items { @revisions.has(item.without_literal_marks_outside_id()) }
   }
 
 pub fn Archive.new() -> Archive { Archive {} }
@@ -46,7 +48,9 @@ pub fn Archive.new() -> Archive { Archive {} }
 pub fn Archive.is_unchanged(self, items: [Item]) -> Bool { @latest == Set.of(items) }
 
 // Whether it has had this item, with any vowel marks or none.
-pub fn Archive.has(self, item: Item) -> Bool { @revisions.has(item.unmarked()) }
+pub fn Archive.has(self, item: Item) -> Bool {
+  @revisions.has(item.without_literal_marks_outside_id())
+}
 
 // Snapshots have to be added oldest first. Returns the items that were never seen before.
 pub fn Archive.add(edit self, snapshot: Snapshot) -> List<Sighting> {
@@ -126,7 +130,8 @@ fn Archive.file_all(edit self, items: [Item]) -> Set<Size> {
   claim (@revisions.size == (old @revisions).size) == items.all(item => (old self).has(item))
   claim every number in (old @revisions).size..@revisions.size {
     any item in items {
-      not (old self).has(item) and @revisions.key_at(number) == item.unmarked()
+      not (old self).has(item)
+        and @revisions.key_at(number) == item.without_literal_marks_outside_id()
     }
   }
 
@@ -146,26 +151,27 @@ fn Archive.file_all(edit self, items: [Item]) -> Set<Size> {
 }
 
 pub spec fn Archive.is_sighting_of(self, sighting: Sighting, item: Item) -> Bool {
-  sighting.revision < @revisions.size and @revisions.key_at(sighting.revision) == item.unmarked()
+  sighting.revision < @revisions.size
+    and @revisions.key_at(sighting.revision) == item.without_literal_marks_outside_id()
 }
 
 // Returns the number of an item's revision, which is added if it's new.
 fn Archive.file(edit self, item: Item) -> Size {
-  claim @revisions.position(item.unmarked()) == result
+  claim @revisions.position(item.without_literal_marks_outside_id()) == result
   claim identical(@versions, old @versions)
-  claim if (old @revisions).has(item.unmarked()) {
+  claim if (old @revisions).has(item.without_literal_marks_outside_id()) {
     identical(@revisions, old @revisions)
   } else {
-    @revisions.keys() == (old @revisions).keys() + [item.unmarked()]
+    @revisions.keys() == (old @revisions).keys() + [item.without_literal_marks_outside_id()]
   }
 
   claim every key, _ in old @revisions { @revisions.has(key) }
 
   // Taking the marks out at every fetch would be slow.
   if @revision_of(item) is some(known) { return known }
-  unmarked = item.unmarked()
+  unmarked = item.without_literal_marks_outside_id()
   proof feed.unmarking_twice_is_once(item)
-  prove unmarked.unmarked() == unmarked
+  prove unmarked.without_literal_marks_outside_id() == unmarked
   revision = @revisions.position(unmarked) else @revisions.size
   if revision == @revisions.size {
     @revisions[unmarked] = Revision { profile: Profile(unmarked) }

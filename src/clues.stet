@@ -2,6 +2,7 @@
 import xxh
 import ./likeness { Listing }
 import ./links
+import ./marks
 
 // A hash that two items are likely to share if they're one story, and unlikely to otherwise. A
 // search only compares items that share one, and a collision just costs it a comparison.
@@ -20,7 +21,8 @@ pub fn from_content(listing: Listing) -> List<Clue> {
       :section => {}
       :unclear => {
         // Thousands of bare headlines may share this page, so it goes with what could vouch for it.
-        voucher = profile.date().map(date => "{date.clock}") else links.unmarked(listing.id)
+        voucher = profile.date().map(date => "{date.clock}")
+          else marks.without_literal_or_escaped(listing.id)
         found.push(xxh.xxh64("{page}|{voucher}"))
         if words.size >= likeness.fewest_words_to_compare { found.push(xxh.xxh64(page)) }
       }
@@ -42,7 +44,7 @@ pub fn from_content(listing: Listing) -> List<Clue> {
 // that others have had since. Thousands of stories may share one, so a search only tries the last.
 pub fn from_id(listing: Listing) -> [Clue; 2] {
   [
-    xxh.xxh64(links.unmarked(listing.id)),
+    xxh.xxh64(marks.without_literal_or_escaped(listing.id)),
     xxh.xxh64("{listing.id}|{listing.profile.headline}|{listing.profile.body}"),
   ]
 }

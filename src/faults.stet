@@ -3,7 +3,7 @@ import ./archive { Archive, Sighting }
 import ./dates
 import ./feed { Item }
 import ./likeness { Verdict }
-import ./links
+import ./marks
 import ./wording
 
 pub type Fault = recycled | reissued | bumped
@@ -62,8 +62,8 @@ pub fn verdict(archive: Archive, pair: Pair) -> Verdict {
   claim if is_correction(archive, pair) { result is not :two_stories }
 
   // Neither joins items whose ids differ in more than their marks.
-  claim if links.unmarked(archive.item(pair.earlier).id)
-      != links.unmarked(archive.item(pair.later).id) {
+  claim if marks.without_literal_or_escaped(archive.item(pair.earlier).id)
+      != marks.without_literal_or_escaped(archive.item(pair.later).id) {
     result == likeness.compare(archive.listing(pair.earlier), archive.listing(pair.later))
   }
 

@@ -4,7 +4,7 @@ import unicode
 import html/appearance
 import ./elements { Element }
 import ./encoding
-import ./links
+import ./marks
 import ./wording
 
 // What a feed says about one story. A part that it leaves out is empty, and none has any markup.
@@ -18,52 +18,59 @@ pub data Item {
   updated: Text = "",
 }
 
-// An identifier keeps its vowel marks, since the aggregator takes it as it's written.
-pub fn Item.unmarked(self) -> Item {
+// Items that this makes equal are the same item again. An identifier keeps its marks, since the
+// aggregator takes it as it's written.
+pub fn Item.without_literal_marks_outside_id(self) -> Item {
   Item {
     id: @id,
-    link: wording.unmarked(@link),
-    headline: wording.unmarked(@headline),
-    summary: wording.unmarked(@summary),
-    article: wording.unmarked(@article),
-    date: wording.unmarked(@date),
-    updated: wording.unmarked(@updated),
+    link: marks.without_literal(@link),
+    headline: marks.without_literal(@headline),
+    summary: marks.without_literal(@summary),
+    article: marks.without_literal(@article),
+    date: marks.without_literal(@date),
+    updated: marks.without_literal(@updated),
   }
 }
 
-// Takes out the marks that `unmarked` leaves: those in the identifier, and escaped ones in the
+// Takes out the marks that are left after that: those in the identifier, and escaped ones in the
 // link.
 pub fn Item.with_bare_address(self) -> Item {
-  Item { ..self, id: links.unmarked(@id), link: links.unmarked(@link) }
+  Item {
+    ..self,
+    id: marks.without_literal_or_escaped(@id),
+    link: marks.without_literal_or_escaped(@link),
+  }
 }
 
 pub proof fn vowel_marks_are_ignored(a: Item, b: Item) {
-  require a.id == b.id, wording.differ_in_marks(a.link, b.link)
-  require wording.differ_in_marks(a.headline, b.headline)
-  require wording.differ_in_marks(a.summary, b.summary)
-  require wording.differ_in_marks(a.article, b.article)
-  require wording.differ_in_marks(a.date, b.date), wording.differ_in_marks(a.updated, b.updated)
+  require a.id == b.id, marks.differ_in_vowel_marks(a.link, b.link)
+  require marks.differ_in_vowel_marks(a.headline, b.headline)
+  require marks.differ_in_vowel_marks(a.summary, b.summary)
+  require marks.differ_in_vowel_marks(a.article, b.article)
+  require marks.differ_in_vowel_marks(a.date, b.date),
+    marks.differ_in_vowel_marks(a.updated, b.updated)
 
-  claim a.unmarked() == b.unmarked()
+  claim a.without_literal_marks_outside_id() == b.without_literal_marks_outside_id()
 
-  // Each part is unmarked by itself.
-  wording.any_vowel_marks_are_ignored(a.link, b.link)
-  wording.any_vowel_marks_are_ignored(a.headline, b.headline)
-  wording.any_vowel_marks_are_ignored(a.summary, b.summary)
-  wording.any_vowel_marks_are_ignored(a.article, b.article)
-  wording.any_vowel_marks_are_ignored(a.date, b.date)
-  wording.any_vowel_marks_are_ignored(a.updated, b.updated)
+  // Each part loses its marks by itself.
+  marks.any_vowel_marks_are_ignored(a.link, b.link)
+  marks.any_vowel_marks_are_ignored(a.headline, b.headline)
+  marks.any_vowel_marks_are_ignored(a.summary, b.summary)
+  marks.any_vowel_marks_are_ignored(a.article, b.article)
+  marks.any_vowel_marks_are_ignored(a.date, b.date)
+  marks.any_vowel_marks_are_ignored(a.updated, b.updated)
 }
 
 pub proof fn unmarking_twice_is_once(item: Item) {
-  claim item.unmarked().unmarked() == item.unmarked()
+  claim item.without_literal_marks_outside_id().without_literal_marks_outside_id()
+    == item.without_literal_marks_outside_id()
 
-  wording.unmarking_twice_is_once(item.link)
-  wording.unmarking_twice_is_once(item.headline)
-  wording.unmarking_twice_is_once(item.summary)
-  wording.unmarking_twice_is_once(item.article)
-  wording.unmarking_twice_is_once(item.date)
-  wording.unmarking_twice_is_once(item.updated)
+  marks.unmarking_twice_is_once(item.link)
+  marks.unmarking_twice_is_once(item.headline)
+  marks.unmarking_twice_is_once(item.summary)
+  marks.unmarking_twice_is_once(item.article)
+  marks.unmarking_twice_is_once(item.date)
+  marks.unmarking_twice_is_once(item.updated)
 }
 
 pub table Problem | message: Str {

@@ -3,6 +3,7 @@
 // section's, and where vowel marks changed the identifier.
 import ./boilerplate { Boilerplate }
 import ./links
+import ./marks
 import ./profile { Profile }
 import ./site_name
 import ./wording { Overlap }
@@ -151,7 +152,7 @@ spec fn have_story_page(a: Listing, b: Listing, shared_words: Int) -> Bool {
 // same date, or none.
 spec fn have_story_id(a: Listing, b: Listing, shared_words: Int) -> Bool {
   a.id != b.id
-    and links.unmarked(a.id) == links.unmarked(b.id)
+    and marks.without_literal_or_escaped(a.id) == marks.without_literal_or_escaped(b.id)
     and (shared_words > 0 or a.profile.date() == b.profile.date())
 }
 
@@ -194,7 +195,11 @@ fn have_same_date(a: Profile, b: Profile) -> Bool { a.date() is not none and a.d
 // An identifier that only changed its vowel marks says as much as a page that could be a section's.
 // It's enough for two undated items, which the marks would otherwise split.
 fn link_by_id(a: Listing, b: Listing) -> Link {
-  if a.id == b.id or links.unmarked(a.id) != links.unmarked(b.id) { return :unknown }
+  if a.id == b.id
+      or marks.without_literal_or_escaped(a.id) != marks.without_literal_or_escaped(b.id) {
+    return :unknown
+  }
+
   if a.profile.date() == b.profile.date() { :same } else { :doubtful }
 }
 
@@ -243,7 +248,7 @@ fn are_separate_reports(a: Listing, b: Listing) -> Bool {
   b_moment = b.profile.date()?.moment() else return false
   (a_moment - b_moment).abs() >= shortest_gap_between_reports
     and (a.profile.particulars != b.profile.particulars or a.profile.months != b.profile.months)
-    and links.unmarked(a.id) != links.unmarked(b.id)
+    and marks.without_literal_or_escaped(a.id) != marks.without_literal_or_escaped(b.id)
 }
 
 // Daily reports are written from a template, so they're near copies of each other. A story that has

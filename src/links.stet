@@ -1,4 +1,5 @@
 // Decides when two links lead to one page, and whether that page is a single story's.
+import ./marks
 import ./wording
 
 // Returns the same text for links that differ only in how they're written or tracked. Returns none
@@ -6,7 +7,7 @@ import ./wording
 //
 // This doesn't use a URL parser, since feeds have links with spaces and unescaped Arabic.
 pub fn page(link: Str) -> Text? {
-  bare = unmarked(link)
+  bare = marks.without_literal_or_escaped(link)
   (address, fragment) = bare.trim().cut('#')
   (location, query) = address.cut('?')
   (host, path) = split_host(location)
@@ -16,29 +17,6 @@ pub fn page(link: Str) -> Text? {
   within_site = decoded(path.trim_chars("/"))
   if within_site.is_empty() and parameters.is_empty() and route.is_empty() { return none }
   "{host.lower_ascii().trim_prefix("www.")}/{within_site}?{parameters.sorted().join("&")}#{route}"
-}
-
-// Takes the vowel marks out of a link or an identifier, even those that are escaped, and leaves the
-// rest as it was written.
-pub fn unmarked(link: Str) -> Text {
-  // Most links have none, and it's slow to try each escape of a long Arabic one.
-  if link.percent_decode() is some(text) and wording.unmarked(text) == text { return link }
-  written = wording.unmarked(link)
-  var kept = "", rest = written[..]
-  while rest.find('%') is some(at) {
-    size = escaped_mark_size(rest[at..])
-    kept.add(rest[..if size is none { at + 1 } else { at }])
-    rest = rest[at + (size else 1)..]
-  }
-
-  kept + rest
-}
-
-// Returns none unless the text begins with an escaped mark, which is two or three bytes of UTF-8.
-fn escaped_mark_size(text: Str) -> Int? {
-  size = if text.get(1) is some('E' | 'e') { "%E0%A3%B0".size } else { "%D9%8E".size }
-  unescaped = try (try text.slice(0, size)).percent_decode()
-  if wording.unmarked(unescaped).is_empty() { size } else { none }
 }
 
 // What a page is, as far as its address shows. A word or two, such as /cairo, could be either.

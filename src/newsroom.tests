@@ -96,7 +96,9 @@ fn Newsroom.publish(edit self, edit items: List<Item>, item: Item) {
 
 const flash = "عاجل"
 
-fn is_bare(item: Item) -> Bool { item.unmarked().link is "/news" | "/cairo" }
+fn is_bare(item: Item) -> Bool {
+  item.without_literal_marks_outside_id().link is "/news" | "/cairo"
+}
 
 // Puts one of the eight usual marks after `at` characters, counting round and round.
 pub fn add_vowel_mark(edit item: Item, part: Part, at: u8) {

@@ -1,85 +1,20 @@
 // Reduces text to what matters when two items are compared.
-part proofs/wording
-
 import unicode
+import ./marks
 
 // Returns the text as a reader would copy it out: with no vowel marks, stretching or invisible
 // characters. Any difference that's left is an edit.
-pub fn plain(text: Str) -> Text { unicode.words(unicode.nfkc(unmarked(text))).join(" ") }
-
-// Takes out just those marks and characters, and leaves the rest as it was written.
-pub fn unmarked(text: Str) -> Text {
-  claim never panics
-  claim terminates
-  claim result.char_list() == bare_chars(text.char_list())
-
-  var kept = ""
-  for char in text.chars {
-    invariant kept.char_list() + bare_chars(_rest.char_list()) == bare_chars(text.char_list())
-
-    if not is_optional(char) { kept.push_char(bare_letter(char)) }
-  }
-
-  kept
+pub fn plain(text: Str) -> Text {
+  unicode.words(unicode.nfkc(marks.without_literal(text))).join(" ")
 }
 
-spec fn bare_chars(chars: [Char]) -> [Char] {
-  chars.filter(char => not is_optional(char)).map(char => bare_letter(char))
-}
+pub proof fn plain_ignores_vowel_marks(a: Str, b: Str) {
+  require marks.differ_in_vowel_marks(a, b)
 
-// Fathatan to sukun, and the dagger alef.
-spec fn is_vowel_mark(char: Char) -> Bool { 0x64b <= Int(char) <= 0x652 or Int(char) == 0x670 }
+  claim plain(a) == plain(b)
 
-pub proof fn vowel_marks_are_ignored(bare: Str, marked: Str, at: Size, mark: Char) {
-  require is_vowel_mark(mark), at <= bare.char_list().size
-  require marked.char_list() == bare.char_list()[..at] + [mark] + bare.char_list()[at..]
-
-  claim unmarked(marked) == unmarked(bare)
-  claim plain(marked) == plain(bare)
-
-  same_chars(unmarked(marked), unmarked(bare))
-}
-
-// The texts are the same but for their vowel marks, however many and wherever they are.
-pub spec fn differ_in_marks(a: Str, b: Str) -> Bool {
-  a.char_list().filter(char => not is_vowel_mark(char))
-    == b.char_list().filter(char => not is_vowel_mark(char))
-}
-
-pub proof fn any_vowel_marks_are_ignored(a: Str, b: Str) {
-  require differ_in_marks(a, b)
-
-  claim unmarked(a) == unmarked(b)
-
-  // Dropping the vowel marks first makes no difference to either text.
-  vowel_marks_are_optional(a.char_list())
-  vowel_marks_are_optional(b.char_list())
-  same_chars(unmarked(a), unmarked(b))
-}
-
-// A few characters are a letter and its mark in one.
-fn bare_letter(char: Char) -> Char {
-  match char {
-    '\u{fc5b}' => 'ذ'
-    '\u{fc5c}' => 'ر'
-    '\u{fc5d}' | '\u{fc90}' => 'ى'
-    '\u{fcd9}' => 'ه'
-    '\u{fd3c}' | '\u{fd3d}' => 'ا'
-    else => char
-  }
-}
-
-// Madda and hamza (U+0653 to U+0655) are left out, since they're part of a word's spelling.
-fn is_optional(char: Char) -> Bool {
-  match char {
-    '\u{64b}'..='\u{652}' | '\u{656}'..='\u{65f}' | '\u{670}' => true  // vowel marks
-    '\u{610}'..='\u{61a}' | '\u{6d6}'..='\u{6ed}' => true  // honorifics and Quranic marks
-    '\u{898}'..='\u{89f}' | '\u{8ca}'..='\u{8ff}' => true  // rarer marks of both kinds
-    '\u{fc5e}'..='\u{fc63}' | '\u{fcf2}'..='\u{fcf4}' => true  // shadda and a vowel in one
-    '\u{fe70}'..='\u{fe7f}' => true  // marks on a space or a tatweel
-    '\u{640}' => true  // tatweel, which stretches a word
-    else => unicode.is_default_ignorable(char)
-  }
+  // The marks are gone before anything else is done to the text.
+  marks.any_vowel_marks_are_ignored(a, b)
 }
 
 // Returns the words of a plain text, with one space between them. Case, punctuation and the usual

@@ -1,12 +1,12 @@
 // Lemmas about taking the marks out of a text.
-part of wording
+part of marks
 
 pub proof fn unmarking_twice_is_once(text: Str) {
-  claim unmarked(unmarked(text)) == unmarked(text)
+  claim without_literal(without_literal(text)) == without_literal(text)
 
   once = bare_chars(text.char_list())
   prove every char in once { not is_optional(char) and bare_letter(char) == char }
-  same_chars(unmarked(unmarked(text)), unmarked(text))
+  same_chars(without_literal(without_literal(text)), without_literal(text))
 }
 
 proof fn same_chars(a: Str, b: Str) {
