@@ -6,15 +6,14 @@ import ./profile { Profile }
 
 pub data Snapshot { name: Text, fetched: Moment, items: List<Item> }
 
-// The first fetch of the feed after its items changed. `size` counts them. `marked` has the
-// positions, in the archive's own `marked`, of those that were written with vowel marks.
+// The first fetch of the feed after its items changed. `size` counts them.
 pub type Version {
   pub name: Text,
   pub fetched: Moment,
   pub size: Size,
   pub earliest_date: Moment?,  // of those with a known zone
   pub boilerplate: Boilerplate,
-  marked: List<Size>,
+  copy_positions: List<Size>,  // where its items are among the archive's `marked_copies`
 }
 
 // An item as it once stood, apart from its vowel marks, and the versions that have it, oldest
@@ -27,17 +26,19 @@ pub data Sighting { version: Size, revision: Size }
 pub type Archive {
   pub readonly versions: List<Version> = [],
   revisions: Map<Item, Revision> = Map(),
-  marked: Map<Item, Size> = Map(),  // each item that was written with marks, and its revision
+  // Each item that lost marks, as it was written, with the number of its revision.
+  marked_copies: Map<Item, Size> = Map(),
   latest: Set<Item>? = none,
 }
-  // Nothing that's compared has any vowel marks.
+  // Nothing that's compared has a literal mark, except in its identifier.
   claim every item, revision in @revisions {
     item.without_literal_marks_outside_id() == item and revision.profile == Profile(item)
   }
 
-  claim every item, number in @marked {
+  claim every item, number in @marked_copies {
     @revisions.position(item.without_literal_marks_outside_id()) == number
   }
+
   claim if @latest is some(items) {
     every item in items { @revisions.has(item.without_literal_marks_outside_id()) }
   }
@@ -93,7 +94,7 @@ pub fn Archive.add(edit self, snapshot: Snapshot) -> List<Sighting> {
     size: items.size,
     earliest_date: earliest_date(profiles),
     boilerplate: boilerplate.find(profiles),
-    marked: items.filter_map(item => @marked.position(item).map(at => Size(at))),
+    copy_positions: items.filter_map(item => @marked_copies.position(item).map(at => Size(at))),
   })
 
   @latest = items
@@ -169,33 +170,31 @@ fn Archive.file(edit self, item: Item) -> Size {
 
   // Taking the marks out at every fetch would be slow.
   if @revision_of(item) is some(known) { return known }
-  unmarked = item.without_literal_marks_outside_id()
+  bare = item.without_literal_marks_outside_id()
   proof feed.unmarking_twice_is_once(item)
-  prove unmarked.without_literal_marks_outside_id() == unmarked
-  revision = @revisions.position(unmarked) else @revisions.size
-  if revision == @revisions.size {
-    @revisions[unmarked] = Revision { profile: Profile(unmarked) }
-  }
+  prove bare.without_literal_marks_outside_id() == bare
+  revision = @revisions.position(bare) else @revisions.size
+  if revision == @revisions.size { @revisions[bare] = Revision { profile: Profile(bare) } }
 
-  if item != unmarked { @marked[item] = revision }
+  if item != bare { @marked_copies[item] = revision }
   revision
 }
 
 // Finds any item that has been filed, with the vowel marks that it had then.
 pub fn Archive.revision_of(self, item: Item) -> Size? {
-  @revisions.position(item) else @marked.get(item)
+  @revisions.position(item) else @marked_copies.get(item)
 }
 
-// The item has no vowel marks, so they can't sway what's found.
+// The item has no literal marks outside its identifier, so they can't sway what's found.
 pub fn Archive.item(self, sighting: Sighting) -> read Item { @revision_item(sighting.revision) }
 
 pub fn Archive.revision_item(self, revision: Size) -> read Item { @revisions.key_at(revision) }
 
 // Returns the item with the vowel marks that it had in that version.
 pub fn Archive.item_as_written(self, sighting: Sighting) -> read Item {
-  marked = @versions[sighting.version].marked
-  position = marked.first_where(each => @marked.value_at(each) == sighting.revision)
-  if position is some(at) { @marked.key_at(at) } else { @item(sighting) }
+  positions = @versions[sighting.version].copy_positions
+  position = positions.first_where(each => @marked_copies.value_at(each) == sighting.revision)
+  if position is some(at) { @marked_copies.key_at(at) } else { @item(sighting) }
 }
 
 pub fn Archive.profile(self, sighting: Sighting) -> read Profile {

@@ -97,8 +97,9 @@ fn Crowd.add(edit self, archive: Archive, sighting: Sighting) {
   @offered += 1
 
   // A feed may give each item a new identifier at every fetch.
-  twin = @latest.get(listing.profile)
-  if twin is some(last) and archive.listing(last).boilerplate == listing.boilerplate { return }
+  is_repeat = @latest.get(listing.profile) is some(last)
+    and archive.listing(last).boilerplate == listing.boilerplate
+  if is_repeat { return }
   @latest[listing.profile] = sighting
   @members.push(position)
 

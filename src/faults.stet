@@ -4,6 +4,7 @@ import ./dates
 import ./feed { Item }
 import ./likeness { Verdict }
 import ./marks
+import ./twins
 import ./wording
 
 pub type Fault = recycled | reissued | bumped
@@ -70,14 +71,9 @@ pub fn verdict(archive: Archive, pair: Pair) -> Verdict {
   (before, after) = (archive.listing(pair.earlier), archive.listing(pair.later))
   found = likeness.compare(before, after)
   is_one_story = found is :one_story
-    or are_twins(archive.item(pair.earlier), archive.item(pair.later))
+    or twins.are_twins(archive.item(pair.earlier), archive.item(pair.later))
     or (is_redated(archive, pair) and likeness.has_own_body(before, after))
   if is_one_story { :one_story } else { found }
-}
-
-// Whether two of the archive's items differ only in vowel marks. The first test is just quicker.
-fn are_twins(a: Item, b: Item) -> Bool {
-  a.headline == b.headline and a.with_bare_address() == b.with_bare_address()
 }
 
 // Whether two items with one id are one story, whatever other story the later one looks like.

@@ -32,16 +32,6 @@ pub fn Item.without_literal_marks_outside_id(self) -> Item {
   }
 }
 
-// Takes out the marks that are left after that: those in the identifier, and escaped ones in the
-// link.
-pub fn Item.with_bare_address(self) -> Item {
-  Item {
-    ..self,
-    id: marks.without_literal_or_escaped(@id),
-    link: marks.without_literal_or_escaped(@link),
-  }
-}
-
 pub proof fn vowel_marks_are_ignored(a: Item, b: Item) {
   require a.id == b.id, marks.differ_in_vowel_marks(a.link, b.link)
   require marks.differ_in_vowel_marks(a.headline, b.headline)

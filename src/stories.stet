@@ -3,7 +3,7 @@
 import ./archive { Archive, Sighting }
 import ./clues { Clue }
 import ./faults { Pair }
-import ./feed { Item }
+import ./twins { TwinIndex }
 
 pub type Stories {
   pub readonly revisions: List<List<Size>> = [],  // for each story
@@ -13,8 +13,7 @@ pub type Stories {
   latest_at_page: Map<(Text, Text), Size> = Map(),       // by id and page
   latest_with_clue: Map<Clue, Map<Size, Size>> = Map(),  // by clue, and then by story
   latest_with_id_clue: Map<Clue, Size> = Map(),
-  // The items that have marks in their id or link, by what they'd be without them.
-  latest_marked: Map<Item, Size> = Map(),
+  twin_index: TwinIndex = TwinIndex(),
 }
   claim every story in @story_of { story < @revisions.size }
   claim every story in 0..@revisions.size { @story_of.has(story) }
@@ -78,8 +77,7 @@ pub fn Stories.place(edit self, archive: Archive, later: Sighting) -> Placement 
   @story_of.push(story)
   @with_id.get_or_insert(id, []).push(later.revision)
   @latest_with_id[(story, id)] = later.revision
-  bare = archive.item(later).with_bare_address()
-  if bare != archive.item(later) { @latest_marked[bare] = later.revision }
+  @twin_index.add(archive.item(later), later.revision)
   if archive.profile(later).page is some(page) { @latest_at_page[(id, page)] = later.revision }
   for clue in content_clues {
     @latest_with_clue.get_or_insert(clue, Map())[story] = later.revision
@@ -95,8 +93,7 @@ pub fn Stories.place(edit self, archive: Archive, later: Sighting) -> Placement 
 
 // Returns an earlier item that differs from `later` only in vowel marks.
 pub fn Stories.twin(self, archive: Archive, later: Sighting) -> Sighting? {
-  bare = archive.item(later).with_bare_address()
-  revision = try (@latest_marked.get(bare) else archive.revision_of(bare))
+  revision = try @twin_index.find(archive.item(later), item => archive.revision_of(item))
   if revision < later.revision { archive.seen_before(revision, later.version) } else { none }
 }
 

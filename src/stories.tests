@@ -1,4 +1,5 @@
 import ./feed { Item }
+import ./jumble { Draft, Marking, Third }
 import ./samples { hourly, metro, wheat }
 
 // Places items that were each alone in a snapshot.
@@ -33,4 +34,23 @@ test "a story that is rewritten by steps is still one story" {
 test "items with nothing but one headline are different stories" {
   gold = Item { headline: "أسعار الذهب اليوم" }
   expect placements([gold, Item { ..gold, date: metro.date }]).map(each => each.story) == [0, 1]
+}
+
+test "the search for a twin agrees with comparing every pair" (
+  drafts: [Draft; 3],
+  relistings: List<(Third, Marking)>,
+) {
+  feeds = relistings.map(((at, marking)) => [marking.apply(drafts[at].item())].list())
+  var archive = Archive(), stories = Stories(), placed = List<Sighting>()
+  for snapshot in hourly(feeds) {
+    for later in archive.add(snapshot) {
+      expected = placed.filter(each => twins.are_twins(archive.item(each), archive.item(later)))
+      found = stories.twin(archive, later)
+      expect (found is none) == expected.is_empty()
+      if found is some(twin) { expect expected.any(each => each.revision == twin.revision) }
+
+      _ = stories.place(archive, later)
+      placed.push(later)
+    }
+  }
 }
