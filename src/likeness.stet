@@ -14,14 +14,20 @@ pub type Verdict = one_story | two_stories | unsure
 // An item, with the boilerplate of a snapshot that it's in.
 pub data Listing { id: Str = "", profile: read Profile, boilerplate: read Boilerplate }
 
-// `doubtful` is the same page, but one that may be a section's, with no date in common.
-type Link = same | doubtful | different | unknown
+// How strongly a page or an identifier ties two items together. A `loose` tie is one that a
+// section's stories could have too.
+table Tie | strength: Int {
+  absent  | 0
+  loose   | 1
+  firm    | 2
+}
 
 pub const fewest_words_to_compare = 3
 pub const fewest_words_in_copy = 6
 const fewest_words_in_long_body = 200
 const shortest_gap_between_reports = 12h
 
+// The rules are tried in order, and the first that applies gives the verdict.
 pub fn compare(a: Listing, b: Listing) -> Verdict {
   // Headlines alone never make one story. It takes bodies that share six words of their own, or a
   // page or an identifier that has more to vouch for it than the headline.
@@ -45,26 +51,24 @@ pub fn compare(a: Listing, b: Listing) -> Verdict {
   }
 
   if are_separate_reports(a, b) { return :two_stories }
-  headline = headline_overlap(a, b)
-  a_words = own_body_words(a, b)
-  b_words = own_body_words(b, a)
-  if is_near_copy(a_words, b_words) and is_same_edition(a, b, headline) { return :one_story }
 
-  shared = wording.overlap(a_words, b_words)
-  has_bodies = min(a_words.size, b_words.size) >= fewest_words_to_compare
-  body = if has_bodies { shared } else { :unknown }
-  found = if headline is :little and shared is :little | :partial and (is_long(a) or is_long(b)) {
-    Verdict.two_stories
+  (a_words, b_words) = (own_body_words(a, b), own_body_words(b, a))
+  (headline, any_body) = (headline_overlap(a, b), wording.overlap(a_words, b_words))
+  body = if min(a_words.size, b_words.size) >= fewest_words_to_compare {
+    any_body
   } else {
-    verdict(compare_links(a, b, headline), headline, body)
+    :unknown
   }
 
-  if found is :unsure and verdict(link_by_id(a, b), headline, body) is :one_story {
-    return :one_story
-  }
+  if is_near_copy(a_words, b_words) and is_same_edition(a, b, headline) { return :one_story }
+  if tie_needed(headline, body) is some(needed) and are_tied(a, b, needed) { return :one_story }
 
   // A new headline that's made from the body may leave too little of that to compare.
-  if found is :two_stories and has_kept_body(a, b) { :unsure } else { found }
+  if has_kept_body(a, b) { return :unsure }
+
+  if match_only_by_length(a, b, headline, any_body) { return :two_stories }
+  if are_unrelated(a, b, headline, body) { return :two_stories }
+  :unsure
 }
 
 // Whether the wording suggests one story, though it may fall far short of proving that.
@@ -75,11 +79,6 @@ pub fn resembles(a: Listing, b: Listing) -> Bool {
 
 pub fn is_like_wording(headline: Overlap, body: Overlap) -> Bool {
   headline is not :little or body is :most
-}
-
-// Whether texts with so little in common make these items two stories.
-pub fn are_unrelated(a: Listing, b: Listing, headline: Overlap, body: Overlap) -> Bool {
-  verdict(compare_links(a, b, headline), headline, body) is :two_stories
 }
 
 fn headline_overlap(a: Listing, b: Listing) -> Overlap {
@@ -156,51 +155,64 @@ spec fn have_story_id(a: Listing, b: Listing, shared_words: Int) -> Bool {
     and (shared_words > 0 or a.profile.date() == b.profile.date())
 }
 
-// The verdict on two items when neither is a near copy of the other.
-table verdict(link: Link, headline: Overlap, body: Overlap) -> Verdict {
-  :same or :doubtful | _       | :most                => :one_story
-  :same or :doubtful | :most   | :partial             => :one_story
-  :same              | :most   | :unknown             => :one_story
-  _                  | :little | :little              => :two_stories
-  :different         | _       | :little              => :two_stories
-  :different         | :little | :partial or :unknown => :two_stories
-  _                  | _       | _                    => :unsure
+// The tie that it takes to make one story of two items with this much in common, if any will do.
+table tie_needed(headline: Overlap, body: Overlap) -> Tie? {
+  _     | :most    => Tie.loose
+  :most | :partial => Tie.loose
+  :most | :unknown => Tie.firm
+  _     | _        => none
+}
+
+fn are_tied(a: Listing, b: Listing, needed: Tie) -> Bool {
+  page_tie(a, b).strength >= needed.strength or id_tie(a, b).strength >= needed.strength
 }
 
 pub fn is_at_same_page(a: Listing, b: Listing) -> Bool {
   claim result == kept_own_page(a, b)
 
-  compare_links(a, b, :unknown) is :same | :doubtful
+  page_tie(a, b) is not :absent
 }
 
-fn compare_links(a: Listing, b: Listing, headline: Overlap) -> Link {
-  (some(a_page), some(b_page)) = (a.profile.page, b.profile.page) else return :unknown
-  if a_page != b_page {
-    // Links are often made from headlines, so editing one explains a change in the other.
-    is_renamed = headline is :most and a.profile.plain_headline != b.profile.plain_headline
-    return if is_renamed { :unknown } else { :different }
-  }
-
-  if a.boilerplate.has_page(a_page) or b.boilerplate.has_page(b_page) { return :unknown }
-  match links.kind(a_page) {
-    :story => :same
-    :section => :unknown
-    :unclear => if have_same_date(a.profile, b.profile) { :same } else { :doubtful }
+fn page_tie(a: Listing, b: Listing) -> Tie {
+  page = a.profile.page else return :absent
+  if b.profile.page != page { return :absent }
+  if a.boilerplate.has_page(page) or b.boilerplate.has_page(page) { return :absent }
+  match links.kind(page) {
+    :story => :firm
+    :section => :absent
+    :unclear => if have_same_date(a.profile, b.profile) { :firm } else { :loose }
   }
 }
 
 // A missing date is never the same as another.
 fn have_same_date(a: Profile, b: Profile) -> Bool { a.date() is not none and a.date() == b.date() }
 
-// An identifier that only changed its vowel marks says as much as a page that could be a section's.
-// It's enough for two undated items, which the marks would otherwise split.
-fn link_by_id(a: Listing, b: Listing) -> Link {
-  if a.id == b.id
-      or marks.without_literal_or_escaped(a.id) != marks.without_literal_or_escaped(b.id) {
-    return :unknown
-  }
+// An identifier that only changed its marks says as much as a page that could be a section's. It's
+// also firm for two undated items, which the marks would otherwise split.
+fn id_tie(a: Listing, b: Listing) -> Tie {
+  if a.id == b.id or not have_same_id_but_for_marks(a, b) { return :absent }
+  if a.profile.date() == b.profile.date() { :firm } else { :loose }
+}
 
-  if a.profile.date() == b.profile.date() { :same } else { :doubtful }
+fn have_same_id_but_for_marks(a: Listing, b: Listing) -> Bool {
+  marks.without_literal_or_escaped(a.id) == marks.without_literal_or_escaped(b.id)
+}
+
+// Whether this little in common makes two stories. It takes less if the page has changed.
+pub fn are_unrelated(a: Listing, b: Listing, headline: Overlap, body: Overlap) -> Bool {
+  if has_changed_page(a, b, headline) {
+    body is :little or (headline is :little and body is not :most)
+  } else {
+    body is :little and headline is :little
+  }
+}
+
+fn has_changed_page(a: Listing, b: Listing, headline: Overlap) -> Bool {
+  (some(a_page), some(b_page)) = (a.profile.page, b.profile.page) else return false
+
+  // Links are often made from headlines, so editing one explains a change in the other.
+  is_renamed = headline is :most and a.profile.plain_headline != b.profile.plain_headline
+  a_page != b_page and not is_renamed
 }
 
 // Returns what an item's body says beyond boilerplate and the two headlines, which it often
@@ -223,7 +235,11 @@ pub fn has_own_body(listing: Listing, other: Listing) -> Bool {
   own_body_words(listing, other).size >= fewest_words_to_compare
 }
 
-// So long a body may have a quarter of any story's words by chance.
+// A long body may have a quarter of any story's words by chance.
+fn match_only_by_length(a: Listing, b: Listing, headline: Overlap, body: Overlap) -> Bool {
+  headline is :little and body is :little | :partial and (is_long(a) or is_long(b))
+}
+
 fn is_long(listing: Listing) -> Bool {
   listing.profile.body.words().count() >= fewest_words_in_long_body
 }
@@ -248,7 +264,7 @@ fn are_separate_reports(a: Listing, b: Listing) -> Bool {
   b_moment = b.profile.date()?.moment() else return false
   (a_moment - b_moment).abs() >= shortest_gap_between_reports
     and (a.profile.particulars != b.profile.particulars or a.profile.months != b.profile.months)
-    and marks.without_literal_or_escaped(a.id) != marks.without_literal_or_escaped(b.id)
+    and not have_same_id_but_for_marks(a, b)
 }
 
 // Daily reports are written from a template, so they're near copies of each other. A story that has
