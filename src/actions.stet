@@ -4,6 +4,7 @@ import time
 import ./archive { Snapshot }
 import ./audit { Audit }
 import ./dates { Stamp }
+import ./edits
 import ./faults { Fault }
 
 pub type Action = show | update | hide
@@ -87,7 +88,7 @@ pub fn Actions.add(edit self, audit: Audit, snapshot: Snapshot) {
 fn Actions.add_line(edit self, audit: Audit, snapshot: Snapshot, at: Size) {
   (revision, item, place) = (@lines.size, snapshot.items[at], "{snapshot.name}#{at + 1}")
   story_number = audit.stories.story_of[revision]
-  is_new_wording = @wordings.add((story_number, faults.plain_wording(item)))
+  is_new_wording = @wordings.add((story_number, edits.plain_wording(item)))
   (story, action, date) = if @first_lines.get(story_number) is some(number) {
     first = @lines[number]
     (copy first.item, if is_new_wording { Action.update } else { Action.hide }, copy first.date)

@@ -207,7 +207,7 @@ pub fn Archive.revision_profile(self, revision: Size) -> read Profile {
 
 pub fn Archive.listing(self, sighting: Sighting) -> Listing {
   Listing {
-    id: @item(sighting).id,
+    item: @item(sighting),
     profile: @profile(sighting),
     boilerplate: @versions[sighting.version].boilerplate,
   }

@@ -2,6 +2,7 @@
 import ./archive { Archive, Sighting, Snapshot }
 import ./crowd { Crowds }
 import ./dates { Stamp }
+import ./edits
 import ./faults { Fault, Pair }
 import ./feed { Item }
 import ./likeness
@@ -182,7 +183,7 @@ fn Audit.examine(edit self, later: Sighting) {
     }
     :new_id(earlier) => @check(Pair { earlier, later }, :reissued, story)
     :known_id(earlier) => {
-      if faults.is_edited(@archive.item(earlier), @archive.item(later)) { @corrections += 1 }
+      if edits.is_edited(@archive.item(earlier), @archive.item(later)) { @corrections += 1 }
       @check(Pair { earlier, later }, :bumped, story)
     }
   }

@@ -373,7 +373,7 @@ test "no rewrite at a story's own page adds a story or a fault" (rewrites: List<
     Item { ..story(number), id: if shares_id { "1" } else { story(number).id } }
   })
 
-  var feeds: List<List<Item>> = [items], edits = 0
+  var feeds: List<List<Item>> = [items], edited = 0
   for number, rewrite in rewrites {
     source = if rewrite.source is some(at) { items[at] } else { story(3 + number) }
     var item = copy items[rewrite.target]
@@ -383,15 +383,15 @@ test "no rewrite at a story's own page adds a story or a fault" (rewrites: List<
     }
 
     item.date = "{Moment.epoch() + 1h * number + 30m}"
-    if faults.is_edited(items[rewrite.target], item) {
+    if edits.is_edited(items[rewrite.target], item) {
       items[rewrite.target] = item
-      edits += 1
+      edited += 1
     }
 
     feeds.push(items)
   }
 
-  expect counts_in(feeds) == (3, edits, [if shares_id { 2 } else { 0 }, 0, 0])
+  expect counts_in(feeds) == (3, edited, [if shares_id { 2 } else { 0 }, 0, 0])
 }
 
 table Name | text: Str {

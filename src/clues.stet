@@ -22,7 +22,7 @@ pub fn from_content(listing: Listing) -> List<Clue> {
       :unclear => {
         // Thousands of bare headlines may share this page, so it goes with what could vouch for it.
         voucher = profile.date().map(date => "{date.clock}")
-          else marks.without_literal_or_escaped(listing.id)
+          else marks.without_literal_or_escaped(listing.item.id)
         found.push(xxh.xxh64("{page}|{voucher}"))
         if words.size >= likeness.fewest_words_to_compare { found.push(xxh.xxh64(page)) }
       }
@@ -44,7 +44,7 @@ pub fn from_content(listing: Listing) -> List<Clue> {
 // that others have had since. Thousands of stories may share one, so a search only tries the last.
 pub fn from_id(listing: Listing) -> [Clue; 2] {
   [
-    xxh.xxh64(marks.without_literal_or_escaped(listing.id)),
-    xxh.xxh64("{listing.id}|{listing.profile.headline}|{listing.profile.body}"),
+    xxh.xxh64(marks.without_literal_or_escaped(listing.item.id)),
+    xxh.xxh64("{listing.item.id}|{listing.profile.headline}|{listing.profile.body}"),
   ]
 }

@@ -1,6 +1,7 @@
 // Gives each case the smallest pair of snapshots that shows it.
 import ./archive { Archive, Sighting }
 import ./audit { Audit, Subject }
+import ./edits
 import ./faults { Fault, Pair }
 import ./smallest { Extent, PairSize }
 import ./time_zone { Arrival, Drift }
@@ -54,7 +55,7 @@ fn groups_of(audit: Audit, fault: Fault, subject: Subject) -> List<List<Size>> {
 
   if fault is not :bumped { return [copy revisions] }
   revisions
-    .group_by(revision => faults.plain_wording(audit.archive.revision_item(revision)))
+    .group_by(revision => edits.plain_wording(audit.archive.revision_item(revision)))
     .values()
 }
 

@@ -1,18 +1,21 @@
-// Decides whether two items are one story, by their links and wording. Their identifiers and dates
-// are what's being checked, so they only have a say between daily reports, where the link may be a
-// section's, and where vowel marks changed the identifier.
+// Decides whether two items are one story. All the rules for that are listed in `compare`.
+//
+// Most go by links and wording, since identifiers and dates are what's being checked.
 import ./boilerplate { Boilerplate }
+import ./edits
+import ./feed { Item }
 import ./links
 import ./marks
 import ./profile { Profile }
 import ./site_name
+import ./twins
 import ./wording { Overlap }
 
 // A fault is never built on `unsure`.
 pub type Verdict = one_story | two_stories | unsure
 
 // An item, with the boilerplate of a snapshot that it's in.
-pub data Listing { id: Str = "", profile: read Profile, boilerplate: read Boilerplate }
+pub data Listing { item: read Item, profile: read Profile, boilerplate: read Boilerplate }
 
 // How strongly a page or an identifier ties two items together. A `loose` tie is one that a
 // section's stories could have too.
@@ -27,18 +30,23 @@ pub const fewest_words_in_copy = 6
 const fewest_words_in_long_body = 200
 const shortest_gap_between_reports = 12h
 
-// The rules are tried in order, and the first that applies gives the verdict.
+// The rules are tried in order, and the first that applies wins. `a` is the earlier item.
 pub fn compare(a: Listing, b: Listing) -> Verdict {
   // Headlines alone never make one story. It takes bodies that share six words of their own, or a
-  // page or an identifier that has more to vouch for it than the headline.
+  // page or an identifier that has more to vouch for it than the headline, or the same item again.
   claim if result is :one_story {
     shared_words = wording.in_common(own_body_words(a, b), own_body_words(b, a))
-    shared_words >= 6 or have_story_page(a, b, shared_words) or have_story_id(a, b, shared_words)
+    shared_words >= 6
+      or have_story_page(a, b, shared_words)
+      or have_story_id(a, b, shared_words)
+      or is_same_item_again(a, b)
   }
 
   // A long article shares words with any story, so it never holds on to an unrelated headline by
   // less than half of a body.
-  claim if is_long_and_unrelated(a, b) { result is :two_stories }
+  claim if is_long_and_unrelated(a, b) and edits.is_reworded(a.item, b.item) {
+    result is :two_stories
+  }
 
   // No correction makes two stories, and one that keeps the story's page and half of its body
   // leaves no doubt, unless it passes for another day's report.
@@ -52,22 +60,23 @@ pub fn compare(a: Listing, b: Listing) -> Verdict {
 
   if are_separate_reports(a, b) { return :two_stories }
 
+  // Too short a body counts as unknown, except beside a long one.
   (a_words, b_words) = (own_body_words(a, b), own_body_words(b, a))
   (headline, any_body) = (headline_overlap(a, b), wording.overlap(a_words, b_words))
-  body = if min(a_words.size, b_words.size) >= fewest_words_to_compare {
-    any_body
-  } else {
-    :unknown
-  }
+  has_bodies = min(a_words.size, b_words.size) >= fewest_words_to_compare
+  body = if has_bodies { any_body } else { :unknown }
 
+  // The story may have moved, or stayed at its page, or changed only its marks or its date.
   if is_near_copy(a_words, b_words) and is_same_edition(a, b, headline) { return :one_story }
   if tie_needed(headline, body) is some(needed) and are_tied(a, b, needed) { return :one_story }
+  if twins.are_twins(a.item, b.item) { return :one_story }
+  if a_words.size >= fewest_words_to_compare and is_redated(a, b) { return :one_story }
 
   // A new headline that's made from the body may leave too little of that to compare.
   if has_kept_body(a, b) { return :unsure }
 
-  if match_only_by_length(a, b, headline, any_body) { return :two_stories }
   if are_unrelated(a, b, headline, body) { return :two_stories }
+  if match_only_by_length(a, b, headline, any_body) { return :two_stories }
   :unsure
 }
 
@@ -150,9 +159,23 @@ spec fn have_story_page(a: Listing, b: Listing, shared_words: Int) -> Bool {
 // Only vowel marks tell their identifiers apart, and they have a word of the body in common, or the
 // same date, or none.
 spec fn have_story_id(a: Listing, b: Listing, shared_words: Int) -> Bool {
-  a.id != b.id
-    and marks.without_literal_or_escaped(a.id) == marks.without_literal_or_escaped(b.id)
+  a.item.id != b.item.id
+    and marks.without_literal_or_escaped(a.item.id) == marks.without_literal_or_escaped(b.item.id)
     and (shared_words > 0 or a.profile.date() == b.profile.date())
+}
+
+// The wording is the same. So is the identifier, if there are three words of a body, or else all
+// but the marks in the identifier and the link.
+spec fn is_same_item_again(a: Listing, b: Listing) -> Bool {
+  (before, after) = (a.item, b.item)
+  kept_id_and_body = before.id == after.id and own_body_words(a, b).size >= 3
+  kept_all_but_marks = marks.without_literal_or_escaped(before.id)
+      == marks.without_literal_or_escaped(after.id)
+    and marks.without_literal_or_escaped(before.link)
+      == marks.without_literal_or_escaped(after.link)
+    and before.date == after.date
+    and before.updated == after.updated
+  not edits.is_reworded(before, after) and (kept_id_and_body or kept_all_but_marks)
 }
 
 // The tie that it takes to make one story of two items with this much in common, if any will do.
@@ -190,12 +213,12 @@ fn have_same_date(a: Profile, b: Profile) -> Bool { a.date() is not none and a.d
 // An identifier that only changed its marks says as much as a page that could be a section's. It's
 // also firm for two undated items, which the marks would otherwise split.
 fn id_tie(a: Listing, b: Listing) -> Tie {
-  if a.id == b.id or not have_same_id_but_for_marks(a, b) { return :absent }
+  if a.item.id == b.item.id or not have_same_id_but_for_marks(a, b) { return :absent }
   if a.profile.date() == b.profile.date() { :firm } else { :loose }
 }
 
 fn have_same_id_but_for_marks(a: Listing, b: Listing) -> Bool {
-  marks.without_literal_or_escaped(a.id) == marks.without_literal_or_escaped(b.id)
+  marks.without_literal_or_escaped(a.item.id) == marks.without_literal_or_escaped(b.item.id)
 }
 
 // Whether this little in common makes two stories. It takes less if the page has changed.
@@ -230,9 +253,11 @@ pub fn own_body_words(listing: Listing, other: Listing) -> Set<Str> {
   words
 }
 
-// Whether an item's body says enough, beside another item, to be more than a bare headline.
-pub fn has_own_body(listing: Listing, other: Listing) -> Bool {
-  own_body_words(listing, other).size >= fewest_words_to_compare
+// Whether the same identifier and wording have a later date.
+pub fn is_redated(earlier: Listing, later: Listing) -> Bool {
+  earlier.item.id == later.item.id
+    and later.profile.is_dated_after(earlier.profile)
+    and not edits.is_edited(earlier.item, later.item)
 }
 
 // A long body may have a quarter of any story's words by chance.
@@ -258,7 +283,7 @@ fn is_near_copy(a: Set<Str>, b: Set<Str>) -> Bool {
 // A daily report may keep its link and nearly all of its words. Vowel marks in its identifier
 // aren't enough, or they would make two stories of one that was corrected.
 fn are_separate_reports(a: Listing, b: Listing) -> Bool {
-  claim if result { a.id != b.id }
+  claim if result { a.item.id != b.item.id }
 
   a_moment = a.profile.date()?.moment() else return false
   b_moment = b.profile.date()?.moment() else return false

@@ -7,8 +7,8 @@ fn judge(a: Item, b: Item, others: [Item] = []) -> Verdict {
   profiles = ([a, b].list() + others).map(item => Profile(item))
   found = boilerplate.find(profiles[1..].map(profile => profile))
   nothing = boilerplate.find([])
-  first = Listing { id: a.id, profile: profiles[0], boilerplate: nothing }
-  second = Listing { id: b.id, profile: profiles[1], boilerplate: found }
+  first = Listing { item: a, profile: profiles[0], boilerplate: nothing }
+  second = Listing { item: b, profile: profiles[1], boilerplate: found }
   expect compare(first, second) == compare(second, first)
   if compare(first, second) is :one_story {
     expect clues.from_content(first).any(clue => clues.from_content(second).has(clue))
@@ -47,7 +47,7 @@ test "a headline isn't enough, even if the summary repeats it" (headline: Text) 
   long = "{headline} {metro.summary}"
   (a_link, b_link) = each(("/1", "/2"), ("", ""), ("https://a.example/", "https://a.example/"))
   item = Item { headline: long, summary: each("", long[..]) }
-  expect judge(Item { ..item, link: a_link }, Item { ..item, link: b_link }) == :unsure
+  expect judge(Item { ..item, link: a_link }, Item { ..item, id: "2", link: b_link }) == :unsure
 }
 
 test "a headline isn't helped by boilerplate" {
@@ -57,7 +57,7 @@ test "a headline isn't helped by boilerplate" {
   others = [Item { link: section, headline: wheat.headline, summary: footer }]
   in_section = Item { ..gold, link: section }
   expect judge(gold, Item { ..gold, link: "/2" }, others) == :unsure
-  expect judge(in_section, in_section, others) == :unsure
+  expect judge(in_section, Item { ..in_section, id: "2" }, others) == :unsure
 }
 
 test "a link with no scheme is the same page, or home page, as one that has it" {
@@ -73,7 +73,8 @@ const next_day = "1970-01-02T00:00Z"
 test "a headline isn't helped by a section's page" {
   link = each("https://news.example/economy/", "/section/115", "/category/gold")
   gold = Item { link, headline: "أسعار الذهب", date: each("", metro.date[..]) }
-  expect judge(gold, Item { ..gold, date: each(gold.date[..], next_day) }) == :unsure
+  expect judge(gold, Item { ..gold, id: "2" }) == :unsure
+  expect judge(gold, Item { ..gold, date: next_day }) == :unsure
   expect judge(Item { ..metro, link }, Item { ..metro, link, date: next_day }) == :one_story
 }
 

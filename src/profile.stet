@@ -34,6 +34,11 @@ pub fn Profile.new(item: Item) -> Profile {
 // When it was published, or else when it was last updated.
 pub fn Profile.date(self) -> Stamp? { @published else @updated }
 
+// Whether its publication date or its last update has moved forward.
+pub fn Profile.is_dated_after(self, earlier: Profile) -> Bool {
+  dates.has_advanced(earlier.published, @published) or dates.has_advanced(earlier.updated, @updated)
+}
+
 // Lists what `find` picks out of the headline and the body, so that their order has no say.
 fn listed(headline: Str, body: Str, find: fn(Str) -> List<Str>) -> Text {
   (find(headline) + find(body)).sorted().join(" ")
