@@ -53,7 +53,7 @@ pub spec fn Actions.follows(self, audit: Audit) -> Bool {
 }
 
 pub proof fn each_story_is_shown_once(actions: Actions, audit: Audit, story: Size) {
-  require actions.follows(audit), story < audit.stories.revisions.size
+  require actions.follows(audit), story < audit.stories.count()
 
   claim any at, line in actions.lines {
     line.story_number == story and line.action is :show and every other_at, other in actions.lines {

@@ -164,7 +164,7 @@ test "the lines agree with the report, whatever the feed does" (drafts: List<[Dr
     ).size
 
   by_story = lines.group_by(line => copy line.story)
-  expect by_story.size == audit.stories.revisions.size
+  expect by_story.size == audit.stories.count()
   for story, its_lines in by_story {
     expect its_lines[0].item == story and its_lines[0].action is :show
     expect its_lines.count(line => line.action is :show) == 1

@@ -91,6 +91,15 @@ pub fn Audit.add(edit self, snapshot: Snapshot) {
   if news.first() is some(sighting) { @last_with_news = sighting.version }
 }
 
+// What a publisher never had, so that it couldn't be checked.
+pub type Missing = snapshot | item
+
+// Returns none if the publisher was checked.
+pub fn Audit.missing(self) -> Missing? {
+  if @archive.versions.is_empty() { return :snapshot }
+  if @stories.count() == 0 { :item } else { none }
+}
+
 pub fn Audit.drifts(self) -> List<Drift> { time_zone.drifts(@arrivals) }
 
 pub fn Audit.has_faults(self) -> Bool { not @cases.is_empty() or not @drifts().is_empty() }
@@ -147,7 +156,7 @@ fn Audit.examine(edit self, later: Sighting) {
       and identical(@arrivals, old @arrivals + [arrival])
       and arrival.sighting == later
       and is_between_fetches(arrival, @archive, @last_with_news))
-  claim if @stories.revisions.size > (old @stories).revisions.size
+  claim if @stories.count() > (old @stories).count()
       and usable_date(@archive, later, @last_with_news) is not none
       and (every stamp, sightings in old @with_date {
         @archive.profile(later).date() != stamp or sightings.all(each => {

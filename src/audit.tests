@@ -16,7 +16,7 @@ fn faults_in(feeds: [List<Item>]) -> List<Fault> {
 test "the audit finds just what the newsroom did" (steps: List<Step>) {
   room = newsroom.run(steps)
   audit = Audit.of(hourly(room.feeds))
-  expect audit.stories.revisions.size == room.stories
+  expect audit.stories.count() == room.stories
   expect audit.corrections == room.corrections
   for fault in Fault.all {
     expect times(audit, fault) == room.faults.count(each => each == fault)
@@ -242,7 +242,7 @@ fn with_marks(item: Item) -> Item {
 
 fn counts_in(feeds: [List<Item>]) -> (Int, Int, List<Int>) {
   audit = Audit.of(hourly(feeds))
-  (audit.stories.revisions.size, audit.corrections, Fault.all.map(fault => times(audit, fault)))
+  (audit.stories.count(), audit.corrections, Fault.all.map(fault => times(audit, fault)))
 }
 
 test "vowel marks don't make two stories of an item that has little else to know it by" {

@@ -50,7 +50,7 @@ fn smallest_pair(audit: Audit, fault: Fault, subject: Subject) -> Pair {
 fn groups_of(audit: Audit, fault: Fault, subject: Subject) -> List<List<Size>> {
   revisions = match subject {
     :id(id) => audit.stories.revisions_with_id(id)
-    :story(story) => audit.stories.revisions[story][..]
+    :story(story) => audit.stories.revisions_of(story)
   }
 
   if fault is not :bumped { return [copy revisions] }

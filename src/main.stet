@@ -56,7 +56,7 @@ fn main() -> u8 {
   }
 
   // Nor can a publisher pass unless it had a story to check.
-  claim every read_folder(_, _) returned found { found.0.stories.revisions.size > 0 or result >= 2 }
+  claim every read_folder(_, _) returned found { found.0.stories.count() > 0 or result >= 2 }
 
   options = cli.read<Options>("feedcheck") catch e { return cli.report(e) }
   var exit_code: u8 = 0, separator = ""
@@ -76,7 +76,7 @@ fn main() -> u8 {
 fn check_publisher(folder: cli.File, options: Options) -> (Text, Outcome) {
   claim (result.1 is :incomplete) == any read_folder(_, _) returned (audit, problems) {
     audit.archive.versions.is_empty()
-      or audit.stories.revisions.is_empty()
+      or audit.stories.count() == 0
       or not problems.is_empty()
       or audit.unreadable_dates > 0
   }
@@ -94,8 +94,9 @@ fn check_publisher(folder: cli.File, options: Options) -> (Text, Outcome) {
   (audit, problems) = read_folder(folder.path(), edit actions)
   for problem in problems { warn(problem) }
 
-  is_checked = not audit.archive.versions.is_empty() and not audit.stories.revisions.is_empty()
-  outcome: Outcome = if not is_checked or not problems.is_empty() or audit.unreadable_dates > 0 {
+  is_incomplete =
+    audit.missing() is not none or not problems.is_empty() or audit.unreadable_dates > 0
+  outcome: Outcome = if is_incomplete {
     :incomplete
   } else if audit.has_faults() {
     :faulty
@@ -108,7 +109,6 @@ fn check_publisher(folder: cli.File, options: Options) -> (Text, Outcome) {
     return (found.text(cutoff(options.since)), outcome)
   }
 
-  if not is_checked { return (report.unchecked(folder.text(), audit), outcome) }
   detail: Detail = if options.all { :every_case } else { :smallest }
   (report.write(folder.text(), audit, problems.size, detail), outcome)
 }

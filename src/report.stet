@@ -3,7 +3,7 @@ import printf
 import time
 import unicode
 import ./archive { Archive, Sighting }
-import ./audit { Audit }
+import ./audit { Audit, Missing }
 import ./evidence { Example }
 import ./faults { Fault, Pair }
 import ./time_zone { Arrival, Drift }
@@ -15,6 +15,8 @@ const summary_columns = 80
 
 // `skipped` counts the snapshots that couldn't be read.
 pub fn write(publisher: Str, audit: Audit, skipped: Int, detail: Detail) -> Text {
+  if audit.missing() is some(missing) { return "{safe(publisher)}: {not_checked(missing)}\n" }
+
   findings = Fault.all.filter_map(fault => finding(audit, fault, detail))
     + audit.drifts().map(drift => drift_finding(audit.archive, drift, detail))
   outcome = if findings.is_empty() {
@@ -34,20 +36,14 @@ pub fn write(publisher: Str, audit: Audit, skipped: Int, detail: Detail) -> Text
   text
 }
 
-// For a publisher with no stories.
-pub fn unchecked(publisher: Str, audit: Audit) -> Text {
-  "{safe(publisher)}: {not_checked(audit)}\n"
-}
-
 // Returns the report's warnings, apart from its count of skipped files, to be printed without it.
 pub fn warnings(audit: Audit) -> List<Text> {
-  if audit.stories.revisions.is_empty() { return [not_checked(audit)] }
+  if audit.missing() is some(missing) { return [not_checked(missing)] }
   undone(audit).map(task => "couldn't {task}")
 }
 
-fn not_checked(audit: Audit) -> Text {
-  lacking = if audit.archive.versions.is_empty() { "snapshot" } else { "item" }
-  "not checked, since it has no {lacking} that could be read"
+fn not_checked(missing: Missing) -> Text {
+  "not checked, since it has no {missing.name} that could be read"
 }
 
 // Lists what couldn't be done with some of the dates.
@@ -64,7 +60,7 @@ fn undone(audit: Audit) -> List<Text> {
 
 fn counts(audit: Audit) -> Text {
   versions = audit.archive.versions.size.with_noun("version", "versions")
-  stories = audit.stories.revisions.size.with_noun("story", "stories")
+  stories = audit.stories.count().with_noun("story", "stories")
   corrections = audit.corrections.with_noun("ordinary correction", "ordinary corrections")
   "{versions} of the feed, {stories}, {corrections}"
 }

@@ -6,8 +6,8 @@ import ./faults { Pair }
 import ./twins { TwinIndex }
 
 pub type Stories {
-  pub readonly revisions: List<List<Size>> = [],  // for each story
-  pub readonly story_of: List<Size> = [],         // for each revision
+  pub readonly story_of: List<Size> = [],  // for each revision
+  by_story: List<List<Size>> = [],         // each story's revisions
   with_id: Map<Text, List<Size>> = Map(),
   latest_with_id: Map<(Size, Text), Size> = Map(),       // by story and id
   latest_at_page: Map<(Text, Text), Size> = Map(),       // by id and page
@@ -15,9 +15,9 @@ pub type Stories {
   latest_with_id_clue: Map<Clue, Size> = Map(),
   twin_index: TwinIndex = TwinIndex(),
 }
-  claim every story in @story_of { story < @revisions.size }
-  claim every story in 0..@revisions.size { @story_of.has(story) }
-  claim every key, _ in @latest_with_id { key.0 < @revisions.size }
+  claim every story in @story_of { story < @by_story.size }
+  claim every story in 0..@by_story.size { @story_of.has(story) }
+  claim every key, _ in @latest_with_id { key.0 < @by_story.size }
   claim every id, revisions in @with_id {
     if revisions.last() is some(last) {
       last < @story_of.size and @latest_with_id.get((@story_of[last], id)) == last
@@ -32,6 +32,10 @@ pub type Origin = new_story | known_id(Sighting) | new_id(Sighting)
 pub data Placement { story: Size, origin: Origin, displaced: Sighting? }
 
 pub fn Stories.new() -> Stories { Stories {} }
+
+pub fn Stories.count(self) -> Size { @by_story.size }
+
+pub fn Stories.revisions_of(self, story: Size) -> [Size] { @by_story[story] }
 
 pub fn Stories.revisions_with_id(self, id: Str) -> [Size] { @with_id[id] }
 
@@ -58,22 +62,22 @@ pub fn Stories.place(edit self, archive: Archive, later: Sighting) -> Placement 
   }
 
   claim @story_of == old @story_of + [result.story]
-  claim (result.origin is :new_story) == (@revisions.size > (old @revisions).size)
+  claim (result.origin is :new_story) == (@count() > (old self).count())
   claim result.displaced is none or result.displaced == (old self).holder(archive, later)
 
   id = archive.item(later).id
   content_clues = clues.from_content(archive.listing(later))
   holder = @holder(archive, later)
   earlier = @predecessor(archive, later, holder, content_clues)
-  story = if earlier is some(found) { @story_of[found.revision] } else { @revisions.size }
+  story = if earlier is some(found) { @story_of[found.revision] } else { @by_story.size }
   origin: Origin = match (@latest_with_id.get((story, id)), earlier) {
     (some(revision), _) => :known_id(archive.seen_before(revision, later.version))
     (none, some(found)) => :new_id(found)
     (none, none) => :new_story
   }
 
-  if earlier is none { @revisions.push([]) }
-  @revisions[story].push(later.revision)
+  if earlier is none { @by_story.push([]) }
+  @by_story[story].push(later.revision)
   @story_of.push(story)
   @with_id.get_or_insert(id, []).push(later.revision)
   @latest_with_id[(story, id)] = later.revision
