@@ -95,7 +95,7 @@ fn Actions.add_line(edit self, audit: Audit, snapshot: Snapshot, at: Size) {
   } else {
     @first_lines[story_number] = revision
     stamp = audit.archive.revision_profile(revision).date()
-    moment = timeline_date(stamp, snapshot.fetched, audit.has_impossible_date(revision))
+    moment = timeline_date(stamp, snapshot.fetched, audit.arrivals.has_impossible_date(revision))
     (copy place, Action.show, in_whole_seconds(moment))
   }
 

@@ -1,14 +1,13 @@
 // Goes through one publisher's snapshots, and collects its faults and corrections.
 import ./archive { Archive, Sighting, Snapshot }
-import ./crowd { Crowds }
+import ./arrivals { Arrivals }
 import ./dates { Stamp }
 import ./edits
 import ./faults { Fault, Pair }
 import ./feed { Item }
-import ./likeness
 import ./profile { Profile }
 import ./stories { Stories }
-import ./time_zone { Arrival, Drift }
+import ./time_zone { Drift }
 
 // What a fault happened to: an id that was recycled, or else a story.
 pub type Subject = id(Text) | story(Size)
@@ -21,12 +20,9 @@ pub type Audit {
   pub readonly unreadable_dates: Int = 0,
   pub readonly zoneless_dates: Int = 0,  // those that were read, but have no known zone
   blamed: Set<(Fault, Size)> = Set(),    // the revisions that each fault was counted for
-  arrivals: List<Arrival> = [],
-  last_with_news: Size = 0,                       // the latest version that had anything new
-  with_date: Map<Stamp, List<Sighting>> = Map(),  // every item that has had each date
-  crowds: Crowds = Crowds(),
+  pub readonly arrivals: Arrivals = Arrivals(),
 }
-  claim @last_with_news == 0 or @last_with_news < @archive.versions.size
+  claim @arrivals.last_with_news == 0 or @arrivals.last_with_news < @archive.versions.size
 
 pub fn Audit.of(snapshots: [Snapshot]) -> Audit {
   var audit = Audit {}
@@ -57,19 +53,19 @@ pub fn Audit.add(edit self, snapshot: Snapshot) {
     .map(each => each.fetched)
     .is_prefix_of(@archive.versions.map(each => each.fetched))
   claim if not snapshot.items.all(item => (old @archive).has(item)) {
-    @last_with_news == (old @archive).versions.size
-      and @archive.versions[@last_with_news].fetched == snapshot.fetched
+    @arrivals.last_with_news == (old @archive).versions.size
+      and @archive.versions[@arrivals.last_with_news].fetched == snapshot.fetched
   }
 
   // Each date that's added is of an item that no earlier snapshot had. It's judged between this
   // fetch and the last one with news.
-  claim (old @arrivals).is_prefix_of(@arrivals)
-  claim every arrival in @arrivals[(old @arrivals).size..] {
-    arrival.absent_from == old @last_with_news
+  claim (old @arrivals).judged.is_prefix_of(@arrivals.judged)
+  claim every arrival in @arrivals.judged[(old @arrivals).judged.size..] {
+    arrival.absent_from == old @arrivals.last_with_news
       and arrival.absent_from < (old @archive).versions.size
       and arrival.absent_at == (old @archive).versions[arrival.absent_from].fetched
       and arrival.present_at == snapshot.fetched
-      and usable_date(@archive, arrival.sighting, arrival.absent_from) == arrival.dated
+      and arrivals.usable_date(@archive, arrival.sighting, arrival.absent_from) == arrival.dated
       and any item in snapshot.items {
         not (old @archive).has(item) and @archive.is_sighting_of(arrival.sighting, item)
       }
@@ -81,14 +77,15 @@ pub fn Audit.add(edit self, snapshot: Snapshot) {
   news = @archive.add(snapshot)
   spec filed = @archive
   for sighting in news {
-    invariant every arrival in @arrivals[(old @arrivals).size..] {
-      news.has(arrival.sighting) and is_between_fetches(arrival, filed, @last_with_news)
+    invariant every arrival in @arrivals.judged[(old @arrivals).judged.size..] {
+      news.has(arrival.sighting)
+        and arrivals.is_between_fetches(arrival, filed, @arrivals.last_with_news)
     }
 
     @examine(sighting)
   }
 
-  if news.first() is some(sighting) { @last_with_news = sighting.version }
+  if news.first() is some(sighting) { @arrivals.finish_news(sighting.version) }
 }
 
 // What a publisher never had, so that it couldn't be checked.
@@ -100,21 +97,13 @@ pub fn Audit.missing(self) -> Missing? {
   if @stories.count() == 0 { :item } else { none }
 }
 
-pub fn Audit.drifts(self) -> List<Drift> { time_zone.drifts(@arrivals) }
+pub fn Audit.drifts(self) -> List<Drift> { time_zone.drifts(@arrivals.judged) }
 
 pub fn Audit.has_faults(self) -> Bool { not @cases.is_empty() or not @drifts().is_empty() }
 
 // Returns the faults that were counted when a revision was first seen.
 pub fn Audit.faults_of(self, revision: Size) -> List<Fault> {
   Fault.all.filter(fault => @blamed.has((fault, revision)))
-}
-
-// Whether a revision's date was judged for the time zone, and can't be right as it's written.
-pub fn Audit.has_impossible_date(self, revision: Size) -> Bool {
-  at = @arrivals.partition_point(each => each.sighting.revision < revision)
-  @arrivals.get(at) is some(arrival)
-    and arrival.sighting.revision == revision
-    and not arrival.fits(0)
 }
 
 fn Audit.examine(edit self, later: Sighting) {
@@ -124,7 +113,7 @@ fn Audit.examine(edit self, later: Sighting) {
   claim if (old @stories).holder(old @archive, later) is some(earlier) {
     pair = Pair { earlier, later }
     if faults.is_correction(old @archive, pair) {
-      identical(@arrivals, old @arrivals)
+      identical(@arrivals.judged, old @arrivals.judged)
         and (every id: Text {
           @cases.get((:recycled, :id(id))) == (old @cases).get((:recycled, :id(id)))
         })
@@ -143,30 +132,18 @@ fn Audit.examine(edit self, later: Sighting) {
         corrections: old @corrections + 1,
         unreadable_dates: @unreadable_dates,
         zoneless_dates: @zoneless_dates,
-        with_date: @with_date,
-      })
+        arrivals: @arrivals,
+      }) and @arrivals.has_only_noted_dates_since(old @arrivals)
     }
   }
 
-  // At most this item's date is added for the time zone. A new story's always is, if it's usable
-  // and no earlier version had it on an item that this resembles.
-  claim identical(@archive, old @archive) and @last_with_news == old @last_with_news
-  claim identical(@arrivals, old @arrivals)
-    or (@arrivals.last() is some(arrival)
-      and identical(@arrivals, old @arrivals + [arrival])
-      and arrival.sighting == later
-      and is_between_fetches(arrival, @archive, @last_with_news))
-  claim if @stories.count() > (old @stories).count()
-      and usable_date(@archive, later, @last_with_news) is not none
-      and (every stamp, sightings in old @with_date {
-        @archive.profile(later).date() != stamp or sightings.all(each => {
-          each.version >= later.version
-            or not likeness.resembles(@archive.listing(each), @archive.listing(later))
-        })
-      }) {
-    @arrivals.size == (old @arrivals).size + 1
-  }
-
+  claim @arrivals.has_taken_in(
+    old @arrivals,
+    @archive,
+    later,
+    is_new_story: @stories.count() > (old @stories).count(),
+  )
+  claim identical(@archive, old @archive)
   claim (old @stories).story_of.is_prefix_of(@stories.story_of)
 
   // A date that can't be read is always counted.
@@ -187,9 +164,7 @@ fn Audit.examine(edit self, later: Sighting) {
   }
 
   match placement.origin {
-    :new_story => if @arrival(later) is some(arrival) and not @has_old_date(later) {
-      @arrivals.push(arrival)
-    }
+    :new_story => {}
     :new_id(earlier) => @check(Pair { earlier, later }, :reissued, story)
     :known_id(earlier) => {
       if edits.is_edited(@archive.item(earlier), @archive.item(later)) { @corrections += 1 }
@@ -197,7 +172,7 @@ fn Audit.examine(edit self, later: Sighting) {
     }
   }
 
-  note_date(edit @with_date, @archive.profile(later), later)
+  @arrivals.add(@archive, later, is_new_story: placement.origin is :new_story)
 }
 
 fn count_unreadable(item: Item, profile: Profile) -> Int {
@@ -216,20 +191,6 @@ fn count_zoneless(profile: Profile) -> Int {
   [profile.published, profile.updated].count(stamp => stamp is some(Stamp { offset: none, .. }))
 }
 
-// An item may be reissued with too little left to prove it, and its old date would then pass for a
-// wrong zone.
-fn Audit.has_old_date(edit self, later: Sighting) -> Bool {
-  stamp = @archive.profile(later).date() else return false
-  sightings = @with_date.get(stamp) else return false
-  earlier = sightings.filter(each => each.version < later.version)
-  @crowds.has_like(@archive, stamp, earlier, later)
-}
-
-fn note_date(edit with_date: Map<Stamp, List<Sighting>>, profile: Profile, sighting: Sighting) {
-  stamp = profile.date() else return
-  with_date.get_or_insert(stamp, []).push(sighting)
-}
-
 fn Audit.check(edit self, pair: Pair, fault: Fault, subject: Subject) {
   claim identical(self, Audit { ..old self, cases: @cases, blamed: @blamed })
   claim if not faults.shows(old @archive, pair, fault) { identical(self, old self) }
@@ -242,51 +203,4 @@ fn Audit.check(edit self, pair: Pair, fault: Fault, subject: Subject) {
   if not faults.shows(@archive, pair, fault) { return }
   @cases.increment((fault, subject))
   @blamed.add((fault, pair.later.revision))
-}
-
-// Returns none if the story can say nothing about the time zone.
-fn Audit.arrival(self, sighting: Sighting) -> Arrival? {
-  claim (result is none) == (usable_date(@archive, sighting, @last_with_news) is none)
-  claim if result is some(arrival) {
-    arrival.sighting == sighting and is_between_fetches(arrival, @archive, @last_with_news)
-  }
-
-  stamp = try @archive.profile(sighting).date()
-  dated = try stamp.moment()
-  if sighting.version == 0 or stamp.is_midnight() { return none }
-
-  // An older story may only have come into view because the feed got longer.
-  before = @archive.versions[@last_with_news]
-  if before.earliest_date is some(earliest) and dated < earliest { return none }
-  Arrival {
-    dated,
-    absent_at: before.fetched,
-    present_at: @archive.versions[sighting.version].fetched,
-    absent_from: @last_with_news,
-    sighting,
-  }
-}
-
-spec fn usable_date(archive: Archive, sighting: Sighting, last_with_news: Size) -> Moment? {
-  profile = archive.profile(sighting)
-  stamp = (profile.published else profile.updated) else return none
-  offset = stamp.offset else return none
-  if sighting.version == 0 or stamp.clock.round_down(24h) == stamp.clock { return none }
-  moment = stamp.clock - offset
-  if moment - moment.round_down(24h) == 21h or moment - moment.round_down(24h) == 22h {
-    return none
-  }
-
-  if archive.versions[last_with_news].earliest_date is some(earliest) and moment < earliest {
-    return none
-  }
-
-  moment
-}
-
-spec fn is_between_fetches(arrival: Arrival, archive: Archive, last_with_news: Size) -> Bool {
-  usable_date(archive, arrival.sighting, last_with_news) == arrival.dated
-    and arrival.absent_from == last_with_news
-    and arrival.absent_at == archive.versions[last_with_news].fetched
-    and arrival.present_at == archive.versions[arrival.sighting.version].fetched
 }

@@ -67,7 +67,7 @@ test "each new story is set against the fetches that it arrived between" (
 ) {
   var paper = Publisher(style)
   for day in days { _ = paper.publish(day.stories(), day.hours) }
-  found = Audit.of(paper.snapshots).arrivals.map(each => {
+  found = Audit.of(paper.snapshots).arrivals.judged.map(each => {
     Debut { dated: each.dated, absent_at: each.absent_at, present_at: each.present_at }
   })
 
@@ -80,7 +80,7 @@ test "each impossible date is held against the item that had it" (days: Days, st
   audit = Audit.of(paper.snapshots)
   var found = List<Text>()
   for revision in 0..audit.stories.story_of.size {
-    if audit.has_impossible_date(revision) {
+    if audit.arrivals.has_impossible_date(revision) {
       found.push(audit.archive.revision_item(revision).date)
     }
   }
@@ -170,7 +170,7 @@ test "however many stories had a date, only a possible reissue is left out" (
   })
 
   (known, fresh) = (copy earlier[1..], earlier[0])
-  expect Audit.of(hourly([known, [fresh]])).arrivals.size == 1
+  expect Audit.of(hourly([known, [fresh]])).arrivals.judged.size == 1
 
   original = earlier[Int(at) % earlier.size]
   retitled = Item {
@@ -180,7 +180,7 @@ test "however many stories had a date, only a possible reissue is left out" (
     date: original.date,
   }
 
-  expect Audit.of(hourly([earlier, [retitled]])).arrivals.is_empty()
+  expect Audit.of(hourly([earlier, [retitled]])).arrivals.judged.is_empty()
 }
 
 // A date that's `minutes` from about noon in UTC. One with no zone looks an hour earlier.
@@ -219,7 +219,7 @@ test "a story is judged unless it's before every known date of the last snapshot
     .flat_map(each => [each.published, each.updated])
     .filter_map(dating => if dating?.offset is none { none } else { dating?.minutes })
   is_older = not known.is_empty() and known.all(each => minutes < each)
-  expect audit.arrivals.size == if is_older { 0 } else { 1 }
+  expect audit.arrivals.judged.size == if is_older { 0 } else { 1 }
 }
 
 test "midnight is left out, as it's written or in Cairo, and no other time is" (
@@ -231,7 +231,7 @@ test "midnight is left out, as it's written or in Cairo, and no other time is" (
       moment = Moment.epoch() + 24h * Int(day) + 1h * hour + past
       audit = Audit.of(hourly([[], [Item { ..metro, date: written_in(zone, moment) }]]))
       is_midnight = past == 0s and (hour is 21 | 22 or (hour + zone) % 24 == 0)
-      expect audit.arrivals.size == if is_midnight { 0 } else { 1 }
+      expect audit.arrivals.judged.size == if is_midnight { 0 } else { 1 }
     }
   }
 }
@@ -319,8 +319,8 @@ test "the findings are the same with marks strewn over every fetch" (steps: List
   expect after.stories.story_of == before.stories.story_of
   expect (after.cases, after.corrections) == (before.cases, before.corrections)
   expect after.unreadable_dates == 0 and after.zoneless_dates == 0
-  expect after.arrivals.map(each => (each.dated, each.absent_at, each.present_at))
-    == before.arrivals.map(each => (each.dated, each.absent_at, each.present_at))
+  expect after.arrivals.judged.map(each => (each.dated, each.absent_at, each.present_at))
+    == before.arrivals.judged.map(each => (each.dated, each.absent_at, each.present_at))
 }
 
 type Correction =
@@ -421,7 +421,7 @@ test "a site's name on every headline changes nothing that's found" (
   (before, after) = (Audit.of(hourly(feeds)), Audit.of(hourly(named)))
   expect after.stories.story_of == before.stories.story_of
   expect (after.cases, after.corrections) == (before.cases, before.corrections)
-  expect after.arrivals == before.arrivals
+  expect after.arrivals.judged == before.arrivals.judged
 }
 
 test "editing, adding or dropping a site's name is a correction, even at a new link" {
