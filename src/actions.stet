@@ -70,7 +70,7 @@ pub fn Actions.add(edit self, audit: Audit, snapshot: Snapshot) {
   claim @lines.size == max((old @lines).size, audit.stories.story_of.size)
   claim every revision in (old @lines).size..@lines.size {
     @lines[revision].story_number == audit.stories.story_of[revision]
-      and @lines[revision].faults == audit.faults_of(revision)
+      and @lines[revision].faults == audit.casebook.faults_of(revision)
       and @lines[revision].fetched == snapshot.fetched
   }
 
@@ -106,7 +106,7 @@ fn Actions.add_line(edit self, audit: Audit, snapshot: Snapshot, at: Size) {
     link: item.link,
     story,
     action,
-    faults: audit.faults_of(revision),
+    faults: audit.casebook.faults_of(revision),
     date,
     story_number,
     fetched: snapshot.fetched,

@@ -41,7 +41,7 @@ test "an escaped vowel mark in a link gets a line, which hides it" {
   expect outline(feeds) == ["0#1 0#1 show", "1#1 0#1 hide"]
 
   audit = Audit.of(hourly(feeds))
-  expect audit.corrections == 0 and not audit.has_faults()
+  expect audit.casebook.corrections == 0 and not audit.has_faults()
 }
 
 // Which of a few items is listed, and with what marks.
@@ -173,7 +173,7 @@ test "the lines agree with the report, whatever the feed does" (drafts: List<[Dr
 
   for fault in Fault.all {
     expect lines.count(line => line.faults.has(fault))
-      == audit.cases.filter((key, _) => key.0 == fault).values().sum()
+      == audit.casebook.cases.filter((key, _) => key.0 == fault).values().sum()
   }
 }
 

@@ -1,25 +1,18 @@
-// Goes through one publisher's snapshots, and collects its faults and corrections.
+// Goes through one publisher's snapshots, and gives each new item to the checks.
 import ./archive { Archive, Sighting, Snapshot }
 import ./arrivals { Arrivals }
-import ./dates { Stamp }
-import ./edits
-import ./faults { Fault, Pair }
+import ./casebook { Casebook }
+import ./faults { Pair }
 import ./feed { Item }
-import ./profile { Profile }
+import ./odd_dates { OddDates }
 import ./stories { Stories }
 import ./time_zone { Drift }
-
-// What a fault happened to: an id that was recycled, or else a story.
-pub type Subject = id(Text) | story(Size)
 
 pub type Audit {
   pub readonly archive: Archive = Archive(),
   pub readonly stories: Stories = Stories(),
-  pub readonly cases: Map<(Fault, Subject), Int> = Map(),  // how many times each happened
-  pub readonly corrections: Int = 0,
-  pub readonly unreadable_dates: Int = 0,
-  pub readonly zoneless_dates: Int = 0,  // those that were read, but have no known zone
-  blamed: Set<(Fault, Size)> = Set(),    // the revisions that each fault was counted for
+  pub readonly casebook: Casebook = Casebook(),
+  pub readonly odd_dates: OddDates = OddDates(),
   pub readonly arrivals: Arrivals = Arrivals(),
 }
   claim @arrivals.last_with_news == 0 or @arrivals.last_with_news < @archive.versions.size
@@ -99,44 +92,24 @@ pub fn Audit.missing(self) -> Missing? {
 
 pub fn Audit.drifts(self) -> List<Drift> { time_zone.drifts(@arrivals.judged) }
 
-pub fn Audit.has_faults(self) -> Bool { not @cases.is_empty() or not @drifts().is_empty() }
+pub fn Audit.has_faults(self) -> Bool { not @casebook.cases.is_empty() or not @drifts().is_empty() }
 
-// Returns the faults that were counted when a revision was first seen.
-pub fn Audit.faults_of(self, revision: Size) -> List<Fault> {
-  Fault.all.filter(fault => @blamed.has((fault, revision)))
-}
-
+// Places a new revision in its story, and hands it to each of the checks.
 fn Audit.examine(edit self, later: Sighting) {
-  // A correction isn't a recycled id, and says nothing of the time zone. If it kept its own page
-  // or is plainly the same story, it's counted, and nothing at all is held against it, unless
-  // only vowel marks tell it from another story's item.
-  claim if (old @stories).holder(old @archive, later) is some(earlier) {
-    pair = Pair { earlier, later }
-    if faults.is_correction(old @archive, pair) {
-      identical(@arrivals.judged, old @arrivals.judged)
-        and (every id: Text {
-          @cases.get((:recycled, :id(id))) == (old @cases).get((:recycled, :id(id)))
-        })
-    }
+  // A correction isn't a recycled id, and says nothing of the time zone.
+  claim if (old self).corrects_holder(later) {
+    @casebook.has_same_recycled_ids(old @casebook)
+      and identical(@arrivals.judged, old @arrivals.judged)
   }
 
-  claim if (old @stories).holder(old @archive, later) is some(earlier)
-      and not (old @stories).has_twin_elsewhere(old @archive, Pair { earlier, later }) {
-    pair = Pair { earlier, later }
-    if faults.is_correction_in_place(old @archive, pair)
-        or (faults.is_reworded(old @archive, pair)
-          and faults.verdict(old @archive, pair) is :one_story) {
-      identical(self, Audit {
-        ..old self,
-        stories: @stories,
-        corrections: old @corrections + 1,
-        unreadable_dates: @unreadable_dates,
-        zoneless_dates: @zoneless_dates,
-        arrivals: @arrivals,
-      }) and @arrivals.has_only_noted_dates_since(old @arrivals)
-    }
+  // One that's plainly a correction is counted, and nothing at all is held against it.
+  claim if (old self).plainly_corrects_holder(later) {
+    @casebook.has_only_added_correction(old @casebook)
+      and @arrivals.has_only_noted_dates_since(old @arrivals)
   }
 
+  // No check is passed over, and nothing that was filed or placed is changed.
+  claim @odd_dates.has_counted(old @odd_dates, @archive.item(later), @archive.profile(later))
   claim @arrivals.has_taken_in(
     old @arrivals,
     @archive,
@@ -144,63 +117,26 @@ fn Audit.examine(edit self, later: Sighting) {
     is_new_story: @stories.count() > (old @stories).count(),
   )
   claim identical(@archive, old @archive)
-  claim (old @stories).story_of.is_prefix_of(@stories.story_of)
-
-  // A date that can't be read is always counted.
-  claim @unreadable_dates >= old @unreadable_dates
-  claim if (@archive.item(later).date != "" and @archive.profile(later).published is none)
-      or (@archive.item(later).updated != "" and @archive.profile(later).updated is none) {
-    @unreadable_dates > old @unreadable_dates
-  }
-
-  (item, profile) = (@archive.item(later), @archive.profile(later))
-  @unreadable_dates += count_unreadable(item, profile)
-  @zoneless_dates += count_zoneless(profile)
+    and (old @stories).story_of.is_prefix_of(@stories.story_of)
 
   placement = @stories.place(@archive, later)
-  story = Subject.story(placement.story)
-  if placement.displaced is some(earlier) {
-    @check(Pair { earlier, later }, :recycled, :id(@archive.item(later).id))
-  }
-
-  match placement.origin {
-    :new_story => {}
-    :new_id(earlier) => @check(Pair { earlier, later }, :reissued, story)
-    :known_id(earlier) => {
-      if edits.is_edited(@archive.item(earlier), @archive.item(later)) { @corrections += 1 }
-      @check(Pair { earlier, later }, :bumped, story)
-    }
-  }
-
+  @casebook.add(@archive, later, placement)
+  @odd_dates.add(@archive.item(later), @archive.profile(later))
   @arrivals.add(@archive, later, is_new_story: placement.origin is :new_story)
 }
 
-fn count_unreadable(item: Item, profile: Profile) -> Int {
-  claim 0 <= result <= 2
-  claim (result > 0)
-    == ((item.date != "" and profile.published is none)
-      or (item.updated != "" and profile.updated is none))
-
-  var count = 0
-  if not item.date.is_empty() and profile.published is none { count += 1 }
-  if not item.updated.is_empty() and profile.updated is none { count += 1 }
-  count
+// The item is a correction of the one that held its id.
+spec fn Audit.corrects_holder(self, later: Sighting) -> Bool {
+  earlier = @stories.holder(@archive, later) else return false
+  faults.is_correction(@archive, Pair { earlier, later })
 }
 
-fn count_zoneless(profile: Profile) -> Int {
-  [profile.published, profile.updated].count(stamp => stamp is some(Stamp { offset: none, .. }))
-}
-
-fn Audit.check(edit self, pair: Pair, fault: Fault, subject: Subject) {
-  claim identical(self, Audit { ..old self, cases: @cases, blamed: @blamed })
-  claim if not faults.shows(old @archive, pair, fault) { identical(self, old self) }
-  claim every id: Text {
-    if fault is not :recycled {
-      @cases.get((:recycled, :id(id))) == (old @cases).get((:recycled, :id(id)))
-    }
-  }
-
-  if not faults.shows(@archive, pair, fault) { return }
-  @cases.increment((fault, subject))
-  @blamed.add((fault, pair.later.revision))
+// The item rewords the one that held its id, and kept its own page or is plainly the same story.
+// That's unless only vowel marks tell it from another story's item.
+spec fn Audit.plainly_corrects_holder(self, later: Sighting) -> Bool {
+  earlier = @stories.holder(@archive, later) else return false
+  pair = Pair { earlier, later }
+  not @stories.has_twin_elsewhere(@archive, pair)
+    and (faults.is_correction_in_place(@archive, pair)
+      or (faults.is_reworded(@archive, pair) and faults.verdict(@archive, pair) is :one_story))
 }

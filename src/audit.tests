@@ -1,4 +1,6 @@
 import random
+import ./edits
+import ./faults { Fault }
 import ./jumble { Drafts }
 import ./links
 import ./newsroom { Part, Step }
@@ -6,18 +8,18 @@ import ./publisher { Days, Debut, Hours, Publisher, Story, Style }
 import ./samples { hourly, metro, story, wheat }
 
 fn times(audit: Audit, fault: Fault) -> Int {
-  audit.cases.filter((key, _) => key.0 == fault).values().sum()
+  audit.casebook.cases.filter((key, _) => key.0 == fault).values().sum()
 }
 
 fn faults_in(feeds: [List<Item>]) -> List<Fault> {
-  Audit.of(hourly(feeds)).cases.keys().map(key => key.0)
+  Audit.of(hourly(feeds)).casebook.cases.keys().map(key => key.0)
 }
 
 test "the audit finds just what the newsroom did" (steps: List<Step>) {
   room = newsroom.run(steps)
   audit = Audit.of(hourly(room.feeds))
   expect audit.stories.count() == room.stories
-  expect audit.corrections == room.corrections
+  expect audit.casebook.corrections == room.corrections
   for fault in Fault.all {
     expect times(audit, fault) == room.faults.count(each => each == fault)
   }
@@ -26,7 +28,8 @@ test "the audit finds just what the newsroom did" (steps: List<Step>) {
 test "each fault is held against the item that brought it" (steps: List<Step>) {
   room = newsroom.run(steps)
   audit = Audit.of(hourly(room.feeds))
-  by_revision = List.filled_by(audit.stories.story_of.size, revision => audit.faults_of(revision))
+  by_revision =
+    List.filled_by(audit.stories.story_of.size, revision => audit.casebook.faults_of(revision))
   expect by_revision.flat_map(found => found) == room.faults
 }
 
@@ -242,7 +245,7 @@ fn with_marks(item: Item) -> Item {
 
 fn counts_in(feeds: [List<Item>]) -> (Int, Int, List<Int>) {
   audit = Audit.of(hourly(feeds))
-  (audit.stories.count(), audit.corrections, Fault.all.map(fault => times(audit, fault)))
+  (audit.stories.count(), audit.casebook.corrections, Fault.all.map(fault => times(audit, fault)))
 }
 
 test "vowel marks don't make two stories of an item that has little else to know it by" {
@@ -317,8 +320,8 @@ test "the findings are the same with marks strewn over every fetch" (steps: List
 
   (before, after) = (Audit.of(hourly(feeds)), Audit.of(hourly(marked)))
   expect after.stories.story_of == before.stories.story_of
-  expect (after.cases, after.corrections) == (before.cases, before.corrections)
-  expect after.unreadable_dates == 0 and after.zoneless_dates == 0
+  expect after.casebook == before.casebook
+  expect after.odd_dates.unreadable == 0 and after.odd_dates.zoneless == 0
   expect after.arrivals.judged.map(each => (each.dated, each.absent_at, each.present_at))
     == before.arrivals.judged.map(each => (each.dated, each.absent_at, each.present_at))
 }
@@ -420,7 +423,7 @@ test "a site's name on every headline changes nothing that's found" (
 
   (before, after) = (Audit.of(hourly(feeds)), Audit.of(hourly(named)))
   expect after.stories.story_of == before.stories.story_of
-  expect (after.cases, after.corrections) == (before.cases, before.corrections)
+  expect after.casebook == before.casebook
   expect after.arrivals.judged == before.arrivals.judged
 }
 

@@ -1,6 +1,7 @@
 // Gives each case the smallest pair of snapshots that shows it.
 import ./archive { Archive, Sighting }
-import ./audit { Audit, Subject }
+import ./audit { Audit }
+import ./casebook { Subject }
 import ./edits
 import ./faults { Fault, Pair }
 import ./smallest { Extent, PairSize }
@@ -10,7 +11,7 @@ pub data Example { pair: Pair, times: Int }
 
 // Returns an example for each case of a fault, with the smallest first.
 pub fn examples(audit: Audit, fault: Fault) -> List<Example> {
-  found = audit.cases.filter_map(((kind, subject), times) => {
+  found = audit.casebook.cases.filter_map(((kind, subject), times) => {
     if kind == fault {
       Example { pair: smallest_pair(audit, fault, subject), times }
     } else {

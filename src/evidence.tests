@@ -45,7 +45,7 @@ test "the pair shows the fault by itself, and no smaller pair does" (steps: List
   for second, later in kept {
     for first, earlier in kept[..second + 1] {
       size = (earlier.items.size + later.items.size, later.fetched - earlier.fetched)
-      for (fault, _), _ in Audit.of([earlier, later]).cases {
+      for (fault, _), _ in Audit.of([earlier, later]).casebook.cases {
         showing.add((fault, first, second))
         if size < (smallest_for.get(fault) else (Int.max_value(), 0s)) {
           smallest_for[fault] = size

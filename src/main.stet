@@ -52,7 +52,7 @@ fn main() -> u8 {
   claim if io.list_names failed _ or io.read failed _ or feed.parse failed _ { result >= 2 }
   claim every read_folder(_, _) returned found { found.1.is_empty() or result >= 2 }
   claim every read_folder(_, _) returned found {
-    if found.0.unreadable_dates > 0 { result >= 2 }
+    if found.0.odd_dates.unreadable > 0 { result >= 2 }
   }
 
   // Nor can a publisher pass unless it had a story to check.
@@ -78,7 +78,7 @@ fn check_publisher(folder: cli.File, options: Options) -> (Text, Outcome) {
     audit.archive.versions.is_empty()
       or audit.stories.count() == 0
       or not problems.is_empty()
-      or audit.unreadable_dates > 0
+      or audit.odd_dates.unreadable > 0
   }
 
   // The lines are cut at the moment that --since names, which is never taken for no --since.
@@ -95,7 +95,7 @@ fn check_publisher(folder: cli.File, options: Options) -> (Text, Outcome) {
   for problem in problems { warn(problem) }
 
   is_incomplete =
-    audit.missing() is not none or not problems.is_empty() or audit.unreadable_dates > 0
+    audit.missing() is not none or not problems.is_empty() or audit.odd_dates.unreadable > 0
   outcome: Outcome = if is_incomplete {
     :incomplete
   } else if audit.has_faults() {

@@ -49,8 +49,8 @@ fn not_checked(missing: Missing) -> Text {
 // Lists what couldn't be done with some of the dates.
 fn undone(audit: Audit) -> List<Text> {
   counted = [
-    ("read or check", audit.unreadable_dates),
-    ("check the time zone of", audit.zoneless_dates),
+    ("read or check", audit.odd_dates.unreadable),
+    ("check the time zone of", audit.odd_dates.zoneless),
   ]
 
   counted.filter_map(((task, count)) => {
@@ -61,7 +61,7 @@ fn undone(audit: Audit) -> List<Text> {
 fn counts(audit: Audit) -> Text {
   versions = audit.archive.versions.size.with_noun("version", "versions")
   stories = audit.stories.count().with_noun("story", "stories")
-  corrections = audit.corrections.with_noun("ordinary correction", "ordinary corrections")
+  corrections = audit.casebook.corrections.with_noun("ordinary correction", "ordinary corrections")
   "{versions} of the feed, {stories}, {corrections}"
 }
 
