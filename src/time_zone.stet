@@ -212,10 +212,6 @@ fn consistent_drift(arrivals: [Arrival]) -> Drift? {
 // Of the errors that fit the most dates, returns the one closest to zero.
 fn likeliest_error(arrivals: [Arrival]) -> Int {
   claim -14 <= result <= 14
-  claim every hours in -14..=14 {
-    count_fitting(arrivals, hours) <= count_fitting(arrivals, result)
-  }
-
   claim is_likeliest(arrivals, result)
 
   var best = 0, most = count_fitting(arrivals, 0)
