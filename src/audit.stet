@@ -108,7 +108,7 @@ fn Audit.examine(edit self, later: Sighting) {
       and @arrivals.has_only_noted_dates_since(old @arrivals)
   }
 
-  // No check is passed over, and nothing that was filed or placed is changed.
+  // Its dates reach both checks on dates, and nothing that was filed or placed is changed.
   claim @odd_dates.has_counted(old @odd_dates, @archive.item(later), @archive.profile(later))
   claim @arrivals.has_taken_in(
     old @arrivals,
