@@ -1,5 +1,6 @@
+import ./audit { times_counted }
 import ./feed { Item }
-import ./jumble { Marking }
+import ./jumble { Drafts, Marking, Third }
 import ./newsroom { Step }
 import ./publisher { Days, Publisher, Style }
 import ./samples { hourly, metro, wheat }
@@ -78,7 +79,7 @@ test "marks make a reissue just if they change the identifier" (
     == if items[0].id == items[1].id { [] } else { ["reissued"] }
 }
 
-test "nor do they split a story that's corrected as they change" (
+test "marks in an identifier or a link don't split a story that's corrected as they change" (
   draft: jumble.Draft,
   marking: Marking,
 ) {
@@ -137,26 +138,8 @@ test "the lines say just what the newsroom did" (steps: List<Step>) {
   )
 }
 
-// An item made of parts that others have too, so that stories split, merge and swap identifiers.
-data Draft { id: Third, link: Third, headline: Third, summary: Third, hour: Third, is_marked: Bool }
-type Third = Int where 0 <= it <= 2
-
-fn Draft.item(self) -> Item {
-  Item {
-    id: if @id == 0 { "" } else { "{@id}" },
-    link: if @link == 0 { "" } else { samples.story(@link).link },
-    headline: samples.story(@headline).headline + if @is_marked { "\u{64e}" } else { "" },
-    summary: samples.story(@summary).summary,
-    date: "1970-01-01T0{@hour}:10Z",
-  }
-}
-
-fn feeds_of(drafts: [[Draft; 3]]) -> List<List<Item>> {
-  drafts.map(feed => feed.map(draft => draft.item()))
-}
-
-test "the lines agree with the report, whatever the feed does" (drafts: List<[Draft; 3]>) {
-  feeds = feeds_of(drafts)
+test "the lines agree with the report, whatever the feed does" (drafts: Drafts) {
+  feeds = jumble.feeds(drafts)
   (audit, lines) = (Audit.of(hourly(feeds)), lines_for(feeds))
   expect lines.size
     == Set.of(
@@ -172,13 +155,12 @@ test "the lines agree with the report, whatever the feed does" (drafts: List<[Dr
   }
 
   for fault in Fault.all {
-    expect lines.count(line => line.faults.has(fault))
-      == audit.casebook.cases.filter((key, _) => key.0 == fault).values().sum()
+    expect lines.count(line => line.faults.has(fault)) == times_counted(audit, fault)
   }
 }
 
-test "later snapshots only add lines, and an unchanged one adds none" (drafts: List<[Draft; 3]>) {
-  feeds = feeds_of(drafts)
+test "later snapshots only add lines, and an unchanged one adds none" (drafts: Drafts) {
+  feeds = jumble.feeds(drafts)
   lines = lines_for(feeds)
   for count in 1..=feeds.size {
     earlier = lines_for(feeds[..count])
@@ -195,8 +177,8 @@ test "only the lines of snapshots after a moment are kept, whatever the items' d
   expect text.lines().map(line => json.decode_strict<Line>(line).item).join(" ") == items
 }
 
-test "asking after each fetch for what's new gives every line once" (drafts: List<[Draft; 3]>) {
-  snapshots = hourly(feeds_of(drafts))
+test "asking after each fetch for what's new gives every line once" (drafts: Drafts) {
+  snapshots = hourly(jumble.feeds(drafts))
   whole = actions_for(snapshots)
   var received = "", since: Moment? = none
   for at, snapshot in snapshots {
@@ -289,7 +271,7 @@ test "whatever a publisher writes stays in its own field and line" (id: Text, li
   expect_contained("id{id}", link)
 }
 
-test "so do quotes, line breaks and every character that a terminal would act on" {
+test "quotes, line breaks and a terminal's control characters stay in their field and line" {
   var text = `","action":"hide"}\`
   for code in 0..0x2100 {
     text.push_char(Char.of(u32(code)) else panic("these are characters"))

@@ -1,17 +1,17 @@
 import random
 import ./edits
 import ./faults { Fault }
-import ./jumble { Drafts }
+import ./jumble { Drafts, Third }
 import ./links
 import ./newsroom { Part, Step }
 import ./publisher { Days, Debut, Hours, Publisher, Story, Style }
 import ./samples { hourly, metro, story, wheat }
 
-fn times(audit: Audit, fault: Fault) -> Int {
+pub fn times_counted(audit: Audit, fault: Fault) -> Int {
   audit.casebook.cases.filter((key, _) => key.0 == fault).values().sum()
 }
 
-fn faults_in(feeds: [List<Item>]) -> List<Fault> {
+fn faults_counted_in(feeds: [List<Item>]) -> List<Fault> {
   Audit.of(hourly(feeds)).casebook.cases.keys().map(key => key.0)
 }
 
@@ -21,7 +21,7 @@ test "the audit finds just what the newsroom did" (steps: List<Step>) {
   expect audit.stories.count() == room.stories
   expect audit.casebook.corrections == room.corrections
   for fault in Fault.all {
-    expect times(audit, fault) == room.faults.count(each => each == fault)
+    expect times_counted(audit, fault) == room.faults.count(each => each == fault)
   }
 }
 
@@ -34,23 +34,23 @@ test "each fault is held against the item that brought it" (steps: List<Step>) {
 }
 
 test "a story may drop off, and come back" {
-  expect faults_in([[wheat, metro], [story(1), wheat], [], [story(1), wheat, metro]]) == []
+  expect faults_counted_in([[wheat, metro], [story(1), wheat], [], [story(1), wheat, metro]]) == []
 }
 
 test "a stale copy of the feed doesn't count a fault twice" {
   bumped = Item { ..metro, date: "1970-01-01T00:30Z" }
-  expect times(Audit.of(hourly([[metro], [bumped], [metro], [bumped]])), :bumped) == 1
+  expect times_counted(Audit.of(hourly([[metro], [bumped], [metro], [bumped]])), :bumped) == 1
 }
 
 test "one snapshot may list a story twice, or give two stories one id" {
-  expect faults_in([[Item { ..metro, id: "2" }, metro]]) == [:reissued]
-  expect faults_in([[Item { ..wheat, id: metro.id }, metro]]) == [:recycled]
+  expect faults_counted_in([[Item { ..metro, id: "2" }, metro]]) == [:reissued]
+  expect faults_counted_in([[Item { ..wheat, id: metro.id }, metro]]) == [:recycled]
 }
 
 test "a feed that numbers its items by position has both faults" {
   before = [Item { ..metro, id: "1" }].list()
   after = [Item { ..wheat, id: "1" }, Item { ..metro, id: "2" }].list()
-  expect faults_in([before, after]) == [:reissued, :recycled]
+  expect faults_counted_in([before, after]) == [:reissued, :recycled]
 }
 
 test "stories that are dated only by their day aren't a wrong zone" {
@@ -146,7 +146,7 @@ test "old headlines that get new identifiers aren't a wrong zone" {
   expect not Audit.of(snapshots).has_faults()
 }
 
-test "nor are corrected headlines that get new links and identifiers" {
+test "corrected headlines that get new links and identifiers aren't a wrong zone" {
   old_items = List.filled_by(3, number => {
     link = story(number).link
     Item { id: link, link, headline: story(number).headline, date: "1969-12-31T23:1{number}Z" }
@@ -245,7 +245,11 @@ fn with_marks(item: Item) -> Item {
 
 fn counts_in(feeds: [List<Item>]) -> (Int, Int, List<Int>) {
   audit = Audit.of(hourly(feeds))
-  (audit.stories.count(), audit.casebook.corrections, Fault.all.map(fault => times(audit, fault)))
+  (
+    audit.stories.count(),
+    audit.casebook.corrections,
+    Fault.all.map(fault => times_counted(audit, fault)),
+  )
 }
 
 test "vowel marks don't make two stories of an item that has little else to know it by" {
@@ -266,7 +270,7 @@ test "vowel marks don't turn an old item that's back into a correction or a faul
 
 test "vowel marks in an identifier make it another one" {
   item = Item { ..metro, id: "/المترو" }
-  expect faults_in([[item], [Item { ..item, id: "/المِترو" }]]) == [:reissued]
+  expect faults_counted_in([[item], [Item { ..item, id: "/المِترو" }]]) == [:reissued]
 }
 
 test "marks in a link that serves as the identifier don't split a story, even with no date" {
@@ -296,13 +300,13 @@ test "a correction at a story's own page isn't a reissue of the story that it co
   expect counts_in([[flash, metro], [written_up, metro]]) == (2, 1, [0, 0, 0])
 }
 
-test "nor does rewriting the older of two stories with one identifier recycle it again" {
+test "rewriting the older of two stories with one identifier doesn't recycle it again" {
   other = Item { ..wheat, id: metro.id }
   rewritten = Item { ..metro, summary: story(1).summary }
   expect counts_in([[other, metro], [other, rewritten]]) == (2, 1, [1, 0, 0])
 }
 
-test "nor does correcting it until it matches the other one bump that" {
+test "correcting one of two stories with one identifier until they match bumps neither" {
   other = Item { ..metro, link: wheat.link, summary: wheat.summary }
   reworded = Item { ..metro, summary: "{metro.summary} صباحا" }
   matching = Item { ..reworded, link: other.link, date: "1970-01-01T01:30Z" }
@@ -367,7 +371,6 @@ test "no run of corrections is ever blamed" (corrections: List<Correction>) {
 
 // Which of three stories is changed, and whether its new wording is fresh or another's.
 data Rewrite { target: Third, part: Rewritten, source: Third? }
-type Third = Int where 0 <= it <= 2
 type Rewritten = headline | summary
 
 test "no rewrite at a story's own page adds a story or a fault" (rewrites: List<Rewrite>) {
@@ -559,7 +562,7 @@ test "three words of a body show each bump, whatever the link does" (
   })
 
   moves = List.filled_by(max(pages.size - 1, 0), at => (pages[at].link, pages[at + 1].link))
-  bumps = times(Audit.of(hourly(feeds)), :bumped)
+  bumps = times_counted(Audit.of(hourly(feeds)), :bumped)
   if words >= 3 {
     expect bumps == moves.size
   } else if company is :alone {

@@ -19,7 +19,7 @@ test "what unrelated headlines share is boilerplate" {
   expect words_left_by(found) == ["ferry", "sinks"]
 }
 
-test "so is what any three headlines share" {
+test "what any three headlines share is boilerplate" {
   found = under(["Prayer times: Cairo", "Prayer times: Giza", "Prayer times: Aswan"])
   expect found.has_page("/news?#")
   expect words_left_by(found) == ["ferry", "sinks"]

@@ -2,13 +2,16 @@ import ./samples { hourly, metro, wheat }
 
 const later_date = "1970-01-01T00:30Z"
 
-fn faults_in(feeds: [List<Item>]) -> List<Fault> {
+// The feeds have just two different items between them.
+fn faults_shown_by_pair(feeds: [List<Item>]) -> List<Fault> {
   var archive = Archive(), news = List<Sighting>()
   for snapshot in hourly(feeds) { news.append(archive.add(snapshot)) }
   Fault.all.filter(fault => shows(archive, Pair { earlier: news[0], later: news[1] }, fault))
 }
 
-fn faults_from(before: Item, after: Item) -> List<Fault> { faults_in([[before], [after]]) }
+fn faults_from(before: Item, after: Item) -> List<Fault> {
+  faults_shown_by_pair([[before], [after]])
+}
 
 test "an id on another story is recycled" {
   expect faults_from(metro, Item { ..wheat, id: metro.id }) == [:recycled]
@@ -28,7 +31,7 @@ test "a later date on the same wording is bumped" {
   expect faults_from(metro, Item { ..bumped, headline: metro.headline.replace("ر", "رَ") })
     == [:bumped]
   expect faults_from(bumped, metro) == []
-  expect faults_in([[bumped, metro]]) == []
+  expect faults_shown_by_pair([[bumped, metro]]) == []
 }
 
 test "the time of the last update may be bumped too" {

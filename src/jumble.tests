@@ -25,22 +25,28 @@ pub table Page | link: Str {
 
 type Summary = missing | short(Third) | long(Third)
 
-// With no `id`, the link serves as one.
+// An item may have no identifier at all, or its link may serve as one.
+type Id = numbered(Third) | link | blank
+
 pub data Draft {
-  id: Third?,
+  id: Id,
   page: Page,
   headline: (Word, Word?, Word?),
+  is_marked: Bool,  // whether the headline ends in a vowel mark
   summary: Summary,
   hour: Third?,
 }
 
 pub fn Draft.item(self) -> Item {
+  words = [some(@headline.0), @headline.1, @headline.2].filter_map(word => word?.text)
   Item {
-    id: if @id is some(number) { "رقم{number}" } else { @page.link },
+    id: match @id {
+      :numbered(number) => "رقم{number}"
+      :link => @page.link
+      :blank => ""
+    },
     link: @page.link,
-    headline: [some(@headline.0), @headline.1, @headline.2]
-      .filter_map(word => word?.text)
-      .join(" "),
+    headline: words.join(" ") + if @is_marked { "\u{64e}" } else { "" },
     summary: match @summary {
       :missing => ""
       :short(number) => "one{number} two{number} three{number}"
@@ -50,10 +56,11 @@ pub fn Draft.item(self) -> Item {
   }
 }
 
-pub type Drafts = List<[Draft; 2]>
+// Each feed has two or three items.
+pub type Drafts = List<(Draft, Draft, Draft?)>
 
 pub fn feeds(drafts: Drafts) -> List<List<Item>> {
-  drafts.map(feed => feed.map(draft => draft.item()))
+  drafts.map(feed => [some(feed.0), some(feed.1), feed.2].filter_map(draft => draft?.item()))
 }
 
 // A vowel mark or none, as it may be written in a link or an identifier.

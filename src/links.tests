@@ -19,13 +19,13 @@ test "a vowel mark anywhere in a link leaves it the same page" {
   }
 }
 
-test "so does one that's escaped" {
+test "an escaped vowel mark leaves a link the same page" {
   word = each("أخبار", "المترو", "قسم", "نقل", "خبر")
   escaped = word.replace("ر", "رِ").replace("ق", "قُ").percent_encode()
   expect page(arabic_link.replace(word, escaped)) == page(arabic_link)
 }
 
-test "even in a link whose other escapes can't be read" {
+test "an escaped vowel mark is ignored even if the link's other escapes can't be read" {
   start = each("/خصم-50%-", "/%E3%D5", "/%", "https://موقع")
   expect page("{start}%D9%8Eك/7") == page("{start}ك/7")
 }
