@@ -19,6 +19,11 @@ fn with_tool(scene: fn()) {
     ("faulty/20270108T1000Z.xml", rss(["<guid>3</guid>{metro}", "<guid>4</guid>{wheat}"])),
   ]
 
+  with_files(files, scene)
+}
+
+// Takes each file's path and text.
+pub fn with_files(files: [(Text, Text)], scene: fn()) {
   scenarios.run(
     main,
     autostart: false,
@@ -60,59 +65,6 @@ test "each publisher gets a report, and a fault sets the exit code" with scenari
   })
 }
 
-fn dated(hour: Int, offset: Str) -> Text {
-  "<link>/{hour}</link><title>عاجل</title><pubDate>Fri, 08 Jan 2027 {hour}:30:00 {offset}</pubDate>"
-}
-
-// Each hour brings a story, with the time in Cairo and this offset. One snapshot has an extra item.
-fn write_cairo_feed(offset: Str) {
-  for hour in 10..14 {
-    story = dated(hour + 1, offset)
-    items = if hour == 11 { rss([story, metro]) } else { rss([story]) }
-    scenarios.write_file("cairo/20270108T{hour}00Z.xml", items)
-  }
-}
-
-test "Cairo's time marked as GMT is a wrong time zone" with scenarios {
-  with_tool(() => {
-    write_cairo_feed("GMT")
-    stdout = """
-      cairo: 1 fault
-        4 versions of the feed, 5 stories, 0 ordinary corrections
-
-        Wrong time zone: dates are 2 hours ahead, as 3 stories showed on 2027-01-08.
-          Smallest pair:
-            20270108T1200Z.xml (1 item)
-              The story isn't there yet.
-            20270108T1300Z.xml (1 item)
-              id:       /14
-              link:     /14
-              date:     Fri, 08 Jan 2027 14:30:00 GMT
-              headline: عاجل
-              That date is 90 minutes after this snapshot was fetched.
-
-      """
-
-    expect run_command("cairo") == CommandResult { exit_code: 1, stdout }
-  })
-}
-
-test "dates may be behind too" with scenarios {
-  with_tool(() => {
-    write_cairo_feed("+0300")
-    stdout = run_command("cairo").stdout
-    expect stdout.contains("dates are 1 hour behind")
-    expect stdout.contains("That date is 30 minutes before the fetch that didn't have it.")
-  })
-}
-
-test "the right zone, or none, is no fault" with scenarios {
-  with_tool(() => {
-    write_cairo_feed(each("+0200", "EET", ""))
-    expect run_command("cairo").exit_code == 0
-  })
-}
-
 const headlines = [
   "افتتاح الخط الرابع للمترو",
   "بدء موسم حصاد القمح",
@@ -125,299 +77,9 @@ const headlines = [
   "تطوير ميناء دمياط",
 ]
 
-// Takes each snapshot's name, and the date of the one story that it adds to the feed.
-fn write_growing_feed(fetches: [(Str, Str)]) {
-  var items = List<Text>()
-  for at, (name, date) in fetches {
-    address = "<guid>{at + 1}</guid><link>https://cairo.example/{at + 1}</link>"
-    items.insert(0, "{address}<title>{headlines[at]}</title><pubDate>{date}</pubDate>")
-    scenarios.write_file("cairo/{name}.xml", rss(items.map(item => item[..])))
-  }
-}
-
 fn no_faults(stories: Int) -> CommandResult {
   counts = "{stories} versions of the feed, {stories} stories, 0 ordinary corrections"
   CommandResult { stdout: "cairo: no faults\n  {counts}\n" }
-}
-
-// Each story has the time in Cairo with this offset, and takes 20 minutes to reach the feed.
-fn write_cached_feed(offset: Str) {
-  write_growing_feed([
-    ("20270108T080000Z", "Fri, 08 Jan 2027 09:20:00 {offset}"),
-    ("20270108T081500Z", "Fri, 08 Jan 2027 09:50:00 {offset}"),
-    ("20270108T083000Z", "Fri, 08 Jan 2027 10:05:00 {offset}"),
-    ("20270108T084500Z", "Fri, 08 Jan 2027 10:20:00 {offset}"),
-  ])
-}
-
-const cached_and_ahead = """
-  cairo: 1 fault
-    4 versions of the feed, 4 stories, 0 ordinary corrections
-
-    Wrong time zone: dates are 2 hours ahead, as 3 stories showed on 2027-01-08.
-      Smallest pair:
-        20270108T080000Z.xml (1 item)
-          The story isn't there yet.
-        20270108T081500Z.xml (2 items)
-          id:       2
-          link:     https://cairo.example/2
-          date:     Fri, 08 Jan 2027 09:50:00 +0000
-          headline: بدء موسم حصاد القمح
-          That date is 95 minutes after this snapshot was fetched.
-
-  """
-
-test "stories that reach the feed late don't hide a wrong zone" with scenarios {
-  with_tool(() => {
-    write_cached_feed("+0000")
-    expect run_command("cairo") == CommandResult { exit_code: 1, stdout: cached_and_ahead }
-
-    // Nor does fetching the feed just before each story arrives, or on the next day.
-    for (first, again) in [
-      ("20270108T080000Z", "20270108T081400Z"),
-      ("20270108T081500Z", "20270108T082900Z"),
-      ("20270108T083000Z", "20270108T084400Z"),
-      ("20270108T084500Z", "20270109T080000Z"),
-    ] {
-      text = scenarios.read_file("cairo/{first}.xml") else panic("it was just written")
-      scenarios.write_file("cairo/{again}.xml", text)
-    }
-
-    expect run_command("cairo") == CommandResult { exit_code: 1, stdout: cached_and_ahead }
-  })
-}
-
-test "stories that reach the feed late in the right zone are no fault" with scenarios {
-  with_tool(() => {
-    write_cached_feed("+0200")
-    expect run_command("cairo") == no_faults(4)
-  })
-}
-
-// The feed is fetched on the hour, and each story is dated this far into the hour before last.
-fn write_slow_feed(past_the_hour: Str) {
-  write_growing_feed([
-    ("20270108T080000Z", "Fri, 08 Jan 2027 06:30:00 +0000"),
-    ("20270108T090000Z", "Fri, 08 Jan 2027 07:{past_the_hour} +0000"),
-    ("20270108T100000Z", "Fri, 08 Jan 2027 08:{past_the_hour} +0000"),
-    ("20270108T110000Z", "Fri, 08 Jan 2027 09:{past_the_hour} +0000"),
-  ])
-}
-
-test "a delay of under half an hour isn't behind" with scenarios {
-  with_tool(() => {
-    write_slow_feed(each("31:00", "30:01"))
-    expect run_command("cairo") == no_faults(4)
-  })
-}
-
-test "a delay of just half an hour is behind" with scenarios {
-  with_tool(() => {
-    write_slow_feed("30:00")
-    stdout = """
-      cairo: 1 fault
-        4 versions of the feed, 4 stories, 0 ordinary corrections
-
-        Wrong time zone: dates are 1 hour behind (or the feed runs that late), as 3 stories showed on 2027-01-08.
-          Smallest pair:
-            20270108T080000Z.xml (1 item)
-              The story isn't there yet.
-            20270108T090000Z.xml (2 items)
-              id:       2
-              link:     https://cairo.example/2
-              date:     Fri, 08 Jan 2027 07:30:00 +0000
-              headline: بدء موسم حصاد القمح
-              That date is 30 minutes before the fetch that didn't have it.
-
-      """
-
-    expect run_command("cairo") == CommandResult { exit_code: 1, stdout }
-  })
-}
-
-const ahead_on_monday = [
-  ("20270104T080000Z", "Mon, 04 Jan 2027 09:50:00 +0000"),
-  ("20270104T081500Z", "Mon, 04 Jan 2027 10:10:00 +0000"),
-  ("20270104T083000Z", "Mon, 04 Jan 2027 10:25:00 +0000"),
-  ("20270104T084500Z", "Mon, 04 Jan 2027 10:40:00 +0000"),
-]
-
-test "an error that's mended by the next day is still found" with scenarios {
-  with_tool(() => {
-    write_growing_feed(
-      ahead_on_monday + [
-        ("20270105T081500Z", "Tue, 05 Jan 2027 10:10:00 +0200"),
-        ("20270105T083000Z", "Tue, 05 Jan 2027 10:25:00 +0200"),
-        ("20270105T084500Z", "Tue, 05 Jan 2027 10:40:00 +0200"),
-        ("20270105T090000Z", "Tue, 05 Jan 2027 10:55:00 +0200"),
-      ]
-    )
-
-    stdout = """
-      cairo: 1 fault
-        8 versions of the feed, 8 stories, 0 ordinary corrections
-
-        Wrong time zone: dates are 2 hours ahead, as 3 stories showed on 2027-01-04.
-          Smallest pair:
-            20270104T080000Z.xml (1 item)
-              The story isn't there yet.
-            20270104T081500Z.xml (2 items)
-              id:       2
-              link:     https://cairo.example/2
-              date:     Mon, 04 Jan 2027 10:10:00 +0000
-              headline: بدء موسم حصاد القمح
-              That date is 115 minutes after this snapshot was fetched.
-
-      """
-
-    expect run_command("cairo") == CommandResult { exit_code: 1, stdout }
-  })
-}
-
-test "an error on under four in five of a day's stories is no fault" with scenarios {
-  with_tool(() => {
-    write_growing_feed(
-      ahead_on_monday + [
-        ("20270104T090000Z", "Mon, 04 Jan 2027 08:55:00 +0000"),
-        ("20270104T091500Z", "Mon, 04 Jan 2027 09:10:00 +0000"),
-        ("20270104T093000Z", "Mon, 04 Jan 2027 09:25:00 +0000"),
-        ("20270104T094500Z", "Mon, 04 Jan 2027 09:40:00 +0000"),
-        ("20270104T100000Z", "Mon, 04 Jan 2027 09:55:00 +0000"),
-      ]
-    )
-
-    expect run_command("cairo") == no_faults(9)
-  })
-}
-
-test "an error that changes when summer time begins makes two findings" with scenarios {
-  with_tool(() => {
-    write_growing_feed([
-      ("20270429T080000Z", "Thu, 29 Apr 2027 09:50:00 +0000"),
-      ("20270429T081500Z", "Thu, 29 Apr 2027 10:10:00 +0000"),
-      ("20270429T083000Z", "Thu, 29 Apr 2027 10:25:00 +0000"),
-      ("20270429T084500Z", "Thu, 29 Apr 2027 10:40:00 +0000"),
-      ("20270430T081500Z", "Fri, 30 Apr 2027 11:10:00 +0000"),
-      ("20270430T083000Z", "Fri, 30 Apr 2027 11:25:00 +0000"),
-      ("20270430T084500Z", "Fri, 30 Apr 2027 11:40:00 +0000"),
-    ])
-
-    stdout = """
-      cairo: 2 faults
-        7 versions of the feed, 7 stories, 0 ordinary corrections
-
-        Wrong time zone: dates are 2 hours ahead, as 3 stories showed on 2027-04-29.
-          Smallest pair:
-            20270429T080000Z.xml (1 item)
-              The story isn't there yet.
-            20270429T081500Z.xml (2 items)
-              id:       2
-              link:     https://cairo.example/2
-              date:     Thu, 29 Apr 2027 10:10:00 +0000
-              headline: بدء موسم حصاد القمح
-              That date is 115 minutes after this snapshot was fetched.
-
-        Wrong time zone: dates are 3 hours ahead, as 3 stories showed on 2027-04-30.
-          Smallest pair:
-            20270429T084500Z.xml (4 items)
-              The story isn't there yet.
-            20270430T081500Z.xml (5 items)
-              id:       5
-              link:     https://cairo.example/5
-              date:     Fri, 30 Apr 2027 11:10:00 +0000
-              headline: كشف أثري جديد بسقارة
-              That date is 175 minutes after this snapshot was fetched.
-
-      """
-
-    expect run_command("cairo") == CommandResult { exit_code: 1, stdout }
-  })
-}
-
-test "older stories that appear when a feed is lengthened aren't a wrong zone" with scenarios {
-  with_tool(() => {
-    items = [
-      story(5, headlines[0], "Fri, 08 Jan 2027 07:30:00 GMT"),
-      story(4, headlines[1], "Fri, 08 Jan 2027 07:00:00 GMT"),
-      story(3, headlines[2], "Fri, 08 Jan 2027 05:40:00 GMT"),
-      story(2, "الأهلي يفوز بكأس السوبر", "Fri, 08 Jan 2027 05:20:00 GMT"),
-      story(1, "اكتشاف مقبرة فرعونية بالأقصر", "Fri, 08 Jan 2027 05:00:00 GMT"),
-    ]
-
-    write_feed("nile/20270108T080000Z", items[..2])
-    write_feed("nile/20270108T090000Z", items)
-    stdout = "nile: no faults\n  2 versions of the feed, 5 stories, 0 ordinary corrections\n"
-    expect run_command("nile") == CommandResult { stdout }
-  })
-}
-
-test "Cairo's midnight written in GMT isn't a wrong zone" with scenarios {
-  (day, date) = each(
-    ("20270108", "Thu, 07 Jan 2027 22:00:00 GMT"),
-    ("20270709", "Thu, 08 Jul 2027 21:00:00 GMT"),
-  )
-
-  with_tool(() => {
-    items = List.filled_by(4, at => story(4 - at, headlines[3 - at], date))
-    write_feed("nile/{day}T030000Z", items[3..])
-    write_feed("nile/{day}T040000Z", items)
-    stdout = "nile: no faults\n  2 versions of the feed, 4 stories, 0 ordinary corrections\n"
-    expect run_command("nile") == CommandResult { stdout }
-  })
-}
-
-const other_headlines = [
-  "Pound steadies",
-  "Canal traffic rises",
-  "Museum opens gallery",
-  "Cotton exports grow",
-  "Schools resume Sunday",
-  "Cabinet approves budget",
-  "Ferry service restored",
-  "Hospital wing finished",
-  "Festival draws crowds",
-  "Solar plant expands",
-  "Airport adds flights",
-  "Bridge repairs begin",
-  "Fishing ban lifted",
-  "Squash title defended",
-  "Library loans double",
-  "Bread subsidy reviewed",
-  "Tourists return south",
-  "Gas field discovered",
-  "Tram fares frozen",
-  "Census results published",
-]
-
-test "twenty other stories with the same date don't hide a wrong zone" with scenarios {
-  (others, date) = (each(17, 20), "Fri, 08 Jan 2027 10:00:00 GMT")
-  with_tool(() => {
-    var items = List.filled_by(others, at => story(at + 1, other_headlines[at], date))
-    write_feed("nile/20270108T080000Z", items)
-    for at, minute in ["05", "10", "15"] {
-      items.insert(0, story(21 + at, headlines[at], date))
-      write_feed("nile/20270108T08{minute}00Z", items)
-    }
-
-    stdout = """
-      nile: 1 fault
-        4 versions of the feed, {others + 3} stories, 0 ordinary corrections
-
-        Wrong time zone: dates are 2 hours ahead, as 3 stories showed on 2027-01-08.
-          Smallest pair:
-            20270108T080000Z.xml ({others} items)
-              The story isn't there yet.
-            20270108T080500Z.xml ({others + 1} items)
-              id:       21
-              link:     https://nile.example/21
-              date:     Fri, 08 Jan 2027 10:00:00 GMT
-              headline: افتتاح الخط الرابع للمترو
-              That date is 115 minutes after this snapshot was fetched.
-
-      """
-
-    expect run_command("nile") == CommandResult { exit_code: 1, stdout }
-  })
 }
 
 test "a recycled identifier and a creeping date are each counted, and shown" with scenarios {
@@ -502,13 +164,6 @@ test "a snapshot that lists a story twice is paired with itself" with scenarios 
     items = rss(["<guid>2</guid>{wheat}", "<guid>1</guid>{wheat}"])
     scenarios.write_file("cairo/20270108T0900Z.xml", items)
     expect run_command("cairo").stdout.contains("      the same snapshot\n        id:       2\n")
-  })
-}
-
-test "an error that lasts gives its first and last days" with scenarios {
-  with_tool(() => {
-    write_growing_feed(ahead_on_monday + [("20270105T081500Z", "Tue, 05 Jan 2027 10:10:00 +0000")])
-    expect run_command("cairo").stdout.contains("4 stories showed from 2027-01-04 to 2027-01-05.")
   })
 }
 
@@ -862,14 +517,6 @@ test "--actions prints only its lines, by publisher and then by fetch" with scen
       "faulty 20270108T1000Z.xml#2 4 20270108T1100+0200.xml#2 hide reissued 2027-01-08T09:00:00Z",
       "faulty 20270108T1000Z.xml#1 3 20270108T1100+0200.xml#1 hide reissued 2027-01-08T09:00:00Z",
     ]
-  })
-}
-
-test "a wrong zone sets the exit code of --actions, but isn't among the faults" with scenarios {
-  with_tool(() => {
-    write_cairo_feed("GMT")
-    result = run_command("--actions cairo")
-    expect result.exit_code == 1 and result.stdout.count(`"faults":[]`) == 5
   })
 }
 
