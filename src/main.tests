@@ -252,66 +252,6 @@ test "an unchanged feed with a new build date changes nothing" with scenarios {
   })
 }
 
-test "a snapshot that can't be read is reported, and the rest are checked" with scenarios {
-  (name, text, reason) = each(
-    ("20270108T0930Z.xml", "<html></html>", "it isn't an RSS or Atom feed"),
-    (
-      "20270108T0930Z.xml",
-      "<rss>",
-      "an element is never closed, so the file may have been cut short",
-    ),
-    (
-      "20270108T0930Z.xml",
-      "<rss><channel/><item>{metro}</item></rss>",
-      "an item is misplaced or misspelled, so it would be missed",
-    ),
-    ("latest.xml", "", "it isn't named for a fetch time, such as 20270108T090000Z.xml"),
-  )
-
-  with_tool(() => {
-    scenarios.write_file("healthy/{name}", text)
-    stdout = healthy.replace("faults", "faults in the snapshots that could be read")
-    expect run_command("healthy") == CommandResult {
-      exit_code: 2,
-      stdout: "{stdout}  Skipped 1 file.\n",
-      stderr: "feedcheck: healthy/{name}: {reason}\n",
-    }
-  })
-}
-
-test "a snapshot that can't be opened is reported, and outweighs a fault" with scenarios {
-  with_tool(() => {
-    scenarios.write_file("faulty/20270108T0930Z.xml/inside", "")
-    result = run_command(each("faulty healthy", "healthy faulty"))
-    expect result.exit_code == 2
-    expect result.stdout.contains("faulty: 1 fault in the snapshots that could be read\n")
-    expect result.stderr.starts_with("feedcheck: faulty/20270108T0930Z.xml: ")
-  })
-}
-
-test "whichever read or write fails, the report is whole or says that it isn't" with scenarios {
-  with_tool(() => {
-    result = simulate(except: [:crash, :power_loss], () => run_command("healthy"))
-    if result.stderr.contains("feedcheck: the output is incomplete: ") {
-      expect result.exit_code == 3
-    } else if result != CommandResult { stdout: healthy } {
-      expect result.exit_code == 2 and not result.stderr.is_empty()
-      expect not result.stdout.contains("no faults\n")
-    }
-  })
-}
-
-test "a folder with no snapshots isn't healthy" with scenarios {
-  with_tool(() => {
-    scenarios.write_file("empty/.keep", "")
-    folder = each("missing", "empty")
-    result = run_command("{folder} healthy")
-    expect result.exit_code == 2
-    expect result.stdout
-      == "{folder}: not checked, since it has no snapshot that could be read\n\n{healthy}"
-  })
-}
-
 // An item with a page of its own, and no date if that's empty.
 fn story(number: Int, headline: Str, date: Str) -> Text {
   address = "<guid>{number}</guid><link>https://nile.example/{number}</link>"
@@ -320,162 +260,6 @@ fn story(number: Int, headline: Str, date: Str) -> Text {
 
 fn write_feed(name: Str, items: [Text]) {
   scenarios.write_file("{name}.xml", rss(items.map(item => item[..])))
-}
-
-test "a correction to wording that can't be read isn't a bump" with scenarios {
-  with_tool(() => {
-    first = story(1, headlines[0], "Fri, 08 Jan 2027 07:50:00 GMT")
-    second = story(1, "{headlines[0]} رسميا", "Fri, 08 Jan 2027 08:50:00 GMT")
-    write_feed("nile/20270108T080000Z", [first.replace("title>", "headline>")])
-    write_feed("nile/20270108T090000Z", [second.replace("title>", "headline>")])
-    reason = "it has items, but nothing in them could be read"
-    expect run_command("nile") == CommandResult {
-      exit_code: 2,
-      stdout: "nile: not checked, since it has no snapshot that could be read\n",
-      stderr: "feedcheck: nile/20270108T080000Z.xml: {reason}\n"
-        + "feedcheck: nile/20270108T090000Z.xml: {reason}\n",
-    }
-  })
-}
-
-test "a publisher that never had an item isn't healthy, but one that ran out is" with scenarios {
-  with_tool(() => {
-    write_feed("empty/20270108T080000Z", [])
-    write_feed("empty/20270108T090000Z", [])
-    write_feed("quiet/20270108T080000Z", [story(1, headlines[0], "Fri, 08 Jan 2027 07:50:00 GMT")])
-    write_feed("quiet/20270108T090000Z", [])
-    empty = "empty: not checked, since it has no item that could be read\n"
-    quiet = "quiet: no faults\n  2 versions of the feed, 1 story, 0 ordinary corrections\n"
-    expect run_command("empty quiet") == CommandResult { exit_code: 2, stdout: "{empty}\n{quiet}" }
-    expect run_command("quiet") == CommandResult { stdout: quiet }
-  })
-}
-
-// What one fetch saved.
-table Saved  | text: Str {
-  no_items   | "<rss><channel/></rss>"
-  attributes | `<rss><channel><story title="Metro"/></channel></rss>`
-  no_wording | "<rss><channel><item><guid>1</guid></item></channel></rss>"
-  cut_short  | "<rss><channel><item><title>Metro</title></item>"
-  story      | "<rss><channel><item><title>Metro</title></item></channel></rss>"
-}
-
-type Fetches = List<Saved> where it.size <= 5
-
-test "exit 0 takes an item with wording, and every snapshot read" (fetches: Fetches)
-    with scenarios {
-  with_tool(() => {
-    scenarios.write_file("nile/.keep", "")
-    for hour, saved in fetches {
-      scenarios.write_file("nile/20270108T1{hour}00Z.xml", saved.text)
-    }
-
-    result = run_command(each("nile healthy", "healthy nile"))
-    skipped = fetches.count(saved => saved is :no_wording | :cut_short)
-    expect result.stderr.lines().size == skipped
-    expect result.exit_code == if fetches.has(:story) and skipped == 0 { 0 } else { 2 }
-    if fetches.has(:story) {
-      expect result.stdout.contains("nile: no faults")
-    } else {
-      lacking = if skipped == fetches.size { "snapshot" } else { "item" }
-      expect result.stdout.replace(healthy, "").trim()
-        == "nile: not checked, since it has no {lacking} that could be read"
-    }
-  })
-}
-
-test "a creeping date that can't be read doesn't exit with 0" with scenarios {
-  with_tool(() => {
-    for (fetched, time) in [("08", "09:50"), ("09", "10:50"), ("10", "11:50")] {
-      write_feed("nile/20270108T{fetched}0000Z", [story(1, headlines[0], "08/01/2027 {time}")])
-    }
-
-    stdout = """
-      nile: no faults
-        3 versions of the feed, 1 story, 0 ordinary corrections
-        Couldn't read or check 3 dates.
-
-      """
-
-    expect run_command("nile") == CommandResult { exit_code: 2, stdout }
-  })
-}
-
-test "dates with no known zone get a warning" with scenarios {
-  with_tool(() => {
-    items = [
-      story(3, headlines[2], "Fri, 08 Jan 2027 14:50:00 CAT"),
-      story(2, headlines[1], "2027-01-08T13:50:00"),
-      story(1, headlines[0], "2027-01-08T12:50:00"),
-    ]
-
-    write_feed("nile/20270108T080000Z", items[2..])
-    write_feed("nile/20270108T090000Z", items[1..])
-    write_feed("nile/20270108T100000Z", items)
-    write_feed("nile/20270108T110000Z", items)
-    stdout = """
-      nile: no faults
-        3 versions of the feed, 3 stories, 0 ordinary corrections
-        Couldn't check the time zone of 3 dates.
-
-      """
-
-    expect run_command("nile") == CommandResult { stdout }
-  })
-}
-
-table Written  | text: Str {
-  missing      | ""
-  zoned        | "Fri, 08 Jan 2027 09:50:00 +0200"
-  slashes      | "08/01/2027 09:50"
-  odd_offset   | "Fri, 08 Jan 2027 09:50:00 GMT+2"
-  no_zone      | "2027-01-08T09:50:00"
-  unknown_zone | "Fri, 08 Jan 2027 09:50:00 CAT"
-  only_a_day   | "2027-01-08"
-}
-
-// An item's dates. It's listed twice if it's `reissued`, which is a fault.
-data Dated { published: Written, updated: Written, is_reissued: Bool }
-type DatedItems = List<Dated> where 1 <= it.size <= 5
-
-test "dates that weren't checked are counted once, and any unread one means 2" (drafts: DatedItems)
-    with scenarios {
-  with_tool(() => {
-    var items = List<Text>(), written = List<Written>()
-    for number, draft in drafts {
-      item = story(number, headlines[number], draft.published.text)
-        + "<atom:updated>{draft.updated.text}</atom:updated>"
-      listed: List<Text> = if draft.is_reissued {
-        [item, item.replace("<guid>", "<guid>new")]
-      } else {
-        [item]
-      }
-
-      for each in listed {
-        items.insert(0, each)
-        written.extend([draft.published, draft.updated])
-      }
-
-      write_feed("nile/20270108T08{number}0Z", items)
-      write_feed("nile/20270108T08{number}5Z", items)
-    }
-
-    unread = written.count(date => date is :slashes | :odd_offset)
-    var warnings = List<Text>()
-    if unread > 0 {
-      warnings.push("  Couldn't read or check {unread.with_noun("date", "dates")}.")
-    }
-
-    zoneless = written.count(date => date is :no_zone | :unknown_zone | :only_a_day)
-    if zoneless > 0 {
-      warnings.push("  Couldn't check the time zone of {zoneless.with_noun("date", "dates")}.")
-    }
-
-    result = run_command("nile healthy")
-    expect result.stdout.cut_text("\n\n").0.lines()[2..].map(line => copy line) == warnings
-    has_fault = drafts.any(draft => draft.is_reissued)
-    expect result.exit_code == if unread > 0 { 2 } else if has_fault { 1 } else { 0 }
-  })
 }
 
 test "odd dates are counted, and a feed can't send escapes to the terminal" with scenarios {
@@ -517,45 +301,6 @@ test "--actions prints only its lines, by publisher and then by fetch" with scen
       "faulty 20270108T1000Z.xml#2 4 20270108T1100+0200.xml#2 hide reissued 2027-01-08T09:00:00Z",
       "faulty 20270108T1000Z.xml#1 3 20270108T1100+0200.xml#1 hide reissued 2027-01-08T09:00:00Z",
     ]
-  })
-}
-
-test "--actions has the report's exit code and warnings" (fetches: Fetches, drafts: DatedItems)
-    with scenarios {
-  with_tool(() => {
-    scenarios.write_file("nile/.keep", "")
-    for hour, saved in fetches {
-      scenarios.write_file("nile/20270108T1{hour}00Z.xml", saved.text)
-    }
-
-    for number, draft in drafts {
-      item = story(number, headlines[number], draft.published.text)
-        + "<atom:updated>{draft.updated.text}</atom:updated>"
-      write_feed("delta/20270108T08{number}0Z", [item])
-    }
-
-    folder = each("nile", "delta", "missing")
-    (reported, result) = (run_command(folder), run_command("--actions {folder}"))
-    warnings = reported.stdout.lines().filter_map(line => {
-      if line.contains("not checked") { return "feedcheck: {line}\n" }
-      "feedcheck: {folder}: couldn't {(try line.strip_prefix("  Couldn't ")).trim_suffix(".")}\n"
-    })
-
-    expect result.exit_code == reported.exit_code
-    expect result.stderr == reported.stderr + warnings.join("")
-    expect result.stdout.is_empty() == reported.stdout.contains("not checked")
-  })
-}
-
-test "whichever read or write fails, the lines are whole or say that they aren't" with scenarios {
-  with_tool(() => {
-    whole = run_command("--actions faulty")
-    result = simulate(except: [:crash, :power_loss], () => run_command("--actions faulty"))
-    if result.stderr.contains("feedcheck: the output is incomplete: ") {
-      expect result.exit_code == 3
-    } else if result != whole {
-      expect result.exit_code == 2 and not result.stderr.is_empty()
-    }
   })
 }
 
@@ -767,36 +512,6 @@ test "missing and odd parts of an Atom feed stay in their fields" with scenarios
   })
 }
 
-test "what can't be read gives no lines, and is reported on standard error" with scenarios {
-  with_tool(() => {
-    canal = News.canal.item(1, "08/01/2027 09:50").replace("nile", "sinai")
-    write_feed("sinai/20270108T080000Z", [canal])
-    write_feed("delta/20270108T080000Z", [])
-    items = [News.rain.item(102, "10:45"), News.metro.item(101, "09:05")]
-    write_feed("nile/20270108T080000Z", items[1..])
-    scenarios.write_file(
-      "nile/20270108T090000Z.xml",
-      rss([items[0][..], items[1][..]]).trim_suffix("Date></item></channel></rss>"),
-    )
-    write_feed("nile/20270108T100000Z", items)
-    sinai = nile_lines("08#1 1 canal 08#1 show 08T08:00:00").replace("nile", "sinai")
-    stdout = nile_lines("""
-      08#1 101 metro 08#1 show 08T07:05:00
-      10#1 102 rain  10#1 show 08T08:45:00
-      """)
-
-    stderr = """
-      feedcheck: sinai: couldn't read or check 1 date
-      feedcheck: delta: not checked, since it has no item that could be read
-      feedcheck: nile/20270108T090000Z.xml: {feed.Problem.unclosed.message}
-
-      """
-
-    expect run_command("--actions sinai delta nile")
-      == CommandResult { exit_code: 2, stdout: sinai + stdout, stderr }
-  })
-}
-
 test "every way of writing a moment for --since gives the same lines" with scenarios {
   since = each(
     "20270108T090000Z",
@@ -828,24 +543,6 @@ test "a publisher with nothing after --since gets no lines and no warning" with 
     since = each("20270108T100000Z", "99991231T235959Z")
     expect run_command("--actions --since {since} healthy") == CommandResult {}
     expect run_command("--actions --since {since} faulty") == CommandResult { exit_code: 1 }
-  })
-}
-
-test "--since changes no warning or exit code, so an earlier file that's lost is still reported" (
-  fetches: Fetches,
-) with scenarios {
-  with_tool(() => {
-    scenarios.write_file("nile/.keep", "")
-    for hour, saved in fetches {
-      scenarios.write_file("nile/20270108T1{hour}00Z.xml", saved.text)
-    }
-
-    whole = run_command("--actions nile")
-    for hour in 0..5 {
-      stdout = if fetches.first_items(hour + 1).has(:story) { "" } else { whole.stdout }
-      expect run_command("--actions --since 20270108T1{hour}00Z nile")
-        == CommandResult { ..whole, stdout }
-    }
   })
 }
 
@@ -944,25 +641,6 @@ test "updates, bumps and reissues keep their stories, wherever --since falls" wi
 
     expect run_command("--actions --since 20270108T{hour}0000Z nile")
       == CommandResult { exit_code: 1, stdout: nile_lines(rows.lines()[left_out..].join("\n")) }
-  })
-}
-
-test "a file after --since that can't be read is reported" with scenarios {
-  with_tool(() => {
-    write_feed("nile/20270108T080000Z", [News.metro.item(101, "09:05")])
-    scenarios.write_file(
-      "nile/20270108T090000Z.xml",
-      "<rss><channel>\n<item><guid>102</guid><title>بدء",
-    )
-    write_feed("nile/20270108T100000Z", [canal_traffic, News.metro.item(101, "09:05")])
-    stdout = nile_lines("""
-      08#1 101 metro 08#1 show 08T07:05:00
-      10#1 104 canal 10#1 show 08T09:30:00
-      """)
-
-    stderr = "feedcheck: nile/20270108T090000Z.xml: {feed.Problem.unclosed.message}\n"
-    expect run_command("--since 20270101T000000Z.xml --actions nile")
-      == CommandResult { exit_code: 2, stdout, stderr }
   })
 }
 

@@ -1,5 +1,6 @@
-// Items for the tests in this folder.
+// Items and folders for the tests in this folder.
 import ../feed { Item }
+import ./folders { File, Folder, snapshot }
 
 // Neither has an identifier, a body or a date.
 pub const bare_metro = Item { link: "/metro/1", headline: "افتتاح المترو" }
@@ -22,3 +23,77 @@ pub const headlines = [
   "فوز منتخب اليد",
   "تطوير ميناء دمياط",
 ]
+
+// `time` is on 8 January 2027, as in 09:05.
+pub fn in_cairo(time: Str) -> Text { "Fri, 08 Jan 2027 {time}:00 +0200" }
+
+pub const metro = Item {
+  id: "101",
+  link: "https://nile.example/metro",
+  headline: "افتتاح الخط الرابع لمترو الأنفاق",
+  summary: "شهد وزير النقل تشغيل المرحلة الأولى التي تربط حدائق الأشجار بالفسطاط",
+  date: in_cairo("09:05"),
+}
+
+pub const wheat = Item {
+  id: "102",
+  link: "https://nile.example/wheat",
+  headline: "بدء موسم حصاد القمح",
+  summary: "تستقبل الصوامع محصول المزارعين وسط توقعات بزيادة الإنتاج",
+  date: in_cairo("09:20"),
+}
+
+pub const rain = Item {
+  id: "103",
+  link: "https://nile.example/rain",
+  headline: "أمطار غزيرة على الإسكندرية",
+  summary: "رفعت المحافظة درجة الاستعداد وأغلقت الميناء أمام الملاحة",
+  date: in_cairo("10:45"),
+}
+
+pub const canal = Item {
+  id: "104",
+  link: "https://nile.example/canal",
+  headline: "عبور أكبر سفينة حاويات",
+  summary: "أعلنت هيئة القناة ارتفاع الحمولات العابرة مقارنة بالشهر الماضي",
+  date: in_cairo("11:30"),
+}
+
+pub const tomb = Item {
+  id: "105",
+  link: "https://nile.example/tomb",
+  headline: "كشف أثري جديد بالأقصر",
+  summary: "عثرت البعثة على مقبرة كاملة تضم توابيت ملونة وتمائم ذهبية",
+}
+
+pub const football = Item {
+  id: "106",
+  link: "https://nile.example/match",
+  headline: "الأهلي يفوز بالقمة",
+  summary: "سجل المهاجم هدفين خلال الشوط الثاني أمام جمهور غفير",
+}
+
+pub const books = Item {
+  id: "107",
+  link: "https://nile.example/books",
+  headline: "معرض الكتاب يفتح أبوابه",
+  summary: "يشارك ألف ناشر من سبعين دولة ببرنامج ثقافي حافل",
+}
+
+pub const healthy = Folder("healthy", [
+  snapshot("20270108T0900Z", [bare_wheat, bare_metro]),
+  snapshot("20270108T1000Z", [bare_wheat]),
+  File { name: ".DS_Store" },
+])
+
+pub const healthy_report = """
+  healthy: no faults
+    2 versions of the feed, 2 stories, 0 ordinary corrections
+
+  """
+
+// Both stories are reissued. The order of the files' names isn't that of their times.
+pub const faulty = Folder("faulty", [
+  snapshot("20270108T1100+0200", [Item { ..bare_metro, id: "1" }, Item { ..bare_wheat, id: "2" }]),
+  snapshot("20270108T1000Z", [Item { ..bare_metro, id: "3" }, Item { ..bare_wheat, id: "4" }]),
+])
