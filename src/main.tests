@@ -280,370 +280,6 @@ test "a reader that goes away ends the tool with 141" with scenarios {
   })
 }
 
-// Each of the lines that --actions printed, without the names of its fields.
-fn values_in(stdout: Str) -> List<Text> {
-  stdout.lines().map(text => {
-    line = json.decode_strict<actions.Line>(text)
-    faults = line.faults.map(fault => " {fault}").join("")
-    "{line.publisher} {line.item} {line.id} {line.story} {line.action}{faults} {line.date}"
-  })
-}
-
-test "--actions prints only its lines, by publisher and then by fetch" with scenarios {
-  with_tool(() => {
-    result = run_command("--actions healthy/ faulty")
-    expect result.exit_code == 1 and result.stderr.is_empty()
-    expect values_in(result.stdout) == [
-      "healthy/ 20270108T0900Z.xml#2 /metro/1 20270108T0900Z.xml#2 show 2027-01-08T09:00:00Z",
-      "healthy/ 20270108T0900Z.xml#1 /wheat/2 20270108T0900Z.xml#1 show 2027-01-08T09:00:00Z",
-      "faulty 20270108T1100+0200.xml#2 2 20270108T1100+0200.xml#2 show 2027-01-08T09:00:00Z",
-      "faulty 20270108T1100+0200.xml#1 1 20270108T1100+0200.xml#1 show 2027-01-08T09:00:00Z",
-      "faulty 20270108T1000Z.xml#2 4 20270108T1100+0200.xml#2 hide reissued 2027-01-08T09:00:00Z",
-      "faulty 20270108T1000Z.xml#1 3 20270108T1100+0200.xml#1 hide reissued 2027-01-08T09:00:00Z",
-    ]
-  })
-}
-
-test "--actions can't go with --all" with scenarios {
-  with_tool(() => {
-    result = run_command(each("--actions --all healthy", "healthy -a --actions"))
-    expect result.exit_code == 2 and result.stdout.is_empty()
-    expect result.stderr.contains("--all can't be used with --actions")
-  })
-}
-
-// These stories are in the owner's cases for --actions.
-table News | headline: Str                      | summary: Str {
-  wheat    | "بدء موسم حصاد القمح"              | "تستقبل الصوامع محصول المزارعين وسط توقعات بزيادة الإنتاج"
-  metro    | "افتتاح الخط الرابع لمترو الأنفاق" | "شهد وزير النقل تشغيل المرحلة الأولى التي تربط حدائق الأشجار بالفسطاط"
-  rain     | "أمطار غزيرة على الإسكندرية"       | "رفعت المحافظة درجة الاستعداد وأغلقت الميناء أمام الملاحة"
-  canal    | "عبور أكبر سفينة حاويات"           | "أعلنت هيئة القناة ارتفاع الحمولات العابرة مقارنة بالشهر الماضي"
-  tomb     | "كشف أثري جديد بالأقصر"            | "عثرت البعثة على مقبرة كاملة تضم توابيت ملونة وتمائم ذهبية"
-  match    | "الأهلي يفوز بالقمة"               | "سجل المهاجم هدفين خلال الشوط الثاني أمام جمهور غفير"
-  books    | "معرض الكتاب يفتح أبوابه"          | "يشارك ألف ناشر من سبعين دولة ببرنامج ثقافي حافل"
-}
-
-// An RSS item. `time` is on 8 January 2027 in Cairo, or else it's a whole date.
-fn News.item(self, id: Int, time: Str) -> Text {
-  date = if time.size == 5 { "Fri, 08 Jan 2027 {time}:00 +0200" } else { "{time}" }
-  "<guid>{id}</guid><link>https://nile.example/{@name}</link><title>{@headline}</title>"
-    + "<description>{@summary}</description><pubDate>{date}</pubDate>"
-}
-
-fn corrected(item: Str) -> Text { item.replace("</description>", " صباحا</description>") }
-
-// Spells out nile's lines. Each row has the item, id, page, story, action, date and any faults,
-// with the items named by hour and place.
-fn nile_lines(rows: Str) -> Text {
-  rows.lines()
-    .map(row => {
-      [item, id, page, story, action, date, ..] = row.words().list() else panic("a row is short")
-      faults = row.words().list()[6..].map(fault => "\"{fault}\"").join(",")
-      "\{\"publisher\":\"nile\",\"item\":\"20270108T{item.replace("#", "0000Z.xml#")}\",\"id\":\"{id}\","
-        + "\"link\":\"https://nile.example/{page}\","
-        + "\"story\":\"20270108T{story.replace("#", "0000Z.xml#")}\",\"action\":\"{action}\","
-        + "\"faults\":[{faults}],\"date\":\"2027-01-{date}Z\"}\n"
-    })
-    .join("")
-}
-
-test "corrections are updates, and bumps and reissues are hidden" with scenarios {
-  with_tool(() => {
-    write_feed("nile/20270108T080000Z", [
-      News.wheat.item(102, "09:20"),
-      News.metro.item(101, "09:05"),
-    ])
-    write_feed("nile/20270108T090000Z", [
-      News.wheat.item(102, "10:50"),
-      corrected(News.metro.item(101, "10:40")),
-    ])
-    write_feed("nile/20270108T100000Z", [
-      corrected(News.metro.item(104, "11:50")),
-      News.rain.item(102, "11:45"),
-    ])
-    stdout = nile_lines("""
-      08#2 101 metro 08#2 show   08T07:05:00
-      08#1 102 wheat 08#1 show   08T07:20:00
-      09#2 101 metro 08#2 update 08T07:05:00
-      09#1 102 wheat 08#1 hide   08T07:20:00 bumped
-      10#2 102 rain  10#2 show   08T09:45:00 recycled
-      10#1 104 metro 08#2 hide   08T07:05:00 reissued
-      """)
-
-    expect run_command("--actions nile") == CommandResult { exit_code: 1, stdout }
-  })
-}
-
-test "an item that stays, comes back or gains vowel marks gets no second line" with scenarios {
-  with_tool(() => {
-    write_feed("nile/20270108T080000Z", [
-      News.metro.item(101, "09:05"),
-      News.wheat.item(102, "09:20"),
-      News.metro.item(101, "09:05"),
-    ])
-    write_feed("nile/20270108T081500Z", [
-      News.wheat.item(102, "09:20"),
-      News.metro.item(101, "09:05"),
-    ])
-    write_feed("nile/20270108T090000Z", [News.wheat.item(102, "09:20")])
-    write_feed("nile/20270108T100000Z", [
-      News.metro.item(101, "09:05").replace("افتتاح الخط", "اِفْتِتَاح الخَطّ"),
-      News.wheat.item(102, "09:20"),
-    ])
-    write_feed("nile/20270108T110000Z", [
-      News.wheat.item(102, "09:20").replace("</link>", "?utm_source=rss</link>"),
-      News.rain.item(103, "12:30"),
-      News.metro.item(101, "09:05"),
-    ])
-    stdout = nile_lines("""
-      08#3 101 metro                08#3 show 08T07:05:00
-      08#2 102 wheat                08#2 show 08T07:20:00
-      11#2 103 rain                 11#2 show 08T10:30:00
-      11#1 102 wheat?utm_source=rss 08#2 hide 08T07:20:00
-      """)
-
-    expect run_command("--actions nile") == CommandResult { stdout }
-  })
-}
-
-test "a corrected reissue is an update, and an old wording is hidden" with scenarios {
-  with_tool(() => {
-    write_feed("nile/20270108T080000Z", [News.metro.item(101, "09:05")])
-    write_feed("nile/20270108T090000Z", [corrected(News.metro.item(105, "10:40"))])
-    write_feed("nile/20270108T100000Z", [News.metro.item(106, "11:55")])
-    write_feed("nile/20270108T110000Z", [corrected(News.metro.item(106, "12:55"))])
-    stdout = nile_lines("""
-      08#1 101 metro 08#1 show   08T07:05:00
-      09#1 105 metro 08#1 update 08T07:05:00 reissued
-      10#1 106 metro 08#1 hide   08T07:05:00 reissued
-      11#1 106 metro 08#1 hide   08T07:05:00
-      """)
-
-    expect run_command("--actions nile") == CommandResult { exit_code: 1, stdout }
-  })
-}
-
-test "a feed that numbers its items by position shows each story once" with scenarios {
-  with_tool(() => {
-    write_feed("nile/20270108T080000Z", [News.wheat.item(1, "09:20"), News.metro.item(2, "09:05")])
-    write_feed("nile/20270108T090000Z", [
-      News.rain.item(1, "10:30"),
-      News.wheat.item(2, "09:20"),
-      News.metro.item(3, "09:05"),
-    ])
-    stdout = nile_lines("""
-      08#2 2 metro 08#2 show 08T07:05:00
-      08#1 1 wheat 08#1 show 08T07:20:00
-      09#3 3 metro 08#2 hide 08T07:05:00 reissued
-      09#2 2 wheat 08#1 hide 08T07:20:00 recycled reissued
-      09#1 1 rain  09#1 show 08T08:30:00 recycled
-      """)
-
-    expect run_command("--actions nile") == CommandResult { exit_code: 1, stdout }
-  })
-}
-
-test "a date that's impossible or in the future gives way to the fetch" with scenarios {
-  with_tool(() => {
-    write_feed("nile/20270108T080000Z", [News.metro.item(1, "Thu, 07 Jan 2027 20:00:00 +0000")])
-    write_feed("nile/20270108T090000Z", [
-      News.canal.item(7, "Fri, 08 Jan 2027 09:00:01 +0000"),
-      News.tomb.item(6, "Fri, 08 Jan 2027 07:30:01 +0000"),
-      News.match.item(5, "Fri, 08 Jan 2027 07:30:00 +0000"),
-      News.books.item(4, "Thu, 07 Jan 2027 22:00:00 +0000"),
-      News.metro.item(1, "Thu, 07 Jan 2027 20:00:00 +0000"),
-      News.wheat.item(2, "Thu, 07 Jan 2027 15:10:00 +0000"),
-    ])
-    stdout = nile_lines("""
-      08#1 1 metro 08#1 show 07T20:00:00
-      09#6 2 wheat 09#6 show 07T15:10:00
-      09#4 4 books 09#4 show 07T22:00:00
-      09#3 5 match 09#3 show 08T09:00:00
-      09#2 6 tomb  09#2 show 08T07:30:01
-      09#1 7 canal 09#1 show 08T09:00:00
-      """)
-
-    expect run_command("--actions nile") == CommandResult { stdout }
-  })
-}
-
-fn News.entry(self, parts: Str) -> Text {
-  "<entry>{parts}<title>{@headline}</title><summary>{@summary}</summary></entry>\n"
-}
-
-test "missing and odd parts of an Atom feed stay in their fields" with scenarios {
-  with_tool(() => {
-    entries = [
-      News.tomb.entry(""),
-      News.rain.entry(
-        `<id>a","action":"hide\</id><link href="https://nile.example/rain?a=1&amp;b=2"/>`
-          + "<published>2027-01-08T07:40:00</published>"
-      ),
-      News.books.entry(
-        `<link href="https://nile.example/مَعرض"/><published>2027-01-08T09:50:00Z</published>`
-      ),
-      News.wheat.entry("<id>2</id><updated>2027-01-08T09:20:30.9+02:00</updated>"),
-      News.metro.entry(
-        `<id>1</id><link href="https://nile.example/metro"/>`
-          + "<published>2027-01-08T06:00:00Z</published><updated>2027-01-08T07:00:00Z</updated>"
-      ),
-    ]
-
-    name = "2027-01-08T10:00+02:00.xml"
-    scenarios.write_file(
-      "nile/{name}",
-      `<feed xmlns="http://www.w3.org/2005/Atom">` + "{entries.join("")}</feed>",
-    )
-    stdout = [
-      (5, `"id":"1","link":"https://nile.example/metro"`, "06:00:00"),
-      (4, `"id":"2","link":""`, "07:20:30"),
-      (3, `"id":"https://nile.example/مَعرض","link":"https://nile.example/مَعرض"`, "08:00:00"),
-      (2, `"id":"a\",\"action\":\"hide\\","link":"https://nile.example/rain?a=1&b=2"`, "08:00:00"),
-      (1, `"id":"","link":""`, "08:00:00"),
-    ]
-      .map(((place, address, time)) => {
-        "\{\"publisher\":\"nile\",\"item\":\"{name}#{place}\",{address},\"story\":\"{name}#{place}\","
-          + "\"action\":\"show\",\"faults\":[],\"date\":\"2027-01-08T{time}Z\"}\n"
-      })
-      .join("")
-
-    stderr = "feedcheck: nile: couldn't check the time zone of 1 date\n"
-    expect run_command("--actions nile") == CommandResult { stdout, stderr }
-  })
-}
-
-test "every way of writing a moment for --since gives the same lines" with scenarios {
-  since = each(
-    "20270108T090000Z",
-    "20270108T090000Z.xml",
-    "20270108T1100+0200.xml",
-    "2027-01-08T11:00+02:00",
-    "2027-01-07T23:30:00-09:30.rss",
-    "2027-01-08T09:00:00.000Z",
-    "2027-01-08T09:00:00.000Z.xml",
-  )
-
-  with_tool(() => {
-    expect values_in(run_command("--actions --since {since} healthy faulty").stdout) == [
-      "faulty 20270108T1000Z.xml#2 4 20270108T1100+0200.xml#2 hide reissued 2027-01-08T09:00:00Z",
-      "faulty 20270108T1000Z.xml#1 3 20270108T1100+0200.xml#1 hide reissued 2027-01-08T09:00:00Z",
-    ]
-  })
-}
-
-test "a fraction of a second counts in --since" with scenarios {
-  (since, lines) = each(("20270108T095959.999999Z", 2), ("20270108T100000.000001Z.xml", 0))
-  with_tool(() => {
-    expect run_command("--actions --since {since} faulty").stdout.lines().size == lines
-  })
-}
-
-test "a publisher with nothing after --since gets no lines and no warning" with scenarios {
-  with_tool(() => {
-    since = each("20270108T100000Z", "99991231T235959Z")
-    expect run_command("--actions --since {since} healthy") == CommandResult {}
-    expect run_command("--actions --since {since} faulty") == CommandResult { exit_code: 1 }
-  })
-}
-
-test "--since refuses what isn't a moment" with scenarios {
-  since = each(
-    "",
-    "yesterday",
-    "2027-01-07",
-    "20270107.xml",
-    "2027-01-07Z",
-    "2027-01-07+02:00",
-    "2027-01-08T07:00",
-    "2027-01-08T07:00:00.5",
-    "20270108T070000.xml",
-    "20270230T070000Z",
-    "healthy/20270108T0900Z.xml",
-  )
-
-  with_tool(() => {
-    stderr =
-      "feedcheck: --since needs a date, a time and a zone, as in 20270108T090000Z (see --help)\n"
-    expect run_command("--actions --since={since} healthy")
-      == CommandResult { exit_code: 2, stderr }
-  })
-}
-
-test "--since needs --actions" with scenarios {
-  with_tool(() => {
-    options = each("--since 20270108T070000Z", "--all --since 20270108T070000Z", "--since soon")
-    stderr = "feedcheck: --since can only be used with --actions (see --help)\n"
-    expect run_command("{options} healthy") == CommandResult { exit_code: 2, stderr }
-  })
-}
-
-// This story is in the owner's cases for --since, which follow.
-const canal_traffic = "<guid>104</guid><link>https://nile.example/canal</link>"
-  + "<title>Canal traffic rises</title><description>Sixty ships crossed northward carrying grain, "
-  + "fuel and containers toward Europe</description><pubDate>Fri, 08 Jan 2027 11:30:00 +0200</pubDate>"
-
-test "--since may fall between two snapshots" with scenarios {
-  with_tool(() => {
-    rain = News.rain.item(103, "10:45")
-    write_feed("nile/20270108T080000Z", [News.metro.item(101, "09:05")])
-    write_feed("nile/20270108T090000Z", [rain, News.wheat.item(102, "10:20")])
-    write_feed("nile/20270108T100000Z", [canal_traffic, rain])
-    stdout = nile_lines("""
-      09#2 102 wheat 09#2 show 08T08:20:00
-      09#1 103 rain  09#1 show 08T08:45:00
-      10#1 104 canal 10#1 show 08T09:30:00
-      """)
-
-    expect run_command("--actions --since 20270108T083000Z nile") == CommandResult { stdout }
-  })
-}
-
-test "a snapshot that's a second after --since is kept, whatever the zones" with scenarios {
-  with_tool(() => {
-    write_feed("nile/20270108T080000Z", [News.metro.item(101, "09:05")])
-    write_feed("nile/20270108T090000Z", [News.wheat.item(102, "10:20")])
-    write_feed("nile/2027-01-08T04:00:01-05:00", [News.rain.item(103, "10:45")])
-    stdout = nile_lines("09#1 103 rain 09#1 show 08T08:45:00")
-      .replace("20270108T090000Z", "2027-01-08T04:00:01-05:00")
-    expect run_command("--actions --since 2027-01-08T11:00+02:00 nile") == CommandResult { stdout }
-  })
-}
-
-test "one --since applies to every folder" with scenarios {
-  with_tool(() => {
-    write_feed("sinai/20270108T080000Z", [News.rain.item(1, "09:40").replace("nile", "sinai")])
-    write_feed("nile/20270108T090000Z", [News.wheat.item(102, "10:20")])
-    write_feed("nile/20270108T100000Z", [canal_traffic])
-    expect run_command("--actions --since 20270108T090000Z.xml sinai nile")
-      == CommandResult { stdout: nile_lines("10#1 104 canal 10#1 show 08T09:30:00") }
-  })
-}
-
-test "updates, bumps and reissues keep their stories, wherever --since falls" with scenarios {
-  (hour, left_out) = each(("08", 0), ("09", 2), ("10", 4))
-  with_tool(() => {
-    this_year = News.wheat.item(102, "10:20").replace("</description>", " هذا العام</description>")
-    reissued = this_year.replace("102", "105").replace("10:20", "12:40")
-    write_feed("nile/20270108T080000Z", [News.metro.item(101, "09:05")])
-    write_feed("nile/20270108T090000Z", [
-      News.rain.item(103, "10:45"),
-      News.wheat.item(102, "10:20"),
-    ])
-    write_feed("nile/20270108T100000Z", [News.rain.item(103, "11:50"), this_year])
-    write_feed("nile/20270108T110000Z", [reissued])
-    rows = """
-      09#2 102 wheat 09#2 show   08T08:20:00
-      09#1 103 rain  09#1 show   08T08:45:00
-      10#2 102 wheat 09#2 update 08T08:20:00
-      10#1 103 rain  09#1 hide   08T08:45:00 bumped
-      11#1 105 wheat 09#2 hide   08T08:20:00 reissued
-      """
-
-    expect run_command("--actions --since 20270108T{hour}0000Z nile")
-      == CommandResult { exit_code: 1, stdout: nile_lines(rows.lines()[left_out..].join("\n")) }
-  })
-}
-
 // An RSS item, whose empty parts count as missing. `time` is in 2027, in UTC, as in 01-04T05:50.
 fn posted(id: Str, path: Str, headline: Str, summary: Str, time: Str) -> Text {
   link = if path.is_empty() { "" } else { "https://p.example{path}" }

@@ -107,3 +107,12 @@ fn Folder.find(self, place: Str) -> (Text, Item) {
 }
 
 fn quoted(text: Str) -> Text { `"` + text.replace(`\`, `\\`).replace(`"`, `\"`) + `"` }
+
+// Checks all that --actions prints for a folder, as `lines` spells it. Its exit code, and the
+// report's, have to say whether any row has a fault.
+pub fn expect_actions(folder: Folder, rows: Str) {
+  exit_code: u8 = if rows.lines().any(row => row.words().count() > 4) { 1 } else { 0 }
+  expect run("--actions {folder.name}", [folder])
+    == CommandResult { exit_code, stdout: folder.lines(rows) }
+  expect run(folder.name, [folder]).exit_code == exit_code
+}
