@@ -50,6 +50,13 @@ fn as_xml(item: Item, format: Format) -> Text {
   if format is :atom { "<entry>{xml}</entry>" } else { "<item>{xml}</item>" }
 }
 
+// The feeds are fetched an hour apart, from 06:01 UTC on Monday 4 January 2027.
+pub fn hourly(name: Str, feeds: [List<Item>], format: Format = :rss) -> Folder {
+  Folder(name, List.filled_by(feeds.size, at => {
+    snapshot("20270104T{(6 + at).zero_pad(2)}0100Z", feeds[at], format)
+  }))
+}
+
 // Changes a file's text, to write what `snapshot` wouldn't.
 pub fn File.replace(self, from: Str, to: Str) -> File {
   File { ..self, text: @text.replace(from, to) }

@@ -80,6 +80,41 @@ pub const books = Item {
   summary: "يشارك ألف ناشر من سبعين دولة ببرنامج ثقافي حافل",
 }
 
+// `time` is in UTC on 4 January 2027, when `folders.hourly` fetches.
+pub fn on_monday(time: Str) -> Text { "Mon, 04 Jan 2027 {time}:00 +0000" }
+
+pub const metro_line = Item {
+  id: "1",
+  link: "https://p.example/story/1",
+  headline: "Metro line opens",
+  summary: "The minister opened the first stage linking Giza with Fustat on time",
+  date: on_monday("05:50"),
+}
+
+pub const harvest = Item {
+  id: "2",
+  link: "https://p.example/story/2",
+  headline: "Wheat harvest begins",
+  summary: "Silos take the crop from farmers across Minya",
+  date: on_monday("05:40"),
+}
+
+pub const canal_traffic = Item {
+  id: "3",
+  link: "https://p.example/story/3",
+  headline: "Canal traffic rises",
+  summary: "Sixty ships crossed northward carrying grain and fuel",
+  date: on_monday("05:30"),
+}
+
+pub const storm = Item {
+  id: "4",
+  link: "https://p.example/story/4",
+  headline: "Storm hits Alexandria",
+  summary: "Heavy rain closed the port and flooded coastal roads overnight",
+  date: on_monday("06:50"),
+}
+
 pub const healthy = Folder("healthy", [
   snapshot("20270108T0900Z", [bare_wheat, bare_metro]),
   snapshot("20270108T1000Z", [bare_wheat]),
