@@ -1,7 +1,7 @@
 // A later date is a bump, unless it comes with a correction.
 import server/scenarios { CommandResult }
 import ../feed { Item }
-import ./folders { Folder, Format, expect_actions, hourly, run, snapshot }
+import ./folders { File, Folder, Format, expect_actions, hourly, run, snapshot }
 import ./news { bare_metro, metro_line, on_monday }
 
 with scenarios
@@ -33,6 +33,62 @@ test "a correction isn't a bump, whichever part holds the body" {
   cairo = with_renamed_part(items, "description", each("a10:content", "dc:description"))
   stdout = "cairo: no faults\n  2 versions of the feed, 1 story, 1 ordinary correction\n"
   expect run("cairo", [cairo]) == CommandResult { stdout }
+}
+
+// Rewrites a snapshot of one item as RSS 1.0, with the names that such feeds give its parts.
+fn in_rss_1(file: File) -> File {
+  id = file.items[0].id
+  file
+    .replace(
+      "<rss><channel><item><guid>{id}</guid>",
+      "<rdf:RDF><channel/><item rdf:about=\"{id}\">",
+    )
+    .replace("</channel></rss>", "</rdf:RDF>")
+    .replace("pubDate", "dc:date")
+    .replace("atom:updated", "dcterms:modified")
+}
+
+test "new markup and vowel marks don't hide a bump, in RSS 1.0 with an Arabic date" {
+  first = Item {
+    ..metro_line,
+    headline: "الأهلي يفوز بالدوري",
+    summary: "<![CDATA[<p>سجل المهاجم هدفين</p>]]>",
+    date: "الاثنين، ٠٤ يناير ٢٠٢٧ ٠٧:٥٠ ص +0200",
+    updated: "2027-01-04T05:55:00Z",
+  }
+
+  second = Item {
+    ..first,
+    headline: "الأهلي يَفوز بالدوري",
+    summary: "<![CDATA[<div><b>سجل</b> المهاجم هدفين</div>]]>",
+    updated: "2027-01-04T06:55:00Z",
+  }
+
+  nile = Folder("nile", hourly("nile", [[first], [second]]).files.map(in_rss_1))
+  stdout = """
+    nile: 1 fault
+      2 versions of the feed, 1 story, 0 ordinary corrections
+
+      Bumped dates: 1 story got a later date with no change in wording.
+        Smallest pair:
+          20270104T060100Z.xml (1 item)
+            id:       1
+            link:     https://p.example/story/1
+            date:     الاثنين، ٠٤ يناير ٢٠٢٧ ٠٧:٥٠ ص +0200
+            updated:  2027-01-04T05:55:00Z
+            headline: الأهلي يفوز بالدوري
+            summary:  سجل المهاجم هدفين
+          20270104T070100Z.xml (1 item)
+            id:       1
+            link:     https://p.example/story/1
+            date:     الاثنين، ٠٤ يناير ٢٠٢٧ ٠٧:٥٠ ص +0200
+            updated:  2027-01-04T06:55:00Z
+            headline: الأهلي يَفوز بالدوري
+            summary:  سجل المهاجم هدفين
+
+    """
+
+  expect run("nile", [nile]) == CommandResult { exit_code: 1, stdout }
 }
 
 // A story with a short summary, whose link and date move on at each hourly fetch.

@@ -59,6 +59,18 @@ test "a bare headline that keeps its page and its date is reissued" {
   expect run("dated", [dated]) == CommandResult { exit_code: 1, stdout }
 }
 
+test "a footer that another story has doesn't help a matching headline" {
+  footer = "Follow every exclusive report through our website mobile application newsletter"
+  results = Item { ..metro_line, headline: "Match results", summary: footer }
+  next = Item { ..results, id: "3", link: "https://p.example/story/3", date: on_monday("06:50") }
+  other = Item { ..harvest, summary: "{harvest.summary}. {footer}" }
+  expect_actions(hourly("footer", [[results, other], [next, other]]), """
+    1#2 1#2 show 01-04T05:40:00
+    1#1 1#1 show 01-04T05:50:00
+    2#1 2#1 show 01-04T06:50:00
+    """)
+}
+
 // A site's name
 
 fn named(items: [Item], opening: Str = "", ending: Str = "") -> List<Item> {
@@ -111,6 +123,36 @@ test "a site's name doesn't join bare headlines that are numbered by position" {
     2#3 1#2 hide 01-04T05:40:00 recycled reissued
     2#2 1#1 hide 01-04T05:50:00 recycled reissued
     2#1 2#1 show 01-04T06:50:00 recycled
+    """)
+}
+
+test "a site's name that begins every headline doesn't hide a recycled identifier" {
+  opening = "Nile Daily News: "
+  recycled = Item { ..storm, id: "1", date: on_monday("06:55") }
+  begins = hourly("begins", [
+    named([metro_line, harvest, canal_traffic], opening),
+    named([recycled, harvest, canal_traffic], opening),
+  ])
+
+  expect_actions(begins, """
+    1#3 1#3 show 01-04T05:30:00
+    1#2 1#2 show 01-04T05:40:00
+    1#1 1#1 show 01-04T05:50:00
+    2#1 2#1 show 01-04T06:55:00 recycled
+    """)
+}
+
+test "a site that changes its name updates every story" {
+  feeds = ["Nile Daily News: ", "Delta Post: "].map(
+    name => named([metro_line, harvest, canal_traffic], name)
+  )
+  expect_actions(hourly("renamed", feeds), """
+    1#3 1#3 show   01-04T05:30:00
+    1#2 1#2 show   01-04T05:40:00
+    1#1 1#1 show   01-04T05:50:00
+    2#3 1#3 update 01-04T05:30:00
+    2#2 1#2 update 01-04T05:40:00
+    2#1 1#1 update 01-04T05:50:00
     """)
 }
 

@@ -1,8 +1,8 @@
 // When a publisher is blamed for its time zone, and what the report then says.
 import server/scenarios { CommandResult }
 import ../feed { Item }
-import ./folders { File, Folder, run, snapshot }
-import ./news { bare_metro, headlines, numbered }
+import ./folders { File, Folder, hourly, run, snapshot }
+import ./news { bare_metro, headlines, numbered, on_monday }
 
 with scenarios
 
@@ -330,4 +330,46 @@ test "twenty other stories with the same date don't hide a wrong zone" {
     """
 
   expect run("nile", [nile]) == CommandResult { exit_code: 1, stdout }
+}
+
+// It's dated nearly two hours before the first fetch.
+fn early_story(number: Int, headline: Str) -> Item {
+  Item {
+    id: "{number}",
+    link: "https://p.example/story/{number}",
+    headline,
+    date: on_monday("04:11"),
+  }
+}
+
+test "among many stories with one date, new ones show a wrong zone and relisted ones don't" {
+  many = other_headlines.map(headline => headline.replace("Sunday", "lessons"))
+    + ["Zoo welcomes giraffe", "Desert rally starts", "Opera season announced", "Mango crop ripens"]
+  first = List.filled_by(many.size, at => early_story(at + 1, many[at]))
+  again = hourly("again", [first, List.filled_by(3, at => early_story(100 + at, many[at]))])
+  fresh = hourly("fresh", [first])
+    .plus(snapshot("20270104T060600Z", [early_story(101, "Storm hits Alexandria")]))
+    .plus(snapshot("20270104T061100Z", [early_story(102, "Wheat harvest begins")]))
+    .plus(snapshot("20270104T061500Z", [early_story(103, "Metro line extended")]))
+  stdout = """
+    again: no faults
+      2 versions of the feed, 27 stories, 0 ordinary corrections
+
+    fresh: 1 fault
+      4 versions of the feed, 27 stories, 0 ordinary corrections
+
+      Wrong time zone: dates are 2 hours behind (or the feed runs that late), as 3 stories showed on 2027-01-04.
+        Smallest pair:
+          20270104T061100Z.xml (1 item)
+            The story isn't there yet.
+          20270104T061500Z.xml (1 item)
+            id:       103
+            link:     https://p.example/story/103
+            date:     Mon, 04 Jan 2027 04:11:00 +0000
+            headline: Metro line extended
+            That date is 120 minutes before the fetch that didn't have it.
+
+    """
+
+  expect run("again fresh", [again, fresh]) == CommandResult { exit_code: 1, stdout }
 }

@@ -2,7 +2,7 @@
 import server/scenarios { CommandResult }
 import ../feed { Item }
 import ./folders { Folder, Format, expect_actions, hourly, run, snapshot }
-import ./news { bare_wheat, on_monday }
+import ./news { bare_wheat, metro_line, on_monday, storm }
 
 with scenarios
 
@@ -53,4 +53,49 @@ test "a vowel mark in an identifier is a reissue, whatever the item links to" {
       2#1 1#1 hide 01-04T{time}:00 reissued
       """,
   )
+}
+
+test "a marked identifier and a new date split a bare headline, unless its link is a story's" {
+  (path, marked_path, summary, row) = each(
+    ("/رياضة", "/رِياضة", "", "2#1 2#1 show 01-04T06:50:00"),
+    ("/خبر/7", "/خَبر/7", "", "2#1 1#1 hide 01-04T05:50:00 reissued"),
+    ("/رياضة", "/رِياضة", "سجل المهاجم هدفين", "2#1 1#1 hide 01-04T05:50:00 reissued"),
+  )
+
+  first = Item { ..league_win(path, on_monday("05:50")), summary }
+  second = Item { ..league_win(marked_path, on_monday("06:50")), summary }
+  expect_actions(hourly("paper", [[first], [second]]), "1#1 1#1 show 01-04T05:50:00\n{row}")
+}
+
+test "a late correction that marks its identifier isn't another day's report" {
+  first = Item {
+    id: "حادث",
+    link: "https://p.example/story/7",
+    headline: "Bus crash in Minya",
+    summary: "5 people died when a bus overturned on the desert road",
+    date: on_monday("05:50"),
+  }
+
+  corrected = Item {
+    ..first,
+    id: "حادِث",
+    summary: first.summary.replace("5", "7"),
+    date: on_monday("18:50"),
+  }
+
+  late = hourly("late", [[first]]).plus(snapshot("20270104T190100Z", [corrected]))
+  expect_actions(late, """
+    1#1 1#1 show   01-04T05:50:00
+    2#1 1#1 update 01-04T05:50:00 reissued
+    """)
+}
+
+test "a story that comes back with a mark in its recycled identifier is reissued" {
+  first = Item { ..metro_line, id: "خبر", summary: "" }
+  other = Item { ..storm, id: first.id, summary: "" }
+  expect_actions(hourly("back", [[first], [other], [Item { ..first, id: "خَبر" }]]), """
+    1#1 1#1 show 01-04T05:50:00
+    2#1 2#1 show 01-04T06:50:00 recycled
+    3#1 1#1 hide 01-04T05:50:00 reissued
+    """)
 }
