@@ -35,6 +35,10 @@ expect_text out 'samples/nile-daily: 3 faults'
 expect_text out '3 versions of the feed, 4 stories, 1 ordinary correction'
 expect_text out 'samples/sinai-post: no faults'
 
+# The README's first example prints just what it shows.
+expect_exit 1 "$PROGRAM" samples/sinai-post samples/delta-news
+sed -n '/^    samples\/sinai-post: /,/That date is/s/^\(    \)\{0,1\}//p' "$(dirname "$0")/../README.md" | diff - out
+
 # Fetching every feed again half an hour later leaves the report and the actions as they were.
 expect_exit 1 "$PROGRAM" --actions samples/*
 mv out actions_before
